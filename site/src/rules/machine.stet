@@ -1,0 +1,89 @@
+// What a table makes a robot do. States and flags are known here only by number, so nothing that's
+// worked out from a Machine can depend on what they're called.
+import json { Json }
+import ./flags { Flags, Settings }
+
+pub type StateId = distinct Int
+pub type EventId = distinct Int
+pub type RuleId = distinct Int
+
+// All that there is to know about the robot at one moment.
+pub data Situation { state: StateId, flags: Flags = 0 }
+
+// The situations that are in one of `states` and have these flags. With no states, any will do.
+pub data Pattern is Json { states: List<StateId> = [], flags: Settings = Settings {} }
+
+pub fn Pattern.matches(self, at: Situation) -> Bool {
+  (@states.is_empty() or @states.has(at.state)) and @flags.are_met_by(at.flags)
+}
+
+// A move with no state to go to stays where it is, and only changes flags.
+pub data Move is Json { to: StateId? = none, changes: Settings = Settings {} }
+
+pub type Action = ignore | move(Move)
+pub Action is Json
+
+// A cell is a list of branches, and the first whose test is met decides. A blank cell has none.
+pub data Branch is Json { test: Settings = Settings {}, action: Action }
+
+// Where a state's row meets an event's column.
+pub data Spot is Json { state: StateId, event: EventId }
+
+pub data Event is Json { key id: EventId, name: Text, happens: Pattern = Pattern {} }
+
+// A combination that must never come about.
+pub data Rule is Json { key id: RuleId, forbids: Pattern, reason: Text = "" }
+
+pub data Machine is Json {
+  start: StateId,
+  idle: StateId,
+  events: List<Event> = [],
+  cells: Map<Spot, List<Branch>> = Map(),
+  rules: List<Rule> = [],
+}
+
+pub type Outcome = impossible | unhandled | ignored | moved(Situation)
+
+// The robot starts with every flag off.
+pub fn Machine.first_situation(self) -> Situation { Situation { state: @start } }
+
+pub fn Machine.cell(self, spot: Spot) -> [Branch] { @cells.get(spot) else [] }
+
+pub fn Machine.can_happen(self, at: Situation, event: EventId) -> Bool {
+  @events.any(known => known.id == event and known.happens.matches(at))
+}
+
+// What comes of an event in a situation.
+pub fn Machine.outcome(self, at: Situation, event: EventId) -> Outcome {
+  spec cell = @cell(Spot { state: at.state, event })
+  claim (result is :impossible) == not @can_happen(at, event)
+
+  // A cell that's blank, or says nothing for these flags, is a gap and never a decision.
+  claim (result is :unhandled)
+    == (@can_happen(at, event) and every branch in cell { not branch.test.are_met_by(at.flags) })
+  claim if result is :ignored {
+    any branch in cell {
+      branch.action is :ignore and branch.test.are_met_by(at.flags)
+    }
+  }
+
+  if not @can_happen(at, event) { return :impossible }
+  branches = @cell(Spot { state: at.state, event })
+  branch = branches.first_where(branch => branch.test.are_met_by(at.flags)) else return :unhandled
+  match branch.action {
+    :ignore => :ignored
+    :move(Move { to, changes }) =>
+      :moved(Situation { state: to else at.state, flags: changes.applied_to(at.flags) })
+  }
+}
+
+// Where an event leaves the robot. Nobody knows that of an unhandled one, so no run goes past it.
+pub fn Machine.after(self, at: Situation, event: EventId) -> Situation? {
+  claim if @cell(Spot { state: at.state, event }).is_empty() { result is none }
+
+  match @outcome(at, event) {
+    :impossible | :unhandled => none
+    :ignored => at
+    :moved(next) => next
+  }
+}
