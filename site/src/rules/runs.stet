@@ -1,0 +1,40 @@
+// What a sequence of events does. The claims about searching are all stated in these terms.
+import ./machine { EventId, Machine, Situation }
+
+// Where the events leave a robot, or none if one of them can't happen or isn't handled.
+pub spec fn run(machine: Machine, from: Situation, events: [EventId]) -> Situation? {
+  last = events.last() else return from
+  machine.after(try run(machine, from, events[..events.size - 1]), last)
+}
+
+pub spec fn leads_to(machine: Machine, events: [EventId], at: Situation) -> Bool {
+  run(machine, machine.first_situation(), events) == at
+}
+
+// One event, and the situations on each side of it.
+pub data Hop { from: Situation, event: EventId, to: Situation }
+
+pub spec fn is_real(machine: Machine, hop: Hop) -> Bool {
+  machine.after(hop.from, hop.event) == hop.to
+}
+
+pub fn hops_from(machine: Machine, from: Situation) -> List<Hop> {
+  claim every hop in result { hop.from == from and is_real(machine, hop) }
+  claim every event: EventId {
+    if machine.after(from, event) is some(to) { result.has(Hop { from, event, to }) }
+  }
+
+  var hops = List<Hop>()
+  for event in machine.events {
+    if machine.after(from, event.id) is some(to) { hops.push(Hop { from, event: event.id, to }) }
+  }
+
+  hops
+}
+
+pub proof fn hop_then_run(machine: Machine, hop: Hop, events: [EventId]) {
+  require is_real(machine, hop)
+  claim run(machine, hop.from, [hop.event] + events) == run(machine, hop.to, events)
+
+  if events.size > 0 { hop_then_run(machine, hop, events[..events.size - 1]) }
+}
