@@ -1,0 +1,157 @@
+// Finds all that's wrong with a machine, each with a shortest sequence of events that shows it.
+import ./machine { EventId, Machine, RuleId, Situation, Spot, StateId }
+import ./reach { Reached, is_explored }
+import ./runs { run }
+import ./ways_back { can_return }
+
+pub type Fault = forbidden(RuleId) | stranded(StateId) | unhandled(Spot)
+
+pub data Problem { key fault: Fault, events: List<EventId> }
+
+// Whether the fault shows in this situation, or is one event away if it's an unhandled one.
+pub spec fn shows_at(machine: Machine, fault: Fault, at: Situation) -> Bool {
+  match fault {
+    :forbidden(id) => any rule in machine.rules { rule.id == id and rule.forbids.matches(at) }
+    :stranded(state) => at.state == state and not can_return(machine, at)
+    :unhandled(spot) => at.state == spot.state and machine.outcome(at, spot.event) is :unhandled
+  }
+}
+
+spec fn shows_after(machine: Machine, fault: Fault, events: [EventId]) -> Bool {
+  run(machine, machine.first_situation(), events) is some(at) and shows_at(machine, fault, at)
+}
+
+// Whether these events, sent to a robot that has just started, run into the fault.
+pub spec fn reproduces(machine: Machine, fault: Fault, events: [EventId]) -> Bool {
+  match fault {
+    :unhandled(spot) =>
+      events.last() == spot.event and shows_after(machine, fault, events[..events.size - 1])
+    else => shows_after(machine, fault, events)
+  }
+}
+
+pub data Findings { reached: Reached, safe: Set<Situation>, problems: List<Problem> }
+
+pub fn examine(machine: Machine) -> Findings {
+  // Every problem is real, and its own events show it.
+  claim every problem in result.problems { reproduces(machine, problem.fault, problem.events) }
+
+  // Any fault that some events can show is reported, by no more events than those.
+  claim every fault: Fault {
+    every events: List<EventId> {
+      if reproduces(machine, fault, events) {
+        any problem in result.problems {
+          problem.fault == fault and problem.events.size <= events.size
+        }
+      }
+    }
+  }
+
+  // No fault is reported twice, so the sequence that's given for it is a shortest one.
+  claim every j in 0..result.problems.size {
+    every i in 0..j { result.problems[i].fault != result.problems[j].fault }
+  }
+
+  reached = reach.explore(machine)
+  safe = ways_back.find_safe(machine, reached)
+  nearest = nearest_faults(machine, reached, safe)
+  problems = nearest.keys().map(fault => problem_at(machine, reached, fault, nearest[fault]))
+  prove every fault: Fault {
+    every events: List<EventId> {
+      if reproduces(machine, fault, events) {
+        any problem in problems {
+          problem.fault == fault and problem.events.size <= events.size
+        }
+      }
+    }
+  } by {
+    reach.nothing_is_missed(machine, reached, events[..events.size - last_steps(fault)])
+    prove nearest.has(fault)
+  }
+
+  Findings { reached, safe, problems }
+}
+
+// An unhandled event is itself the last of its problem's events.
+spec fn last_steps(fault: Fault) -> Int {
+  if fault is :unhandled(_) { 1 } else { 0 }
+}
+
+fn problem_at(machine: Machine, reached: Reached, fault: Fault, at: Situation) -> Problem {
+  proved require is_explored(machine, reached) and reached.has(at) and shows_at(machine, fault, at)
+  claim result.fault == fault and reproduces(machine, fault, result.events)
+  claim result.events.size == reached[at].steps + last_steps(fault)
+
+  var events = reach.way_to(machine, reached, at)
+  if fault is :unhandled(spot) { events.push(spot.event) }
+  Problem { fault, events }
+}
+
+// For each fault, the situation nearest to the start in which it shows.
+fn nearest_faults(
+  machine: Machine,
+  reached: Reached,
+  safe: Set<Situation>,
+) -> Map<Fault, Situation> {
+  proved require every at, _ in reached { safe.has(at) == can_return(machine, at) }
+  claim every fault, at in result { reached.has(at) and shows_at(machine, fault, at) }
+  claim every at, arrival in reached {
+    every fault: Fault {
+      if shows_at(machine, fault, at) {
+        result.get(fault) is some(best) and reach.is_within(reached, best, arrival.steps)
+      }
+    }
+  }
+
+  sightings = reached.keys().flat_map(at => sightings_at(machine, at, safe.has(at)))
+  var nearest = Map<Fault, Situation>()
+  for done, (fault, at) in sightings {
+    invariant every each, best in nearest { reached.has(best) and shows_at(machine, each, best) }
+    invariant every i in 0..done {
+      nearest.get(sightings[i].0) is some(best)
+        and reach.is_within(reached, best, reached[sightings[i].1].steps)
+    }
+
+    if nearest.get(fault) is some(best) and reached[best].steps <= reached[at].steps { continue }
+    nearest[fault] = at
+  }
+
+  nearest
+}
+
+fn sightings_at(machine: Machine, at: Situation, is_safe: Bool) -> List<(Fault, Situation)> {
+  claim if is_safe == can_return(machine, at) {
+    every (fault, where_seen) in result { where_seen == at and shows_at(machine, fault, at) }
+  }
+
+  claim if is_safe == can_return(machine, at) {
+    every fault: Fault {
+      if shows_at(machine, fault, at) { result.has((fault, at)) }
+    }
+  }
+
+  var sightings = List<(Fault, Situation)>()
+  for done, rule in machine.rules {
+    invariant every earlier in machine.rules[..done] {
+      if earlier.forbids.matches(at) { sightings.has((:forbidden(earlier.id), at)) }
+    }
+
+    if rule.forbids.matches(at) { sightings.push((:forbidden(rule.id), at)) }
+  }
+
+  if not is_safe { sightings.push((:stranded(at.state), at)) }
+  spec before = sightings
+  for done, event in machine.events {
+    invariant every sighting in before { sightings.has(sighting) }
+    invariant every earlier in machine.events[..done] {
+      if machine.outcome(at, earlier.id) is :unhandled {
+        sightings.has((:unhandled(Spot { state: at.state, event: earlier.id }), at))
+      }
+    }
+
+    spot = Spot { state: at.state, event: event.id }
+    if machine.outcome(at, event.id) is :unhandled { sightings.push((:unhandled(spot), at)) }
+  }
+
+  sightings
+}

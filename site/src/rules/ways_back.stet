@@ -1,0 +1,133 @@
+// Finds the situations from which a robot can still get back to its idle state.
+import ./machine { EventId, Machine, Situation }
+import ./reach { Reached, is_explored }
+import ./runs { Hop, hops_from, is_real, run }
+
+// A proof's sequence has no limit on its length, as a List has.
+pub spec data Sequence { events: List<EventId> }
+
+pub spec fn ends_idle(machine: Machine, from: Situation, events: [EventId]) -> Bool {
+  run(machine, from, events) is some(end) and end.state == machine.idle
+}
+
+pub spec fn can_return(machine: Machine, from: Situation) -> Bool {
+  any way: Sequence { ends_idle(machine, from, way.events) }
+}
+
+// Works backward from the idle situations, along every hop that leads into one that's safe.
+pub fn find_safe(machine: Machine, reached: Reached) -> Set<Situation> {
+  proved require is_explored(machine, reached)
+  claim every at, _ in reached { result.has(at) == can_return(machine, at) }
+
+  incoming = hops_into(machine, reached)
+  var pending = reached.keys().filter(at => at.state == machine.idle)
+  var safe = Set.of(pending)
+  prove every at in pending { can_return(machine, at) } by { returns_by(machine, at, []) }
+  while pending.pop() is some(at) {
+    invariant every each, _ in reached {
+      if each.state == machine.idle { safe.has(each) }
+    }
+
+    invariant every each in safe { can_return(machine, each) }
+    invariant every each in pending { safe.has(each) }
+    invariant every each in safe {
+      pending.has(each) or every hop in hops_to(incoming, each) { safe.has(hop.from) }
+    }
+
+    hops = hops_to(incoming, at)
+    for done, hop in hops {
+      invariant every i in 0..done { safe.has(hops[i].from) }
+      invariant every each in safe {
+        each == at
+          or pending.has(each)
+          or every other in hops_to(incoming, each) { safe.has(other.from) }
+      }
+
+      proof returns_after(machine, hop)
+      if safe.add(hop.from) { pending.push(hop.from) }
+    }
+  }
+
+  prove every at, _ in reached {
+    every way: Sequence {
+      if ends_idle(machine, at, way.events) { safe.has(at) }
+    }
+  } by {
+    safety_spreads_back(machine, reached, safe, at, way.events)
+  }
+
+  safe
+}
+
+type Incoming = Map<Situation, List<Hop>>
+
+fn hops_to(incoming: Incoming, to: Situation) -> [Hop] { incoming.get(to) else [] }
+
+fn hops_into(machine: Machine, reached: Reached) -> Incoming {
+  claim every to, hops in result {
+    every hop in hops { hop.to == to and is_real(machine, hop) }
+  }
+
+  claim every from, _ in reached {
+    every event: EventId {
+      if machine.after(from, event) is some(to) { hops_to(result, to).has(Hop { from, event, to }) }
+    }
+  }
+
+  hops = reached.keys().flat_map(at => hops_from(machine, at))
+  var incoming = Incoming()
+  for done, hop in hops {
+    invariant every to, known in incoming {
+      every each in known { each.to == to and is_real(machine, each) }
+    }
+
+    invariant every i in 0..done { hops_to(incoming, hops[i].to).has(hops[i]) }
+
+    incoming.get_or_insert(hop.to, []).push(hop)
+  }
+
+  incoming
+}
+
+proof fn returns_by(machine: Machine, from: Situation, events: [EventId]) {
+  require ends_idle(machine, from, events)
+  claim can_return(machine, from)
+
+  prove ends_idle(machine, from, Sequence { events }.events)
+}
+
+proof fn returns_after(machine: Machine, hop: Hop) {
+  require is_real(machine, hop) and can_return(machine, hop.to)
+  claim can_return(machine, hop.from)
+
+  prove every way: Sequence {
+    if ends_idle(machine, hop.to, way.events) { can_return(machine, hop.from) }
+  } by {
+    runs.hop_then_run(machine, hop, way.events)
+    returns_by(machine, hop.from, [hop.event] + way.events)
+  }
+}
+
+// If all that leads straight into `safe` is in it, then so is all that ever leads there.
+proof fn safety_spreads_back(
+  machine: Machine,
+  reached: Reached,
+  safe: Set<Situation>,
+  from: Situation,
+  events: [EventId],
+) {
+  require is_explored(machine, reached) and reached.has(from)
+  require every at, _ in reached {
+    every event: EventId {
+      if machine.after(at, event) is some(to) and safe.has(to) { safe.has(at) }
+    }
+  }
+
+  claim if run(machine, from, events) is some(end) {
+    reached.has(end) and if safe.has(end) { safe.has(from) }
+  }
+
+  if events.size > 0 {
+    safety_spreads_back(machine, reached, safe, from, events[..events.size - 1])
+  }
+}
