@@ -1,5 +1,4 @@
 // A robot's few flags, such as "loaded", and the ways to test and change them.
-import json { Json }
 
 // Each flag doubles the situations to explore, and eight keep that quick enough to do on each edit.
 pub const max_flags = 8
@@ -15,7 +14,7 @@ pub fn is_set(flags: Flags, flag: FlagId) -> Bool { flags & only(flag) != 0 }
 
 // Some flags that are on, and some that are off. A test asks for them, and a move brings them
 // about.
-pub data Settings is Json { on: Flags = 0, off: Flags = 0 } where on & off == 0
+pub data Settings { on: Flags = 0, off: Flags = 0 } where on & off == 0
 
 pub fn Settings.is_empty(self) -> Bool { @on == 0 and @off == 0 }
 

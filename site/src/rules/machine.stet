@@ -1,6 +1,5 @@
 // What a table makes a robot do. States and flags are known here only by number, so nothing that's
 // worked out from a Machine can depend on what they're called.
-import json { Json }
 import ./flags { Flags, Settings }
 
 pub type StateId = distinct Int
@@ -11,30 +10,34 @@ pub type RuleId = distinct Int
 pub data Situation { state: StateId, flags: Flags = 0 }
 
 // The situations that are in one of `states` and have these flags. With no states, any will do.
-pub data Pattern is Json { states: List<StateId> = [], flags: Settings = Settings {} }
+pub data Pattern { states: List<StateId> = [], flags: Settings = Settings {} }
 
 pub fn Pattern.matches(self, at: Situation) -> Bool {
   (@states.is_empty() or @states.has(at.state)) and @flags.are_met_by(at.flags)
 }
 
 // A move with no state to go to stays where it is, and only changes flags.
-pub data Move is Json { to: StateId? = none, changes: Settings = Settings {} }
+pub data Move { to: StateId? = none, changes: Settings = Settings {} }
 
 pub type Action = ignore | move(Move)
-pub Action is Json
 
 // A cell is a list of branches, and the first whose test is met decides. A blank cell has none.
-pub data Branch is Json { test: Settings = Settings {}, action: Action }
+pub data Branch { test: Settings = Settings {}, action: Action }
+
+// The state that a branch names, if it names one.
+pub fn Branch.target(self) -> StateId? {
+  if @action is :move(move) { move.to } else { none }
+}
 
 // Where a state's row meets an event's column.
-pub data Spot is Json { state: StateId, event: EventId }
+pub data Spot { state: StateId, event: EventId }
 
-pub data Event is Json { key id: EventId, name: Text, happens: Pattern = Pattern {} }
+pub data Event { key id: EventId, name: Text, happens: Pattern = Pattern {} }
 
 // A combination that must never come about.
-pub data Rule is Json { key id: RuleId, forbids: Pattern, reason: Text = "" }
+pub data Rule { key id: RuleId, forbids: Pattern, reason: Text = "" }
 
-pub data Machine is Json {
+pub data Machine {
   start: StateId,
   idle: StateId,
   events: List<Event> = [],

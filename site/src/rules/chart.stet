@@ -1,0 +1,185 @@
+// The whole document: a machine, and the names that people know its states and flags by.
+import ./flags { FlagId, Flags, Settings }
+import ./machine { Branch, Event, EventId, Machine, Pattern, Rule, RuleId, Spot, StateId }
+import ./names { NameError, are_same }
+
+pub data State { key id: StateId, name: Text }
+pub data Flag { key id: FlagId, name: Text }
+
+pub type Chart {
+  pub readonly title: Text,
+  pub readonly states: List<State>,
+  pub readonly flags: List<Flag>,
+  pub readonly machine: Machine,
+}
+  // A name in a cell means just one state.
+  claim every j in 0..@states.size {
+    every i in 0..j {
+      @states[i].id != @states[j].id and not are_same(@states[i].name, @states[j].name)
+    }
+  }
+  // Nothing refers to a state that isn't there.
+  claim refers_within(@machine, @states)
+
+fn has_state(states: [State], id: StateId) -> Bool { states.any(state => state.id == id) }
+
+fn goes_within(branches: [Branch], states: [State]) -> Bool {
+  branches.all(branch => if branch.target() is some(to) { has_state(states, to) } else { true })
+}
+
+fn lies_within(pattern: Pattern, states: [State]) -> Bool {
+  pattern.states.all(id => has_state(states, id))
+}
+
+fn refers_within(machine: Machine, states: [State]) -> Bool {
+  has_state(states, machine.start)
+    and has_state(states, machine.idle)
+    and machine.cells.all(
+      (spot, cell) => has_state(states, spot.state) and goes_within(cell, states)
+    )
+    and machine.events.all(event => lies_within(event.happens, states))
+    and machine.rules.all(rule => lies_within(rule.forbids, states))
+}
+
+// A chart always has a state, since the robot has to start somewhere.
+pub fn Chart.new(title: Str) -> Chart {
+  idle = StateId(0)
+  Chart {
+    title,
+    states: [State { id: idle, name: "Idle" }],
+    flags: [],
+    machine: Machine { start: idle, idle },
+  }
+}
+
+pub fn Chart.state(self, id: StateId) -> read State? {
+  @states.first_where(state => state.id == id)
+}
+
+pub fn Chart.event(self, id: EventId) -> read Event? {
+  @machine.events.first_where(event => event.id == id)
+}
+
+pub fn Chart.rule(self, id: RuleId) -> read Rule? {
+  @machine.rules.first_where(rule => rule.id == id)
+}
+
+pub fn Chart.state_name(self, id: StateId) -> Str {
+  @state(id)?.name else panic("a chart only refers to its own states")
+}
+
+pub fn Chart.event_name(self, id: EventId) -> Str {
+  @event(id)?.name else panic("a chart only refers to its own events")
+}
+
+pub fn Chart.state_named(self, name: Str) -> StateId? {
+  @states.first_where(state => are_same(state.name, name))?.id
+}
+
+pub fn Chart.flag_named(self, name: Str) -> FlagId? {
+  @flags.first_where(flag => are_same(flag.name, name))?.id
+}
+
+pub fn Chart.set_title(edit self, typed: Str) { @title = names.tidy(typed) }
+
+fn first_free(used: [Int]) -> Int {
+  claim not used.has(result) and result >= 0
+
+  var number = 0
+  while used.has(number) { number += 1 }
+  number
+}
+
+pub fn Chart.add_state(edit self, typed: Str) -> ignorable StateId fails NameError {
+  claim identical(@machine, old @machine)
+
+  name = names.accept(:state, typed, @states.map(state => state.name))
+  id = StateId(first_free(@states.map(state => Int(state.id))))
+  @states.push(State { id, name })
+  id
+}
+
+// Cells, rules and events refer to a state by its number, so they all follow without being touched.
+pub fn Chart.rename_state(edit self, id: StateId, typed: Str) fails NameError {
+  claim identical(@machine, old @machine) and @flags == old @flags
+  claim @states.size == old @states.size
+  claim every i, was in old @states {
+    @states[i]
+      == if succeeds and was.id == id { State { id, name: names.tidy(typed) } } else { was }
+  }
+
+  at = @states.find_where(state => state.id == id) else return
+  others = @states.filter(state => state.id != id).map(state => state.name)
+  @states[at].name = names.accept(:state, typed, others)
+}
+
+pub fn Chart.set_start(edit self, id: StateId) {
+  if has_state(@states, id) { @machine.start = id }
+}
+
+pub fn Chart.set_idle(edit self, id: StateId) {
+  if has_state(@states, id) { @machine.idle = id }
+}
+
+pub data TooManyFlags {}
+
+pub fn Chart.add_flag(edit self, typed: Str) -> ignorable FlagId fails NameError | TooManyFlags {
+  claim identical(@machine, old @machine)
+
+  name = names.accept(:flag, typed, @flags.map(flag => flag.name))
+  id = FlagId.of(first_free(@flags.map(flag => Int(flag.id)))) else fail TooManyFlags {}
+  @flags.push(Flag { id, name })
+  id
+}
+
+pub fn Chart.rename_flag(edit self, id: FlagId, typed: Str) fails NameError {
+  claim identical(@machine, old @machine)
+
+  at = @flags.find_where(flag => flag.id == id) else return
+  others = @flags.filter(flag => flag.id != id).map(flag => flag.name)
+  @flags[at].name = names.accept(:flag, typed, others)
+}
+
+// Adds an event if `id` is none. A new event's cells are blank.
+pub fn Chart.put_event(edit self, id: EventId?, typed: Str, happens: Pattern) -> ignorable EventId
+    fails NameError {
+  require lies_within(happens, @states)
+  claim identical(@machine.cells, old @machine.cells)
+
+  others = @machine.events.filter(event => event.id != id).map(event => event.name)
+  name = names.accept(:event, typed, others)
+  event_id = id else EventId(first_free(@machine.events.map(event => Int(event.id))))
+  event = Event { id: event_id, name, happens }
+  match @machine.events.find_where(known => known.id == event_id) {
+    some(at) => @machine.events[at] = event
+    none => @machine.events.push(event)
+  }
+
+  event_id
+}
+
+// Adds a rule if `id` is none.
+pub fn Chart.put_rule(edit self, id: RuleId?, forbids: Pattern, reason: Str) {
+  require lies_within(forbids, @states)
+
+  rule_id = id else RuleId(first_free(@machine.rules.map(rule => Int(rule.id))))
+  rule = Rule { id: rule_id, forbids, reason: names.tidy(reason) }
+  match @machine.rules.find_where(known => known.id == rule_id) {
+    some(at) => @machine.rules[at] = rule
+    none => @machine.rules.push(rule)
+  }
+}
+
+pub fn Chart.set_cell(edit self, spot: Spot, branches: [Branch]) {
+  require has_state(@states, spot.state) and goes_within(branches, @states)
+  claim @machine.cell(spot) == branches
+  claim every other: Spot {
+    other == spot or @machine.cell(other) == old @machine.cell(other)
+  }
+
+  if branches.is_empty() {
+    _ = @machine.cells.swap_remove(spot)
+  } else {
+    @machine.cells[spot] = branches
+  }
+}
