@@ -68,6 +68,10 @@ pub fn Chart.state_name(self, id: StateId) -> Str {
   @state(id)?.name else panic("a chart only refers to its own states")
 }
 
+pub fn Chart.state_names(self, ids: [StateId]) -> List<Text> {
+  ids.map(id => Text(@state_name(id)))
+}
+
 pub fn Chart.event_name(self, id: EventId) -> Str {
   @event(id)?.name else panic("a chart only refers to its own events")
 }
