@@ -1,0 +1,62 @@
+.sheet { height: 100%; border: 0; border-radius: 0 }
+.sheet :global(table) { border-collapse: separate; border-spacing: 0 }
+
+/* A cell's own height lets what's in it fill the row. */
+.sheet th, .sheet td {
+  height: 1px;
+  padding: 0;
+  white-space: normal;
+  vertical-align: top;
+  border-right: 1px solid var(--border);
+  border-bottom: 1px solid var(--border);
+}
+
+.sheet th { color: var(--foreground); text-align: start; background: var(--muted) }
+.sheet th[scope="row"] { position: sticky; left: 0; z-index: 2 }
+.sheet th[scope="col"] { z-index: 3 }
+.sheet th.corner { z-index: 4; padding: 8px 12px; font-weight: 400; color: var(--muted-foreground) }
+
+.heading { display: grid; align-content: start; gap: 1px; min-width: 92px; padding: 8px 12px }
+.heading strong { font-weight: 600 }
+.heading small { font-size: 11px; font-weight: 400; line-height: 1.25; color: var(--muted-foreground) }
+.unreached strong { color: var(--muted-foreground) }
+.tags { display: flex; flex-wrap: wrap; gap: 0 6px }
+.heading .stranded { font-weight: 600; color: var(--stranded) }
+
+.tile {
+  display: grid;
+  align-content: center;
+  justify-items: start;
+  gap: 1px;
+  width: 100%;
+  min-width: 92px;
+  height: 100%;
+  min-height: 48px;
+  padding: 6px 8px 6px 12px;
+  font-size: 13px;
+  line-height: 1.3;
+}
+
+.branch { width: max-content; max-width: 220px }
+.branch i { font-style: normal; color: var(--muted-foreground) }
+.branch b { font-weight: 600; white-space: nowrap }
+.branch .ignore { font-weight: 400; color: var(--muted-foreground) }
+
+.change {
+  padding: 0 4px;
+  font-size: 11.5px;
+  color: var(--success);
+  white-space: nowrap;
+  background: var(--success-soft);
+  border-radius: 4px;
+}
+
+.change.off { color: var(--muted-foreground); background: var(--secondary) }
+.gap { display: flex; align-items: center; gap: 4px; font-weight: 600; color: var(--warning) }
+
+.sheet td[data-mark="gap"], .sheet td[data-mark="partial"] {
+  background: light-dark(#fff2c4, #40330d);
+  box-shadow: inset 0 0 0 1.5px var(--warning-mark);
+}
+
+.sheet td[data-mark="unneeded"], .sheet td[data-mark="unused"] { background: var(--hatching) }

@@ -1,0 +1,89 @@
+// The table of states and events.
+import fields
+import icons { Icon }
+import extra/data_table { Query }
+import ./document
+import ./rules/machine { Event }
+import ./rules/notation { Phrase }
+import ./rules/sheet { Line, Tile }
+import ./rules/wording
+
+pub data Heading { name: Text }
+pub Heading is fields.Fields
+
+pub view Grid() {
+  live events = document.chart.machine.events
+  live columns = [data_table.column("name", "State", sortable: false)]
+    + @events.map(event => data_table.column("event-{event.id}", event.name, has_data: false))
+  live headings = document.lines.map(line => Heading { name: line.name })
+  live table =
+    data_table.table(@headings, row => row.name, @columns, Query { page_size: @headings.size })
+
+  <data_table.Table table={@table} label="State table" cards={false} class="sheet pin-first">
+    view header(index, _) {
+      if index == 0 {
+        <th scope="col" class="corner">"State"</th>
+      } else if @events.get(index - 1) is some(event) {
+        <EventHeading event={event}/>
+      }
+    }
+    view body() {
+      for line in document.lines {
+        <tr>
+          <StateHeading line={line}/>
+          for tile in line.tiles { <Cell tile={tile}/> }
+        </tr>
+      }
+    }
+  </data_table.Table>
+}
+
+view EventHeading(event: Event) {
+  live limit = wording.when(document.chart, event.happens)
+
+  <th scope="col">
+    <div class="heading">
+      <strong>{event.name}</strong>
+      if not @limit.is_empty() { <small>"only {@limit}"</small> }
+    </div>
+  </th>
+}
+
+view StateHeading(line: Line) {
+  <th scope="row" class.unreached={not line.is_reached}>
+    <div class="heading">
+      <strong>{line.name}</strong>
+      <span class="tags">
+        if line.is_start { <small>"start"</small> }
+        if line.is_idle { <small>"idle"</small> }
+        if not line.is_reached { <small>"never reached"</small> }
+        if line.is_stranded { <small class="stranded">"no way back"</small> }
+      </span>
+    </div>
+  </th>
+}
+
+view Cell(tile: Tile) {
+  <td data-mark={tile.mark}>
+    <div class="tile">
+      for i, phrase in tile.phrases key i { <Branch phrase={phrase}/> }
+      if tile.mark is :gap | :partial {
+        <span class="gap">
+          <Icon name={icons.circle_help}/>
+          if tile.mark is :gap { "unhandled" } else { "else unhandled" }
+        </span>
+      }
+    </div>
+  </td>
+}
+
+view Branch(phrase: Phrase) {
+  <span class="branch">
+    if not phrase.guard.is_empty() { <i>{phrase.guard}</i> " " }
+    <b class.ignore={phrase.is_ignore}>{phrase.target}</b>
+    for change in phrase.changes key change.flag {
+      " "
+      <span class="change" class.off={not change.is_on}>{change.text()}</span>
+    }
+  </span>
+}
