@@ -11,9 +11,16 @@
   --stranded-soft: light-dark(#f1e9fd, #34254d);
 }
 
-.app { display: grid; grid-template: auto minmax(0, 1fr) / minmax(0, 1fr); height: 100dvh }
+/* Each kind of problem has one color, wherever it's shown. */
+[data-kind="forbidden"] { --tone: var(--destructive); --tone-soft: var(--destructive-soft) }
+[data-kind="stranded"] { --tone: var(--stranded); --tone-soft: var(--stranded-soft) }
+[data-kind="unhandled"] { --tone: var(--warning); --tone-soft: var(--warning-soft) }
+
+.app { display: grid; grid-template: auto minmax(0, 1fr) / minmax(0, 1fr) 330px; height: 100dvh }
+.app > aside { padding: 12px; overflow: auto; background: var(--sidebar); border-left: 1px solid var(--border) }
 
 .top {
+  grid-column: 1 / -1;
   display: flex;
   align-items: center;
   gap: 10px;

@@ -2,6 +2,7 @@
 import icons { Icon }
 import ./document
 import ./grid { Grid }
+import ./problem_list { ProblemList }
 
 view Page() {
   <div class="app">
@@ -10,5 +11,6 @@ view Page() {
       <h1>{document.chart.title}</h1>
     </header>
     <main><Grid/></main>
+    <aside aria-label="Problems"><ProblemList/></aside>
   </div>
 }

@@ -1,5 +1,6 @@
 // Puts a chart's parts into words, using the names that it has now.
 import ./chart { Chart }
+import ./flags { Flags }
 import ./machine { Pattern }
 import ./notation
 
@@ -12,4 +13,25 @@ pub fn when(chart: Chart, happens: Pattern) -> Text {
 
   if not happens.flags.is_empty() { parts.push("if {notation.write_test(chart, happens.flags)}") }
   parts.join(", ")
+}
+
+// Such as "Charging while loaded".
+pub fn combination(chart: Chart, pattern: Pattern) -> Text {
+  states = if pattern.states.is_empty() {
+    "Any state"
+  } else {
+    chart.state_names(pattern.states).join(" or ")
+  }
+
+  if pattern.flags.is_empty() {
+    states
+  } else {
+    "{states} while {notation.write_test(chart, pattern.flags)}"
+  }
+}
+
+// Such as "loaded and low set", or "no flags set".
+pub fn flags_set(chart: Chart, set: Flags) -> Text {
+  on = chart.flags.filter(flag => flags.is_set(set, flag.id)).map(flag => flag.name)
+  if on.is_empty() { "no flags set" } else { "{on.join(" and ")} set" }
 }

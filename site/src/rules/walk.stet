@@ -1,0 +1,53 @@
+// Sends events to a robot one at a time, and keeps each step for a replay.
+import ./machine { EventId, Machine, Situation }
+import ./runs { Hop, is_real, run }
+
+// `stuck_on` is the unhandled event that ended the walk, if one did.
+pub data Walk { start: Situation, hops: List<Hop> = [], stuck_on: EventId? = none }
+
+// Stops at the first event that's unhandled or can't happen.
+pub fn along(machine: Machine, events: [EventId]) -> Walk {
+  claim result.start == machine.first_situation() and result.hops.size <= events.size
+  claim every i, hop in result.hops {
+    hop.event == events[i] and hop.from == result.after(i) and is_real(machine, hop)
+  }
+
+  claim if events.get(result.hops.size) is some(next) {
+    machine.after(result.end(), next) is none
+      and result.stuck_on
+        == if machine.outcome(result.end(), next) is :unhandled { some(next) } else { none }
+  } else {
+    result.stuck_on is none
+  }
+
+  var walk = Walk { start: machine.first_situation() }
+  for event in events {
+    from = walk.end()
+    to = machine.after(from, event) else {
+      if machine.outcome(from, event) is :unhandled { walk.stuck_on = event }
+      break
+    }
+
+    walk.hops.push(Hop { from, event, to })
+  }
+
+  walk
+}
+
+// Where the robot is after this many events. An unhandled one is shown where it struck.
+pub fn Walk.after(self, steps: Size) -> Situation {
+  taken = min(steps, @hops.size)
+  if taken == 0 { @start } else { @hops[taken - 1].to }
+}
+
+pub fn Walk.end(self) -> Situation { @after(@hops.size) }
+
+pub fn Walk.events(self) -> List<EventId> {
+  var events = @hops.map(hop => hop.event)
+  if @stuck_on is some(last) { events.push(last) }
+  events
+}
+
+pub fn Walk.steps(self) -> Size {
+  @hops.size + if @stuck_on is none { 0 } else { 1 }
+}
