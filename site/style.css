@@ -17,6 +17,7 @@
 [data-kind="unhandled"] { --tone: var(--warning); --tone-soft: var(--warning-soft) }
 
 .app { display: grid; grid-template: auto minmax(0, 1fr) / minmax(0, 1fr) 330px; height: 100dvh }
+.app > main { display: grid; grid-template: minmax(0, 1fr) auto / minmax(0, 1fr) }
 .app > aside { padding: 12px; overflow: auto; background: var(--sidebar); border-left: 1px solid var(--border) }
 
 .top {

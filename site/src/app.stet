@@ -2,6 +2,7 @@
 import icons { Icon }
 import ./document
 import ./grid { Grid }
+import ./player { Player }
 import ./problem_list { ProblemList }
 
 view Page() {
@@ -10,7 +11,10 @@ view Page() {
       <span class="logo"><Icon name={icons.bot}/></span>
       <h1>{document.chart.title}</h1>
     </header>
-    <main><Grid/></main>
+    <main>
+      <Grid/>
+      <Player/>
+    </main>
     <aside aria-label="Problems"><ProblemList/></aside>
   </div>
 }

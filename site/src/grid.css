@@ -3,8 +3,10 @@
 
 /* A cell's own height lets what's in it fill the row. */
 .sheet th, .sheet td {
+  position: relative;
   height: 1px;
   padding: 0;
+  overflow: visible;
   white-space: normal;
   vertical-align: top;
   border-right: 1px solid var(--border);
@@ -13,8 +15,8 @@
 
 .sheet th { color: var(--foreground); text-align: start; background: var(--muted) }
 .sheet th[scope="row"] { position: sticky; left: 0; z-index: 2 }
-.sheet th[scope="col"] { z-index: 3 }
-.sheet th.corner { z-index: 4; padding: 8px 12px; font-weight: 400; color: var(--muted-foreground) }
+.sheet th[scope="col"] { position: sticky; top: 0; z-index: 3 }
+.sheet th.corner { left: 0; z-index: 4; padding: 8px 12px; font-weight: 400; color: var(--muted-foreground) }
 
 .heading { display: grid; align-content: start; gap: 1px; min-width: 92px; padding: 8px 12px }
 .heading strong { font-weight: 600 }
@@ -31,8 +33,8 @@
   width: 100%;
   min-width: 92px;
   height: 100%;
-  min-height: 48px;
-  padding: 6px 8px 6px 12px;
+  min-height: 44px;
+  padding: 14px 8px 6px 22px;
   font-size: 13px;
   line-height: 1.3;
 }
@@ -60,3 +62,26 @@
 }
 
 .sheet td[data-mark="unneeded"], .sheet td[data-mark="unused"] { background: var(--hatching) }
+
+.sheet th[scope="col"] .heading { padding-left: 22px }
+.sheet th[scope="row"] .heading { align-content: center; height: 100%; padding: 6px 34px 4px 12px }
+.sheet th[scope="row"] strong { width: max-content; max-width: 180px; overflow-wrap: anywhere }
+.sheet th.here { background: var(--selected) }
+
+/* Scrolling to a cell has to clear the headings, which stay in view. */
+.sheet td { scroll-margin: 80px 0 0 140px }
+.sheet td[data-mark="handled"]:has(:global(.marker:not([data-stage="ahead"]))) { background: var(--selected) }
+
+.robot {
+  position: absolute;
+  right: 6px;
+  bottom: 4px;
+  display: grid;
+  place-items: center;
+  width: 24px;
+  height: 24px;
+  font-size: 16px;
+  color: #171c24;
+  background: var(--hazard);
+  border-radius: 7px;
+}

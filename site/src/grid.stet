@@ -3,10 +3,13 @@ import fields
 import icons { Icon }
 import extra/data_table { Query }
 import ./document
+import ./replay
 import ./rules/machine { Event }
 import ./rules/notation { Phrase }
 import ./rules/sheet { Line, Tile }
+import ./rules/track { Piece, Square }
 import ./rules/wording
+import ./tape { Tape }
 
 pub data Heading { name: Text }
 pub Heading is fields.Fields
@@ -28,10 +31,12 @@ pub view Grid() {
       }
     }
     view body() {
-      for line in document.lines {
+      for row, line in document.lines {
         <tr>
-          <StateHeading line={line}/>
-          for tile in line.tiles { <Cell tile={tile}/> }
+          <StateHeading line={line} piece={replay.path.get(Square { row, column: 0 })}/>
+          for at, tile in line.tiles {
+            <Cell tile={tile} piece={replay.path.get(Square { row, column: at + 1 })}/>
+          }
         </tr>
       }
     }
@@ -49,8 +54,10 @@ view EventHeading(event: Event) {
   </th>
 }
 
-view StateHeading(line: Line) {
-  <th scope="row" class.unreached={not line.is_reached}>
+view StateHeading(line: Line, piece: Piece?) {
+  live has_robot = replay.situation?.state == line.state
+
+  <th scope="row" class.unreached={not line.is_reached} class.here={@has_robot}>
     <div class="heading">
       <strong>{line.name}</strong>
       <span class="tags">
@@ -60,11 +67,15 @@ view StateHeading(line: Line) {
         if line.is_stranded { <small class="stranded">"no way back"</small> }
       </span>
     </div>
+    if piece is some(laid) { <Tape piece={laid}/> }
+    if @has_robot {
+      <span class="robot" role="img" aria-label="The robot is here"><Icon name={icons.bot}/></span>
+    }
   </th>
 }
 
-view Cell(tile: Tile) {
-  <td data-mark={tile.mark}>
+view Cell(tile: Tile, piece: Piece?) {
+  <td id="cell-{tile.spot.state}-{tile.spot.event}" data-mark={tile.mark}>
     <div class="tile">
       for i, phrase in tile.phrases key i { <Branch phrase={phrase}/> }
       if tile.mark is :gap | :partial {
@@ -74,6 +85,7 @@ view Cell(tile: Tile) {
         </span>
       }
     </div>
+    if piece is some(laid) { <Tape piece={laid}/> }
   </td>
 }
 

@@ -4,6 +4,7 @@
 
 .problem {
   display: grid;
+  justify-content: stretch;
   gap: 2px;
   width: 100%;
   padding: 9px 12px 10px;
@@ -13,6 +14,9 @@
   border: 1px solid var(--border);
   border-radius: var(--radius);
 }
+
+.problem:hover { border-color: var(--tone) }
+.problem[aria-current="true"] { border-color: var(--tone); box-shadow: 0 0 0 1px var(--tone) }
 
 .kind { display: flex; align-items: center; gap: 5px; font-size: 12px; font-weight: 600; color: var(--tone) }
 .length { margin-inline-start: auto; font-weight: 400; color: var(--muted-foreground) }

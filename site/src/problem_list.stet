@@ -1,6 +1,7 @@
 // The problems that were found, each with its shortest sequence of events.
 import icons { Icon }
 import ./document
+import ./replay
 import ./rules/report { Entry, Kind }
 
 pub view ProblemList() {
@@ -28,7 +29,13 @@ view AllClear() {
 
 view ProblemCard(entry: Entry) {
   <li>
-    <div class="problem" data-kind={entry.kind}>
+    <button
+      class="plain problem"
+      data-kind={entry.kind}
+      aria-label="Replay {entry.title}"
+      aria-current={replay.entry?.fault == entry.fault}
+      on.click={replay.show(entry.fault)}
+    >
       <span class="kind">
         <KindIcon kind={entry.kind}/>
         {entry.kind.label}
@@ -37,7 +44,7 @@ view ProblemCard(entry: Entry) {
       <strong>{entry.title}</strong>
       if not entry.detail.is_empty() { <span class="detail">{entry.detail}</span> }
       <span class="sequence">{entry.sequence()}</span>
-    </div>
+    </button>
   </li>
 }
 

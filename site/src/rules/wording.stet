@@ -30,8 +30,12 @@ pub fn combination(chart: Chart, pattern: Pattern) -> Text {
   }
 }
 
+pub fn flag_names(chart: Chart, set: Flags) -> List<Text> {
+  chart.flags.filter(flag => flags.is_set(set, flag.id)).map(flag => flag.name)
+}
+
 // Such as "loaded and low set", or "no flags set".
 pub fn flags_set(chart: Chart, set: Flags) -> Text {
-  on = chart.flags.filter(flag => flags.is_set(set, flag.id)).map(flag => flag.name)
+  on = flag_names(chart, set)
   if on.is_empty() { "no flags set" } else { "{on.join(" and ")} set" }
 }

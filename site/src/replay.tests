@@ -1,0 +1,95 @@
+import test_tabs { BrowserTab, css, open_tab, wait }
+
+with test_tabs
+
+// Draws the track that's on the screen as text, with a line for each row and a letter for each
+// square. The first letter is for the state's name.
+fn drawn_track(tab: BrowserTab, rows: Int) -> List<Text> {
+  List.filled_by(
+    rows,
+    row => List
+      .filled_by(8, column => {
+        square = "tbody tr:nth-child({row + 1}) > :nth-child({column + 1})"
+        sides = ["left", "right", "up", "down"].filter(
+          side => tab.count(css("{square} [data-side={side}]")) > 0
+        )
+        Text(match sides.join(" ") {
+          "" => "·"
+          "left" => "╴"
+          "right" => "╶"
+          "left right" => "─"
+          "up down" => "│"
+          "left down" => "┐"
+          "left up" => "┘"
+          "right up" => "└"
+          "right down" => "┌"
+          else => "?"
+        })
+      })
+      .join(""),
+  )
+}
+
+fn sentence(tab: BrowserTab) -> Text { tab.texts(css(".sentence")).join("") }
+
+fn robot_row(tab: BrowserTab) -> List<Text> { tab.texts(css("th:has(.robot) strong")) }
+
+test "the page opens on the first problem, with its whole path drawn" {
+  tab = open_tab("/")
+  expect drawn_track(tab, 9) == [
+    "╶┐······", "·└┐·····", "··└┐····", "···└──┐·", "······│·", "······└┐", "·······│", "··┌────┘",
+    "╶─┘·····",
+  ]
+  expect tab.texts(css("#cell-3-3 .marker")) == ["4"]
+    and tab.texts(css("#cell-7-1 .marker")) == ["7"]
+  expect tab.texts(css(".frame strong"))
+    == ["Idle", "To shelf", "Lifting", "To station", "To station", "Waiting", "To dock", "Charging"]
+  expect tab.texts(css("#frame-3 .flags span")) == ["loaded"]
+  expect tab.texts(css("#frame-4 .flags span")) == ["loaded", "low"]
+  expect robot_row(tab) == ["Charging"]
+}
+
+test "a problem plays from the start, and stops in its blank cell" {
+  tab = open_tab("/")
+  tab.click("Replay Battery low in Lifting")
+  expect sentence(tab) == "The robot starts in Idle, with no flags set."
+    and robot_row(tab) == ["Idle"]
+  wait(1s)
+  expect sentence(tab) == "New order takes the robot from Idle to To shelf."
+  expect tab.texts(css(".marker[data-stage=current]")) == ["1"]
+  expect tab.texts(css(".marker[data-stage=ahead]")) == ["2", "3"]
+  wait(5s)
+  expect sentence(tab) == "Battery low comes in Lifting, and the table doesn't say what to do."
+  expect tab.texts(css(".frame strong")) == ["Idle", "To shelf", "Lifting", "unhandled"]
+  expect drawn_track(tab, 4) == ["╶┐······", "·└┐·····", "··└─╴···", "········"]
+  expect tab.is_visible("Play") and tab.is_disabled("Step forward")
+}
+
+test "a replay can be paused, stepped through and closed" {
+  tab = open_tab("/")
+  tab.click("Play")
+  wait(2s)
+  tab.click("Pause")
+  wait(5s)
+  expect robot_row(tab) == ["Lifting"]
+  tab.click("Step forward")
+  expect sentence(tab) == "Lift done takes the robot from Lifting to To station, and sets loaded."
+  tab.click(css("#frame-5 button"))
+  tab.click("Step back")
+  expect sentence(tab) == "Battery low leaves the robot in To station, and sets low."
+  tab.click("Close the replay")
+  expect tab.count(css(".marker")) == 0 and robot_row(tab) == []
+}
+
+test "choosing another problem in the middle of a replay starts that one afresh" {
+  tab = open_tab("/")
+  tab.click("Play")
+  wait(2500ms)
+  tab.click("Replay No way back from Halted")
+  wait(800ms)
+  expect robot_row(tab) == ["Idle"]
+  wait(10s)
+  expect robot_row(tab) == ["Halted"]
+  expect drawn_track(tab, 7)
+    == ["╶┐······", "·└┐·····", "··└┐····", "··┌┘····", "··└───┐·", "······│·", "╶─────┘·"]
+}

@@ -1,0 +1,53 @@
+// Tells a walk step by step, for the strip under the grid.
+import ./chart { Chart }
+import ./flags { Flags }
+import ./walk { Walk }
+import ./wording
+
+// Step 0 is the start, and has no event. An unhandled event has no state to lead to.
+pub data Frame { key step: Size, event: Text, state: Text?, flags: List<Text> }
+
+pub fn frames(chart: Chart, walk: Walk) -> List<Frame> {
+  titles: List<Text> = ["Start"] + walk.events().map(event => Text(chart.event_name(event)))
+  List.filled_by(titles.size, step => {
+    if step > walk.hops.size {
+      return Frame { step, event: titles[step], state: none, flags: [] }
+    }
+
+    at = walk.after(step)
+    Frame {
+      step,
+      event: titles[step],
+      state: Text(chart.state_name(at.state)),
+      flags: wording.flag_names(chart, at.flags),
+    }
+  })
+}
+
+pub fn sentence(chart: Chart, walk: Walk, step: Size) -> Text {
+  require step <= walk.steps()
+
+  state = chart.state_name(walk.after(step).state)
+  if step == 0 { return "The robot starts in {state}, with no flags set." }
+  event = chart.event_name(walk.events()[step - 1])
+  hop = walk.hops.get(step - 1)
+    else return "{event} comes in {state}, and the table doesn't say what to do."
+  if chart.machine.outcome(hop.from, hop.event) is :ignored {
+    return "{event} is ignored in {state}."
+  }
+
+  changes = flag_changes(chart, hop.from.flags, hop.to.flags)
+  if hop.from.state == hop.to.state { return "{event} leaves the robot in {state}{changes}." }
+  "{event} takes the robot from {chart.state_name(hop.from.state)} to {state}{changes}."
+}
+
+fn flag_changes(chart: Chart, before: Flags, after: Flags) -> Text {
+  var text = ""
+  for (verb, changed) in [("sets", after & ~before), ("clears", before & ~after)] {
+    if changed != 0 {
+      text += ", and {verb} {wording.flag_names(chart, changed).join(" and ")}"
+    }
+  }
+
+  text
+}
