@@ -44,3 +44,5 @@
   background: var(--hazard);
   border-radius: 8px;
 }
+
+.editor-panel { width: min(26rem, 100vw - 10px); max-width: none; padding: 12px }

@@ -10,6 +10,22 @@ view Page() {
     <header class="top dark">
       <span class="logo"><Icon name={icons.bot}/></span>
       <h1>{document.chart.title}</h1>
+      <button
+        class="ghost icon end"
+        aria-label="Undo"
+        disabled={not document.can_undo}
+        on.click={document.step_back()}
+      >
+        <Icon name={icons.undo_2}/>
+      </button>
+      <button
+        class="ghost icon"
+        aria-label="Redo"
+        disabled={not document.can_redo}
+        on.click={document.step_forward()}
+      >
+        <Icon name={icons.redo_2}/>
+      </button>
     </header>
     <main>
       <Grid/>

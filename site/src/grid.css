@@ -37,7 +37,14 @@
   padding: 14px 8px 6px 22px;
   font-size: 13px;
   line-height: 1.3;
+  justify-content: start;
+  text-align: start;
+  cursor: cell;
+  border-radius: 0;
 }
+
+.tile:hover { background: color-mix(in oklab, var(--ring) 8%, transparent) }
+.tile[aria-current="true"], .tile:focus-visible { outline: 2px solid var(--foreground); outline-offset: -2px }
 
 .branch { width: max-content; max-width: 220px }
 .branch i { font-style: normal; color: var(--muted-foreground) }

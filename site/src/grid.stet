@@ -2,6 +2,8 @@
 import fields
 import icons { Icon }
 import extra/data_table { Query }
+import ./cell_editor { CellEditor }
+import ./cursor
 import ./document
 import ./replay
 import ./rules/machine { Event }
@@ -35,12 +37,19 @@ pub view Grid() {
         <tr>
           <StateHeading line={line} piece={replay.path.get(Square { row, column: 0 })}/>
           for at, tile in line.tiles {
-            <Cell tile={tile} piece={replay.path.get(Square { row, column: at + 1 })}/>
+            <Cell
+              tile={tile}
+              piece={replay.path.get(Square { row, column: at + 1 })}
+              is_first={row == 0 and at == 0}
+            />
           }
         </tr>
       }
     }
   </data_table.Table>
+  if cursor.selected is some(spot) and cursor.draft is some(text) {
+    <CellEditor key={spot} spot={spot} text={text}/>
+  }
 }
 
 view EventHeading(event: Event) {
@@ -74,9 +83,20 @@ view StateHeading(line: Line, piece: Piece?) {
   </th>
 }
 
-view Cell(tile: Tile, piece: Piece?) {
+view Cell(tile: Tile, piece: Piece?, is_first: Bool) {
+  live is_selected = cursor.selected == tile.spot
+
   <td id="cell-{tile.spot.state}-{tile.spot.event}" data-mark={tile.mark}>
-    <div class="tile">
+    <button
+      id={cursor.id_of(tile.spot)}
+      class="plain tile"
+      aria-label={tile.title}
+      aria-description={tile.description()}
+      aria-current={@is_selected}
+      tabindex={if @is_selected or (is_first and cursor.selected is none) { 0 } else { -1 }}
+      on.click={cursor.click(tile.spot)}
+      on.keydown={if cursor.press(tile.spot, event) { event.prevent_default() }}
+    >
       for i, phrase in tile.phrases key i { <Branch phrase={phrase}/> }
       if tile.mark is :gap | :partial {
         <span class="gap">
@@ -84,7 +104,7 @@ view Cell(tile: Tile, piece: Piece?) {
           if tile.mark is :gap { "unhandled" } else { "else unhandled" }
         </span>
       }
-    </div>
+    </button>
     if piece is some(laid) { <Tape piece={laid}/> }
   </td>
 }

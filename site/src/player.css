@@ -42,3 +42,4 @@
 .flags { display: flex; gap: 3px; min-height: 17px }
 .flags span { padding: 0 4px; font-size: 11.5px; line-height: 17px; color: var(--success); background: var(--success-soft); border-radius: 4px }
 .sentence { margin: 0; color: var(--muted-foreground) }
+.mended { color: var(--success); background: var(--success-soft) }

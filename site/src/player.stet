@@ -21,7 +21,23 @@ pub view Player() {
       </header>
       <Timeline walk={walk}/>
     </section>
+  } else if replay.fault is not none {
+    <Mended/>
   }
+}
+
+view Mended() {
+  <section class="player mended" aria-label="Replay">
+    <header>
+      <h2 role="status">
+        <Icon name={icons.circle_check}/>"No sequence of events shows that problem now."
+      </h2>
+      if document.entries.first() is some(next) {
+        <button class="primary small" on.click={replay.show(next.fault)}>"Next problem"</button>
+      }
+      <CloseButton/>
+    </header>
+  </section>
 }
 
 view Controls() {

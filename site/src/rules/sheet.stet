@@ -12,7 +12,12 @@ pub table Mark | label: Str {
   unused       | "never used, since it can't occur"
 }
 
-pub data Tile { key spot: Spot, phrases: List<Phrase>, mark: Mark }
+pub data Tile { key spot: Spot, title: Text, phrases: List<Phrase>, mark: Mark }
+
+// All that the cell shows, for a screen reader.
+pub fn Tile.description(self) -> Text {
+  (@phrases.map(phrase => phrase.text()) + [Text(@mark.label)]).join("; ")
+}
 
 pub data Line {
   key state: StateId,
@@ -53,7 +58,12 @@ pub fn lines(chart: Chart, findings: Findings) -> List<Line> {
       spot = Spot { state: state.id, event: event.id }
       cell = machine.cell(spot)
       mark = mark_for(cell.is_empty(), occurring.has(spot), faults.has(:unhandled(spot)))
-      Tile { spot, phrases: notation.phrases(chart, cell), mark }
+      Tile {
+        spot,
+        title: "{event.name} in {state.name}",
+        phrases: notation.phrases(chart, cell),
+        mark,
+      }
     }),
   })
 }

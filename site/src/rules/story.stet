@@ -1,6 +1,5 @@
 // Tells a walk step by step, for the strip under the grid.
 import ./chart { Chart }
-import ./flags { Flags }
 import ./walk { Walk }
 import ./wording
 
@@ -36,18 +35,8 @@ pub fn sentence(chart: Chart, walk: Walk, step: Size) -> Text {
     return "{event} is ignored in {state}."
   }
 
-  changes = flag_changes(chart, hop.from.flags, hop.to.flags)
+  changes =
+    wording.flag_changes(chart, hop.to.flags & ~hop.from.flags, hop.from.flags & ~hop.to.flags)
   if hop.from.state == hop.to.state { return "{event} leaves the robot in {state}{changes}." }
   "{event} takes the robot from {chart.state_name(hop.from.state)} to {state}{changes}."
-}
-
-fn flag_changes(chart: Chart, before: Flags, after: Flags) -> Text {
-  var text = ""
-  for (verb, changed) in [("sets", after & ~before), ("clears", before & ~after)] {
-    if changed != 0 {
-      text += ", and {verb} {wording.flag_names(chart, changed).join(" and ")}"
-    }
-  }
-
-  text
 }

@@ -1,7 +1,7 @@
 // Puts a chart's parts into words, using the names that it has now.
 import ./chart { Chart }
 import ./flags { Flags }
-import ./machine { Pattern }
+import ./machine { Action, Branch, Pattern }
 import ./notation
 
 // Such as "in Lifting or Unloading, if loaded". It's empty for an event that can always happen.
@@ -38,4 +38,53 @@ pub fn flag_names(chart: Chart, set: Flags) -> List<Text> {
 pub fn flags_set(chart: Chart, set: Flags) -> Text {
   on = flag_names(chart, set)
   if on.is_empty() { "no flags set" } else { "{on.join(" and ")} set" }
+}
+
+// What a cell means, with a sentence for each case.
+pub fn cell(chart: Chart, branches: [Branch]) -> List<Text> {
+  if branches.is_empty() {
+    return ["Blank: nothing is decided. To do nothing on purpose, type “ignore”."]
+  }
+
+  var sentences = List<Text>()
+  for branch in branches {
+    opening: Text = if not branch.test.is_empty() {
+      "If {notation.write_test(chart, branch.test)}, it"
+    } else if branches.size > 1 {
+      "Otherwise it"
+    } else {
+      "It"
+    }
+
+    sentences.push("{opening} {action(chart, branch.action)}.")
+  }
+
+  if branches.all(branch => not branch.test.is_empty()) {
+    sentences.push("Any other case is left unhandled.")
+  }
+
+  sentences
+}
+
+fn action(chart: Chart, what: Action) -> Text {
+  :move(move) = what else return "ignores the event"
+  going: Text = if move.to is some(to) {
+    "goes to {chart.state_name(to)}"
+  } else {
+    "stays where it is"
+  }
+
+  going + flag_changes(chart, move.changes.on, move.changes.off)
+}
+
+// The end of a sentence, such as ", and sets loaded".
+pub fn flag_changes(chart: Chart, set: Flags, cleared: Flags) -> Text {
+  var text = ""
+  for (verb, changed) in [("sets", set), ("clears", cleared)] {
+    if changed != 0 {
+      text += ", and {verb} {flag_names(chart, changed).join(" and ")}"
+    }
+  }
+
+  text
 }

@@ -1,0 +1,91 @@
+import test_tabs { BrowserTab, css, open_tab }
+import ./helpers { editor, fill, problems, sequences, shown_in, type_in }
+
+with test_tabs
+
+fn click_outside(tab: BrowserTab) {
+  tab.point_at(css(".floating-backdrop"), 5.0, 5.0)
+  tab.pointer_down()
+  tab.pointer_up()
+}
+
+test "mending the example's four problems leaves none" {
+  tab = open_tab("/")
+  fill(tab, "Path clear in Waiting", "if loaded: to station; if low: to dock; else to shelf")
+  expect tab.is_visible("No sequence of events shows that problem now.")
+  tab.click("Next problem")
+  expect tab.texts(css(".player h2")) == ["Dead end No way back from Halted"]
+  fill(tab, "Path clear in Halted", "if loaded: Unloading; if low: To dock; else Idle")
+  fill(tab, "Battery low in Lifting", "To dock +low")
+  expect problems(tab) == ["New order in Charging"] and not tab.is_visible("No problems")
+  fill(tab, "New order in Charging", "ignore")
+  expect problems(tab) == [] and tab.is_visible("No problems")
+}
+
+test "a mend that breaks another rule is caught at once" {
+  tab = open_tab("/")
+  fill(tab, "Battery low in Lifting", "stay +low")
+  expect problems(tab)[0] == "To shelf or Lifting while low"
+  expect sequences(tab)[0] == "New order → Arrived → Battery low"
+}
+
+test "clearing a cell that ignored its event makes it a problem, and Undo takes that back" {
+  tab = open_tab("/")
+  tab.press_in("Arrived in Idle", "delete")
+  expect shown_in(tab, "Arrived in Idle") == "unhandled"
+  expect problems(tab)[2] == "Arrived in Idle" and sequences(tab)[2] == "Arrived"
+  tab.click("Undo")
+  expect shown_in(tab, "Arrived in Idle") == "ignore" and tab.is_disabled("Undo")
+  tab.click("Redo")
+  expect shown_in(tab, "Arrived in Idle") == "unhandled"
+}
+
+test "opening a blank cell and pressing Enter decides nothing" {
+  tab = open_tab("/")
+  fill(tab, "New order in Charging", "  ")
+  expect shown_in(tab, "New order in Charging") == "unhandled" and tab.is_disabled("Undo")
+}
+
+test "a cell that covers only some flags is unhandled for the others" {
+  tab = open_tab("/")
+  type_in(tab, "New order in Charging", "if not loaded: ignore")
+  expect tab.texts(css(".reading p"))
+    == ["If not loaded, it ignores the event.", "Any other case is left unhandled."]
+  tab.click("Keep")
+  expect shown_in(tab, "New order in Charging") == "if not loaded: ignore; else unhandled"
+  expect tab.is_visible("No part of the cell applies with loaded and low set.")
+  expect tab.texts(css(".problem .length"))[3] == "8 events"
+}
+
+test "text that can't be read is never kept, and Escape leaves the cell as it was" {
+  tab = open_tab("/")
+  fill(tab, "New order in Idle", "To shlef")
+  expect tab.is_visible("There's no state called “To shlef”.") and tab.is_disabled("Keep")
+  click_outside(tab)
+  expect tab.value(editor()) == "To shlef"
+  tab.press_in(editor(), "escape")
+  expect shown_in(tab, "New order in Idle") == "To shelf" and tab.is_focused("New order in Idle")
+}
+
+test "a click outside the editor keeps what was typed" {
+  tab = open_tab("/")
+  tab.double_click("Obstacle in Idle")
+  expect tab.value(editor()) == "ignore"
+  tab.type(editor(), "Halted +loaded -low")
+  expect tab.is_visible("It goes to Halted, and sets loaded, and clears low.")
+  click_outside(tab)
+  expect shown_in(tab, "Obstacle in Idle") == "Halted +loaded -low" and tab.count(editor()) == 0
+}
+
+test "the keys move and type as in a spreadsheet" {
+  tab = open_tab("/")
+  tab.click("New order in Idle")
+  for key in ["up", "right", "down"] { tab.press(key) }
+  expect tab.is_focused("Arrived in To shelf")
+  for key in ["s", "t", "a", "y", "tab"] { tab.press(key) }
+  expect shown_in(tab, "Arrived in To shelf") == "stay" and tab.is_focused("Lift done in To shelf")
+  for key in ["i", "d", "l", "e", "enter"] { tab.press(key) }
+  expect tab.is_focused("Lift done in Lifting")
+  expect tab.attribute("Lift done in To shelf", "aria-description")
+    == "Idle; never used, since it can't occur"
+}

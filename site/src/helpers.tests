@@ -1,0 +1,24 @@
+// Steps and questions that several page tests share.
+import test_tabs { BrowserTab, css }
+
+pub fn editor() -> Text { css("#cell-text") }
+
+// Opens a cell, such as "Arrived in Idle", and types in it without keeping the text.
+pub fn type_in(tab: BrowserTab, cell: Str, text: Str) {
+  tab.press_in(cell, "enter")
+  tab.type(editor(), text)
+}
+
+pub fn fill(tab: BrowserTab, cell: Str, text: Str) {
+  type_in(tab, cell, text)
+  tab.press("enter")
+}
+
+// A cell's text as it's drawn, with "; " between its lines.
+pub fn shown_in(tab: BrowserTab, cell: Str) -> Text {
+  tab.texts(css(".tile[aria-label=\"{cell}\"] > span")).join("; ")
+}
+
+pub fn problems(tab: BrowserTab) -> List<Text> { tab.texts(css(".problem strong")) }
+
+pub fn sequences(tab: BrowserTab) -> List<Text> { tab.texts(css(".problem .sequence")) }
