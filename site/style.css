@@ -45,4 +45,13 @@
   border-radius: 8px;
 }
 
-.editor-panel { width: min(26rem, 100vw - 10px); max-width: none; padding: 12px }
+.editor-panel {
+  width: min(27rem, 100vw - 10px);
+  max-width: none;
+  padding: 12px;
+  color: var(--foreground);
+  background: var(--popover);
+  border: 1px solid var(--input);
+  border-radius: 12px;
+  box-shadow: 0 12px 32px rgb(0 0 0 / 0.25);
+}

@@ -2,4 +2,4 @@
 .editor label { margin: 0; font-size: 12px; color: var(--muted-foreground) }
 .editor input { width: 100% }
 .reading p { margin: 0; font-size: 13px; overflow-wrap: anywhere }
-.editor footer { display: flex; justify-content: end; gap: 6px }
+.editor footer { display: flex; flex-wrap: wrap; gap: 6px }

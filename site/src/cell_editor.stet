@@ -1,8 +1,13 @@
 // The box in which a cell is typed. It says what it has understood, or what's wrong, at each key.
+import icons { Icon }
+import widgets/combobox
 import widgets/floating
 import ./cursor
 import ./document
+import ./rules/completion
+import ./rules/flags
 import ./rules/machine { Branch, Spot }
+import ./rules/names { NameError }
 import ./rules/notation { CellError }
 import ./rules/wording
 
@@ -14,26 +19,37 @@ fn reading_of(text: Str) -> Reading {
   Reading.understood(notation.read(document.chart, text)) catch error { Reading.refused(error) }
 }
 
+fn resume_typing() {
+  Window.focus(field_id)
+  Window.place_caret(field_id, cursor.draft else "")
+}
+
+fn complete(text: Str) {
+  cursor.set_draft(text)
+  resume_typing()
+}
+
 pub view CellEditor(spot: Spot, text: Str) {
   live reading = reading_of(text)
+  live offered = completion.completions(document.chart, text)
+  live list = combobox.choices(@offered, mode: :always_open, on.pick: complete(value.text))
 
   fn press(key: KeyEvent) {
-    if key.key is not "Enter" | "Tab" { return }
-    if not cursor.keep() { return }
-    key.prevent_default()
-    if key.key == "Tab" {
-      cursor.move(if key.shift { :back } else { :forward })
-    }
+    if key.key is "Enter" | "Tab" and cursor.keep() {
+      key.prevent_default()
+      if key.key == "Tab" {
+        cursor.move(if key.shift { :back } else { :forward })
+      }
 
-    if key.key == "Enter" {
-      cursor.move(if key.shift { :up } else { :down })
+      if key.key == "Enter" {
+        cursor.move(if key.shift { :up } else { :down })
+      }
+    } else if key.key is "Enter" | "ArrowUp" | "ArrowDown" {
+      _ = @list.press(key)
     }
   }
 
-  task take_focus {
-    Window.focus(field_id)
-    Window.place_caret(field_id, text)
-  }
+  task take_focus { resume_typing() }
 
   <floating.Panel
     id="cell-editor"
@@ -48,29 +64,72 @@ pub view CellEditor(spot: Spot, text: Str) {
       </label>
       <input
         id={field_id}
+        role="combobox"
         autocomplete="off"
         autocapitalize="off"
         spellcheck="false"
         placeholder="Next state +flag -flag"
         aria-describedby="cell-reading"
+        aria-expanded={@list.is_showing}
+        aria-controls={@list.id}
+        aria-activedescendant={@list.active_id}
         value={text}
-        on.input={cursor.set_draft(value)}
+        on.input={
+          cursor.set_draft(value)
+          @list.start_over()
+        }
         on.keydown={press(event)}
       />
+      <combobox.Listbox list={@list}>
+        view row(choice) { {choice.name} }
+      </combobox.Listbox>
       <div id="cell-reading" class="reading" role="status">
         match @reading {
           :understood(branches) => for i, line in wording.cell(document.chart, branches) key i {
             <p>{line}</p>
           }
-          :refused(error) => <p class="danger">{error.explain()}</p>
+          :refused(error) => <p class={if @offered.is_empty() { "danger" } else { "muted" }}>
+            {error.explain()}
+          </p>
         }
       </div>
       <footer>
-        <button class="ghost small" on.click={cursor.cancel()}>"Cancel"</button>
+        <AddMissingName text={text}/>
+        <button class="ghost small end" on.click={cursor.cancel()}>"Cancel"</button>
         <button class="primary small" disabled={@reading is :refused(_)} on.click={cursor.keep()}>
           "Keep"
         </button>
       </footer>
     </div>
   </floating.Panel>
+}
+
+// A name that isn't known may be a slip, so it's only added when someone asks.
+view AddMissingName(text: Str) {
+  match completion.error_so_far(document.chart, text) {
+    some(:unknown_state(name)) if names.is_valid(:state, name) => <button
+      class="small"
+      on.click={add_state(name)}
+    >
+      <Icon name={icons.plus}/>"Add it as a state"
+    </button>
+    some(:unknown_flag(name))
+      if names.is_valid(:flag, name) and document.chart.flags.size < flags.max_flags => <button
+        class="small"
+        on.click={add_flag(name)}
+      >
+        <Icon name={icons.plus}/>"Add it as a flag"
+      </button>
+    else => {}
+  }
+}
+
+fn add_state(name: Str) {
+  document.change((edit it) => { it.add_state(name) })
+  resume_typing()
+}
+
+fn add_flag(name: Str) {
+  document.change((edit it) => { it.add_flag(name) })
+  resume_typing()
 }

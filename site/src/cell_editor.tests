@@ -89,3 +89,25 @@ test "the keys move and type as in a spreadsheet" {
   expect tab.attribute("Lift done in To shelf", "aria-description")
     == "Idle; never used, since it can't occur"
 }
+
+test "Enter finishes a name, and then keeps the cell" {
+  tab = open_tab("/")
+  type_in(tab, "New order in Charging", "to s")
+  expect tab.texts(css("[role=option]")) == ["To shelf", "To station"]
+  for key in ["down", "enter", "space", "-", "enter"] { tab.press(key) }
+  expect tab.value(editor()) == "To station -loaded"
+  tab.press("enter")
+  expect shown_in(tab, "New order in Charging") == "To station -loaded"
+}
+
+test "a state or a flag can be added while it's typed in a cell" {
+  tab = open_tab("/")
+  fill(tab, "Obstacle in Charging", "Awaria +błąd")
+  expect tab.count(css("tbody tr")) == 9
+  tab.click("Add it as a state")
+  tab.click("Add it as a flag")
+  tab.press("enter")
+  expect shown_in(tab, "Obstacle in Charging") == "Awaria +błąd"
+  expect shown_in(tab, "Arrived in Awaria") == "unhandled"
+  expect problems(tab).has("No way back from Awaria")
+}
