@@ -1,7 +1,9 @@
 // The whole document: a machine, and the names that people know its states and flags by.
 import ./flags { FlagId, Flags, Settings }
-import ./machine { Branch, Event, EventId, Machine, Pattern, Rule, RuleId, Spot, StateId }
+import ./machine { Branch, Event, EventId, Machine, Move, Pattern, Rule, RuleId, Spot, StateId }
 import ./names { NameError, are_same }
+
+part chart_removal
 
 pub data State { key id: StateId, name: Text }
 pub data Flag { key id: FlagId, name: Text }
@@ -186,4 +188,26 @@ pub fn Chart.set_cell(edit self, spot: Spot, branches: [Branch]) {
   } else {
     @machine.cells[spot] = branches
   }
+}
+
+// The order of the rows and columns changes nothing that the robot does.
+pub fn Chart.move_state(edit self, from: Size, to: Size) {
+  require from < @states.size and to < @states.size
+  claim identical(@machine, old @machine) and is_permutation(@states, old @states)
+
+  var at = from
+  while at != to {
+    next = if at < to { at + 1 } else { at - 1 }
+    @states.swap(at, next)
+    at = next
+  }
+}
+
+pub fn Chart.move_event(edit self, from: Size, to: Size) {
+  require from < @machine.events.size and to < @machine.events.size
+  claim identical(@machine, Machine { ..old @machine, events: @machine.events })
+  claim is_permutation(@machine.events, old @machine.events)
+
+  event = @machine.events.remove(from)
+  @machine.events.insert(to, event)
 }

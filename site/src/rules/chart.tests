@@ -1,3 +1,8 @@
+import ../examples
+import ./chart_file
+import ./notation
+import ./problems
+
 test "a state can change its own case, but can't take another's name" {
   var chart = Chart("Robot")
   docked = chart.add_state("docked")
@@ -23,4 +28,53 @@ test "editing an event keeps its place and its cells" {
   expect chart.put_event(bell, "horn", Pattern {}) fails NameError.taken("Horn")
   expect chart.machine.events.map(event => event.name) == ["Chime", "Horn"]
   expect chart.machine.cell(spot) == [Branch { action: :ignore }]
+}
+
+fn named(chart: Chart, name: Str) -> StateId { chart.state_named(name) else panic("no such state") }
+
+test "removing a state blanks each cell that named it, even in one branch of several" {
+  var chart = examples.picking_robot()
+  chart.remove_state(named(chart, "To station"))
+  cells = chart_file.of(chart).cells
+  expect not cells["Waiting"].has("Path clear") and not cells["Lifting"].has("Lift done")
+  expect cells["Halted"]["Path clear"] == "if loaded: ignore; if low: To dock; else Idle"
+}
+
+test "a rule about only a removed state goes with it, and doesn't spread to every state" {
+  var chart = examples.picking_robot()
+  chart.remove_state(named(chart, "Charging"))
+  chart.remove_state(named(chart, "Lifting"))
+  file = chart_file.of(chart)
+  expect file.rules.map(rule => rule.never_in.join(", ")) == ["To shelf"]
+  expect file.events[2].only_in == ["Unloading"] and file.events[4].only_in == []
+}
+
+test "a new flag or event inherits nothing from a removed one" {
+  var chart = examples.picking_robot()
+  spot = Spot { state: chart.machine.idle, event: EventId(0) }
+  busy = chart.add_flag("busy")
+  chart.set_cell(spot, notation.read(chart, "To shelf +busy -low"))
+  expect not chart.tests_flag(busy) and chart.tests_flag(0) and chart.tests_flag(1)
+  chart.remove_flag(busy)
+  expect chart.add_flag("lit") == busy
+  expect notation.write(chart, chart.machine.cell(spot)) == "To shelf -low"
+  chart.remove_event(spot.event)
+  expect chart.put_event(none, "Bell", Pattern {}) == spot.event and chart.machine.cell(spot) == []
+}
+
+type Row = Int where 0 <= it < 9
+type Column = Int where 0 <= it < 7
+
+fn lengths(chart: Chart) -> Map<problems.Fault, Size> {
+  Map.of(problems.examine(chart.machine).problems, problem => (problem.fault, problem.events.size))
+}
+
+test "moving a row and a column changes no problem" (rows: (Row, Row), columns: (Column, Column)) {
+  was = examples.picking_robot()
+  var chart = copy was
+  chart.move_state(rows.0, rows.1)
+  chart.move_event(columns.0, columns.1)
+  expect chart.states[rows.1] == was.states[rows.0]
+  expect chart.machine.events[columns.1] == was.machine.events[columns.0]
+  expect lengths(chart) == lengths(was)
 }

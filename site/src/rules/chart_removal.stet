@@ -1,0 +1,83 @@
+// Removing a part of a chart. That never makes a decision for the engineer: a cell that loses its
+// meaning goes blank, and is then reported like any other blank.
+part of chart
+
+pub fn Chart.can_remove_state(self, id: StateId) -> Bool {
+  id != @machine.start and id != @machine.idle
+}
+
+// The whole cell has to go if one branch names the state, or a later branch would take its cases.
+pub fn names_state(cell: [Branch], id: StateId) -> Bool {
+  cell.any(branch => branch.target() == id)
+}
+
+// A pattern with no states is about all of them, so one that loses its last state changes meaning.
+pub fn is_only_about(pattern: Pattern, id: StateId) -> Bool {
+  not pattern.states.is_empty() and pattern.states.all(state => state == id)
+}
+
+fn without(pattern: Pattern, id: StateId) -> Pattern {
+  claim every state in result.states { state != id and pattern.states.has(state) }
+
+  Pattern { ..pattern, states: pattern.states.filter(state => state != id) }
+}
+
+// A rule that was only about the state goes too. An event that only happened there may now happen
+// anywhere, so that its blank cells are reported.
+pub fn Chart.remove_state(edit self, id: StateId) {
+  require @can_remove_state(id)
+  claim @state(id) is none
+  claim every spot: Spot {
+    was = old @machine.cell(spot)
+    if spot.state == id or names_state(was, id) {
+      @machine.cell(spot).is_empty()
+    } else {
+      @machine.cell(spot) == was
+    }
+  }
+
+  @states.retain(state => state.id != id)
+  @machine.cells.retain((spot, cell) => spot.state != id and not names_state(cell, id))
+  @machine.events =
+    @machine.events.map(event => Event { ..event, happens: without(event.happens, id) })
+  @machine.rules = @machine.rules
+    .filter(rule => not is_only_about(rule.forbids, id))
+    .map(rule => Rule { ..rule, forbids: without(rule.forbids, id) })
+}
+
+pub fn Chart.remove_event(edit self, id: EventId) {
+  claim every spot: Spot {
+    if spot.event == id {
+      @machine.cell(spot).is_empty()
+    } else {
+      @machine.cell(spot) == old @machine.cell(spot)
+    }
+  }
+
+  @machine.events.retain(event => event.id != id)
+  @machine.cells.retain((spot, _) => spot.event != id)
+}
+
+pub fn Chart.remove_rule(edit self, id: RuleId) { @machine.rules.retain(rule => rule.id != id) }
+
+// Whether a cell, an event or a rule depends on the flag.
+pub fn Chart.tests_flag(self, id: FlagId) -> Bool {
+  @machine.cells.any((_, cell) => cell.any(branch => branch.test.get(id) is not none))
+    or @machine.events.any(event => event.happens.flags.get(id) is not none)
+    or @machine.rules.any(rule => rule.forbids.flags.get(id) is not none)
+}
+
+// Only a flag that nothing depends on can go. The cells that set or clear it stop doing so.
+pub fn Chart.remove_flag(edit self, id: FlagId) {
+  require not @tests_flag(id)
+
+  @flags.retain(flag => flag.id != id)
+  for _, edit cell in @machine.cells { cell = cell.map(branch => without_change(branch, id)) }
+}
+
+fn without_change(branch: Branch, id: FlagId) -> Branch {
+  claim result.target() == branch.target()
+
+  :move(move) = branch.action else return branch
+  Branch { ..branch, action: :move(Move { ..move, changes: move.changes.put(id, none) }) }
+}
