@@ -6,6 +6,7 @@
   --font-size: 14px;
   --radius: 8px;
   --hazard: #ffc629;
+  --gap-fill: light-dark(#fff2c4, #40330d);
   --hatching: repeating-linear-gradient(135deg, transparent 0 6px, var(--border) 6px 7px);
   --stranded: light-dark(#7232c2, #c9a5ff);
   --stranded-soft: light-dark(#f1e9fd, #34254d);
@@ -17,7 +18,7 @@
 [data-kind="unhandled"] { --tone: var(--warning); --tone-soft: var(--warning-soft) }
 
 .app { display: grid; grid-template: auto minmax(0, 1fr) / minmax(0, 1fr) 330px; height: 100dvh }
-.app > main { display: grid; grid-template: minmax(0, 1fr) auto / minmax(0, 1fr) }
+.app > main { display: grid; grid-template: auto minmax(0, 1fr) auto / minmax(0, 1fr) }
 .app > aside { padding: 12px; overflow: auto; background: var(--sidebar); border-left: 1px solid var(--border) }
 
 .top {

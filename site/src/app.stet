@@ -1,9 +1,12 @@
 // A table of a robot's states and events, which is checked as it's typed.
 import icons { Icon }
+import widgets/toasts
 import ./document
+import ./forms/forms
 import ./grid { Grid }
 import ./player { Player }
 import ./problem_list { ProblemList }
+import ./toolbar { Toolbar }
 
 view Page() {
   <div class="app">
@@ -28,9 +31,12 @@ view Page() {
       </button>
     </header>
     <main>
+      <Toolbar/>
       <Grid/>
       <Player/>
     </main>
     <aside aria-label="Problems"><ProblemList/></aside>
+    <forms.OpenForm/>
+    <toasts.ToastList/>
   </div>
 }

@@ -18,7 +18,21 @@
 .sheet th[scope="col"] { position: sticky; top: 0; z-index: 3 }
 .sheet th.corner { left: 0; z-index: 4; padding: 8px 12px; font-weight: 400; color: var(--muted-foreground) }
 
-.heading { display: grid; align-content: start; gap: 1px; min-width: 92px; padding: 8px 12px }
+.heading {
+  display: grid;
+  place-content: start;
+  gap: 1px;
+  width: 100%;
+  min-width: 92px;
+  height: 100%;
+  padding: 8px 12px;
+  text-align: start;
+  white-space: normal;
+  border-radius: 0;
+}
+
+.heading:hover { background: var(--accent) }
+.heading:focus-visible { outline-offset: -2px }
 .heading strong { font-weight: 600 }
 .heading small { font-size: 11px; font-weight: 400; line-height: 1.25; color: var(--muted-foreground) }
 .unreached strong { color: var(--muted-foreground) }
@@ -64,14 +78,14 @@
 .gap { display: flex; align-items: center; gap: 4px; font-weight: 600; color: var(--warning) }
 
 .sheet td[data-mark="gap"], .sheet td[data-mark="partial"] {
-  background: light-dark(#fff2c4, #40330d);
+  background: var(--gap-fill);
   box-shadow: inset 0 0 0 1.5px var(--warning-mark);
 }
 
 .sheet td[data-mark="unneeded"], .sheet td[data-mark="unused"] { background: var(--hatching) }
 
 .sheet th[scope="col"] .heading { padding-left: 22px }
-.sheet th[scope="row"] .heading { align-content: center; height: 100%; padding: 6px 34px 4px 12px }
+.sheet th[scope="row"] .heading { align-content: center; padding: 6px 34px 4px 12px }
 .sheet th[scope="row"] strong { width: max-content; max-width: 180px; overflow-wrap: anywhere }
 .sheet th.here { background: var(--selected) }
 

@@ -5,6 +5,7 @@ import extra/data_table { Query }
 import ./cell_editor { CellEditor }
 import ./cursor
 import ./document
+import ./forms/forms
 import ./replay
 import ./rules/machine { Event }
 import ./rules/notation { Phrase }
@@ -56,10 +57,14 @@ view EventHeading(event: Event) {
   live limit = wording.when(document.chart, event.happens)
 
   <th scope="col">
-    <div class="heading">
+    <button
+      class="plain heading"
+      aria-label="Edit event {event.name}"
+      on.click={forms.open(:event(some(event.id)))}
+    >
       <strong>{event.name}</strong>
       if not @limit.is_empty() { <small>"only {@limit}"</small> }
-    </div>
+    </button>
   </th>
 }
 
@@ -67,7 +72,11 @@ view StateHeading(line: Line, piece: Piece?) {
   live has_robot = replay.situation?.state == line.state
 
   <th scope="row" class.unreached={not line.is_reached} class.here={@has_robot}>
-    <div class="heading">
+    <button
+      class="plain heading"
+      aria-label="Edit state {line.name}"
+      on.click={forms.open(:state(some(line.state)))}
+    >
       <strong>{line.name}</strong>
       <span class="tags">
         if line.is_start { <small>"start"</small> }
@@ -75,7 +84,7 @@ view StateHeading(line: Line, piece: Piece?) {
         if not line.is_reached { <small>"never reached"</small> }
         if line.is_stranded { <small class="stranded">"no way back"</small> }
       </span>
-    </div>
+    </button>
     if piece is some(laid) { <Tape piece={laid}/> }
     if @has_robot {
       <span class="robot" role="img" aria-label="The robot is here"><Icon name={icons.bot}/></span>

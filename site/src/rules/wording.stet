@@ -1,7 +1,7 @@
 // Puts a chart's parts into words, using the names that it has now.
 import ./chart { Chart }
 import ./flags { Flags }
-import ./machine { Action, Branch, Pattern }
+import ./machine { Action, Branch, Pattern, StateId }
 import ./notation
 
 // Such as "in Lifting or Unloading, if loaded". It's empty for an event that can always happen.
@@ -87,4 +87,31 @@ pub fn flag_changes(chart: Chart, set: Flags, cleared: Flags) -> Text {
   }
 
   text
+}
+
+// What else would change if the state were deleted, or why it can't be.
+pub fn state_removal(it: Chart, id: StateId) -> Text {
+  if not it.can_remove_state(id) {
+    return "The start and idle states can't be deleted. To move either mark, tick it on another state."
+  }
+
+  cells =
+    it.machine.cells.count((spot, branches) => spot.state != id and chart.names_state(branches, id))
+  rules = it.machine.rules.count(rule => chart.is_only_about(rule.forbids, id))
+  events = it.machine.events.count(event => chart.is_only_about(event.happens, id))
+  var effects = List<Text>()
+  if cells > 0 {
+    effects.push("blank {cells.with_noun("cell that names", "cells that name")} it")
+  }
+
+  if rules > 0 { effects.push("remove {rules.with_noun("rule", "rules")}") }
+  if events > 0 {
+    effects.push("let {events.with_noun("event", "events")} happen in any state")
+  }
+
+  if effects.is_empty() {
+    "Deleting it would remove its row."
+  } else {
+    "Deleting it would also {effects.join(", and ")}."
+  }
 }

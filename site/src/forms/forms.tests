@@ -1,0 +1,92 @@
+import test_tabs { css, open_tab, role }
+import ../helpers { problems, sequences, shown_in }
+
+with test_tabs
+
+test "a renamed state is renamed everywhere, and every problem stays as it was" {
+  tab = open_tab("/")
+  before = sequences(tab)
+  for (from, to) in [("Charging", "Ładowanie"), ("To dock", "Do doku")] {
+    tab.click("Edit state {from}")
+    tab.type("Name", to)
+    tab.click("Save")
+    expect not tab.screen().contains(from) and tab.screen().contains(to)
+  }
+
+  expect shown_in(tab, "Arrived in Do doku") == "Ładowanie"
+  expect shown_in(tab, "Path clear in Waiting")
+    == "if low: Do doku; if loaded: To station; else To shelf"
+  expect tab.is_visible("only in Ładowanie") and problems(tab)[0] == "Ładowanie while loaded"
+  expect sequences(tab) == before
+}
+
+test "a name that's taken is refused, and nothing else in the form is saved" {
+  tab = open_tab("/")
+  tab.click("Edit state Halted")
+  tab.type("Name", "waiting")
+  tab.click("The robot starts here")
+  tab.click("Save")
+  expect tab.texts(css("dialog [role=alert]")) == ["There's already one called “Waiting”."]
+  tab.click("Cancel")
+  expect tab.is_disabled("Undo")
+}
+
+test "a new state is never reached, until the robot starts there" {
+  tab = open_tab("/")
+  tab.click("Add a state")
+  tab.type("Name", "Booting")
+  tab.press("enter")
+  expect tab.texts(css("th.unreached strong")) == ["Booting"] and problems(tab).size == 4
+  tab.click("Edit state Booting")
+  tab.click("The robot starts here")
+  tab.click("Save")
+  expect problems(tab)[0] == "No way back from Booting"
+    and sequences(tab)[0] == "It's so from the start."
+  expect problems(tab).size == 6 and tab.count(css("th.unreached")) == 9
+}
+
+test "the way back is to whichever state is idle" {
+  tab = open_tab("/")
+  tab.click("Edit state Halted")
+  tab.click("This is idle, which it must always be able to get back to")
+  tab.click("Save")
+  expect problems(tab)
+    == ["Charging while loaded", "Battery low in Lifting", "New order in Charging"]
+}
+
+test "deleting a state says what else it changes" {
+  tab = open_tab("/")
+  tab.click("Edit state Idle")
+  expect tab.is_disabled("Delete")
+  tab.click("Cancel")
+  tab.click("Edit state Charging")
+  expect tab.is_visible(
+    "Deleting it would also blank 1 cell that names it, and remove 1 rule, and let 1 event happen in any state."
+  )
+  tab.click("Delete")
+  expect shown_in(tab, "Arrived in To dock") == "unhandled"
+    and shown_in(tab, "Charged in Idle") == "unhandled"
+  tab.click("Undo")
+  expect problems(tab).size == 4
+}
+
+test "a new event is unhandled just where it can happen" {
+  tab = open_tab("/")
+  tab.click("Add an event")
+  tab.type("Name", "Bin dropped")
+  for state in ["To dock", "To shelf"] {
+    tab.type("It can only happen in", state)
+    tab.click(role(:option, state))
+  }
+
+  tab.click("Name")
+  tab.click("loaded: Set")
+  tab.click("low: Set")
+  tab.click("Save")
+  expect tab.is_visible("only in To shelf or To dock, if loaded and low")
+  expect problems(tab)[4..] == ["Bin dropped in To dock"]
+  tab.click("Replay Bin dropped in To dock")
+  tab.click("Edit event Bin dropped")
+  tab.click("Delete")
+  expect problems(tab).size == 4 and tab.count(css(".marker")) == 0
+}

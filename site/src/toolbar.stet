@@ -1,0 +1,49 @@
+// The line above the grid, which explains the selected cell and adds rows and columns.
+import icons { Icon }
+import ./cursor
+import ./document
+import ./forms/forms
+import ./replay
+import ./rules/machine { Branch }
+import ./rules/sheet { Tile }
+
+pub view Toolbar() {
+  live tile = cursor.place.map(at => document.lines[at.line].tiles[at.column])
+
+  <div class="toolbar">
+    if @tile is some(selected) { <Selection tile={selected}/> } else { <Legend/> }
+    <span class="adding">
+      <button class="small" aria-label="Add a state" on.click={forms.open(:state(none))}>
+        <Icon name={icons.plus}/>"State"
+      </button>
+      <button class="small" aria-label="Add an event" on.click={forms.open(:event(none))}>
+        <Icon name={icons.plus}/>"Event"
+      </button>
+    </span>
+  </div>
+}
+
+view Legend() {
+  <p class="legend">
+    <span>"Pick a cell, and type what the robot does."</span>
+    <span><i class="swatch gap"></i>"Blank, and can occur"</span>
+    <span><i class="swatch unneeded"></i>"Can't occur"</span>
+  </p>
+}
+
+view Selection(tile: Tile) {
+  <p class="selection"><strong>{tile.title}</strong> " is {tile.mark.label}."</p>
+  <button class="ghost small" on.click={cursor.begin(tile.spot, cursor.text_of(tile.spot))}>
+    <Icon name={icons.pencil}/>"Edit"
+  </button>
+  if tile.mark is :gap {
+    <button class="ghost small" on.click={cursor.set_cell(tile.spot, [Branch { action: :ignore }])}>
+      <Icon name={icons.bell_off}/>"Ignore the event"
+    </button>
+  }
+  if tile.mark is :gap | :partial {
+    <button class="ghost small" on.click={replay.show(:unhandled(tile.spot))}>
+      <Icon name={icons.play}/>"Show how"
+    </button>
+  }
+}
