@@ -19,7 +19,6 @@
 
 .app { display: grid; grid-template: auto minmax(0, 1fr) / minmax(0, 1fr) 330px; height: 100dvh }
 .app > main { display: grid; grid-template: auto minmax(0, 1fr) auto / minmax(0, 1fr) }
-.app > aside { padding: 12px; overflow: auto; background: var(--sidebar); border-left: 1px solid var(--border) }
 
 .top {
   grid-column: 1 / -1;

@@ -5,7 +5,7 @@ import ./document
 import ./forms/forms
 import ./grid { Grid }
 import ./player { Player }
-import ./problem_list { ProblemList }
+import ./side_panel { SidePanel }
 import ./toolbar { Toolbar }
 
 view Page() {
@@ -35,7 +35,7 @@ view Page() {
       <Grid/>
       <Player/>
     </main>
-    <aside aria-label="Problems"><ProblemList/></aside>
+    <SidePanel/>
     <forms.OpenForm/>
     <toasts.ToastList/>
   </div>

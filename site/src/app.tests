@@ -9,4 +9,5 @@ test "the example's cells are drawn, and its blanks are told apart" {
   expect tab.count(css(`td[data-mark="gap"]`)) == 2
   expect tab.count(css(`td[data-mark="unneeded"]`)) == 17
   expect tab.texts(css("th:has(.stranded) strong")) == ["Halted"]
+  expect tab.texts(css("th:has(.forbidden) strong")) == ["Charging"]
 }

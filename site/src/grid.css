@@ -36,7 +36,9 @@
 .heading strong { font-weight: 600 }
 .heading small { font-size: 11px; font-weight: 400; line-height: 1.25; color: var(--muted-foreground) }
 .unreached strong { color: var(--muted-foreground) }
+.tags small { white-space: nowrap }
 .tags { display: flex; flex-wrap: wrap; gap: 0 6px }
+.heading .forbidden { font-weight: 600; color: var(--destructive) }
 .heading .stranded { font-weight: 600; color: var(--stranded) }
 
 .tile {

@@ -82,6 +82,7 @@ view StateHeading(line: Line, piece: Piece?) {
         if line.is_start { <small>"start"</small> }
         if line.is_idle { <small>"idle"</small> }
         if not line.is_reached { <small>"never reached"</small> }
+        if line.breaks_rule { <small class="forbidden">"breaks a rule"</small> }
         if line.is_stranded { <small class="stranded">"no way back"</small> }
       </span>
     </button>

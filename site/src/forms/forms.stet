@@ -1,9 +1,12 @@
 // Which form is open. In each, no id means that it's for something new.
-import ../rules/machine { EventId, StateId }
+import ../rules/flags { FlagId }
+import ../rules/machine { EventId, RuleId, StateId }
 import ./event_form { EventForm }
+import ./flag_form { FlagForm }
+import ./rule_form { RuleForm }
 import ./state_form { StateForm }
 
-pub type Form = state(StateId?) | event(EventId?)
+pub type Form = state(StateId?) | event(EventId?) | flag(FlagId?) | rule(RuleId?)
 
 var current: Form? = none
 
@@ -15,6 +18,8 @@ pub view OpenForm() {
   match @current {
     some(:state(id)) => <StateForm id={id}/>
     some(:event(id)) => <EventForm id={id}/>
+    some(:flag(id)) => <FlagForm id={id}/>
+    some(:rule(id)) => <RuleForm id={id}/>
     none => {}
   }
 }

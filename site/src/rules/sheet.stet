@@ -26,6 +26,7 @@ pub data Line {
   is_idle: Bool,
   is_reached: Bool,
   is_stranded: Bool,
+  breaks_rule: Bool,
   tiles: List<Tile>,
 }
 
@@ -45,7 +46,10 @@ claim every can_occur: Bool {
 pub fn lines(chart: Chart, findings: Findings) -> List<Line> {
   machine = chart.machine
   faults = Set.of(findings.problems.map(problem => problem.fault))
-  reached_states = Set.of(findings.reached.keys().map(at => at.state))
+  situations = findings.reached.keys()
+  reached_states = Set.of(situations.map(at => at.state))
+  forbidden = situations.filter(at => machine.rules.any(rule => rule.forbids.matches(at)))
+  breaking = Set.of(forbidden.map(at => at.state))
   occurring = occurring_spots(machine, findings)
   chart.states.map(state => Line {
     state: state.id,
@@ -54,6 +58,7 @@ pub fn lines(chart: Chart, findings: Findings) -> List<Line> {
     is_idle: state.id == machine.idle,
     is_reached: reached_states.has(state.id),
     is_stranded: faults.has(:stranded(state.id)),
+    breaks_rule: breaking.has(state.id),
     tiles: machine.events.map(event => {
       spot = Spot { state: state.id, event: event.id }
       cell = machine.cell(spot)

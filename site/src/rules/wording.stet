@@ -1,8 +1,9 @@
 // Puts a chart's parts into words, using the names that it has now.
 import ./chart { Chart }
-import ./flags { Flags }
+import ./flags { FlagId, Flags }
 import ./machine { Action, Branch, Pattern, StateId }
 import ./notation
+import ./reach { Reached }
 
 // Such as "in Lifting or Unloading, if loaded". It's empty for an event that can always happen.
 pub fn when(chart: Chart, happens: Pattern) -> Text {
@@ -114,4 +115,11 @@ pub fn state_removal(it: Chart, id: StateId) -> Text {
   } else {
     "Deleting it would also {effects.join(", and ")}."
   }
+}
+
+// The states in which a robot can have the flag set.
+pub fn where_set(chart: Chart, reached: Reached, flag: FlagId) -> Text {
+  ids = Set.of(reached.keys().filter(at => flags.is_set(at.flags, flag)).map(at => at.state))
+  states = chart.states.filter(state => ids.has(state.id)).map(state => state.name)
+  if states.is_empty() { "It's never set." } else { "Can be set in {states.join(", ")}." }
 }

@@ -1,0 +1,52 @@
+import widgets/toasts
+import ../document
+import ../rules/machine { Pattern, RuleId }
+import ../rules/wording
+import ./forms
+import ./parts { FormDialog, PatternFields }
+
+pub view RuleForm(id: RuleId?) {
+  live saved = document.chart.machine.rules.first_where(rule => rule.id == id)
+  var forbids: Pattern = @saved?.forbids else Pattern {}
+  var reason: Text = @saved?.reason else ""
+  var has_tried = false
+  live is_empty = @forbids == Pattern {}
+  live problem: Text? = if @has_tried and @is_empty {
+    "Choose a state or a flag to forbid."
+  } else {
+    none
+  }
+
+  fn save() {
+    @has_tried = true
+    if not @is_empty { save_rule(id, @forbids, @reason) }
+  }
+
+  <FormDialog
+    title={if id is none { "New rule" } else { "Edit rule" }}
+    problem={@problem}
+    on.save={save()}
+  >
+    <PatternFields pattern={edit @forbids} states_label="The robot must never be in"/>
+    if not @is_empty {
+      <p class="alert">"Forbidden: {wording.combination(document.chart, @forbids)}"</p>
+    }
+    <label>"Why (optional)" <input autocomplete="off" value={edit @reason}/></label>
+    view removal() {
+      if id is some(known) {
+        <button type="button" class="ghost danger" on.click={remove(known)}>"Delete"</button>
+      }
+    }
+  </FormDialog>
+}
+
+fn save_rule(id: RuleId?, forbids: Pattern, reason: Str) {
+  document.change((edit chart) => chart.put_rule(id, forbids, reason))
+  forms.close()
+}
+
+fn remove(id: RuleId) {
+  toasts.show("Deleted the rule. Undo brings it back.")
+  forms.close()
+  document.change((edit chart) => chart.remove_rule(id))
+}

@@ -1,0 +1,70 @@
+import test_tabs { css, open_tab, role }
+import ./helpers { problems, sequences, shown_in }
+
+with test_tabs
+
+test "a new rule is checked at once, and can be changed and deleted" {
+  tab = open_tab("/")
+  tab.click("Rules")
+  expect tab.texts(css(".item .status")) == ["Broken in 7 events", "Never reached"]
+  tab.click("Add a rule")
+  tab.click("Save")
+  expect tab.is_visible("Choose a state or a flag to forbid.")
+  tab.click("loaded: Set")
+  tab.click("low: Set")
+  tab.click("Save")
+  expect tab.texts(css(".item .status"))[2] == "Broken in 4 events"
+  tab.click("Edit rule Any state while loaded and low")
+  tab.click("low: Not set")
+  tab.type("The robot must never be in", "Idle")
+  tab.click(role(:option, "Idle"))
+  tab.press_in("Why (optional)", "enter")
+  tab.click("Problems 5")
+  expect problems(tab)[1] == "Idle while loaded and not low"
+  expect sequences(tab)[1].ends_with("Path clear → Arrived → Charged")
+  tab.click("Rules")
+  tab.click("Edit rule Charging while loaded")
+  tab.click("Delete")
+  expect tab.texts(css(".item .status")) == ["Never reached", "Broken in 8 events"]
+}
+
+test "a flag can be renamed, but not deleted while it's tested" {
+  tab = open_tab("/")
+  tab.click("Flags")
+  expect tab.texts(css(".item small"))[1]
+    == "Can be set in To station, Unloading, Waiting, Halted, To dock, Charging."
+  tab.click("Edit flag loaded")
+  expect tab.is_disabled("Delete")
+  tab.type("Name", "carrying bin")
+  tab.click("Save")
+  expect shown_in(tab, "Lift done in Lifting") == "To station +carrying bin"
+  tab.click("Problems 4")
+  expect problems(tab)[0] == "Charging while carrying bin"
+}
+
+test "there's room for eight flags" {
+  tab = open_tab("/")
+  tab.click("Flags")
+  for number in 3..=8 {
+    tab.click("Add a flag")
+    tab.type("Name", "flag {number}")
+    tab.click("Save")
+  }
+
+  expect tab.is_disabled("Add a flag") and tab.texts(css(".item small"))[7] == "It's never set."
+  tab.click("Edit flag flag 3")
+  tab.click("Delete")
+  expect tab.is_enabled("Add a flag")
+}
+
+test "a row and a column can be dragged elsewhere, and keep their cells" {
+  tab = open_tab("/")
+  tab.resize(1366, 1100)
+  tab.click("Order")
+  tab.drag(css("aside li", text: "Idle"), css("aside li", text: "Lifting"))
+  tab.drag(css("aside li", text: "Lift done"), css("aside li", text: "New order"))
+  expect tab.texts(css("th[scope=row] strong"))[..3] == ["To shelf", "Lifting", "Idle"]
+  expect tab.texts(css("th[scope=col] strong"))[..3] == ["Lift done", "New order", "Arrived"]
+  expect tab.texts(css("tbody tr:nth-child(3) .tile"))[..3] == ["", "To shelf", "ignore"]
+  expect tab.texts(css("tbody tr:nth-child(3) > :nth-child(3) .marker")) == ["1"]
+}
