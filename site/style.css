@@ -5,6 +5,7 @@
 :root {
   --font-size: 14px;
   --radius: 8px;
+  --graphite: #171c24;
   --hazard: #ffc629;
   --gap-fill: light-dark(#fff2c4, #40330d);
   --hatching: repeating-linear-gradient(135deg, transparent 0 6px, var(--border) 6px 7px);
@@ -18,32 +19,7 @@
 [data-kind="unhandled"] { --tone: var(--warning); --tone-soft: var(--warning-soft) }
 
 .app { display: grid; grid-template: auto minmax(0, 1fr) / minmax(0, 1fr) 330px; height: 100dvh }
-.app > main { display: grid; grid-template: auto minmax(0, 1fr) auto / minmax(0, 1fr) }
-
-.top {
-  grid-column: 1 / -1;
-  display: flex;
-  align-items: center;
-  gap: 10px;
-  padding: 8px 14px;
-  color: var(--foreground);
-  background: #171c24;
-  border-bottom: 3px solid var(--hazard);
-}
-
-.top h1 { margin: 0; font-size: 1.1rem }
-
-.logo {
-  display: grid;
-  flex: none;
-  place-items: center;
-  width: 32px;
-  height: 32px;
-  font-size: 20px;
-  color: #171c24;
-  background: var(--hazard);
-  border-radius: 8px;
-}
+.app > main { display: flex; flex-direction: column; min-width: 0 }
 
 .editor-panel {
   width: min(27rem, 100vw - 10px);

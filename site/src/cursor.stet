@@ -16,6 +16,12 @@ pub live place: Cell? = place_of(@chosen)
 pub live selected: Spot? = if @place is none { none } else { @chosen }
 pub live is_editing = @draft is not none and @selected is not none
 
+task forget_for_another_chart {
+  restart on document.edition
+
+  (@chosen, @draft) = (none, none)
+}
+
 fn place_of(spot: Spot?) -> Cell? {
   Spot { state, event } = try spot
   Cell {

@@ -1,13 +1,27 @@
 // The chart that's open, its history, and all that's worked out from it.
+import json
+import storage
 import extra/undo
 import ./examples
 import ./rules/chart { Chart }
+import ./rules/chart_file { ChartFile, Unreadable }
 import ./rules/problems
 import ./rules/report
 import ./rules/sheet
 
-pub var chart = examples.picking_robot()
+live saved = storage.slot(
+  "table",
+  chart_file.of(examples.picking_robot()),
+  from_text: if_it_opens,
+  area: :unsent,
+  on.outside_change: follow_saved(),
+)
+
+pub var chart = opened(@saved.value)
 var history = undo.History<Chart>.new(max_steps: 200)
+
+// This goes up when another chart takes the place of this one, whose ids then mean other things.
+pub var edition = 0
 
 live machine = @chart.machine
 pub live findings = problems.examine(@machine)
@@ -15,12 +29,42 @@ pub live lines = sheet.lines(@chart, @findings)
 pub live entries = report.entries(@chart, @findings.problems)
 pub live can_undo = @history.can_undo()
 pub live can_redo = @history.can_redo()
+pub live is_saved_one_unreadable = @saved.is_unreadable
 
 // Makes a change as one step of Undo. If it fails, the chart stays as it was.
 pub fn change<E>(make_change: pure fn(edit Chart) fails E) fails E {
   @history.change(edit @chart, make_change)
+  save()
 }
 
-pub fn step_back() { @history.undo(edit @chart) }
+pub fn replace_with(other: Chart) {
+  change((edit it) => it = other)
+  @edition += 1
+}
 
-pub fn step_forward() { @history.redo(edit @chart) }
+pub fn step_back() {
+  if @history.undo(edit @chart) { save() }
+}
+
+pub fn step_forward() {
+  if @history.redo(edit @chart) { save() }
+}
+
+fn save() { @saved.set(chart_file.of(@chart)) }
+
+// Undo starts afresh, or it would erase what was done in the other tab.
+fn follow_saved() {
+  @chart = opened(@saved.value)
+  @history.clear()
+  @edition += 1
+}
+
+fn if_it_opens(text: Str) -> ChartFile? {
+  file = try json.try_decode<ChartFile>(text)
+  _ = file.open() catch Unreadable(_) { return none }
+  file
+}
+
+fn opened(file: ChartFile) -> Chart {
+  file.open() catch error { panic("the slot only has files that open: {error.why}") }
+}

@@ -1,4 +1,4 @@
-.sheet { height: 100%; border: 0; border-radius: 0 }
+.sheet { flex: 1; min-height: 0; border: 0; border-radius: 0 }
 .sheet :global(table) { border-collapse: separate; border-spacing: 0 }
 
 /* A cell's own height lets what's in it fill the row. */
@@ -104,7 +104,8 @@
   width: 24px;
   height: 24px;
   font-size: 16px;
-  color: #171c24;
+  color: var(--graphite);
   background: var(--hazard);
   border-radius: 7px;
 }
+.first-steps { flex: 3; margin: 16px }

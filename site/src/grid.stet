@@ -48,6 +48,15 @@ pub view Grid() {
       }
     }
   </data_table.Table>
+  if @events.is_empty() {
+    <div class="empty first-steps">
+      <h2>"What can happen to this robot?"</h2>
+      <p>
+        "Each event gets a column, such as “New order” or “Battery low”. Then type in each cell what the robot does."
+      </p>
+      <button class="primary" on.click={forms.open(:event(none))}>"Add the first event"</button>
+    </div>
+  }
   if cursor.selected is some(spot) and cursor.draft is some(text) {
     <CellEditor key={spot} spot={spot} text={text}/>
   }

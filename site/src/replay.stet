@@ -7,7 +7,7 @@ import ./rules/walk { Walk }
 
 const step_time = 900ms
 
-pub var fault: Fault? = document.entries.first()?.fault
+pub var fault: Fault? = none
 pub var is_playing = false
 
 // With none, it's at the end, however long the path becomes.
@@ -65,4 +65,10 @@ task advance {
   }
 
   @is_playing = false
+}
+
+task open_on_first_problem {
+  restart on document.edition
+
+  (@fault, @position, @is_playing) = (document.entries.first()?.fault, none, false)
 }

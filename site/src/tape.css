@@ -46,4 +46,4 @@
 }
 
 .marker[data-stage="ahead"] { color: var(--foreground); background: var(--ink) }
-.marker[data-stage="current"] { color: #171c24; background: var(--hazard); box-shadow: inset 0 0 0 1.5px #171c24 }
+.marker[data-stage="current"] { color: var(--graphite); background: var(--hazard); box-shadow: inset 0 0 0 1.5px var(--graphite) }

@@ -1,4 +1,5 @@
 // Which form is open. In each, no id means that it's for something new.
+import ../document
 import ../rules/flags { FlagId }
 import ../rules/machine { EventId, RuleId, StateId }
 import ./event_form { EventForm }
@@ -13,6 +14,12 @@ var current: Form? = none
 pub fn open(form: Form) { @current = form }
 
 pub fn close() { @current = none }
+
+task close_for_another_chart {
+  restart on document.edition
+
+  close()
+}
 
 pub view OpenForm() {
   match @current {

@@ -1,0 +1,103 @@
+import test_tabs { BrowserTab, css, open_tab, role }
+import ./helpers { fill, problems, shown_in, type_in }
+
+with test_tabs
+
+fn choose(tab: BrowserTab, item: Str) {
+  tab.click("Table")
+  tab.click(item)
+}
+
+fn open(tab: BrowserTab, text: Str) {
+  tab.add_file("robot.json", "application/json", text.bytes)
+  tab.type(css("input[type=file]"), "robot.json")
+}
+
+test "edits and an Undo are still there after a reload" {
+  tab = open_tab("/")
+  tab.type("Title of the table", "Alejka 7")
+  fill(tab, "New order in Charging", "ignore")
+  tab.press_in("Arrived in Idle", "delete")
+  tab.click("Undo")
+  tab.reload()
+  expect tab.value("Title of the table") == "Alejka 7" and problems(tab).size == 3
+}
+
+test "a table is built from nothing" {
+  tab = open_tab("/")
+  choose(tab, "Start an empty table")
+  tab.click("Add the first event")
+  tab.type("Name", "Go")
+  tab.press("enter")
+  expect problems(tab) == ["Go in Idle"]
+  type_in(tab, "Go in Idle", "Driving")
+  tab.click("Add it as a state")
+  tab.press("enter")
+  expect problems(tab) == ["No way back from Driving", "Go in Driving"]
+  fill(tab, "Go in Driving", "Idle")
+  expect tab.is_visible("No problems")
+}
+
+test "work is only replaced after asking, and a download opens again" {
+  tab = open_tab("/")
+  fill(tab, "New order in Charging", "stay +loaded")
+  choose(tab, "Download, to open again")
+  choose(tab, "Load the example")
+  tab.click("Cancel")
+  expect shown_in(tab, "New order in Charging") == "stay +loaded"
+  choose(tab, "Load the example")
+  tab.click("Replace")
+  expect shown_in(tab, "New order in Charging") == "unhandled"
+  expect tab.downloads()[0].name == "Picking robot, aisle 12.json"
+  open(tab, tab.downloads()[0].text())
+  expect shown_in(tab, "New order in Charging") == "stay +loaded"
+}
+
+test "a file that isn't a table changes nothing" {
+  tab = open_tab("/")
+  open(tab, "[1, 2]")
+  expect tab.has_text(css(".toast"), "robot.json wasn't opened.") and tab.is_disabled("Undo")
+}
+
+test "the exports say what the page does" {
+  tab = open_tab("/")
+  choose(tab, "Download the grid as CSV")
+  rows = tab.downloads()[0].text().lines().map(line => line.replace("\"", ""))
+  expect rows.size == 10 and rows[3] == "Lifting,ignore,ignore,To station +loaded,,,Halted,ignore"
+  choose(tab, "Copy the problems as text")
+  report = tab.copied() else ""
+  expect report.starts_with(
+    "Picking robot, aisle 12: 4 problems\n\nBroken rule: Charging while loaded\n"
+  )
+  expect report.ends_with(
+    "Unhandled: New order in Charging\n  The cell is blank.\n  Battery low → Arrived → New order\n"
+  )
+}
+
+test "two tabs share a table, and neither can undo or overwrite the other's work" {
+  (first, second) = (open_tab("/"), open_tab("/"))
+  fill(first, "New order in Charging", "ignore")
+  first.click("Edit event Charged")
+  second.click("Edit state Charging")
+  second.click("Delete")
+  expect first.count(role(:dialog)) == 0 and first.is_disabled("Undo")
+  type_in(first, "Arrived in To dock", "Halted")
+  second.click("Edit state To shelf")
+  second.click("Delete")
+  expect first.count(helpers.editor()) == 0 and problems(first) == problems(second)
+  expect first.count(css("tbody tr")) == 7
+}
+
+test "a saved table that can't be opened isn't mistaken for the example" {
+  tab = open_tab("/")
+  fill(tab, "New order in Charging", "Halted")
+  tab.store(
+    :unsent,
+    "table",
+    (tab.stored(:unsent, "table") else "").replace(`"start":"Idle"`, `"start":"Gone"`),
+  )
+  tab.reload()
+  expect tab.is_visible(
+    "The table that this browser had saved can't be read, so this is the example."
+  )
+}
