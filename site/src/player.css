@@ -41,5 +41,7 @@
 .event b { color: var(--primary-text) }
 .flags { display: flex; gap: 3px; min-height: 17px }
 .flags span { padding: 0 4px; font-size: 11.5px; line-height: 17px; color: var(--success); background: var(--success-soft); border-radius: 4px }
-.sentence { margin: 0; color: var(--muted-foreground) }
+.telling { margin: 0; color: var(--muted-foreground) }
+.telling strong { font-weight: 600; color: var(--tone) }
+.sending { display: flex; flex-wrap: wrap; align-items: center; gap: 4px 6px; max-height: 6rem; overflow-y: auto }
 .mended { color: var(--success); background: var(--success-soft) }

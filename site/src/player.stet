@@ -9,21 +9,52 @@ import ./rules/track
 import ./rules/walk { Walk }
 
 pub view Player() {
-  if replay.shown_walk is some(walk) and replay.entry is some(entry) {
-    <section class="player" aria-label="Replay" data-kind={entry.kind}>
+  if replay.shown_walk is some(walk) {
+    <section class="player" aria-label="Replay" data-kind={replay.entry?.kind}>
       <header>
-        <h2>
-          <span class="kind"><KindIcon kind={entry.kind}/>{entry.kind.label}</span> " "
-          {entry.title}
-        </h2>
+        if replay.entry is some(entry) {
+          <h2>
+            <span class="kind"><KindIcon kind={entry.kind}/>{entry.kind.label}</span> " "
+            {entry.title}
+          </h2>
+          <button class="ghost small" on.click={replay.drive_on([])}>
+            <Icon name={icons.gamepad_2}/>"Drive on from here"
+          </button>
+        } else {
+          <h2>"Test drive"</h2>
+          <button class="ghost small" on.click={replay.start_drive()}>
+            <Icon name={icons.rotate_ccw}/>"Start over"
+          </button>
+        }
         <Controls/>
         <CloseButton/>
       </header>
+      if replay.subject is :drive(_) { <EventButtons/> }
       <Timeline walk={walk}/>
     </section>
-  } else if replay.fault is not none {
+  } else if replay.subject is :problem(_) {
     <Mended/>
   }
+}
+
+view EventButtons() {
+  live machine = document.chart.machine
+
+  <div class="sending" role="group" aria-label="Send an event">
+    <span class="muted">
+      if @machine.events.is_empty() { "There are no events to send yet." } else { "Send" }
+    </span>
+    for known in @machine.events {
+      <button
+        class="small"
+        aria-label="Send {known.name}"
+        disabled={not (replay.situation is some(at) and @machine.can_happen(at, known.id))}
+        on.click={replay.drive_on([known.id])}
+      >
+        {known.name}
+      </button>
+    }
+  </div>
 }
 
 view Mended() {
@@ -82,8 +113,12 @@ view Timeline(walk: Walk) {
   <ol class="frames">
     for frame in story.frames(document.chart, walk) { <FrameButton frame={frame}/> }
   </ol>
-  <p class="sentence" role="status">
-    {story.sentence(document.chart, walk, min(replay.step, walk.steps()))}
+  <p class="telling" role="status">
+    <span class="sentence">{story.sentence(document.chart, walk, replay.step)}</span>
+    for i, warning in story.warnings(document.chart, document.findings, walk.after(replay.step))
+        key i {
+      " " <strong data-kind={warning.kind}>{warning.text}</strong>
+    }
   </p>
 }
 

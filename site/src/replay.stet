@@ -1,37 +1,60 @@
-// The problem that's being replayed, and how far it has got. A replay follows the table as it is
-// now, so an edit changes its path, or shows that the problem has gone.
+// The problem or test drive that's being replayed, and how far it has got. A replay follows the
+// table as it is now, so an edit changes its path, or shows that the problem has gone.
 import ./document
+import ./rules/machine { EventId }
 import ./rules/problems { Fault }
 import ./rules/track { Track }
 import ./rules/walk { Walk }
 
 const step_time = 900ms
 
-pub var fault: Fault? = none
+pub type Subject = nothing | problem(Fault) | drive(List<EventId>)
+
+pub var subject = Subject.nothing
 pub var is_playing = false
 
 // With none, it's at the end, however long the path becomes.
 var position: Size? = none
 
-pub live entry = document.entries.first_where(listed => listed.fault == @fault)
+pub live entry = document.entries.first_where(listed => @subject == :problem(listed.fault))
 
-pub live shown_walk: Walk? = document.findings.problems
-  .first_where(problem => problem.fault == @fault)
-  .map(problem => walk.along(document.chart.machine, problem.events))
+pub live shown_walk: Walk? =
+  events_of(@subject).map(events => walk.along(document.chart.machine, events))
 
 pub live steps: Size = @shown_walk?.steps() else 0
 pub live step: Size = min(@position else @steps, @steps)
 pub live situation = @shown_walk?.after(@step)
 pub live path: Track = @shown_walk.map(it => track.lay(document.chart, it, @step)) else Track()
 
-pub fn show(chosen: Fault) {
-  @fault = chosen
+fn events_of(shown: Subject) -> List<EventId>? {
+  match shown {
+    :nothing => none
+    :problem(fault) => document.findings.problems.first_where(it => it.fault == fault)?.events
+    :drive(events) => events
+  }
+}
+
+pub fn show(fault: Fault) {
+  @subject = :problem(fault)
   go_to(0)
   play()
 }
 
+pub fn start_drive() { drive([]) }
+
+// Goes on by hand from the step that's shown. An unhandled event led nowhere, so it's left out.
+pub fn drive_on(next: [EventId]) {
+  hops = (@shown_walk else return).hops
+  drive(hops[..min(@step, hops.size)].map(hop => hop.event) + next)
+}
+
+fn drive(events: List<EventId>) {
+  @subject = :drive(events)
+  go_to(events.size)
+}
+
 pub fn close() {
-  @fault = none
+  @subject = :nothing
   @is_playing = false
 }
 
@@ -50,14 +73,17 @@ pub fn pause() { @is_playing = false }
 fn move_to(target: Size) {
   @position = if target < @steps { target } else { none }
   Window.scroll_into_view("frame-{@step}")
-  if @shown_walk is some(it) and it.events().get(max(@step - 1, 0)) is some(event) {
-    Window.scroll_into_view("cell-{it.after(max(@step - 1, 0)).state}-{event}")
+
+  // At the start, it's the first step's cell that's brought into view.
+  taken = max(@step - 1, 0)
+  if @shown_walk is some(it) and it.events().get(taken) is some(event) {
+    Window.scroll_into_view("cell-{it.after(taken).state}-{event}")
   }
 }
 
 task advance {
   run while @is_playing
-  restart on @fault
+  restart on @subject
 
   while @step < @steps {
     await sleep(step_time)
@@ -70,5 +96,7 @@ task advance {
 task open_on_first_problem {
   restart on document.edition
 
-  (@fault, @position, @is_playing) = (document.entries.first()?.fault, none, false)
+  close()
+  @position = none
+  if document.entries.first() is some(first) { @subject = :problem(first.fault) }
 }

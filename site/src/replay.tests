@@ -1,4 +1,5 @@
 import test_tabs { BrowserTab, css, open_tab, wait }
+import ./helpers
 
 with test_tabs
 
@@ -92,4 +93,47 @@ test "choosing another problem in the middle of a replay starts that one afresh"
   expect robot_row(tab) == ["Halted"]
   expect drawn_track(tab, 7)
     == ["╶┐······", "·└┐·····", "··└┐····", "··┌┘····", "··└───┐·", "······│·", "╶─────┘·"]
+}
+
+fn send(tab: BrowserTab, events: [Str]) {
+  for event in events { tab.click("Send {event}") }
+}
+
+fn warnings(tab: BrowserTab) -> List<Text> { tab.texts(css(".telling strong")) }
+
+test "a test drive sends only events that can happen, and warns of what it runs into" {
+  tab = open_tab("/")
+  expect warnings(tab) == ["Forbidden: Charging while loaded."]
+  tab.click("Test drive")
+  expect tab.is_disabled("Send Lift done") and warnings(tab) == []
+  send(tab, ["Arrived"])
+  expect sentence(tab) == "Arrived is ignored in Idle."
+  send(tab, ["New order", "Arrived", "Obstacle"])
+  expect robot_row(tab) == ["Halted"] and warnings(tab) == []
+  tab.click("Step back")
+  send(tab, ["Lift done", "Arrived", "Obstacle"])
+  expect robot_row(tab) == ["Halted"] and warnings(tab) == ["There's no way back to Idle."]
+  expect tab.texts(css(".frame strong"))
+    == ["Idle", "Idle", "To shelf", "Lifting", "To station", "Unloading", "Halted"]
+}
+
+test "a test drive can't go past a blank cell until that's filled in" {
+  tab = open_tab("/")
+  tab.click("Test drive")
+  send(tab, ["Battery low", "Arrived", "New order", "New order"])
+  expect tab.texts(css(".frame strong")) == ["Idle", "To dock", "Charging", "unhandled"]
+  helpers.fill(tab, "New order in Charging", "To shelf -low")
+  expect sentence(tab) == "New order takes the robot from Charging to To shelf, and clears low."
+}
+
+test "a drive goes on from a step of a problem, and stops short if one of its events is deleted" {
+  tab = open_tab("/")
+  tab.click(css("#frame-4 button"))
+  tab.click("Drive on from here")
+  send(tab, ["Arrived", "Lift done"])
+  expect sentence(tab) == "Lift done takes the robot from Unloading to To dock, and clears loaded."
+  expect tab.texts(css("#cell-4-2 .marker")) == ["6"]
+  tab.click("Edit event Lift done")
+  tab.click("Delete")
+  expect tab.texts(css(".frame strong")) == ["Idle", "To shelf", "Lifting"]
 }

@@ -1,4 +1,4 @@
-// The line above the grid, which explains the selected cell and adds rows and columns.
+// The line above the grid, which explains the selected cell and has the grid's own buttons.
 import icons { Icon }
 import ./cursor
 import ./document
@@ -12,7 +12,10 @@ pub view Toolbar() {
 
   <div class="toolbar">
     if @tile is some(selected) { <Selection tile={selected}/> } else { <Legend/> }
-    <span class="adding">
+    <span class="actions">
+      <button class="ghost small" on.click={replay.start_drive()}>
+        <Icon name={icons.gamepad_2}/>"Test drive"
+      </button>
       <button class="small" aria-label="Add a state" on.click={forms.open(:state(none))}>
         <Icon name={icons.plus}/>"State"
       </button>

@@ -1,5 +1,8 @@
 // Tells a walk step by step, for the strip under the grid.
 import ./chart { Chart }
+import ./machine { Situation }
+import ./problems { Findings }
+import ./report
 import ./walk { Walk }
 import ./wording
 
@@ -39,4 +42,23 @@ pub fn sentence(chart: Chart, walk: Walk, step: Size) -> Text {
     wording.flag_changes(chart, hop.to.flags & ~hop.from.flags, hop.from.flags & ~hop.to.flags)
   if hop.from.state == hop.to.state { return "{event} leaves the robot in {state}{changes}." }
   "{event} takes the robot from {chart.state_name(hop.from.state)} to {state}{changes}."
+}
+
+pub data Warning { kind: report.Kind, text: Text }
+
+// What's wrong with being in a situation that a walk has reached.
+pub fn warnings(chart: Chart, findings: Findings, at: Situation) -> List<Warning> {
+  var found = chart.machine.rules.filter(rule => rule.forbids.matches(at)).map(rule => Warning {
+    kind: :forbidden,
+    text: "Forbidden: {wording.combination(chart, rule.forbids)}.",
+  })
+
+  if not findings.safe.has(at) {
+    found.push(Warning {
+      kind: :stranded,
+      text: "There's no way back to {chart.state_name(chart.machine.idle)}.",
+    })
+  }
+
+  found
 }
