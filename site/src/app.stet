@@ -2,6 +2,8 @@
 import widgets/dialog
 import widgets/toasts
 import widgets/tooltips
+import ./clipboard
+import ./cursor
 import ./document
 import ./forms/forms
 import ./grid { Grid }
@@ -10,8 +12,14 @@ import ./side_panel { SidePanel }
 import ./toolbar { Toolbar }
 import ./top_bar { TopBar }
 
+// While a form or a cell is being filled in, the table underneath has to stay as it is.
+live is_busy = forms.is_open or cursor.is_editing
+
 view Page() {
-  <div class="app">
+  <div
+    class="app"
+    on.paste={if not event.in_text_field and not @is_busy { clipboard.paste(event.text) }}
+  >
     <TopBar/>
     <main>
       if document.is_saved_one_unreadable {

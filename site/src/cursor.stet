@@ -1,5 +1,6 @@
 // Which cell is selected, and what's being typed in it.
 import extra/data_table/cells { Cell }
+import ./clipboard
 import ./document
 import ./rules/machine { Branch, Spot }
 import ./rules/notation
@@ -92,6 +93,8 @@ pub fn press(spot: Spot, key: KeyEvent) -> Bool {
     begin(spot, text_of(spot))
   } else if key.key is "Delete" | "Backspace" {
     set_cell(spot, [])
+  } else if key.key == "c" and not is_typing(key) {
+    clipboard.copy_cell(spot)
   } else if is_typing(key) {
     begin(spot, key.key)
   } else {

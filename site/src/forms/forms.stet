@@ -11,6 +11,8 @@ pub type Form = state(StateId?) | event(EventId?) | flag(FlagId?) | rule(RuleId?
 
 var current: Form? = none
 
+pub live is_open = @current is not none
+
 pub fn open(form: Form) { @current = form }
 
 pub fn close() { @current = none }

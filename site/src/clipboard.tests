@@ -1,0 +1,43 @@
+import test_tabs { css, open_tab }
+import ./helpers { shown_in }
+
+with test_tabs
+
+test "a block from a spreadsheet goes in as one step, and its empty cells are blank" {
+  tab = open_tab("/")
+  tab.click("Obstacle in To dock")
+  tab.paste("Obstacle in To dock", "halted\tstay +low\r\n\tIdle\r\n")
+  cells = [
+    "Obstacle in To dock",
+    "Path clear in To dock",
+    "Obstacle in Charging",
+    "Path clear in Charging",
+  ]
+  expect cells.map(cell => shown_in(tab, cell)) == ["Halted", "stay +low", "unhandled", "Idle"]
+  tab.click("Undo")
+  expect tab.is_disabled("Undo")
+}
+
+test "a paste that doesn't fit, or has one bad cell, changes nothing" {
+  tab = open_tab("/")
+  tab.click("Obstacle in To dock")
+  tab.paste("Obstacle in To dock", "Idle\tIdle\tIdle")
+  expect tab.has_text(css(".toasts"), "It runs past the edge of the table.")
+  tab.paste("Obstacle in To dock", "Idle\nIdel")
+  expect tab.has_text(css(".toasts"), "Obstacle in Charging: There's no state called “Idel”.")
+  expect tab.is_disabled("Undo")
+}
+
+test "a cell can be copied to another, even if it's blank" {
+  tab = open_tab("/")
+  for (from, expected) in [
+    ("Battery low in Idle", "To dock +low"),
+    ("Charged in Idle", "unhandled"),
+  ] {
+    tab.press_in(from, "ctrl+c")
+    tab.click("Arrived in Idle")
+    tab.paste("Arrived in Idle", tab.copied() else "")
+    expect shown_in(tab, "Arrived in Idle") == expected
+    tab.press("down")
+  }
+}
