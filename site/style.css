@@ -22,12 +22,16 @@
 .app > main { display: flex; flex-direction: column; min-width: 0 }
 
 .editor-panel {
-  width: min(27rem, 100vw - 10px);
-  max-width: none;
   padding: 12px;
   color: var(--foreground);
   background: var(--popover);
   border: 1px solid var(--input);
   border-radius: 12px;
   box-shadow: 0 12px 32px rgb(0 0 0 / 0.25);
+}
+
+/* On a narrow screen the panel goes under the grid, and the page scrolls. */
+@media (max-width: 900px) {
+  .app { grid-template: none / minmax(0, 1fr); height: auto }
+  .app > main { height: calc(100dvh - 100px); min-height: 420px }
 }

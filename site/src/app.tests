@@ -1,4 +1,5 @@
 import test_tabs { css, open_tab }
+import ./helpers { fill, shown_in }
 
 with test_tabs
 
@@ -10,4 +11,38 @@ test "the example's cells are drawn, and its blanks are told apart" {
   expect tab.count(css(`td[data-mark="unneeded"]`)) == 17
   expect tab.texts(css("th:has(.stranded) strong")) == ["Halted"]
   expect tab.texts(css("th:has(.forbidden) strong")) == ["Charging"]
+}
+
+test "the keys undo and redo, but not behind an open cell" {
+  tab = open_tab("/")
+  tab.press_in("Arrived in Idle", "delete")
+  tab.press("ctrl+z")
+  expect shown_in(tab, "Arrived in Idle") == "ignore"
+  tab.press("ctrl+shift+z")
+  tab.press("enter")
+  tab.press_in("Cancel", "ctrl+z")
+  expect shown_in(tab, "Arrived in Idle") == "unhandled"
+}
+
+test "each sample in the help can be typed in the example" {
+  tab = open_tab("/")
+  tab.press("f1")
+  samples = tab.texts(css("dialog code"))
+  tab.click("Close")
+  expect samples.size == 5
+  for sample in samples {
+    fill(tab, "Arrived in Idle", sample)
+    expect shown_in(tab, "Arrived in Idle") == sample
+  }
+}
+
+test "the page fits a phone, and a tapped problem comes into view" {
+  tab = open_tab("/")
+  tab.resize(390, 800)
+  expect not tab.overflows_horizontally(css("html"))
+  tab.click("Replay New order in Charging")
+  expect 0.0 <= tab.bounding_box("New order in Idle").y < 800.0
+  tab.double_click("Path clear in Waiting")
+  box = tab.bounding_box(css(".editor-panel"))
+  expect box.x >= 0.0 and box.x + box.width <= 390.0
 }

@@ -41,7 +41,6 @@ pub fn select(spot: Spot) {
   @chosen = spot
   @draft = none
   Window.focus(id_of(spot))
-  Window.scroll_into_view("cell-{spot.state}-{spot.event}")
 }
 
 pub fn begin(spot: Spot, text: Str) {
@@ -81,7 +80,9 @@ pub fn move(how: cells.Move) {
     Cell { line: states.size - 1, column: events.size - 1 },
     page_rows,
   )
-  select(Spot { state: states[to.line].id, event: events[to.column].id })
+  spot = Spot { state: states[to.line].id, event: events[to.column].id }
+  select(spot)
+  Window.scroll_into_view("cell-{spot.state}-{spot.event}")
 }
 
 // Does what a key does in a spreadsheet, and returns false if the key means nothing here.

@@ -1,4 +1,4 @@
-.sheet { flex: 1; min-height: 0; border: 0; border-radius: 0 }
+.sheet { flex: 1; width: 100%; min-height: 0; margin: 0; padding: 0; border: 0; border-radius: 0 }
 .sheet :global(table) { border-collapse: separate; border-spacing: 0 }
 
 /* A cell's own height lets what's in it fill the row. */
@@ -16,7 +16,7 @@
 .sheet th { color: var(--foreground); text-align: start; background: var(--muted) }
 .sheet th[scope="row"] { position: sticky; left: 0; z-index: 2 }
 .sheet th[scope="col"] { position: sticky; top: 0; z-index: 3 }
-.sheet th.corner { left: 0; z-index: 4; padding: 8px 12px; font-weight: 400; color: var(--muted-foreground) }
+.sheet th.corner { width: 120px; left: 0; z-index: 4; padding: 8px 12px; font-weight: 400; color: var(--muted-foreground) }
 
 .heading {
   display: grid;

@@ -1,7 +1,7 @@
 .player { display: grid; grid-template-columns: minmax(0, 1fr); gap: 6px; padding: 8px 12px 10px; background: var(--card); border-top: 1px solid var(--border) }
-.player header { display: flex; flex-wrap: wrap; align-items: center; gap: 4px 10px }
-.player h2 { display: flex; flex: 1; flex-wrap: wrap; align-items: center; gap: 2px 8px; margin: 0; font-size: 15px; overflow-wrap: anywhere }
-.controls { display: flex; align-items: center; gap: 2px }
+.player header { display: flex; flex-wrap: wrap; align-items: center; gap: 4px }
+.player h2 { display: flex; flex: 1 1 18rem; flex-wrap: wrap; align-items: center; gap: 2px 8px; margin: 0; font-size: 15px; overflow-wrap: anywhere }
+.controls { display: flex; margin-inline-start: auto; align-items: center; gap: 2px }
 .play { min-width: 80px }
 
 .kind {

@@ -18,7 +18,7 @@ pub view Player() {
             {entry.title}
           </h2>
           <button class="ghost small" on.click={replay.drive_on([])}>
-            <Icon name={icons.gamepad_2}/>"Drive on from here"
+            <Icon name={icons.gamepad_2}/>"Drive from here"
           </button>
         } else {
           <h2>"Test drive"</h2>

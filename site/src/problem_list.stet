@@ -10,10 +10,21 @@ pub view ProblemList() {
   <p class="explored muted">
     "Explored {@situations.with_noun("reachable combination", "reachable combinations")} of state and flags."
   </p>
-  if document.entries.is_empty() { <AllClear/> }
+  if document.entries.is_empty() {
+    if document.chart.machine.events.is_empty() {
+      <p>"There's nothing to check until the table has an event."</p>
+    } else {
+      <AllClear/>
+    }
+  }
   <ul class="problems">
     for entry in document.entries row_height 110 { <ProblemCard entry={entry}/> }
   </ul>
+  if document.entries.any(entry => entry.kind is :unhandled) {
+    <p class="explored muted">
+      "Nothing is explored past an unhandled event, so handling one may bring more to light."
+    </p>
+  }
 }
 
 view AllClear() {

@@ -129,7 +129,7 @@ test "a test drive can't go past a blank cell until that's filled in" {
 test "a drive goes on from a step of a problem, and stops short if one of its events is deleted" {
   tab = open_tab("/")
   tab.click(css("#frame-4 button"))
-  tab.click("Drive on from here")
+  tab.click("Drive from here")
   send(tab, ["Arrived", "Lift done"])
   expect sentence(tab) == "Lift done takes the robot from Unloading to To dock, and clears loaded."
   expect tab.texts(css("#cell-4-2 .marker")) == ["6"]

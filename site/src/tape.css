@@ -2,8 +2,8 @@
 .tape { --x: 11px; --y: 9px; position: absolute; inset: 0 -1px -1px 0; pointer-events: none }
 :global(th) > .tape { --x: calc(100% - 24px) }
 
-[data-stage="ahead"] { --ink: color-mix(in oklab, var(--ring) 22%, var(--background)) }
-[data-stage="done"] { --ink: color-mix(in oklab, var(--ring) 62%, var(--background)) }
+[data-stage="ahead"] { --ink: color-mix(in oklab, var(--ring) 26%, var(--background)) }
+[data-stage="done"] { --ink: color-mix(in oklab, var(--ring) 72%, var(--background)) }
 [data-stage="current"] { --ink: var(--primary-text); z-index: 1 }
 
 .arm { position: absolute; background: var(--ink); transition: background-color 0.3s }

@@ -11,7 +11,9 @@ pub view Toolbar() {
   live tile = cursor.place.map(at => document.lines[at.line].tiles[at.column])
 
   <div class="toolbar">
-    if @tile is some(selected) { <Selection tile={selected}/> } else { <Legend/> }
+    <div class="about">
+      if @tile is some(selected) { <Selection tile={selected}/> } else { <Legend/> }
+    </div>
     <span class="actions">
       <button class="ghost small" on.click={replay.start_drive()}>
         <Icon name={icons.gamepad_2}/>"Test drive"

@@ -6,6 +6,7 @@ import widgets/menus
 import widgets/toasts
 import ./document
 import ./examples
+import ./forms/forms
 import ./rules/chart { Chart }
 import ./rules/chart_file
 import ./rules/exports
@@ -53,6 +54,9 @@ pub view TopBar() {
       <Icon name={icons.folder_open}/><span class="wide-only">"Open"</span>
     </uploads.FileButton>
     <TableMenu/>
+    <button class="ghost icon" aria-label="Help" data-tip="Help" on.click={forms.open(:help)}>
+      <Icon name={icons.book_open}/>
+    </button>
   </header>
 }
 

@@ -1,5 +1,6 @@
 // Which form is open. In each, no id means that it's for something new.
 import ../document
+import ../help { Help }
 import ../rules/flags { FlagId }
 import ../rules/machine { EventId, RuleId, StateId }
 import ./event_form { EventForm }
@@ -7,7 +8,7 @@ import ./flag_form { FlagForm }
 import ./rule_form { RuleForm }
 import ./state_form { StateForm }
 
-pub type Form = state(StateId?) | event(EventId?) | flag(FlagId?) | rule(RuleId?)
+pub type Form = state(StateId?) | event(EventId?) | flag(FlagId?) | rule(RuleId?) | help
 
 var current: Form? = none
 
@@ -29,6 +30,7 @@ pub view OpenForm() {
     some(:event(id)) => <EventForm id={id}/>
     some(:flag(id)) => <FlagForm id={id}/>
     some(:rule(id)) => <RuleForm id={id}/>
+    some(:help) => <Help/>
     none => {}
   }
 }

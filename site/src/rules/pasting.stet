@@ -10,10 +10,8 @@ pub fn pasted(chart: Chart, top: Size, left: Size, rows: [List<Text>]) -> Chart 
   var changed = copy chart
   for down, row in rows {
     for across, text in row {
-      (some(state), some(event)) = (
-        chart.states.get(top + down),
-        chart.machine.events.get(left + across),
-      ) else fail Refused { why: "It runs past the edge of the table." }
+      state = chart.states.get(top + down) else fail too_large()
+      event = chart.machine.events.get(left + across) else fail too_large()
       branches = notation.read(chart, text) catch error {
         fail Refused { why: "{event.name} in {state.name}: {error.explain()}" }
       }
@@ -24,3 +22,5 @@ pub fn pasted(chart: Chart, top: Size, left: Size, rows: [List<Text>]) -> Chart 
 
   changed
 }
+
+fn too_large() -> Refused { Refused { why: "It runs past the edge of the table." } }
