@@ -13,9 +13,12 @@ pub view EventForm(id: EventId?) {
     Pattern {}
   }
 
+  var search = ""
   var problem: Text? = none
 
   fn save() {
+    @problem = parts.unpicked(@search)
+    if @problem is not none { return }
     save_event(id, @name, @happens) catch NameError(error) { @problem = error.explain() }
   }
 
@@ -28,7 +31,11 @@ pub view EventForm(id: EventId?) {
       name={edit @name}
       hint="Something that the robot is told or senses, such as “Bin dropped”."
     />
-    <PatternFields pattern={edit @happens} states_label="It can only happen in"/>
+    <PatternFields
+      pattern={edit @happens}
+      search={edit @search}
+      states_label="It can only happen in"
+    />
     <p class="muted">
       "Limit an event only if it physically can't come elsewhere. The check takes your word for that, and doesn't try it there."
     </p>

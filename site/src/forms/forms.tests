@@ -90,3 +90,22 @@ test "a new event is unhandled just where it can happen" {
   tab.click("Delete")
   expect problems(tab).size == 4 and tab.count(css(".marker")) == 0
 }
+
+test "a state that's typed but not picked doesn't turn into any state" {
+  tab = open_tab("/")
+  tab.click("Edit event Obstacle")
+  tab.type("It can only happen in", "Hlated")
+  tab.press_in("Name", "enter")
+  expect tab.is_visible("Pick “Hlated” from the list of states, or erase it.")
+  tab.click("Cancel")
+  tab.click("Rules")
+  tab.click("Add a rule")
+  tab.click("loaded: Set")
+  tab.type("The robot must never be in", "Halted")
+  tab.click("Save")
+  expect tab.is_visible("Pick “Halted” from the list of states, or erase it.")
+  tab.type("The robot must never be in", "Hal")
+  tab.click(role(:option, "Halted"))
+  tab.click("Save")
+  expect tab.texts(css(".item strong"))[2] == "Halted while loaded"
+}

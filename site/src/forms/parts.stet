@@ -34,8 +34,17 @@ fn option_for(id: StateId) -> Option {
   Option { value: "{id}", label: document.chart.state_name(id) }
 }
 
-pub view PatternFields(edit pattern: Pattern, states_label: Str) {
-  var search = ""
+// A state that's typed but not picked mustn't be dropped unseen, which would mean "any state".
+pub fn unpicked(search: Str) -> Text? {
+  if search.is_blank() {
+    none
+  } else {
+    "Pick “{search.trim()}” from the list of states, or erase it."
+  }
+}
+
+// `search` is what has been typed in the field for states.
+pub view PatternFields(edit pattern: Pattern, edit search: Text, states_label: Str) {
   live offered = document.chart.states
     .filter(state => text_search.contains(state.name, @search))
     .map(state => option_for(state.id))

@@ -9,25 +9,30 @@ pub view RuleForm(id: RuleId?) {
   live saved = document.chart.machine.rules.first_where(rule => rule.id == id)
   var forbids: Pattern = @saved?.forbids else Pattern {}
   var reason: Text = @saved?.reason else ""
+  var search = ""
   var has_tried = false
   live is_empty = @forbids == Pattern {}
-  live problem: Text? = if @has_tried and @is_empty {
+  live mistake: Text? = if @is_empty and @search.is_blank() {
     "Choose a state or a flag to forbid."
   } else {
-    none
+    parts.unpicked(@search)
   }
 
   fn save() {
     @has_tried = true
-    if not @is_empty { save_rule(id, @forbids, @reason) }
+    if @mistake is none { save_rule(id, @forbids, @reason) }
   }
 
   <FormDialog
     title={if id is none { "New rule" } else { "Edit rule" }}
-    problem={@problem}
+    problem={if @has_tried { @mistake } else { none }}
     on.save={save()}
   >
-    <PatternFields pattern={edit @forbids} states_label="The robot must never be in"/>
+    <PatternFields
+      pattern={edit @forbids}
+      search={edit @search}
+      states_label="The robot must never be in"
+    />
     if not @is_empty {
       <p class="alert">"Forbidden: {wording.combination(document.chart, @forbids)}"</p>
     }
