@@ -46,3 +46,9 @@ test "the page fits a phone, and a tapped problem comes into view" {
   box = tab.bounding_box(css(".editor-panel"))
   expect box.x >= 0.0 and box.x + box.width <= 390.0
 }
+
+test "no run of random steps makes the page panic" {
+  set_time_limit(180s)
+  tab = open_tab("/")
+  tab.run_random_steps(150)
+}
