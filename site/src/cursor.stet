@@ -2,6 +2,7 @@
 import extra/data_table/cells { Cell }
 import ./clipboard
 import ./document
+import ./replay
 import ./rules/machine { Branch, Spot }
 import ./rules/notation
 
@@ -46,6 +47,9 @@ pub fn select(spot: Spot) {
 pub fn begin(spot: Spot, text: Str) {
   @chosen = spot
   @draft = text
+
+  // A replay that went on playing could scroll the cell away.
+  replay.pause()
 }
 
 // The first click selects a cell, and the next one opens it, so a double click or tap does both.

@@ -63,6 +63,7 @@
 .tile[aria-current="true"], .tile:focus-visible { outline: 2px solid var(--foreground); outline-offset: -2px }
 
 .branch { width: max-content; max-width: 220px }
+.branch.taken { margin: 0 -4px; padding: 0 4px; background: var(--card); border-radius: 4px; box-shadow: 0 0 0 1px var(--ring) }
 .branch i { font-style: normal; color: var(--muted-foreground) }
 .branch b { font-weight: 600; white-space: nowrap }
 .branch .ignore { font-weight: 400; color: var(--muted-foreground) }

@@ -116,7 +116,9 @@ view Cell(tile: Tile, piece: Piece?, is_first: Bool) {
       on.click={cursor.click(tile.spot)}
       on.keydown={if cursor.press(tile.spot, event) { event.prevent_default() }}
     >
-      for i, phrase in tile.phrases key i { <Branch phrase={phrase}/> }
+      for i, phrase in tile.phrases key i {
+        <Branch phrase={phrase} is_taken={piece?.taken.has(Size(i)) else false}/>
+      }
       if tile.mark is :gap | :partial {
         <span class="gap">
           <Icon name={icons.circle_help}/>
@@ -128,8 +130,9 @@ view Cell(tile: Tile, piece: Piece?, is_first: Bool) {
   </td>
 }
 
-view Branch(phrase: Phrase) {
-  <span class="branch">
+// Where a cell has a choice, a replay marks the branch that it took.
+view Branch(phrase: Phrase, is_taken: Bool) {
+  <span class="branch" class.taken={is_taken and not phrase.guard.is_empty()}>
     if not phrase.guard.is_empty() { <i>{phrase.guard}</i> " " }
     <b class.ignore={phrase.is_ignore}>{phrase.target}</b>
     for change in phrase.changes key change.flag {

@@ -137,3 +137,22 @@ test "a drive goes on from a step of a problem, and stops short if one of its ev
   tab.click("Delete")
   expect tab.texts(css(".frame strong")) == ["Idle", "To shelf", "Lifting"]
 }
+
+test "the branch that a step takes is marked once it has been played" {
+  tab = open_tab("/")
+  expect tab.texts(css(".taken")) == ["if low: To dock"]
+  tab.click(css("#frame-5 button"))
+  expect tab.texts(css(".taken")) == []
+  tab.click("Test drive")
+  send(tab, ["New order", "Obstacle", "Path clear"])
+  expect tab.texts(css(".taken")) == ["else To shelf"]
+}
+
+test "opening a cell pauses a replay" {
+  tab = open_tab("/")
+  tab.click("Play")
+  wait(1s)
+  helpers.type_in(tab, "Arrived in Idle", "stay")
+  wait(5s)
+  expect robot_row(tab) == ["To shelf"]
+}

@@ -3,6 +3,7 @@
 /* This keeps to one line, or the grid would shift between the two clicks that open a cell. */
 .about { display: flex; flex: 1 1 20rem; align-items: center; min-width: 0; height: 30px; overflow: auto hidden; white-space: nowrap; scrollbar-width: none }
 .about > * { flex: none }
+.about > .selection { flex: 0 1 auto; min-width: 7rem; overflow: hidden; text-overflow: ellipsis }
 .actions { display: flex; gap: 6px; margin-inline-start: auto }
 .legend { display: flex; gap: 18px; color: var(--muted-foreground) }
 .legend span { display: flex; align-items: center; gap: 6px }

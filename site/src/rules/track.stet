@@ -1,7 +1,7 @@
 // Lays a walk over the grid, like tape on a warehouse floor. It runs along a state's row to the
 // event that comes next, and then up or down that column to the state that the cell names.
 import ./chart { Chart }
-import ./machine { EventId, StateId }
+import ./machine { EventId, Situation, Spot, StateId }
 import ./walk { Walk }
 
 // Column 0 has the states' names.
@@ -15,8 +15,9 @@ pub type Stage = ahead | done | current
 // Track from a square's corner to one of its sides. A tip is where a step's arrow ends.
 pub data Arm { key side: Side, stage: Stage, is_tip: Bool = false }
 
-// `steps` has the number of each step that uses the square's cell, from 1.
-pub data Piece { arms: List<Arm> = [], steps: List<Int> = [] }
+// `steps` has the number of each step that uses the square's cell, from 1. `taken` has the
+// position of each of the cell's branches that a step has taken so far.
+pub data Piece { arms: List<Arm> = [], steps: List<Int> = [], taken: List<Size> = [] }
 
 pub type Track = Map<Square, Piece>
 
@@ -32,7 +33,12 @@ pub fn lay(chart: Chart, walk: Walk, shown: Size) -> Track {
     step = index + 1
     cell = Square { row: at.row, column: column_of(chart, event) }
     join(edit track, at, cell, stage_of(step, shown), has_tip: false)
-    track.get_or_insert(cell, Piece {}).steps.push(step)
+    edit piece = track.get_or_insert(cell, Piece {})
+    piece.steps.push(step)
+    if step <= shown and branch_taken(chart, walk.after(index), event) is some(branch) {
+      piece.taken.push(branch)
+    }
+
     at = Square { ..cell, row: row_of(chart, walk.after(step).state) }
     join(edit track, cell, at, stage_of(step, shown), has_tip: true)
   }
@@ -43,6 +49,11 @@ pub fn lay(chart: Chart, walk: Walk, shown: Size) -> Track {
   }
 
   track
+}
+
+fn branch_taken(chart: Chart, at: Situation, event: EventId) -> Size? {
+  cell = chart.machine.cell(Spot { state: at.state, event })
+  cell.find_where(branch => branch.test.are_met_by(at.flags))
 }
 
 fn row_of(chart: Chart, id: StateId) -> Int {
