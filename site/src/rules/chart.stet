@@ -109,6 +109,11 @@ pub fn Chart.add_state(edit self, typed: Str) -> ignorable StateId fails NameErr
 pub fn Chart.rename_state(edit self, id: StateId, typed: Str) fails NameError {
   claim identical(@machine, old @machine) and @flags == old @flags
   claim @states.size == old @states.size
+  claim if fails {
+    names.check(:state, names.tidy(typed)) is not none
+      or any other in @states { other.id != id and are_same(other.name, names.tidy(typed)) }
+  }
+
   claim every i, was in old @states {
     @states[i]
       == if succeeds and was.id == id { State { id, name: names.tidy(typed) } } else { was }

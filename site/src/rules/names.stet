@@ -35,9 +35,9 @@ pub fn is_valid(kind: Kind, name: Str) -> Bool { tidy(name) == name and check(ki
 // Returns the name to keep for what was typed, unless it won't do or one of `others` has it.
 pub fn accept(kind: Kind, typed: Str, others: [Text]) -> Text fails NameError {
   claim if succeeds { result == tidy(typed) }
-  claim if succeeds {
-    every other in others { not are_same(other, result) }
-  }
+  claim succeeds
+    == (check(kind, tidy(typed)) is none
+      and every other in others { not are_same(other, tidy(typed)) })
 
   name = tidy(typed)
   if check(kind, name) is some(error) { fail error }

@@ -155,3 +155,20 @@ fn sightings_at(machine: Machine, at: Situation, is_safe: Bool) -> List<(Fault, 
 
   sightings
 }
+
+// The harm that matters most: a robot meets a blank cell, and nobody has been told.
+pub proof fn no_blank_is_overlooked(
+  machine: Machine,
+  events: List<EventId>,
+  at: Situation,
+  spot: Spot,
+) {
+  require events.last() == spot.event and at.state == spot.state
+  require runs.leads_to(machine, events[..events.size - 1], at)
+  require machine.can_happen(at, spot.event) and machine.cell(spot).is_empty()
+  claim if examine(machine) returns findings {
+    any problem in findings.problems { problem.fault == :unhandled(spot) }
+  }
+
+  prove reproduces(machine, :unhandled(spot), events)
+}
