@@ -140,9 +140,7 @@ fn sightings_at(machine: Machine, at: Situation, is_safe: Bool) -> List<(Fault, 
   }
 
   if not is_safe { sightings.push((:stranded(at.state), at)) }
-  spec before = sightings
   for done, event in machine.events {
-    invariant every sighting in before { sightings.has(sighting) }
     invariant every earlier in machine.events[..done] {
       if machine.outcome(at, earlier.id) is :unhandled {
         sightings.has((:unhandled(Spot { state: at.state, event: earlier.id }), at))

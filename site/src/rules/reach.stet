@@ -83,11 +83,6 @@ fn spread(
     invariant is_traced(machine, reached)
     invariant every at, arrival in old reached { reached.get(at) == arrival }
     invariant every i in 0..done { is_within(reached, hops[i].to, steps + 1) }
-    invariant every at in beyond {
-      reached.get(at) is some(arrival) and arrival.steps == steps + 1
-    }
-
-    invariant every at, _ in reached { (old reached).has(at) or beyond.has(at) }
 
     if reached.has(hop.to) { continue }
     reached[hop.to] = Arrival { steps: steps + 1, by: hop }

@@ -92,8 +92,6 @@ fn hops_into(machine: Machine, reached: Reached) -> Incoming {
 proof fn returns_by(machine: Machine, from: Situation, events: [EventId]) {
   require ends_idle(machine, from, events)
   claim can_return(machine, from)
-
-  prove ends_idle(machine, from, Sequence { events }.events)
 }
 
 proof fn returns_after(machine: Machine, hop: Hop) {
@@ -104,6 +102,8 @@ proof fn returns_after(machine: Machine, hop: Hop) {
     if ends_idle(machine, hop.to, way.events) { can_return(machine, hop.from) }
   } by {
     runs.hop_then_run(machine, hop, way.events)
+
+    // The way back from before the hop is that hop, and then the way back from after it.
     returns_by(machine, hop.from, [hop.event] + way.events)
   }
 }
