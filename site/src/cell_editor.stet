@@ -125,11 +125,11 @@ view AddMissingName(text: Str) {
 }
 
 fn add_state(name: Str) {
-  document.change((edit it) => { it.add_state(name) })
+  document.change((edit chart) => { chart.add_state(name) })
   resume_typing()
 }
 
 fn add_flag(name: Str) {
-  document.change((edit it) => { it.add_flag(name) })
+  document.change((edit chart) => { chart.add_flag(name) })
   resume_typing()
 }

@@ -73,7 +73,7 @@ pub fn keep() -> ignorable Bool {
 }
 
 pub fn set_cell(spot: Spot, branches: [Branch]) {
-  document.change((edit it) => it.set_cell(spot, branches))
+  document.change((edit chart) => chart.set_cell(spot, branches))
   select(spot)
 }
 

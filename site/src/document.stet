@@ -38,7 +38,7 @@ pub fn change<E>(make_change: pure fn(edit Chart) fails E) fails E {
 }
 
 pub fn replace_with(other: Chart) {
-  change((edit it) => it = other)
+  change((edit current) => current = other)
   @edition += 1
 }
 

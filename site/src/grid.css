@@ -16,7 +16,15 @@
 .sheet th { color: var(--foreground); text-align: start; background: var(--muted) }
 .sheet th[scope="row"] { position: sticky; left: 0; z-index: 2 }
 .sheet th[scope="col"] { position: sticky; top: 0; z-index: 3 }
-.sheet th.corner { width: 120px; left: 0; z-index: 4; padding: 8px 12px; font-weight: 400; color: var(--muted-foreground) }
+
+.sheet th.corner {
+  width: 120px;
+  left: 0;
+  z-index: 4;
+  padding: 8px 12px;
+  font-weight: 400;
+  color: var(--muted-foreground);
+}
 
 .heading {
   display: grid;
@@ -34,7 +42,14 @@
 .heading:hover { background: var(--accent) }
 .heading:focus-visible { outline-offset: -2px }
 .heading strong { font-weight: 600 }
-.heading small { font-size: 11px; font-weight: 400; line-height: 1.25; color: var(--muted-foreground) }
+
+.heading small {
+  font-size: 11px;
+  font-weight: 400;
+  line-height: 1.25;
+  color: var(--muted-foreground);
+}
+
 .unreached strong { color: var(--muted-foreground) }
 .tags small { white-space: nowrap }
 .tags { display: flex; flex-wrap: wrap; gap: 0 6px }
@@ -60,10 +75,22 @@
 }
 
 .tile:hover { background: color-mix(in oklab, var(--ring) 8%, transparent) }
-.tile[aria-current="true"], .tile:focus-visible { outline: 2px solid var(--foreground); outline-offset: -2px }
+
+.tile[aria-current="true"], .tile:focus-visible {
+  outline: 2px solid var(--foreground);
+  outline-offset: -2px;
+}
 
 .branch { width: max-content; max-width: 220px }
-.branch.taken { margin: 0 -4px; padding: 0 4px; background: var(--card); border-radius: 4px; box-shadow: 0 0 0 1px var(--ring) }
+
+.branch.taken {
+  margin: 0 -4px;
+  padding: 0 4px;
+  background: var(--card);
+  border-radius: 4px;
+  box-shadow: 0 0 0 1px var(--ring);
+}
+
 .branch i { font-style: normal; color: var(--muted-foreground) }
 .branch b { font-weight: 600; white-space: nowrap }
 .branch .ignore { font-weight: 400; color: var(--muted-foreground) }
@@ -94,7 +121,10 @@
 
 /* Scrolling to a cell has to clear the headings, which stay in view. */
 .sheet td { scroll-margin: 80px 0 0 140px }
-.sheet td[data-mark="handled"]:has(:global(.marker:not([data-stage="ahead"]))) { background: var(--selected) }
+
+.sheet td[data-mark="handled"]:has(:global(.marker:not([data-stage="ahead"]))) {
+  background: var(--selected);
+}
 
 .robot {
   position: absolute;

@@ -1,6 +1,25 @@
-.player { display: grid; grid-template-columns: minmax(0, 1fr); gap: 6px; padding: 8px 12px 10px; background: var(--card); border-top: 1px solid var(--border) }
+.player {
+  display: grid;
+  grid-template-columns: minmax(0, 1fr);
+  gap: 6px;
+  padding: 8px 12px 10px;
+  background: var(--card);
+  border-top: 1px solid var(--border);
+}
+
 .player header { display: flex; flex-wrap: wrap; align-items: center; gap: 4px }
-.player h2 { display: flex; flex: 1 1 18rem; flex-wrap: wrap; align-items: center; gap: 2px 8px; margin: 0; font-size: 15px; overflow-wrap: anywhere }
+
+.player h2 {
+  display: flex;
+  flex: 1 1 18rem;
+  flex-wrap: wrap;
+  align-items: center;
+  gap: 2px 8px;
+  margin: 0;
+  font-size: 15px;
+  overflow-wrap: anywhere;
+}
+
 .controls { display: flex; margin-inline-start: auto; align-items: center; gap: 2px }
 .play { min-width: 80px }
 
@@ -36,12 +55,35 @@
 [data-stage="ahead"] .frame { color: var(--muted-foreground); border-style: dashed }
 .frame[aria-current="true"] { border-color: var(--ring); box-shadow: 0 0 0 1px var(--ring) }
 .player[data-kind] li:last-child .frame { color: var(--tone); background: var(--tone-soft) }
-.player[data-kind] li:last-child .frame[aria-current="true"] { border-color: var(--tone); box-shadow: 0 0 0 1px var(--tone) }
+
+.player[data-kind] li:last-child .frame[aria-current="true"] {
+  border-color: var(--tone);
+  box-shadow: 0 0 0 1px var(--tone);
+}
+
 .event { font-size: 12px; color: var(--muted-foreground) }
 .event b { color: var(--primary-text) }
 .flags { display: flex; gap: 3px; min-height: 17px }
-.flags span { padding: 0 4px; font-size: 11.5px; line-height: 17px; color: var(--success); background: var(--success-soft); border-radius: 4px }
+
+.flags span {
+  padding: 0 4px;
+  font-size: 11.5px;
+  line-height: 17px;
+  color: var(--success);
+  background: var(--success-soft);
+  border-radius: 4px;
+}
+
 .telling { margin: 0; color: var(--muted-foreground) }
 .telling strong { font-weight: 600; color: var(--tone) }
-.sending { display: flex; flex-wrap: wrap; align-items: center; gap: 4px 6px; max-height: 6rem; overflow-y: auto }
+
+.sending {
+  display: flex;
+  flex-wrap: wrap;
+  align-items: center;
+  gap: 4px 6px;
+  max-height: 6rem;
+  overflow-y: auto;
+}
+
 .mended { color: var(--success); background: var(--success-soft) }

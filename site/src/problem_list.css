@@ -18,7 +18,15 @@
 .problem:hover { border-color: var(--tone) }
 .problem[aria-current="true"] { border-color: var(--tone); box-shadow: 0 0 0 1px var(--tone) }
 
-.kind { display: flex; align-items: center; gap: 5px; font-size: 12px; font-weight: 600; color: var(--tone) }
+.kind {
+  display: flex;
+  align-items: center;
+  gap: 5px;
+  font-size: 12px;
+  font-weight: 600;
+  color: var(--tone);
+}
+
 .length { margin-inline-start: auto; font-weight: 400; color: var(--muted-foreground) }
 .detail { font-size: 13px; color: var(--muted-foreground) }
 .sequence { margin-top: 3px; font-size: 12px }

@@ -8,7 +8,16 @@
 .panel :global([role="tablist"]) { margin: 0; padding: 4px 12px 0 }
 .contents { margin: 0; padding: 12px; overflow: auto }
 
-.count { min-width: 20px; padding: 0 6px; font-size: 12px; line-height: 20px; color: var(--graphite); background: var(--hazard); border-radius: 10px }
+.count {
+  min-width: 20px;
+  padding: 0 6px;
+  font-size: 12px;
+  line-height: 20px;
+  color: var(--graphite);
+  background: var(--hazard);
+  border-radius: 10px;
+}
+
 .count.clear { color: var(--success); background: var(--success-soft) }
 
 .intro { margin: 0 0 10px; font-size: 13px; color: var(--muted-foreground) }

@@ -15,9 +15,30 @@
 .arm[data-side="down"] { top: calc(var(--y) - 2px); bottom: 0 }
 
 .tip::after { position: absolute; content: ""; background: inherit }
-.tip[data-side="up"]::after { left: -5px; bottom: 3px; width: 14px; height: 9px; clip-path: polygon(0 0, 100% 0, 50% 100%) }
-.tip[data-side="down"]::after { left: -5px; top: 9px; width: 14px; height: 9px; clip-path: polygon(50% 0, 100% 100%, 0 100%) }
-.tip[data-side="right"]::after { left: -5px; top: -5px; width: 9px; height: 14px; clip-path: polygon(0 50%, 100% 0, 100% 100%) }
+
+.tip[data-side="up"]::after {
+  left: -5px;
+  bottom: 3px;
+  width: 14px;
+  height: 9px;
+  clip-path: polygon(0 0, 100% 0, 50% 100%);
+}
+
+.tip[data-side="down"]::after {
+  left: -5px;
+  top: 9px;
+  width: 14px;
+  height: 9px;
+  clip-path: polygon(50% 0, 100% 100%, 0 100%);
+}
+
+.tip[data-side="right"]::after {
+  left: -5px;
+  top: -5px;
+  width: 9px;
+  height: 14px;
+  clip-path: polygon(0 50%, 100% 0, 100% 100%);
+}
 
 /* A cell that's used many times shows its latest steps. */
 .markers {
@@ -46,4 +67,9 @@
 }
 
 .marker[data-stage="ahead"] { color: var(--foreground); background: var(--ink) }
-.marker[data-stage="current"] { color: var(--graphite); background: var(--hazard); box-shadow: inset 0 0 0 1.5px var(--graphite) }
+
+.marker[data-stage="current"] {
+  color: var(--graphite);
+  background: var(--hazard);
+  box-shadow: inset 0 0 0 1.5px var(--graphite);
+}

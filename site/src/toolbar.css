@@ -1,7 +1,26 @@
-.toolbar { display: flex; flex-wrap: wrap; align-items: center; gap: 4px; padding: 4px 12px; font-size: 13px; border-bottom: 1px solid var(--border) }
+.toolbar {
+  display: flex;
+  flex-wrap: wrap;
+  align-items: center;
+  gap: 4px;
+  padding: 4px 12px;
+  font-size: 13px;
+  border-bottom: 1px solid var(--border);
+}
+
 .toolbar p { margin: 0 6px 0 0 }
 /* This keeps to one line, or the grid would shift between the two clicks that open a cell. */
-.about { display: flex; flex: 1 1 20rem; align-items: center; min-width: 0; height: 30px; overflow: auto hidden; white-space: nowrap; scrollbar-width: none }
+.about {
+  display: flex;
+  flex: 1 1 20rem;
+  align-items: center;
+  min-width: 0;
+  height: 30px;
+  overflow: auto hidden;
+  white-space: nowrap;
+  scrollbar-width: none;
+}
+
 .about > * { flex: none }
 .about > .selection { flex: 0 1 auto; min-width: 7rem; overflow: hidden; text-overflow: ellipsis }
 .actions { display: flex; gap: 6px; margin-inline-start: auto }

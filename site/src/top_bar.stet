@@ -23,7 +23,7 @@ pub view TopBar() {
         placeholder={untitled}
         autocomplete="off"
         value={document.chart.title}
-        on.change={document.change((edit it) => it.set_title(value))}
+        on.change={document.change((edit chart) => chart.set_title(value))}
       />
     </div>
     <button

@@ -43,10 +43,10 @@ pub view FlagForm(id: FlagId?) {
 }
 
 fn save_flag(id: FlagId?, name: Str) fails NameError | TooManyFlags {
-  document.change((edit it) => if id is some(known) {
-    it.rename_flag(known, name)
+  document.change((edit chart) => if id is some(known) {
+    chart.rename_flag(known, name)
   } else {
-    it.add_flag(name)
+    chart.add_flag(name)
   })
 
   forms.close()
@@ -55,5 +55,5 @@ fn save_flag(id: FlagId?, name: Str) fails NameError | TooManyFlags {
 fn remove(id: FlagId) {
   toasts.show("Deleted the flag. Undo brings it back.")
   forms.close()
-  document.change((edit it) => it.remove_flag(id))
+  document.change((edit chart) => chart.remove_flag(id))
 }

@@ -1,5 +1,5 @@
 // Puts a chart's parts into words, using the names that it has now.
-import ./chart { Chart }
+import ./chart { Chart, is_only_about, names_state }
 import ./flags { FlagId, Flags }
 import ./machine { Action, Branch, Pattern, StateId }
 import ./notation
@@ -91,15 +91,15 @@ pub fn flag_changes(chart: Chart, set: Flags, cleared: Flags) -> Text {
 }
 
 // What else would change if the state were deleted, or why it can't be.
-pub fn state_removal(it: Chart, id: StateId) -> Text {
-  if not it.can_remove_state(id) {
+pub fn state_removal(chart: Chart, id: StateId) -> Text {
+  if not chart.can_remove_state(id) {
     return "The start and idle states can't be deleted. To move either mark, tick it on another state."
   }
 
   cells =
-    it.machine.cells.count((spot, branches) => spot.state != id and chart.names_state(branches, id))
-  rules = it.machine.rules.count(rule => chart.is_only_about(rule.forbids, id))
-  events = it.machine.events.count(event => chart.is_only_about(event.happens, id))
+    chart.machine.cells.count((spot, branches) => spot.state != id and names_state(branches, id))
+  rules = chart.machine.rules.count(rule => is_only_about(rule.forbids, id))
+  events = chart.machine.events.count(event => is_only_about(event.happens, id))
   var effects = List<Text>()
   if cells > 0 {
     effects.push("blank {cells.with_noun("cell that names", "cells that name")} it")
