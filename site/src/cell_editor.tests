@@ -111,3 +111,10 @@ test "a state or a flag can be added while it's typed in a cell" {
   expect shown_in(tab, "Arrived in Awaria") == "unhandled"
   expect problems(tab).has("No way back from Awaria")
 }
+
+test "a key that still goes to the cell adds to what was typed" {
+  tab = open_tab("/")
+  tab.press_in("Arrived in Idle", "s")
+  tab.press_in("Arrived in Idle", "t")
+  expect tab.value(editor()) == "st"
+}

@@ -101,7 +101,9 @@ pub fn press(spot: Spot, key: KeyEvent) -> Bool {
   } else if key.key == "c" and not is_typing(key) {
     clipboard.copy_cell(spot)
   } else if is_typing(key) {
-    begin(spot, key.key)
+    // A quick typist's second key can come before the editor has taken the focus.
+    typed = if @selected == spot { @draft else "" } else { "" }
+    begin(spot, "{typed}{key.key}")
   } else {
     return false
   }
