@@ -156,3 +156,13 @@ test "opening a cell pauses a replay" {
   wait(5s)
   expect robot_row(tab) == ["To shelf"]
 }
+
+test "track that a later step uses again shows the step that's being played" {
+  tab = open_tab("/")
+  tab.click("Test drive")
+  send(tab, ["New order", "Obstacle", "Path clear", "Obstacle"])
+  tab.click(css("#frame-2 button"))
+  expect tab.attribute(css("#cell-1-5 [data-side=down]"), "data-stage") == "current"
+  expect tab.attribute(css("#cell-1-5 [data-side=right]"), "data-stage") == "ahead"
+  expect tab.texts(css("#cell-1-5 .marker")) == ["2", "4"]
+}

@@ -13,7 +13,7 @@ fn open(tab: BrowserTab, text: Str) {
   tab.type(css("input[type=file]"), "robot.json")
 }
 
-test "edits and an Undo are still there after a reload" {
+test "edits, an Undo and a Redo are still there after a reload" {
   tab = open_tab("/")
   tab.type("Title of the table", "Alejka 7")
   fill(tab, "New order in Charging", "ignore")
@@ -21,6 +21,11 @@ test "edits and an Undo are still there after a reload" {
   tab.click("Undo")
   tab.reload()
   expect tab.value("Title of the table") == "Alejka 7" and problems(tab).size == 3
+  tab.press_in("Arrived in Idle", "delete")
+  tab.click("Undo")
+  tab.click("Redo")
+  tab.reload()
+  expect problems(tab).size == 4
 }
 
 test "a table is built from nothing" {

@@ -50,6 +50,8 @@ test "the way back is to whichever state is idle" {
   tab.click("Edit state Halted")
   tab.click("This is idle, which it must always be able to get back to")
   tab.click("Save")
+  expect tab.texts(css(".tags small")) == ["start", "idle", "breaks a rule"]
+  expect tab.texts(css("tbody tr:nth-child(7) .tags")) == ["idle"]
   expect problems(tab)
     == ["Charging while loaded", "Battery low in Lifting", "New order in Charging"]
 }

@@ -78,3 +78,20 @@ test "moving a row and a column changes no problem" (rows: (Row, Row), columns: 
   expect chart.machine.events[columns.1] == was.machine.events[columns.0]
   expect lengths(chart) == lengths(was)
 }
+
+test "a flag counts as tested by just one cell, event or rule" {
+  user = each(0..3)
+  var chart = Chart("Robot")
+  flag = chart.add_flag("lit")
+  tested = Pattern { flags: Settings {}.put(flag, false) }
+  bell = chart.put_event(none, "Bell", if user == 0 { tested } else { Pattern {} })
+  if user == 1 { chart.put_rule(none, tested, "") }
+  if user == 2 {
+    chart.set_cell(
+      Spot { state: chart.machine.idle, event: bell },
+      notation.read(chart, "if lit: stay"),
+    )
+  }
+
+  expect chart.tests_flag(flag)
+}
