@@ -16,7 +16,11 @@ pub fn is_set(flags: Flags, flag: FlagId) -> Bool { flags & only(flag) != 0 }
 // about.
 pub data Settings { on: Flags = 0, off: Flags = 0 } where on & off == 0
 
-pub fn Settings.is_empty(self) -> Bool { @on == 0 and @off == 0 }
+pub fn Settings.is_empty(self) -> Bool {
+  claim result == every flag in 0..max_flags { @get(flag) is none }
+
+  @on == 0 and @off == 0
+}
 
 // Whether the flag is on or off here, or none if it isn't mentioned.
 pub fn Settings.get(self, flag: FlagId) -> Bool? {

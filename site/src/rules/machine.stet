@@ -1,6 +1,6 @@
 // What a table makes a robot do. States and flags are known here only by number, so nothing that's
 // worked out from a Machine can depend on what they're called.
-import ./flags { Flags, Settings }
+import ./flags { FlagId, Flags, Settings, is_set }
 
 pub type StateId = distinct Int
 pub type EventId = distinct Int
@@ -13,6 +13,10 @@ pub data Situation { state: StateId, flags: Flags = 0 }
 pub data Pattern { states: List<StateId> = [], flags: Settings = Settings {} }
 
 pub fn Pattern.matches(self, at: Situation) -> Bool {
+  claim result
+    == ((@states.size == 0 or any state in @states { state == at.state })
+      and every flag: FlagId { @flags.get(flag) != some(not is_set(at.flags, flag)) })
+
   (@states.is_empty() or @states.has(at.state)) and @flags.are_met_by(at.flags)
 }
 
@@ -48,12 +52,37 @@ pub data Machine {
 pub type Outcome = impossible | unhandled | ignored | moved(Situation)
 
 // The robot starts with every flag off.
-pub fn Machine.first_situation(self) -> Situation { Situation { state: @start } }
+pub fn Machine.first_situation(self) -> Situation {
+  claim result.state == @start and every flag: FlagId { not is_set(result.flags, flag) }
+
+  Situation { state: @start }
+}
 
 pub fn Machine.cell(self, spot: Spot) -> [Branch] { @cells.get(spot) else [] }
 
 pub fn Machine.can_happen(self, at: Situation, event: EventId) -> Bool {
+  claim result == any known in @events { known.id == event and known.happens.matches(at) }
+
   @events.any(known => known.id == event and known.happens.matches(at))
+}
+
+// Whether the branch at `index` applies with these flags, and none before it does.
+pub spec fn is_first_to_apply(cell: [Branch], index: Int, flags: Flags) -> Bool {
+  0 <= index < cell.size
+    and cell[index].test.are_met_by(flags)
+    and every earlier in 0..index { not cell[earlier].test.are_met_by(flags) }
+}
+
+// A move ends in the state that it names, or else where it began. Each flag that it mentions is as
+// it says, and every other is as it was.
+spec fn ends_in(move: Move, from: Situation, to: Situation) -> Bool {
+  (if move.to is some(named) { to.state == named } else { to.state == from.state })
+    and every flag: FlagId {
+      match move.changes.get(flag) {
+        some(setting) => is_set(to.flags, flag) == setting
+        none => is_set(to.flags, flag) == is_set(from.flags, flag)
+      }
+    }
 }
 
 // What comes of an event in a situation.
@@ -70,6 +99,16 @@ pub fn Machine.outcome(self, at: Situation, event: EventId) -> Outcome {
     }
   }
 
+  // The first branch that applies is the one that decides, whatever those after it say.
+  claim every index, branch in cell {
+    if @can_happen(at, event) and is_first_to_apply(cell, index, at.flags) {
+      match branch.action {
+        :ignore => result is :ignored
+        :move(move) => result is :moved(to) and ends_in(move, at, to)
+      }
+    }
+  }
+
   if not @can_happen(at, event) { return :impossible }
   branches = @cell(Spot { state: at.state, event })
   branch = branches.first_where(branch => branch.test.are_met_by(at.flags)) else return :unhandled
@@ -83,6 +122,9 @@ pub fn Machine.outcome(self, at: Situation, event: EventId) -> Outcome {
 // Where an event leaves the robot. Nobody knows that of an unhandled one, so no run goes past it.
 pub fn Machine.after(self, at: Situation, event: EventId) -> Situation? {
   claim if @cell(Spot { state: at.state, event }).is_empty() { result is none }
+  claim (result is none) == (@outcome(at, event) is :impossible | :unhandled)
+  claim if @outcome(at, event) is :ignored { result == at }
+  claim if @outcome(at, event) is :moved(to) { result == to }
 
   match @outcome(at, event) {
     :impossible | :unhandled => none
