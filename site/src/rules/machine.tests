@@ -1,3 +1,5 @@
+import ./model { Robot }
+
 const waiting = StateId(0)
 const driving = StateId(1)
 const docked = StateId(2)
@@ -40,4 +42,21 @@ test "an event only happens where it's said to" {
   expect ring(with_cell([], happens: Pattern { states: [driving] }), 0) == :impossible
   unless_low = with_cell([], happens: Pattern { flags: Settings { off: low } })
   expect ring(unless_low, low) == :impossible and ring(unless_low, loaded) == :unhandled
+}
+
+test "each event does what the model says, in every state and with any flags" (seed: u64) {
+  plain = model.draw(seed)
+  machine = plain.chart().machine
+  expect machine.first_situation() == plain.first_robot().situation()
+  for state in 0..plain.cells.size {
+    for set in 0..1 << plain.flags {
+      robot = Robot { state, flags: List.filled_by(plain.flags, flag => (set >> flag) % 2 == 1) }
+      at = robot.situation()
+      for event in 0..plain.events.size {
+        expect machine.after(at, EventId(event)) == plain.next(robot, event)?.situation()
+        expect (machine.outcome(at, EventId(event)) is :unhandled)
+          == plain.is_unhandled(robot, event)
+      }
+    }
+  }
 }

@@ -2,6 +2,7 @@
 // robot of its own, and tries sequences of events without any cleverness.
 import ./flags { Settings }
 import ./machine { Action, Branch, Event, Move, Pattern, Rule }
+import ./model
 
 type Place = Int where 0 <= it < 3
 type Signal = Int where 0 <= it < 2
@@ -113,4 +114,21 @@ test "a fault at the very start needs no events, and a blank cell is no way back
     Problem { fault: :stranded(StateId(1)), events: [go] },
     Problem { fault: :unhandled(Spot { state: StateId(1), event: go }), events: [go, go] },
   ]
+}
+
+// Those tables are small, so that a failure shrinks well. These have any start, limits and rules.
+test "a table of any shape has the model's faults, and their events show them there" (seed: u64) {
+  plain = model.draw(seed)
+  found = examine(plain.chart().machine).problems
+  expect Map.of(found, problem => (problem.fault, Int(problem.events.size)))
+    == plain.fewest_events()
+  for problem in found {
+    var robot = plain.first_robot(), events = copy problem.events
+    if problem.fault is :unhandled(spot) { expect events.pop() == spot.event }
+    for event in events {
+      robot = plain.next(robot, Int(event)) else panic("the model stops here")
+    }
+
+    expect plain.faults_at(robot).has(problem.fault)
+  }
 }
