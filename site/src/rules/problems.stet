@@ -52,6 +52,8 @@ pub fn examine(machine: Machine) -> Findings {
     every i in 0..j { result.problems[i].fault != result.problems[j].fault }
   }
 
+  claim terminates
+
   reached = reach.explore(machine)
   safe = ways_back.find_safe(machine, reached)
   nearest = nearest_faults(machine, reached, safe)

@@ -1,6 +1,8 @@
 // Finds every situation that a robot can get into, and a shortest way to each.
-import ./machine { EventId, Machine, Situation }
+import ./machine { Branch, EventId, Machine, Situation, Spot, StateId }
 import ./runs { Hop, hops_from, is_real, leads_to, run }
+
+part proofs/reach
 
 // How many events it takes to reach a situation, and the last of them. The start has none.
 pub data Arrival { steps: Size, by: Hop? }
@@ -40,11 +42,15 @@ pub spec fn is_explored(machine: Machine, reached: Reached) -> Bool {
 // A breadth-first search, which goes one event further from the start in each round.
 pub fn explore(machine: Machine) -> Reached {
   claim is_explored(machine, result)
+  claim terminates
 
   var reached = Reached()
   reached[machine.first_situation()] = Arrival { steps: 0, by: none }
   var edge: List<Situation> = [machine.first_situation()], steps: Size = 0
   while not edge.is_empty() {
+    // Every round but the last finds a new situation, and there are only so many.
+    decreases (most_situations(machine) - reached.size, edge.size)
+    invariant reached.size <= most_situations(machine)
     invariant is_traced(machine, reached)
     invariant every at in edge { reached.get(at) is some(arrival) and arrival.steps == steps }
     invariant every at, arrival in reached {
@@ -53,6 +59,7 @@ pub fn explore(machine: Machine) -> Reached {
 
     edge = spread(machine, edit reached, edge, steps)
     steps += 1
+    proof few_situations(machine, reached)
   }
 
   reached
@@ -76,6 +83,7 @@ fn spread(
   }
 
   claim every at, _ in reached { (old reached).has(at) or result.has(at) }
+  claim reached.size == old reached.size + result.size
 
   hops = edge.flat_map(at => hops_from(machine, at))
   var beyond = List<Situation>()
@@ -96,9 +104,11 @@ fn spread(
 pub fn way_to(machine: Machine, reached: Reached, goal: Situation) -> List<EventId> {
   proved require is_traced(machine, reached) and reached.has(goal)
   claim leads_to(machine, result, goal) and result.size == reached[goal].steps
+  claim terminates
 
   var at = goal, events = List<EventId>()
   while reached[at].by is some(hop) {
+    decreases reached[at].steps
     invariant reached.get(at) is some(arrival)
       and arrival.steps + events.size == reached[goal].steps
     invariant run(machine, at, events) == goal

@@ -18,12 +18,19 @@ pub spec fn can_return(machine: Machine, from: Situation) -> Bool {
 pub fn find_safe(machine: Machine, reached: Reached) -> Set<Situation> {
   proved require is_explored(machine, reached)
   claim every at, _ in reached { result.has(at) == can_return(machine, at) }
+  claim terminates
 
   incoming = hops_into(machine, reached)
   var pending = reached.keys().filter(at => at.state == machine.idle)
   var safe = Set.of(pending)
+  proof pigeonhole(safe.keys(), each => each, reached.keys())
   prove every at in pending { can_return(machine, at) } by { returns_by(machine, at, []) }
   while pending.pop() is some(at) {
+    // A situation is only pending once, when it's found to be safe, and all that's safe was
+    // reached.
+    decreases reached.size - safe.size + pending.size
+    invariant every each in safe { reached.has(each) }
+    invariant safe.size <= reached.size
     invariant every each, _ in reached {
       if each.state == machine.idle { safe.has(each) }
     }
@@ -35,7 +42,10 @@ pub fn find_safe(machine: Machine, reached: Reached) -> Set<Situation> {
     }
 
     hops = hops_to(incoming, at)
+    spec finished = safe.size - pending.size
     for done, hop in hops {
+      invariant safe.size - pending.size == finished
+      invariant every each in safe { reached.has(each) }
       invariant every i in 0..done { safe.has(hops[i].from) }
       invariant every each in safe {
         each == at
@@ -46,6 +56,8 @@ pub fn find_safe(machine: Machine, reached: Reached) -> Set<Situation> {
       proof returns_after(machine, hop)
       if safe.add(hop.from) { pending.push(hop.from) }
     }
+
+    proof pigeonhole(safe.keys(), each => each, reached.keys())
   }
 
   prove every at, _ in reached {
@@ -65,7 +77,9 @@ fn hops_to(incoming: Incoming, to: Situation) -> [Hop] { incoming.get(to) else [
 
 fn hops_into(machine: Machine, reached: Reached) -> Incoming {
   claim every to, hops in result {
-    every hop in hops { hop.to == to and is_real(machine, hop) }
+    every hop in hops {
+      hop.to == to and is_real(machine, hop) and reached.has(hop.from)
+    }
   }
 
   claim every from, _ in reached {
@@ -78,7 +92,9 @@ fn hops_into(machine: Machine, reached: Reached) -> Incoming {
   var incoming = Incoming()
   for done, hop in hops {
     invariant every to, known in incoming {
-      every each in known { each.to == to and is_real(machine, each) }
+      every each in known {
+        each.to == to and is_real(machine, each) and reached.has(each.from)
+      }
     }
 
     invariant every i in 0..done { hops_to(incoming, hops[i].to).has(hops[i]) }
