@@ -53,6 +53,7 @@ pub fn examine(machine: Machine) -> Findings {
   }
 
   claim terminates
+  claim never panics
 
   reached = reach.explore(machine)
   safe = ways_back.find_safe(machine, reached)

@@ -50,7 +50,7 @@ pub fn explore(machine: Machine) -> Reached {
   while not edge.is_empty() {
     // Every round but the last finds a new situation, and there are only so many.
     decreases (most_situations(machine) - reached.size, edge.size)
-    invariant reached.size <= most_situations(machine)
+    invariant steps + edge.size <= reached.size <= most_situations(machine)
     invariant is_traced(machine, reached)
     invariant every at in edge { reached.get(at) is some(arrival) and arrival.steps == steps }
     invariant every at, arrival in reached {
@@ -75,6 +75,7 @@ fn spread(
   proved require is_traced(machine, reached)
   proved require every at in edge { reached.get(at) is some(arrival) and arrival.steps == steps }
   proved require every _, arrival in reached { arrival.steps <= steps }
+  proved require steps < reached.size
   claim is_traced(machine, reached)
   claim every at, arrival in old reached { reached.get(at) == arrival }
   claim every at in edge { is_followed(machine, reached, at, steps) }
