@@ -1,7 +1,7 @@
 // Finds all that's wrong with a machine, each with a shortest sequence of events that shows it.
 import ./machine { EventId, Machine, RuleId, Situation, Spot, StateId }
 import ./reach { Reached, is_explored }
-import ./runs { run }
+import ./runs { can_reach, run }
 import ./ways_back { can_return }
 
 pub type Fault = forbidden(RuleId) | stranded(StateId) | unhandled(Spot)
@@ -32,6 +32,20 @@ pub spec fn reproduces(machine: Machine, fault: Fault, events: [EventId]) -> Boo
 
 pub data Findings { reached: Reached, safe: Set<Situation>, problems: List<Problem> }
 
+// Whether the robot can get into a situation in which the fault shows.
+pub spec fn can_show(machine: Machine, fault: Fault) -> Bool {
+  any at: Situation { can_reach(machine, at) and shows_at(machine, fault, at) }
+}
+
+// What the grid's marks rely on.
+pub spec fn are_findings_of(machine: Machine, findings: Findings) -> Bool {
+  (every at: Situation { findings.reached.has(at) == can_reach(machine, at) })
+    and (every at, _ in findings.reached { findings.safe.has(at) == can_return(machine, at) })
+    and every fault: Fault {
+      (any problem in findings.problems { problem.fault == fault }) == can_show(machine, fault)
+    }
+}
+
 pub fn examine(machine: Machine) -> Findings {
   // Every problem is real, and its own events show it.
   claim every problem in result.problems { reproduces(machine, problem.fault, problem.events) }
@@ -52,6 +66,7 @@ pub fn examine(machine: Machine) -> Findings {
     every i in 0..j { result.problems[i].fault != result.problems[j].fault }
   }
 
+  claim are_findings_of(machine, result)
   claim terminates
   claim never panics
 
@@ -70,6 +85,12 @@ pub fn examine(machine: Machine) -> Findings {
   } by {
     reach.nothing_is_missed(machine, reached, events[..events.size - last_steps(fault)])
     prove nearest.has(fault)
+  }
+
+  proof reach.has_what_can_be_reached(machine, reached)
+  prove every fault: Fault { nearest.has(fault) == can_show(machine, fault) }
+  prove every fault: Fault {
+    nearest.has(fault) == any problem in problems { problem.fault == fault }
   }
 
   Findings { reached, safe, problems }

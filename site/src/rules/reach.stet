@@ -1,6 +1,6 @@
 // Finds every situation that a robot can get into, and a shortest way to each.
 import ./machine { Branch, EventId, Machine, Situation, Spot, StateId }
-import ./runs { Hop, hops_from, is_real, leads_to, run }
+import ./runs { Hop, Sequence, can_reach, hops_from, is_real, leads_to, run }
 
 part proofs/reach
 
@@ -132,4 +132,39 @@ pub proof fn nothing_is_missed(machine: Machine, reached: Reached, events: [Even
   if events.size > 0 {
     nothing_is_missed(machine, reached, events[..events.size - 1])
   }
+}
+
+// The search has just the situations that some events lead to.
+pub proof fn has_what_can_be_reached(machine: Machine, reached: Reached) {
+  require is_explored(machine, reached)
+  claim every at: Situation { reached.has(at) == can_reach(machine, at) }
+
+  prove every at, _ in reached { can_reach(machine, at) } by { was_reached(machine, reached, at) }
+  prove every way: Sequence {
+    if run(machine, machine.first_situation(), way.events) is some(at) { reached.has(at) }
+  } by {
+    nothing_is_missed(machine, reached, way.events)
+  }
+}
+
+proof fn was_reached(machine: Machine, reached: Reached, at: Situation) {
+  require is_traced(machine, reached) and reached.has(at)
+  decreases reached[at].steps
+  claim can_reach(machine, at)
+
+  if reached[at].by is some(hop) {
+    was_reached(machine, reached, hop.from)
+    prove every way: Sequence {
+      if leads_to(machine, way.events, hop.from) { can_reach(machine, at) }
+    } by {
+      reaches_by(machine, way.events + [hop.event], at)
+    }
+  } else {
+    reaches_by(machine, [], at)
+  }
+}
+
+proof fn reaches_by(machine: Machine, events: [EventId], at: Situation) {
+  require leads_to(machine, events, at)
+  claim can_reach(machine, at)
 }

@@ -11,6 +11,13 @@ pub spec fn leads_to(machine: Machine, events: [EventId], at: Situation) -> Bool
   run(machine, machine.first_situation(), events) == at
 }
 
+// A proof's sequence has no limit on its length, as a List has.
+pub spec data Sequence { events: List<EventId> }
+
+pub spec fn can_reach(machine: Machine, at: Situation) -> Bool {
+  any way: Sequence { leads_to(machine, way.events, at) }
+}
+
 // One event, and the situations on each side of it.
 pub data Hop { from: Situation, event: EventId, to: Situation }
 

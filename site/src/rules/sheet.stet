@@ -1,8 +1,9 @@
 // What the grid shows of a chart: each cell's text, and how each cell and state is marked.
-import ./chart { Chart }
-import ./machine { Machine, Spot, StateId }
+import ./chart { Chart, State }
+import ./machine { Event, EventId, Machine, Situation, Spot, StateId }
 import ./notation { Phrase }
-import ./problems { Findings }
+import ./problems { Fault, Findings, are_findings_of, can_show }
+import ./runs { can_reach }
 
 pub table Mark | label: Str {
   handled      | "handled"
@@ -43,43 +44,204 @@ claim every can_occur: Bool {
   mark_for(true, can_occur, true) is :gap and mark_for(true, can_occur, false) is :unneeded
 }
 
-pub fn lines(chart: Chart, findings: Findings) -> List<Line> {
-  machine = chart.machine
-  faults = Set.of(findings.problems.map(problem => problem.fault))
-  situations = findings.reached.keys()
-  reached_states = Set.of(situations.map(at => at.state))
-  forbidden = situations.filter(at => machine.rules.any(rule => rule.forbids.matches(at)))
-  breaking = Set.of(forbidden.map(at => at.state))
-  occurring = occurring_spots(machine, findings)
-  chart.states.map(state => Line {
-    state: state.id,
-    name: state.name,
-    is_start: state.id == machine.start,
-    is_idle: state.id == machine.idle,
-    is_reached: reached_states.has(state.id),
-    is_stranded: faults.has(:stranded(state.id)),
-    breaks_rule: breaking.has(state.id),
-    tiles: machine.events.map(event => {
-      spot = Spot { state: state.id, event: event.id }
-      cell = machine.cell(spot)
-      mark = mark_for(cell.is_empty(), occurring.has(spot), faults.has(:unhandled(spot)))
-      Tile {
-        spot,
-        title: "{event.name} in {state.name}",
-        phrases: notation.phrases(chart, cell),
-        mark,
-      }
-    }),
-  })
+// Whether some events bring the robot to the cell's state, with its event able to come next.
+spec fn can_occur(machine: Machine, spot: Spot) -> Bool {
+  any at: Situation {
+    can_reach(machine, at) and at.state == spot.state and machine.can_happen(at, spot.event)
+  }
 }
 
-fn occurring_spots(machine: Machine, findings: Findings) -> Set<Spot> {
+spec fn is_true_mark(machine: Machine, spot: Spot, mark: Mark) -> Bool {
+  is_blank = machine.cell(spot).is_empty()
+  has_gap = can_show(machine, :unhandled(spot))
+  (mark is :gap) == (is_blank and can_occur(machine, spot))
+    and (mark is :unneeded) == (is_blank and not can_occur(machine, spot))
+    and (mark is :partial) == (not is_blank and has_gap)
+    and (mark is :unused) == (not is_blank and not can_occur(machine, spot))
+}
+
+spec fn can_enter(machine: Machine, state: StateId) -> Bool {
+  any at: Situation { can_reach(machine, at) and at.state == state }
+}
+
+spec fn can_break_rule(machine: Machine, state: StateId) -> Bool {
+  any at: Situation {
+    can_reach(machine, at)
+      and at.state == state
+      and any rule in machine.rules { rule.forbids.matches(at) }
+  }
+}
+
+spec fn has_true_tags(machine: Machine, line: Line) -> Bool {
+  line.is_start == (line.state == machine.start)
+    and line.is_idle == (line.state == machine.idle)
+    and line.is_reached == can_enter(machine, line.state)
+    and line.is_stranded == can_show(machine, :stranded(line.state))
+    and line.breaks_rule == can_break_rule(machine, line.state)
+}
+
+pub fn lines(chart: Chart, findings: Findings) -> List<Line> {
+  // There's a row for each state, with a cell for each event.
+  claim result.size == chart.states.size
+  claim every row, line in result {
+    line.state == chart.states[row].id
+      and line.name == chart.states[row].name
+      and line.tiles.size == chart.machine.events.size
+      and every column, tile in line.tiles {
+        tile.spot == Spot { state: line.state, event: chart.machine.events[column].id }
+      }
+  }
+
+  // A blank cell is marked as able to occur exactly when it can, and every other mark is true too.
+  claim if are_findings_of(chart.machine, findings) {
+    every line in result {
+      every tile in line.tiles { is_true_mark(chart.machine, tile.spot, tile.mark) }
+    }
+  }
+
+  claim if are_findings_of(chart.machine, findings) {
+    every line in result { has_true_tags(chart.machine, line) }
+  }
+
+  survey = survey_of(chart.machine, findings)
+  chart.states.map(state => line_for(chart, survey, state))
+}
+
+fn line_for(chart: Chart, survey: Survey, state: State) -> Line {
+  claim result.state == state.id and result.name == state.name
+  claim result.tiles.size == chart.machine.events.size
+  claim every column, tile in result.tiles {
+    tile.spot == Spot { state: state.id, event: chart.machine.events[column].id }
+  }
+
+  claim if is_true_of(chart.machine, survey) {
+    has_true_tags(chart.machine, result)
+      and every tile in result.tiles { is_true_mark(chart.machine, tile.spot, tile.mark) }
+  }
+
+  Line {
+    state: state.id,
+    name: state.name,
+    is_start: state.id == chart.machine.start,
+    is_idle: state.id == chart.machine.idle,
+    is_reached: survey.entered.has(state.id),
+    is_stranded: survey.faults.has(:stranded(state.id)),
+    breaks_rule: survey.breaking.has(state.id),
+    tiles: chart.machine.events.map(event => tile_for(chart, survey, state, event)),
+  }
+}
+
+fn tile_for(chart: Chart, survey: Survey, state: State, event: Event) -> Tile {
+  claim result.spot == Spot { state: state.id, event: event.id }
+  claim if is_true_of(chart.machine, survey) {
+    is_true_mark(chart.machine, result.spot, result.mark)
+  }
+
+  spot = Spot { state: state.id, event: event.id }
+  cell = chart.machine.cell(spot)
+  prove if can_show(chart.machine, :unhandled(spot)) { can_occur(chart.machine, spot) }
+  prove if cell.is_empty() and can_occur(chart.machine, spot) {
+    can_show(chart.machine, :unhandled(spot))
+  }
+
+  mark = mark_for(cell.is_empty(), survey.occurring.has(spot), survey.faults.has(:unhandled(spot)))
+  Tile { spot, title: "{event.name} in {state.name}", phrases: notation.phrases(chart, cell), mark }
+}
+
+// The findings, gathered so that a row or a cell can look itself up.
+data Survey {
+  faults: Set<Fault>,
+  entered: Set<StateId>,
+  breaking: Set<StateId>,
+  occurring: Set<Spot>,
+}
+
+spec fn is_true_of(machine: Machine, survey: Survey) -> Bool {
+  (every fault: Fault { survey.faults.has(fault) == can_show(machine, fault) })
+    and (every state: StateId { survey.entered.has(state) == can_enter(machine, state) })
+    and (every state: StateId { survey.breaking.has(state) == can_break_rule(machine, state) })
+    and every spot: Spot { survey.occurring.has(spot) == can_occur(machine, spot) }
+}
+
+fn survey_of(machine: Machine, findings: Findings) -> Survey {
+  claim if are_findings_of(machine, findings) { is_true_of(machine, result) }
+
+  situations = findings.reached.keys()
+  forbidden = situations.filter(at => machine.rules.any(rule => rule.forbids.matches(at)))
+  prove every at: Situation {
+    forbidden.has(at)
+      == (findings.reached.has(at) and any rule in machine.rules { rule.forbids.matches(at) })
+  }
+
+  occurring = occurring_spots(machine, situations)
+  prove every spot: Spot {
+    every at in situations {
+      if at.state == spot.state and machine.can_happen(at, spot.event) { occurring.has(spot) }
+    }
+  }
+
+  prove if are_findings_of(machine, findings) {
+    every spot: Spot { occurring.has(spot) == can_occur(machine, spot) }
+  }
+
+  Survey {
+    faults: Set.of(findings.problems.map(problem => problem.fault)),
+    entered: states_in(situations),
+    breaking: states_in(forbidden),
+    occurring,
+  }
+}
+
+fn states_in(situations: [Situation]) -> Set<StateId> {
+  claim every state: StateId {
+    result.has(state) == any at in situations { at.state == state }
+  }
+
+  Set.of(situations.map(at => at.state))
+}
+
+fn occurring_spots(machine: Machine, situations: [Situation]) -> Set<Spot> {
+  claim every spot in result {
+    any at in situations {
+      at.state == spot.state and machine.can_happen(at, spot.event)
+    }
+  }
+
+  claim every at in situations {
+    every event: EventId {
+      if machine.can_happen(at, event) { result.has(Spot { state: at.state, event }) }
+    }
+  }
+
   var spots = Set<Spot>()
-  for at, _ in findings.reached {
-    for event in machine.events {
+  for done, at in situations {
+    invariant every spot in spots {
+      any seen in situations {
+        seen.state == spot.state and machine.can_happen(seen, spot.event)
+      }
+    }
+
+    invariant every i in 0..done { has_spots(spots, machine.events, situations[i]) }
+
+    for tried, event in machine.events {
+      invariant every spot in spots {
+        any seen in situations {
+          seen.state == spot.state and machine.can_happen(seen, spot.event)
+        }
+      }
+
+      invariant every i in 0..done { has_spots(spots, machine.events, situations[i]) }
+      invariant has_spots(spots, machine.events[..tried], at)
+
       if event.happens.matches(at) { spots.add(Spot { state: at.state, event: event.id }) }
     }
   }
 
   spots
+}
+
+spec fn has_spots(spots: Set<Spot>, events: [Event], at: Situation) -> Bool {
+  every event in events {
+    if event.happens.matches(at) { spots.has(Spot { state: at.state, event: event.id }) }
+  }
 }

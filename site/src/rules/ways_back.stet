@@ -1,10 +1,7 @@
 // Finds the situations from which a robot can still get back to its idle state.
 import ./machine { EventId, Machine, Situation }
 import ./reach { Reached, is_explored }
-import ./runs { Hop, hops_from, is_real, run }
-
-// A proof's sequence has no limit on its length, as a List has.
-pub spec data Sequence { events: List<EventId> }
+import ./runs { Hop, Sequence, hops_from, is_real, run }
 
 pub spec fn ends_idle(machine: Machine, from: Situation, events: [EventId]) -> Bool {
   run(machine, from, events) is some(end) and end.state == machine.idle

@@ -1,0 +1,32 @@
+import ./model { Model, Robot }
+
+// `robots` has each way that the robot can be in the cell's state.
+fn expected_mark(plain: Model, robots: [Robot], state: Int, event: Int) -> Mark {
+  meeting = robots.filter(robot => plain.events[event].covers(robot))
+  if plain.cells[state][event].is_empty() {
+    return if meeting.is_empty() { :unneeded } else { :gap }
+  }
+
+  if meeting.is_empty() { return :unused }
+  if meeting.any(robot => plain.next(robot, event) is none) { :partial } else { :handled }
+}
+
+test "each cell and state is marked as the model says" (seed: u64) {
+  plain = model.draw(seed)
+  chart = plain.chart()
+  reachable = plain.distances(plain.first_robot()).keys()
+  shown = lines(chart, problems.examine(chart.machine))
+  expect shown.size == plain.cells.size
+  for state, line in shown {
+    robots = reachable.filter(robot => robot.state == state)
+    expect (line.is_start, line.is_idle) == (state == plain.start, state == plain.idle)
+    expect line.is_reached == not robots.is_empty()
+    expect line.breaks_rule == robots.any(robot => plain.rules.any(rule => rule.covers(robot)))
+    expect line.is_stranded
+      == robots.any(robot => plain.faults_at(robot).has(:stranded(line.state)))
+    expect line.tiles.map(tile => tile.mark)
+      == List.filled_by(plain.events.size, event => expected_mark(plain, robots, state, event))
+    expect line.tiles.map(tile => tile.title)
+      == List.filled_by(plain.events.size, event => "E{event} in {line.name}")
+  }
+}
