@@ -45,3 +45,13 @@ pub proof fn hop_then_run(machine: Machine, hop: Hop, events: [EventId]) {
 
   if events.size > 0 { hop_then_run(machine, hop, events[..events.size - 1]) }
 }
+
+// A run that gets to its end has got through each of its beginnings.
+pub proof fn passes_through(machine: Machine, from: Situation, events: [EventId], steps: Int) {
+  require 0 <= steps <= events.size and run(machine, from, events) is not none
+  claim run(machine, from, events[..steps]) is not none
+
+  if steps < events.size {
+    passes_through(machine, from, events[..events.size - 1], steps)
+  }
+}

@@ -1,6 +1,6 @@
 // Sends events to a robot one at a time, and keeps each step for a replay.
 import ./machine { EventId, Machine, Situation }
-import ./runs { Hop, is_real, run }
+import ./runs { Hop, is_real, leads_to, run }
 
 // `stuck_on` is the unhandled event that ended the walk, if one did.
 pub data Walk { start: Situation, hops: List<Hop> = [], stuck_on: EventId? = none }
@@ -20,8 +20,15 @@ pub fn along(machine: Machine, events: [EventId]) -> Walk {
     result.stuck_on is none
   }
 
+  claim every steps in 0..=result.hops.size {
+    leads_to(machine, events[..steps], result.after(steps))
+  }
+
   var walk = Walk { start: machine.first_situation() }
-  for event in events {
+  for done, event in events {
+    invariant walk.hops.size == done and walk.stuck_on is none
+    invariant every steps in 0..=done { leads_to(machine, events[..steps], walk.after(steps)) }
+
     from = walk.end()
     to = machine.after(from, event) else {
       if machine.outcome(from, event) is :unhandled { walk.stuck_on = event }
