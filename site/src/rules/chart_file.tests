@@ -1,4 +1,8 @@
+import random
 import ../examples
+import ./model
+import ./problems
+import ./report
 
 fn changed(from: Str, to: Str) -> Chart { read(write(examples.picking_robot()).replace(from, to)) }
 
@@ -30,4 +34,108 @@ test "a file that was damaged by hand is refused, with the reason" {
 
 test "no file makes the reader panic" (file: ChartFile) {
   _ = file.open() catch Unreadable(_) { return }
+}
+
+test "a state can't have a name that would make the cells that go to it look blank" {
+  name = each("\u{200b}", "\u{200d}", "\u{2060} \u{200c}")
+  was = examples.picking_robot()
+  var chart = copy was
+  expect chart.rename_state(was.states[1].id, name) fails NameError.blank
+  expect chart.add_state(name) fails NameError.blank
+  chart.rename_state(was.states[1].id, "{name}Półka")
+  expect_to_reopen(chart, was)
+}
+
+// Names are made of these. They look like the other parts of a cell, or like each other, or can't
+// be seen, or need escaping in JSON.
+const pieces: List<Text> = concat([
+  "if|else|not|and|stay|ignore|IF|ſtay|Idle|S1|f0|E0|a|A|Ż|z\u{307}|🤖",
+  "| | | |\t|\n|\u{b}|\u{85}|\u{a0}|\u{2028}|\u{feff}|\u{200b}|\u{200d}|\u{2060}|\u{ad}|\u{338}",
+  "|-|+|−|:|;|,|\u{37e}|\"|\\|\u{0}|\{|__proto__|0",
+])
+  .utf8_lossy()
+  .split('|')
+  .list()
+  .map(piece => Text(piece))
+
+fn odd_name(edit rng: random.Rng) -> Text {
+  var name = ""
+  for _ in 0..=rng.below(3) { name += pieces[rng.below(pieces.size)] }
+  name
+}
+
+// Removing, adding and moving leave ids that aren't positions, which a file doesn't keep.
+fn rearrange(edit chart: Chart, edit rng: random.Rng) {
+  (states, events) = (chart.states.size, chart.machine.events.size)
+  state = chart.states[rng.below(states)].id
+  flag = chart.flags.get(rng.below(8))?.id
+  rule = chart.machine.rules.get(rng.below(4))?.id
+  match rng.below(8) {
+    0 => if chart.can_remove_state(state) { chart.remove_state(state) }
+    1 => if events > 0 {
+      chart.remove_event(chart.machine.events[rng.below(events)].id)
+    }
+    2 => if flag is some(id) and not chart.tests_flag(id) { chart.remove_flag(id) }
+    3 => if rule is some(id) { chart.remove_rule(id) }
+    4 => chart.move_state(rng.below(states), rng.below(states))
+    5 => if events > 0 { chart.move_event(rng.below(events), rng.below(events)) }
+    6 => _ = chart.add_state(odd_name(edit rng)) catch NameError(_) { return }
+    else => _ = chart.add_flag(odd_name(edit rng)) catch _ { return }
+  }
+}
+
+// Tries a new name on every state, flag and event. One that's refused leaves the old name.
+fn rename_all(edit chart: Chart, edit rng: random.Rng) {
+  was = copy chart
+  chart.set_title(odd_name(edit rng))
+  for state in was.states {
+    _ = chart.rename_state(state.id, odd_name(edit rng)) catch _ {}
+  }
+
+  for flag in was.flags {
+    _ = chart.rename_flag(flag.id, odd_name(edit rng)) catch _ {}
+  }
+
+  for event in was.machine.events {
+    _ = chart.put_event(event.id, odd_name(edit rng), event.happens) catch _ { continue }
+  }
+}
+
+fn all_names(chart: Chart) -> List<Text> {
+  [chart.title]
+    + chart.states.map(state => state.name)
+    + chart.flags.map(flag => flag.name)
+    + chart.machine.events.map(event => event.name)
+    + chart.machine.rules.map(rule => rule.reason)
+}
+
+fn listing(chart: Chart) -> List<(Text, Text, List<Text>)> {
+  report.entries(chart, problems.examine(chart.machine).problems)
+    .map(entry => (entry.title, entry.detail, entry.events))
+}
+
+// `chart` is `was` under other names. It's opened from a download, and as the browser keeps it.
+fn expect_to_reopen(chart: Chart, was: Chart) {
+  for reopened in [read(write(chart)), json.decode<ChartFile>(json.encode(of(chart))).open()] {
+    expect model.of(reopened) == model.of(was)
+    expect all_names(reopened) == all_names(chart) and listing(reopened) == listing(chart)
+  }
+}
+
+test "any table is the same after it's renamed, saved and opened again" (seed: u64) {
+  var rng = random.new(seed), chart = model.draw(seed).chart()
+  for _ in 0..rng.below(12) { rearrange(edit chart, edit rng) }
+  was = copy chart
+  for _ in 0..3 {
+    rename_all(edit chart, edit rng)
+    expect_to_reopen(chart, was)
+  }
+}
+
+test "the example is the same after a state or a flag is given any name" (name: Text) {
+  was = examples.picking_robot()
+  var chart = copy was
+  _ = chart.rename_state(was.states[7].id, name) catch NameError(_) {}
+  _ = chart.rename_flag(was.flags[0].id, name) catch NameError(_) {}
+  expect_to_reopen(chart, was)
 }

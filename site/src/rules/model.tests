@@ -2,7 +2,7 @@
 // knows states, events, rules and flags by position, and uses none of the code that it checks.
 import random
 import ./chart { Chart }
-import ./flags { FlagId, Settings }
+import ./flags { Settings }
 import ./machine { Action, Branch, EventId, Move, Pattern, RuleId, Situation, Spot, StateId }
 import ./problems { Fault }
 
@@ -145,6 +145,46 @@ pub fn Model.chart(self) -> Chart {
   }
 
   chart
+}
+
+// Any chart by position, so that two can be compared whatever their ids are.
+pub fn of(chart: Chart) -> Model {
+  machine = chart.machine
+  Model {
+    flags: chart.flags.size,
+    start: row_of(chart, machine.start),
+    idle: row_of(chart, machine.idle),
+    events: machine.events.map(event => region_of(chart, event.happens)),
+    rules: machine.rules.map(rule => region_of(chart, rule.forbids)),
+    cells: chart.states.map(state => machine.events.map(event => {
+      machine.cell(Spot { state: state.id, event: event.id }).map(branch => part_of(chart, branch))
+    })),
+  }
+}
+
+fn row_of(chart: Chart, id: StateId) -> Int {
+  chart.states.find_where(state => state.id == id) else panic("no such state")
+}
+
+fn wishes_of(chart: Chart, given: Settings) -> Wishes {
+  chart.flags.map(flag => given.get(flag.id))
+}
+
+fn region_of(chart: Chart, pattern: Pattern) -> Region {
+  Region {
+    states: pattern.states.map(id => row_of(chart, id)),
+    wishes: wishes_of(chart, pattern.flags),
+  }
+}
+
+fn part_of(chart: Chart, branch: Branch) -> Part {
+  move = if branch.action is :move(given) { given } else { Move {} }
+  Part {
+    test: wishes_of(chart, branch.test),
+    is_ignored: branch.action is :ignore,
+    to: move.to.map(id => row_of(chart, id)),
+    changes: wishes_of(chart, move.changes),
+  }
 }
 
 // Generated lists would leave most cells blank, and the robot stuck at its start. So a table is

@@ -16,6 +16,9 @@ pub fn check(kind: Kind, name: Str) -> NameError? {
   words = unicode.words(name).map(word => word.lower_ascii())
   first = words.first() else return :blank
   if kind is :event { return none }
+
+  // A cell that had only a zero-width name would be read back as a blank one.
+  if kind is :state and name.is_blank() { return :blank }
   if name.chars.any(c => c is ';' | ':' | ',' | '+' | '−') or words.any(w => w.starts_with("-")) {
     return :has_punctuation
   }
