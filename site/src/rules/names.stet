@@ -1,6 +1,7 @@
 // What states, events and flags may be called. A cell names states and flags in running text, so
 // their names can't look like any other part of a cell.
 import unicode
+import ./words
 
 pub type Kind = state | event | flag
 
@@ -9,27 +10,32 @@ pub type NameError = blank | taken(Text) | has_punctuation | has_keyword(Text)
 // Names that differ only in case are the same name, in Polish as in English.
 pub fn are_same(a: Str, b: Str) -> Bool { unicode.name_key(a) == unicode.name_key(b) }
 
-pub fn tidy(typed: Str) -> Text { unicode.words(typed).join(" ") }
+pub fn tidy(typed: Str) -> Text {
+  claim words.is_tidy(result)
+  claim if words.is_tidy(typed) { result == typed }
+
+  words.split(typed).join(" ")
+}
 
 // Says what's wrong with a name that's been tidied, if anything is.
 pub fn check(kind: Kind, name: Str) -> NameError? {
-  words = unicode.words(name).map(word => word.lower_ascii())
-  first = words.first() else return :blank
+  lowered = words.split(name).map(word => word.lower_ascii())
+  first = lowered.first() else return :blank
   if kind is :event { return none }
 
   // A cell that had only a zero-width name would be read back as a blank one.
   if kind is :state and name.is_blank() { return :blank }
-  if name.chars.any(c => c is ';' | ':' | ',' | '+' | '−') or words.any(w => w.starts_with("-")) {
+  if name.chars.any(c => c is ';' | ':' | ',' | '+' | '−') or lowered.any(w => w.starts_with("-")) {
     return :has_punctuation
   }
 
   is_keyword = match kind {
-    :state => first is "if" | "else" or (words.size == 1 and first is "ignore" | "stay")
+    :state => first is "if" | "else" or (lowered.size == 1 and first is "ignore" | "stay")
     else => first is "not"
   }
 
   if is_keyword { return :has_keyword(first) }
-  if kind is :flag and words.has("and") { return :has_keyword("and") }
+  if kind is :flag and lowered.has("and") { return :has_keyword("and") }
   none
 }
 
