@@ -1,7 +1,7 @@
 // The whole document: a machine, and the names that people know its states and flags by.
 import ./flags { FlagId, Flags, Settings }
 import ./machine { Branch, Event, EventId, Machine, Move, Pattern, Rule, RuleId, Spot, StateId }
-import ./names { NameError, are_same }
+import ./names { NameError, are_same, is_name }
 
 part chart_removal
 
@@ -22,6 +22,26 @@ pub type Chart {
   }
   // Nothing refers to a state that isn't there.
   claim refers_within(@machine, @states)
+  // A file refers to flags and events by name too.
+  claim every j in 0..@flags.size {
+    every i in 0..j {
+      @flags[i].id != @flags[j].id and not are_same(@flags[i].name, @flags[j].name)
+    }
+  }
+  claim are_distinct(@machine.events)
+  claim @machine.rules.all_distinct(rule => rule.id)
+  // Every name is one that would be accepted again.
+  claim every state in @states { is_name(:state, state.name) }
+  claim every flag in @flags { is_name(:flag, flag.name) }
+  claim every event in @machine.events { is_name(:event, event.name) }
+
+spec fn are_distinct(events: [Event]) -> Bool {
+  every j in 0..events.size {
+    every i in 0..j {
+      events[i].id != events[j].id and not are_same(events[i].name, events[j].name)
+    }
+  }
+}
 
 fn has_state(states: [State], id: StateId) -> Bool { states.any(state => state.id == id) }
 
