@@ -1,5 +1,5 @@
 // The whole document: a machine, and the names that people know its states and flags by.
-import ./flags { FlagId, Flags, Settings }
+import ./flags { FlagId, Flags, Settings, max_flags }
 import ./machine { Branch, Event, EventId, Machine, Move, Pattern, Rule, RuleId, Spot, StateId }
 import ./names { NameError, are_same, is_name }
 
@@ -34,6 +34,10 @@ pub type Chart {
   claim every state in @states { is_name(:state, state.name) }
   claim every flag in @flags { is_name(:flag, flag.name) }
   claim every event in @machine.events { is_name(:event, event.name) }
+  // A file has no way to write a flag that isn't there, or a part that's after an "else".
+  claim every _, cell in @machine.cells { is_writable(cell, @flags) }
+  claim every event in @machine.events { mentions_only(event.happens.flags, @flags) }
+  claim every rule in @machine.rules { mentions_only(rule.forbids.flags, @flags) }
 
 spec fn are_distinct(events: [Event]) -> Bool {
   every j in 0..events.size {
@@ -43,13 +47,13 @@ spec fn are_distinct(events: [Event]) -> Bool {
   }
 }
 
-fn has_state(states: [State], id: StateId) -> Bool { states.any(state => state.id == id) }
+pub fn has_state(states: [State], id: StateId) -> Bool { states.any(state => state.id == id) }
 
-fn goes_within(branches: [Branch], states: [State]) -> Bool {
+pub fn goes_within(branches: [Branch], states: [State]) -> Bool {
   branches.all(branch => if branch.target() is some(to) { has_state(states, to) } else { true })
 }
 
-fn lies_within(pattern: Pattern, states: [State]) -> Bool {
+pub fn lies_within(pattern: Pattern, states: [State]) -> Bool {
   pattern.states.all(id => has_state(states, id))
 }
 
@@ -61,6 +65,37 @@ fn refers_within(machine: Machine, states: [State]) -> Bool {
     )
     and machine.events.all(event => lies_within(event.happens, states))
     and machine.rules.all(rule => lies_within(rule.forbids, states))
+}
+
+pub fn mentions_only(settings: Settings, known: [Flag]) -> Bool {
+  claim result == every id: FlagId {
+    settings.get(id) is none or any flag in known { flag.id == id }
+  }
+
+  for id in 0..max_flags {
+    if settings.get(id) is not none and not known.any(flag => flag.id == id) { return false }
+  }
+
+  true
+}
+
+pub fn uses_only(branch: Branch, known: [Flag]) -> Bool {
+  mentions_only(branch.test, known)
+    and if branch.action is :move(move) { mentions_only(move.changes, known) } else { true }
+}
+
+pub fn is_writable(cell: [Branch], known: [Flag]) -> Bool {
+  claim result == every i, branch in cell {
+    uses_only(branch, known) and (i == cell.size - 1 or not branch.test.is_empty())
+  }
+
+  for i, branch in cell {
+    if not uses_only(branch, known) or (i < cell.size - 1 and branch.test.is_empty()) {
+      return false
+    }
+  }
+
+  true
 }
 
 // A chart always has a state, since the robot has to start somewhere.
@@ -174,7 +209,7 @@ pub fn Chart.rename_flag(edit self, id: FlagId, typed: Str) fails NameError {
 // Adds an event if `id` is none. A new event's cells are blank.
 pub fn Chart.put_event(edit self, id: EventId?, typed: Str, happens: Pattern) -> ignorable EventId
     fails NameError {
-  require lies_within(happens, @states)
+  require lies_within(happens, @states) and mentions_only(happens.flags, @flags)
   claim identical(@machine.cells, old @machine.cells)
 
   others = @machine.events.filter(event => event.id != id).map(event => event.name)
@@ -191,7 +226,7 @@ pub fn Chart.put_event(edit self, id: EventId?, typed: Str, happens: Pattern) ->
 
 // Adds a rule if `id` is none.
 pub fn Chart.put_rule(edit self, id: RuleId?, forbids: Pattern, reason: Str) {
-  require lies_within(forbids, @states)
+  require lies_within(forbids, @states) and mentions_only(forbids.flags, @flags)
 
   rule_id = id else RuleId(first_free(@machine.rules.map(rule => Int(rule.id))))
   rule = Rule { id: rule_id, forbids, reason: names.tidy(reason) }
@@ -203,6 +238,7 @@ pub fn Chart.put_rule(edit self, id: RuleId?, forbids: Pattern, reason: Str) {
 
 pub fn Chart.set_cell(edit self, spot: Spot, branches: [Branch]) {
   require has_state(@states, spot.state) and goes_within(branches, @states)
+  require is_writable(branches, @flags)
   claim @machine.cell(spot) == branches
   claim every other: Spot {
     other == spot or @machine.cell(other) == old @machine.cell(other)

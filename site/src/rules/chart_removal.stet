@@ -71,12 +71,26 @@ pub fn Chart.tests_flag(self, id: FlagId) -> Bool {
 pub fn Chart.remove_flag(edit self, id: FlagId) {
   require not @tests_flag(id)
 
+  spec known = @flags
   @flags.retain(flag => flag.id != id)
-  for _, edit cell in @machine.cells { cell = cell.map(branch => without_change(branch, id)) }
+  for _, edit cell in @machine.cells {
+    spec was = cell
+    cell = cell.map(branch => without_change(branch, id))
+    prove every i, branch in cell { uses_only(branch, @flags) } by {
+      prove uses_only(was[i], known) and was[i].test.get(id) is none
+    }
+
+    prove is_writable(cell, @flags)
+  }
 }
 
 fn without_change(branch: Branch, id: FlagId) -> Branch {
-  claim result.target() == branch.target()
+  claim result.target() == branch.target() and result.test == branch.test
+  claim if result.action is :move(move) {
+    branch.action is :move(was) and every flag: FlagId {
+      move.changes.get(flag) == if flag == id { none } else { was.changes.get(flag) }
+    }
+  }
 
   :move(move) = branch.action else return branch
   Branch { ..branch, action: :move(Move { ..move, changes: move.changes.put(id, none) }) }
