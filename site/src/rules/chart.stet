@@ -134,10 +134,24 @@ pub fn Chart.event_name(self, id: EventId) -> Str {
 }
 
 pub fn Chart.state_named(self, name: Str) -> StateId? {
+  claim every state in @states {
+    if state.name == name { result == state.id }
+  }
+
+  claim if result is some(id) { has_state(@states, id) }
+
   @states.first_where(state => are_same(state.name, name))?.id
 }
 
 pub fn Chart.flag_named(self, name: Str) -> FlagId? {
+  claim every flag in @flags {
+    if flag.name == name { result == flag.id }
+  }
+
+  claim if result is some(id) {
+    any flag in @flags { flag.id == id }
+  }
+
   @flags.first_where(flag => are_same(flag.name, name))?.id
 }
 

@@ -1,8 +1,9 @@
 // The text that's typed in a cell, such as "if loaded and not low: To station +busy; else stay".
-import unicode
-import ./chart { Chart }
+import ./chart { Chart, goes_within, is_writable, mentions_only, uses_only }
 import ./flags { Settings }
+import ./grammar { tokens }
 import ./machine { Action, Branch, Move }
+import ./words { is_gap, split_at_spaces }
 
 pub type CellError =
   | unknown_state(Text)
@@ -17,10 +18,27 @@ pub type CellError =
 pub fn read(chart: Chart, text: Str) -> List<Branch> fails CellError {
   // Typing nothing leaves a cell blank, and doesn't ignore its event.
   claim if text.is_blank() { succeeds and result.is_empty() }
+  claim if grammar.is_cell(chart.states, chart.flags, text) {
+    succeeds and grammar.means(chart.states, chart.flags, text, result)
+  }
+
+  // Whatever is typed, a cell that's accepted is one that the chart can hold.
+  claim if succeeds {
+    goes_within(result, chart.states) and is_writable(result, chart.flags)
+  }
 
   var branches = List<Branch>()
   if text.is_blank() { return branches }
-  for part in text.split(';') {
+  parts = text.split(';').list()
+  for done, part in parts {
+    invariant if grammar.is_cell(chart.states, chart.flags, text) {
+      branches.size == done and every i, branch in branches {
+        grammar.branch_in(chart.states, chart.flags, tokens(parts[i])) == branch
+      }
+    }
+
+    invariant goes_within(branches, chart.states) and is_writable(branches, chart.flags)
+
     words = words_of(part)
     if words.is_empty() { continue }
     if branches.any(branch => branch.test.is_empty()) { fail CellError.after_catch_all }
@@ -32,9 +50,13 @@ pub fn read(chart: Chart, text: Str) -> List<Branch> fails CellError {
 
 // A colon or a sign comes out as a word of its own, but a hyphen inside a name stays there.
 fn words_of(text: Str) -> List<Text> {
-  spaced = text.replace(",", " ").replace(":", " : ").replace("+", " + ").replace("−", " - ")
+  claim result == tokens(text)
+
+  found = split_at_spaces(spaced(text))
   var words = List<Text>()
-  for word in unicode.words(spaced) {
+  for done, word in found {
+    invariant words == grammar.signs_apart(found[..done])
+
     if word.strip_prefix("-") is some(rest) and not rest.is_empty() {
       words.push("-")
       words.push(rest)
@@ -46,15 +68,45 @@ fn words_of(text: Str) -> List<Text> {
   words
 }
 
+fn spaced(text: Str) -> Text {
+  claim result == grammar.spaced(text)
+
+  var out = ""
+  for c in text.chars {
+    invariant out + grammar.spaced(_rest) == grammar.spaced(text)
+
+    match c {
+      ':' => out += " : "
+      '+' => out += " + "
+      '−' => out += " - "
+      else => out.push_char(if c == ',' or is_gap(c) { ' ' } else { c })
+    }
+  }
+
+  out
+}
+
 fn is_word(words: [Text], keyword: Str) -> Bool {
+  claim if keyword.lower_ascii() == keyword { result == grammar.is_just(words, keyword) }
+
   words is [only] and only.equals_no_case_ascii(keyword)
 }
 
 fn begins_with(words: [Text], keyword: Str) -> Bool {
+  claim if keyword.lower_ascii() == keyword { result == grammar.starts(words, keyword) }
+
   not words.is_empty() and is_word(words[..1], keyword)
 }
 
 fn read_branch(chart: Chart, words: [Text]) -> Branch fails CellError {
+  claim if succeeds {
+    goes_within([result], chart.states) and uses_only(result, chart.flags)
+  }
+
+  claim if grammar.branch_in(chart.states, chart.flags, words) is some(meant) {
+    succeeds and result == meant
+  }
+
   if begins_with(words, "if") {
     colon = words.find(":") else fail CellError.no_colon
     test = read_tested(chart, words[1..colon])
@@ -73,14 +125,24 @@ fn read_branch(chart: Chart, words: [Text]) -> Branch fails CellError {
 
 // Reads a test by itself, such as "loaded and not low". Any flags meet an empty one.
 pub fn read_test(chart: Chart, text: Str) -> Settings fails CellError {
+  claim if succeeds { mentions_only(result, chart.flags) }
+  claim if grammar.limit_in(chart.flags, text) is some(meant) { succeeds and result == meant }
+
   words = words_of(text)
   if words.is_empty() { Settings {} } else { read_tested(chart, words) }
 }
 
 fn read_tested(chart: Chart, words: [Text]) -> Settings fails CellError {
+  spec whole = grammar.test_in(chart.flags, Settings {}, words)
+  claim if succeeds { mentions_only(result, chart.flags) }
+  claim if whole is some(meant) { succeeds and result == meant }
+
   var test = Settings {}, rest = words
   loop {
-    end = rest.find_where(word => word.equals_no_case_ascii("and")) else rest.size
+    invariant mentions_only(test, chart.flags)
+    invariant if whole is some(meant) { grammar.test_in(chart.flags, test, rest) == meant }
+
+    end = next_and(rest)
     is_on = not begins_with(rest, "not")
     test = with_flag(chart, test, rest[if is_on { 0 } else { 1 }..end], is_on)
     if end == rest.size { return test }
@@ -88,9 +150,23 @@ fn read_tested(chart: Chart, words: [Text]) -> Settings fails CellError {
   }
 }
 
-fn next_sign(words: [Text]) -> Size { words.find_where(word => word is "+" | "-") else words.size }
+fn next_and(words: [Text]) -> Size {
+  claim result == grammar.until_and(words)
+
+  words.find_where(word => word.equals_no_case_ascii("and")) else words.size
+}
+
+fn next_sign(words: [Text]) -> Size {
+  claim result == grammar.until_sign(words)
+
+  words.find_where(word => word is "+" | "-") else words.size
+}
 
 fn read_action(chart: Chart, words: [Text]) -> Action fails CellError {
+  claim if grammar.action_in(chart.states, chart.flags, words) is some(meant) {
+    succeeds and result == meant
+  }
+
   if words.is_empty() { fail CellError.no_action }
   (target, signed) = (words[..next_sign(words)], words[next_sign(words)..])
   if is_word(target, "ignore") {
@@ -108,8 +184,15 @@ fn read_action(chart: Chart, words: [Text]) -> Action fails CellError {
 }
 
 fn read_changes(chart: Chart, words: [Text]) -> Settings fails CellError {
+  spec whole = grammar.changes_in(chart.flags, Settings {}, words)
+  claim if succeeds { mentions_only(result, chart.flags) }
+  claim if whole is some(meant) { succeeds and result == meant }
+
   var changes = Settings {}, rest = words
   while not rest.is_empty() {
+    invariant mentions_only(changes, chart.flags)
+    invariant if whole is some(meant) { grammar.changes_in(chart.flags, changes, rest) == meant }
+
     end = 1 + next_sign(rest[1..])
     changes = with_flag(chart, changes, rest[1..end], rest[0] == "+")
     rest = rest[end..]
@@ -120,6 +203,10 @@ fn read_changes(chart: Chart, words: [Text]) -> Settings fails CellError {
 
 fn with_flag(chart: Chart, settings: Settings, words: [Text], is_on: Bool) -> Settings
     fails CellError {
+  claim if grammar.and_flag(chart.flags, settings, words, is_on) is some(meant) {
+    succeeds and result == meant
+  }
+
   if words.is_empty() { fail CellError.no_flag }
   name = words.join(" ")
   flag = chart.flag_named(name) else fail CellError.unknown_flag(name)

@@ -1,3 +1,4 @@
+import unicode
 import ./machine { StateId }
 import ./names { NameError }
 
@@ -85,4 +86,22 @@ test "any text is either refused or read, and ignores only if it says so" (chose
   branches = read(robot(), text) catch CellError(_) { return }
   expect read(robot(), write(robot(), branches)) == branches
   expect text.contains("ignore") or not branches.any(branch => branch.action is :ignore)
+}
+
+fn plain_words_of(text: Str) -> List<Text> {
+  apart = text.replace(",", " ").replace(":", " : ").replace("+", " + ").replace("−", " - ")
+  unicode.words(apart).flat_map(word => {
+    split: List<Text> = if word.starts_with("-") and word != "-" {
+      ["-", word[1..]]
+    } else {
+      [word]
+    }
+
+    split
+  })
+}
+
+test "a cell's words are those that replacing and splitting give" (chosen: List<Piece>, end: Text) {
+  text = joined(chosen) + end
+  expect words_of(text) == plain_words_of(text)
 }
