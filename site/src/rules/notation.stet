@@ -3,6 +3,7 @@ import ./chart { Chart, goes_within, is_writable, mentions_only, uses_only }
 import ./flags { Settings }
 import ./grammar { tokens }
 import ./machine { Action, Branch, Move }
+import ./spelling
 import ./words { is_gap, split_at_spaces }
 
 pub type CellError =
@@ -232,41 +233,73 @@ pub data Phrase { guard: Text, target: Text, changes: List<Change>, is_ignore: B
 pub data Change { flag: Text, is_on: Bool }
 
 pub fn Change.text(self) -> Text {
+  claim result == spelling.change_text(self)
+
   if @is_on { "+{@flag}" } else { "-{@flag}" }
 }
 
 pub fn changes_in(chart: Chart, settings: Settings) -> List<Change> {
+  claim result == spelling.listed(chart.flags, settings)
+
   chart.flags.filter_map(flag => Change { flag: flag.name, is_on: try settings.get(flag.id) })
 }
 
 pub fn write_test(chart: Chart, test: Settings) -> Text {
+  claim result == spelling.test_text(spelling.listed(chart.flags, test))
+
   changes_in(chart, test).map(it => if it.is_on { it.flag } else { "not {it.flag}" }).join(" and ")
 }
 
 pub fn phrases(chart: Chart, branches: [Branch]) -> List<Phrase> {
-  branches.map(branch => {
-    guard = if not branch.test.is_empty() {
-      "if {write_test(chart, branch.test)}:"
-    } else if branches.size > 1 {
-      "else"
-    } else {
-      ""
-    }
+  claim result.size == branches.size
+  claim every i, phrase in result {
+    phrase.spelled() == spelling.branch_text(chart, branches[i], branches.size == 1)
+  }
 
-    match branch.action {
-      :ignore => Phrase { guard, target: "ignore", changes: [], is_ignore: true }
-      :move(move) => {
-        target = if move.to is some(to) { chart.state_name(to) } else { "stay" }
-        Phrase { guard, target, changes: changes_in(chart, move.changes), is_ignore: false }
-      }
+  branches.map(branch => phrase_for(chart, branch, is_alone: branches.size == 1))
+}
+
+fn phrase_for(chart: Chart, branch: Branch, is_alone: Bool) -> Phrase {
+  claim result.spelled() == spelling.branch_text(chart, branch, is_alone)
+
+  guard = if not branch.test.is_empty() {
+    "if {write_test(chart, branch.test)}:"
+  } else if is_alone {
+    ""
+  } else {
+    "else"
+  }
+
+  match branch.action {
+    :ignore => Phrase { guard, target: "ignore", changes: [], is_ignore: true }
+    :move(move) => {
+      target = if move.to is some(to) { chart.state_name(to) } else { "stay" }
+      Phrase { guard, target, changes: changes_in(chart, move.changes), is_ignore: false }
     }
-  })
+  }
+}
+
+pub spec fn Phrase.spelled(self) -> [u8] {
+  (if @guard.is_empty() { @target } else { @guard + " " + @target })
+    + spelling.changes_text(@changes)
 }
 
 pub fn Phrase.text(self) -> Text {
-  "{@guard} {@target} {@changes.map(change => change.text()).join(" ")}".trim()
+  claim result == @spelled()
+
+  var text = if @guard.is_empty() { copy @target } else { "{@guard} {@target}" }
+  spec opening = text
+  for done, change in @changes {
+    invariant text == opening + spelling.changes_text(@changes[..done])
+
+    text += " {change.text()}"
+  }
+
+  text
 }
 
 pub fn write(chart: Chart, branches: [Branch]) -> Text {
+  claim result == spelling.cell_text(chart, branches)
+
   phrases(chart, branches).map(phrase => phrase.text()).join("; ")
 }
