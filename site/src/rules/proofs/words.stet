@@ -15,7 +15,7 @@ pub proof fn is_one_word(word: [u8]) {
   parts_one(word, ' ')
 }
 
-proof fn split_undoes_join(list: [[u8]]) {
+pub proof fn split_undoes_join(list: [[u8]]) {
   require every word in list { word.size > 0 and not word.has(' ') }
   claim between_spaces(list.join(" ")) == list
 
@@ -26,7 +26,7 @@ proof fn split_undoes_join(list: [[u8]]) {
   }
 }
 
-proof fn parts_are_plain(text: [u8]) {
+pub proof fn parts_are_plain(text: [u8]) {
   require is_plain(text)
   decreases text.size
   claim every word in text.parts(' ') { is_plain(word) and not word.has(' ') }
@@ -65,4 +65,12 @@ proof fn joined_words_are_tidy(text: [u8]) {
   parts_are_plain(text)
   join_is_plain(between_spaces(text))
   split_undoes_join(between_spaces(text))
+}
+
+pub proof fn join_from_front(list: [[u8]], between: [u8]) {
+  require list.size > 0
+  claim list.join(between)
+    == if list.size == 1 { list[0] } else { list[0] + between + list[1..].join(between) }
+
+  if list.size > 1 { join_from_front(list[..list.size - 1], between) }
 }
