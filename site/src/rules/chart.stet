@@ -30,6 +30,8 @@ pub type Chart {
   }
   claim are_distinct(@machine.events)
   claim @machine.rules.all_distinct(rule => rule.id)
+  claim @states.all_distinct(state => state.name) and @flags.all_distinct(flag => flag.name)
+  claim @machine.events.all_distinct(event => event.name)
   // Every name is one that would be accepted again.
   claim every state in @states { is_name(:state, state.name) }
   claim every flag in @flags { is_name(:flag, flag.name) }
