@@ -1,7 +1,7 @@
 // The whole document: a machine, and the names that people know its states and flags by.
 import ./flags { FlagId, Flags, Settings, max_flags }
 import ./machine { Branch, Event, EventId, Machine, Move, Pattern, Rule, RuleId, Spot, StateId }
-import ./names { NameError, are_same, is_name }
+import ./names { NameError, are_same, differ, is_name }
 
 part chart_removal
 
@@ -14,24 +14,21 @@ pub type Chart {
   pub readonly flags: List<Flag>,
   pub readonly machine: Machine,
 }
-  // A name in a cell means just one state.
+  // A name in a cell or a file means just one state, flag or event.
   claim every j in 0..@states.size {
     every i in 0..j {
-      @states[i].id != @states[j].id and not are_same(@states[i].name, @states[j].name)
+      @states[i].id != @states[j].id and differ(@states[i].name, @states[j].name)
     }
   }
-  // Nothing refers to a state that isn't there.
-  claim refers_within(@machine, @states)
-  // A file refers to flags and events by name too.
   claim every j in 0..@flags.size {
     every i in 0..j {
-      @flags[i].id != @flags[j].id and not are_same(@flags[i].name, @flags[j].name)
+      @flags[i].id != @flags[j].id and differ(@flags[i].name, @flags[j].name)
     }
   }
   claim are_distinct(@machine.events)
   claim @machine.rules.all_distinct(rule => rule.id)
-  claim @states.all_distinct(state => state.name) and @flags.all_distinct(flag => flag.name)
-  claim @machine.events.all_distinct(event => event.name)
+  // Nothing refers to a state that isn't there.
+  claim refers_within(@machine, @states)
   // Every name is one that would be accepted again.
   claim every state in @states { is_name(:state, state.name) }
   claim every flag in @flags { is_name(:flag, flag.name) }
@@ -44,7 +41,7 @@ pub type Chart {
 spec fn are_distinct(events: [Event]) -> Bool {
   every j in 0..events.size {
     every i in 0..j {
-      events[i].id != events[j].id and not are_same(events[i].name, events[j].name)
+      events[i].id != events[j].id and differ(events[i].name, events[j].name)
     }
   }
 }
@@ -160,15 +157,26 @@ pub fn Chart.flag_named(self, name: Str) -> FlagId? {
 pub fn Chart.set_title(edit self, typed: Str) { @title = names.tidy(typed) }
 
 fn first_free(used: [Int]) -> Int {
-  claim not used.has(result) and result >= 0
+  claim not used.has(result) and 0 <= result <= used.size
+  claim terminates
 
   var number = 0
-  while used.has(number) { number += 1 }
+  while used.has(number) {
+    decreases used.size - number
+    invariant 0 <= number <= used.size and every lower in 0..number { used.has(lower) }
+
+    number += 1
+    proof pigeonhole(range_list(0, number), lower => lower, used)
+  }
+
   number
 }
 
 pub fn Chart.add_state(edit self, typed: Str) -> ignorable StateId fails NameError {
-  claim identical(@machine, old @machine)
+  claim identical(@machine, old @machine) and @flags == old @flags
+  claim if is_name(:state, typed) and (old @states).all(state => not are_same(state.name, typed)) {
+    succeeds and @states == old @states + [State { id: result, name: typed }]
+  }
 
   name = names.accept(:state, typed, @states.map(state => state.name))
   id = StateId(first_free(@states.map(state => Int(state.id))))
@@ -206,7 +214,12 @@ pub fn Chart.set_idle(edit self, id: StateId) {
 pub data TooManyFlags {}
 
 pub fn Chart.add_flag(edit self, typed: Str) -> ignorable FlagId fails NameError | TooManyFlags {
-  claim identical(@machine, old @machine)
+  claim identical(@machine, old @machine) and @states == old @states
+  claim if is_name(:flag, typed)
+      and (old @flags).all(flag => not are_same(flag.name, typed))
+      and old @flags.size < max_flags {
+    succeeds and @flags == old @flags + [Flag { id: result, name: typed }]
+  }
 
   name = names.accept(:flag, typed, @flags.map(flag => flag.name))
   id = FlagId.of(first_free(@flags.map(flag => Int(flag.id)))) else fail TooManyFlags {}
@@ -226,7 +239,14 @@ pub fn Chart.rename_flag(edit self, id: FlagId, typed: Str) fails NameError {
 pub fn Chart.put_event(edit self, id: EventId?, typed: Str, happens: Pattern) -> ignorable EventId
     fails NameError {
   require lies_within(happens, @states) and mentions_only(happens.flags, @flags)
-  claim identical(@machine.cells, old @machine.cells)
+  claim identical(@machine, Machine { ..old @machine, events: @machine.events })
+  claim @states == old @states and @flags == old @flags
+  claim if id is none
+      and is_name(:event, typed)
+      and (old @machine.events).all(event => not are_same(event.name, typed)) {
+    succeeds
+      and @machine.events == old @machine.events + [Event { id: result, name: typed, happens }]
+  }
 
   others = @machine.events.filter(event => event.id != id).map(event => event.name)
   name = names.accept(:event, typed, others)
@@ -243,6 +263,12 @@ pub fn Chart.put_event(edit self, id: EventId?, typed: Str, happens: Pattern) ->
 // Adds a rule if `id` is none.
 pub fn Chart.put_rule(edit self, id: RuleId?, forbids: Pattern, reason: Str) {
   require lies_within(forbids, @states) and mentions_only(forbids.flags, @flags)
+  claim identical(@machine, Machine { ..old @machine, rules: @machine.rules })
+  claim @states == old @states and @flags == old @flags
+  claim if id is none {
+    @machine.rules.map(rule => rule.forbids)
+      == (old @machine.rules).map(rule => rule.forbids) + [forbids]
+  }
 
   rule_id = id else RuleId(first_free(@machine.rules.map(rule => Int(rule.id))))
   rule = Rule { id: rule_id, forbids, reason: names.tidy(reason) }
@@ -255,6 +281,8 @@ pub fn Chart.put_rule(edit self, id: RuleId?, forbids: Pattern, reason: Str) {
 pub fn Chart.set_cell(edit self, spot: Spot, branches: [Branch]) {
   require has_state(@states, spot.state) and goes_within(branches, @states)
   require is_writable(branches, @flags)
+  claim identical(@machine, Machine { ..old @machine, cells: @machine.cells })
+  claim @states == old @states and @flags == old @flags
   claim @machine.cell(spot) == branches
   claim every other: Spot {
     other == spot or @machine.cell(other) == old @machine.cell(other)

@@ -10,6 +10,8 @@ pub type NameError = blank | taken(Text) | has_punctuation | has_keyword(Text)
 // Names that differ only in case are the same name, in Polish as in English.
 pub fn are_same(a: Str, b: Str) -> Bool { unicode.name_key(a) == unicode.name_key(b) }
 
+pub spec fn differ(a: Str, b: Str) -> Bool { a != b and not are_same(a, b) }
+
 pub fn tidy(typed: Str) -> Text {
   claim words.is_tidy(result)
   claim if words.is_tidy(typed) { result == typed }
