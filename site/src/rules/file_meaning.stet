@@ -1,0 +1,125 @@
+// What a file means, if it's written just as the page writes it. This is only for proofs.
+import ./chart { Chart, Flag, State }
+import ./chart_file { ChartFile, SavedEvent, SavedRule }
+import ./flags { max_flags }
+import ./grammar { is_cell, limit_in, means, state_called }
+import ./machine { Event, Pattern, Rule, Spot }
+import ./names { Kind, differ, is_name }
+
+pub spec fn are_names(kind: Kind, list: [Text]) -> Bool {
+  every j, name in list {
+    is_name(kind, name) and every i in 0..j { differ(list[i], name) }
+  }
+}
+
+pub spec fn has_good_names(file: ChartFile) -> Bool {
+  file.states.size > 0
+    and are_names(:state, file.states)
+    and file.flags.size <= max_flags
+    and are_names(:flag, file.flags)
+    and every j, event in file.events {
+      is_name(:event, event.name) and every i in 0..j { differ(file.events[i].name, event.name) }
+    }
+}
+
+pub spec fn has_words_of(file: ChartFile, states: [State], flags: [Flag]) -> Bool {
+  states.size == file.states.size
+    and (every i, state in states { state.name == file.states[i] })
+    and flags.size == file.flags.size
+    and every i, flag in flags { flag.name == file.flags[i] }
+}
+
+pub spec fn is_pattern(states: [State], flags: [Flag], only_in: [Text], limit: Str) -> Bool {
+  opaque
+  (every name in only_in { state_called(states, name) is not none })
+    and limit_in(flags, limit) is not none
+}
+
+pub spec fn means_pattern(
+  states: [State],
+  flags: [Flag],
+  only_in: [Text],
+  limit: Str,
+  pattern: Pattern,
+) -> Bool {
+  opaque
+  limit_in(flags, limit) == pattern.flags
+    and (every name in only_in {
+      state_called(states, name) is some(id) and pattern.states.has(id)
+    })
+    and every id in pattern.states {
+      any name in only_in { state_called(states, name) == id }
+    }
+}
+
+pub spec fn are_events(states: [State], flags: [Flag], saved: [SavedEvent]) -> Bool {
+  every event in saved { is_pattern(states, flags, event.only_in, event.only_if) }
+}
+
+pub spec fn mean_events(
+  states: [State],
+  flags: [Flag],
+  saved: [SavedEvent],
+  events: [Event],
+) -> Bool {
+  events.size == saved.size and every i, event in events {
+    event.name == saved[i].name
+      and means_pattern(states, flags, saved[i].only_in, saved[i].only_if, event.happens)
+  }
+}
+
+pub spec fn are_rules(states: [State], flags: [Flag], saved: [SavedRule]) -> Bool {
+  every rule in saved { is_pattern(states, flags, rule.never_in, rule.when) }
+}
+
+pub spec fn mean_rules(states: [State], flags: [Flag], saved: [SavedRule], rules: [Rule]) -> Bool {
+  rules.size == saved.size and every i, rule in rules {
+    means_pattern(states, flags, saved[i].never_in, saved[i].when, rule.forbids)
+  }
+}
+
+// Whether each cell is under the name of a state and an event, and can be read.
+pub spec fn are_cells(states: [State], flags: [Flag], file: ChartFile) -> Bool {
+  every name, row in file.cells {
+    state_called(states, name) is not none and every event, text in row {
+      is_cell(states, flags, text) and any saved in file.events { saved.name == event }
+    }
+  }
+}
+
+// A cell that the file leaves out is blank.
+pub spec fn text_at(file: ChartFile, state: Str, event: Str) -> [u8] {
+  if file.cells.get(state) is some(row) and row.get(event) is some(text) { text } else { "" }
+}
+
+pub spec fn is_readable(states: [State], flags: [Flag], file: ChartFile) -> Bool {
+  state_called(states, file.start) is not none
+    and state_called(states, file.idle) is not none
+    and are_events(states, flags, file.events)
+    and are_rules(states, flags, file.rules)
+    and are_cells(states, flags, file)
+}
+
+// Whether the file can be opened, whatever ids its states and flags are given.
+pub spec fn is_sound(file: ChartFile) -> Bool {
+  has_good_names(file) and every chart: Chart {
+    if has_words_of(file, chart.states, chart.flags) {
+      is_readable(chart.states, chart.flags, file)
+    }
+  }
+}
+
+pub spec fn means_chart(file: ChartFile, chart: Chart) -> Bool {
+  (states, flags, machine) = (chart.states, chart.flags, chart.machine)
+  has_words_of(file, states, flags)
+    and state_called(states, file.start) == machine.start
+    and state_called(states, file.idle) == machine.idle
+    and mean_events(states, flags, file.events, machine.events)
+    and mean_rules(states, flags, file.rules, machine.rules)
+    and every state in states {
+      every event in machine.events {
+        cell = machine.cell(Spot { state: state.id, event: event.id })
+        means(states, flags, text_at(file, state.name, event.name), cell)
+      }
+    }
+}
