@@ -5,9 +5,10 @@ import ./chart { Chart, TooManyFlags, has_state, lies_within, mentions_only }
 import ./file_meaning { are_cells, are_events, are_names, are_rules, has_good_names }
 import ./flags
 import ./grammar { is_cell, means, state_called }
-import ./machine { EventId, Machine, Pattern, Spot, StateId }
+import ./machine { Event, EventId, Machine, Pattern, Rule, Spot, StateId }
 import ./names { NameError }
 import ./notation { CellError }
+import ./spelling
 
 // `cells` has a row for each state, and in that the text of each event's cell that isn't blank.
 pub data ChartFile {
@@ -29,6 +30,8 @@ pub ChartFile is Json { is_saved = true }
 pub data Unreadable { why: Text }
 
 pub fn of(chart: Chart) -> ChartFile {
+  claim file_meaning.spells_chart(result, chart)
+
   machine = chart.machine
   ChartFile {
     title: chart.title,
@@ -36,23 +39,76 @@ pub fn of(chart: Chart) -> ChartFile {
     start: chart.state_name(machine.start),
     idle: chart.state_name(machine.idle),
     flags: chart.flags.map(flag => flag.name),
-    events: machine.events.map(event => SavedEvent {
-      name: event.name,
-      only_in: chart.state_names(event.happens.states),
-      only_if: notation.write_test(chart, event.happens.flags),
-    }),
-    rules: machine.rules.map(rule => SavedRule {
-      never_in: chart.state_names(rule.forbids.states),
-      when: notation.write_test(chart, rule.forbids.flags),
-      reason: rule.reason,
-    }),
-    cells: Map.of(chart.states, state => (state.name, row_of(chart, state.id))),
+    events: machine.events.map(event => saved_event(chart, event)),
+    rules: machine.rules.map(rule => saved_rule(chart, rule)),
+    cells: rows_of(chart),
   }
 }
 
+fn saved_event(chart: Chart, event: Event) -> SavedEvent {
+  claim result.name == event.name
+  claim file_meaning.spells_pattern(chart, event.happens, result.only_in, result.only_if)
+
+  SavedEvent {
+    name: event.name,
+    only_in: chart.state_names(event.happens.states),
+    only_if: notation.write_test(chart, event.happens.flags),
+  }
+}
+
+fn saved_rule(chart: Chart, rule: Rule) -> SavedRule {
+  claim file_meaning.spells_pattern(chart, rule.forbids, result.never_in, result.when)
+
+  SavedRule {
+    never_in: chart.state_names(rule.forbids.states),
+    when: notation.write_test(chart, rule.forbids.flags),
+    reason: rule.reason,
+  }
+}
+
+fn rows_of(chart: Chart) -> Map<Text, Map<Text, Text>> {
+  claim every name, _ in result {
+    any state in chart.states { state.name == name }
+  }
+
+  claim every state in chart.states {
+    result.get(state.name) is some(row) and file_meaning.spells_row(chart, state.id, row)
+  }
+
+  var rows = Map<Text, Map<Text, Text>>()
+  for done, state in chart.states {
+    invariant every name, _ in rows {
+      any i in 0..done { chart.states[i].name == name }
+    }
+
+    invariant every earlier in chart.states[..done] {
+      rows.get(earlier.name) is some(row) and file_meaning.spells_row(chart, earlier.id, row)
+    }
+
+    rows[state.name] = row_of(chart, state.id)
+  }
+
+  rows
+}
+
 fn row_of(chart: Chart, state: StateId) -> Map<Text, Text> {
+  claim file_meaning.spells_row(chart, state, result)
+
   var row = Map<Text, Text>()
-  for event in chart.machine.events {
+  for done, event in chart.machine.events {
+    invariant every heading, _ in row {
+      any i in 0..done { chart.machine.events[i].name == heading }
+    }
+
+    invariant every earlier in chart.machine.events[..done] {
+      was = chart.machine.cell(Spot { state, event: earlier.id })
+      if row.get(earlier.name) is some(text) {
+        text == spelling.cell_text(chart, was)
+      } else {
+        was.size == 0
+      }
+    }
+
     cell = chart.machine.cell(Spot { state, event: event.id })
     if not cell.is_empty() { row[event.name] = notation.write(chart, cell) }
   }

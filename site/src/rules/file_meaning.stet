@@ -3,8 +3,9 @@ import ./chart { Chart, Flag, State }
 import ./chart_file { ChartFile, SavedEvent, SavedRule }
 import ./flags { max_flags }
 import ./grammar { is_cell, limit_in, means, state_called }
-import ./machine { Event, Pattern, Rule, Spot }
+import ./machine { Event, Pattern, Rule, Spot, StateId }
 import ./names { Kind, differ, is_name }
+import ./spelling { cell_text, listed, name_of, test_text }
 
 pub spec fn are_names(kind: Kind, list: [Text]) -> Bool {
   every j, name in list {
@@ -121,5 +122,51 @@ pub spec fn means_chart(file: ChartFile, chart: Chart) -> Bool {
         cell = machine.cell(Spot { state: state.id, event: event.id })
         means(states, flags, text_at(file, state.name, event.name), cell)
       }
+    }
+}
+
+pub spec fn spells_pattern(chart: Chart, pattern: Pattern, only_in: [Text], limit: Str) -> Bool {
+  opaque
+  only_in.size == pattern.states.size
+    and (every i, id in pattern.states { only_in[i] == name_of(chart.states, id) })
+    and limit == test_text(listed(chart.flags, pattern.flags))
+}
+
+// Whether the row has the text of each of the state's cells that isn't blank, and nothing else.
+pub spec fn spells_row(chart: Chart, state: StateId, row: Map<Text, Text>) -> Bool {
+  opaque
+  (every heading, _ in row {
+    any event in chart.machine.events { event.name == heading }
+  })
+    and every event in chart.machine.events {
+      cell = chart.machine.cell(Spot { state, event: event.id })
+      if row.get(event.name) is some(text) {
+        text == cell_text(chart, cell)
+      } else {
+        cell.size == 0
+      }
+    }
+}
+
+// Whether the file is what the page writes for the chart.
+pub spec fn spells_chart(file: ChartFile, chart: Chart) -> Bool {
+  machine = chart.machine
+  has_words_of(file, chart.states, chart.flags)
+    and file.start == name_of(chart.states, machine.start)
+    and file.idle == name_of(chart.states, machine.idle)
+    and file.events.size == machine.events.size
+    and (every i, saved in file.events {
+      saved.name == machine.events[i].name
+        and spells_pattern(chart, machine.events[i].happens, saved.only_in, saved.only_if)
+    })
+    and file.rules.size == machine.rules.size
+    and (every i, saved in file.rules {
+      spells_pattern(chart, machine.rules[i].forbids, saved.never_in, saved.when)
+    })
+    and (every name, _ in file.cells {
+      any state in chart.states { state.name == name }
+    })
+    and every state in chart.states {
+      file.cells.get(state.name) is some(row) and spells_row(chart, state.id, row)
     }
 }

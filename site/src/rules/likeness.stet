@@ -2,7 +2,7 @@
 // by their places in the charts' lists. It's only for proofs.
 import ./chart { Chart, Flag, State }
 import ./flags { Settings }
-import ./machine { Action, Branch, StateId }
+import ./machine { Action, Branch, Pattern, Spot, StateId }
 
 pub spec fn same_state(these: [State], this: StateId, those: [State], that: StateId) -> Bool {
   these.size == those.size
@@ -44,4 +44,47 @@ pub spec fn same_words(a: Chart, b: Chart) -> Bool {
     and (every i in 0..a.states.size { a.states[i].name == b.states[i].name })
     and a.flags.size == b.flags.size
     and every i in 0..a.flags.size { a.flags[i].name == b.flags[i].name }
+}
+
+pub spec fn same_pattern(a: Chart, this: Pattern, b: Chart, that: Pattern) -> Bool {
+  opaque
+  a.states.size == b.states.size
+    and (every i in 0..a.states.size {
+      this.states.has(a.states[i].id) == that.states.has(b.states[i].id)
+    })
+    and this.states.is_empty() == that.states.is_empty()
+    and same_settings(a.flags, this.flags, b.flags, that.flags)
+}
+
+pub spec fn spot_at(chart: Chart, row: Int, column: Int) -> Spot {
+  require 0 <= row < chart.states.size and 0 <= column < chart.machine.events.size
+
+  Spot { state: chart.states[row].id, event: chart.machine.events[column].id }
+}
+
+// Whether the start, the idle state, each limit, each rule and each cell are the same, whatever
+// anything is called.
+pub spec fn same_table(a: Chart, b: Chart) -> Bool {
+  (this, that) = (a.machine, b.machine)
+  a.states.size == b.states.size
+    and a.flags.size == b.flags.size
+    and this.events.size == that.events.size
+    and this.rules.size == that.rules.size
+    and same_state(a.states, this.start, b.states, that.start)
+    and same_state(a.states, this.idle, b.states, that.idle)
+    and (every i, event in this.events {
+      same_pattern(a, event.happens, b, that.events[i].happens)
+    })
+    and (every i, rule in this.rules { same_pattern(a, rule.forbids, b, that.rules[i].forbids) })
+    and every row in 0..a.states.size {
+      every column in 0..this.events.size {
+        same_cell(a, this.cell(spot_at(a, row, column)), b, that.cell(spot_at(b, row, column)))
+      }
+    }
+}
+
+pub spec fn same_names(a: Chart, b: Chart) -> Bool {
+  same_words(a, b)
+    and a.machine.events.size == b.machine.events.size
+    and every i, event in a.machine.events { event.name == b.machine.events[i].name }
 }
