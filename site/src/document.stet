@@ -1,10 +1,9 @@
 // The chart that's open, its history, and all that's worked out from it.
-import json
 import storage
 import extra/undo
 import ./examples
 import ./rules/chart { Chart }
-import ./rules/chart_file { ChartFile, Unreadable }
+import ./rules/chart_file { ChartFile }
 import ./rules/problems
 import ./rules/report
 import ./rules/sheet
@@ -12,7 +11,7 @@ import ./rules/sheet
 live saved = storage.slot(
   "table",
   chart_file.of(examples.picking_robot()),
-  from_text: if_it_opens,
+  from_text: chart_file.if_it_opens,
   area: :unsent,
   on.outside_change: follow_saved(),
 )
@@ -57,12 +56,6 @@ fn follow_saved() {
   @chart = opened(@saved.value)
   @history.clear()
   @edition += 1
-}
-
-fn if_it_opens(text: Str) -> ChartFile? {
-  file = try json.try_decode<ChartFile>(text)
-  _ = file.open() catch Unreadable(_) { return none }
-  file
 }
 
 fn opened(file: ChartFile) -> Chart {

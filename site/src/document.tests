@@ -1,3 +1,4 @@
+import json
 import test_tabs { css, open_tab }
 import ./helpers { fill }
 import ./rules/chart_file { SavedEvent, SavedRule }

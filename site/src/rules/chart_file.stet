@@ -1,13 +1,16 @@
 // A chart as it's saved. A file has names and cells just as they're typed, so people can read it
 // and compare its versions. It's opened by typing it all in again, with the same checks.
 import json { Json }
+import json/grammar as json_text
 import ./chart { Chart, TooManyFlags, has_state, lies_within, mentions_only }
 import ./file_meaning { are_cells, are_events, are_names, are_rules, has_good_names }
 import ./flags
 import ./grammar { is_cell, means, state_called }
+import ./likeness { same_names, same_table }
 import ./machine { Event, EventId, Machine, Pattern, Rule, Spot, StateId }
 import ./names { NameError }
 import ./notation { CellError }
+import ./proofs/files
 import ./spelling
 
 // `cells` has a row for each state, and in that the text of each event's cell that isn't blank.
@@ -117,6 +120,32 @@ fn row_of(chart: Chart, state: StateId) -> Map<Text, Text> {
 }
 
 pub fn ChartFile.open(self) -> Chart fails Unreadable {
+  // The file that was written for any chart opens, as the same table with the same names.
+  claim every saved: Chart {
+    if file_meaning.spells_chart(self, saved) {
+      succeeds and same_names(saved, result) and same_table(saved, result)
+    }
+  }
+
+  prove every saved: Chart {
+    if file_meaning.spells_chart(self, saved) { file_meaning.is_sound(self) }
+  } by {
+    files.is_sound(self, saved)
+  }
+
+  chart = @type_in()
+  prove every saved: Chart {
+    if file_meaning.spells_chart(self, saved) {
+      same_names(saved, chart) and same_table(saved, chart)
+    }
+  } by {
+    files.means_the_same(self, saved, chart)
+  }
+
+  chart
+}
+
+fn ChartFile.type_in(self) -> Chart fails Unreadable {
   claim if file_meaning.is_sound(self) { succeeds and file_meaning.means_chart(self, result) }
 
   var chart = Chart(names.tidy(@title))
@@ -378,13 +407,56 @@ fn pattern(chart: Chart, states: [Text], test: Str) -> Pattern fails Unreadable 
   Pattern { states: Set.of(states.map(name => state_named(chart, name))).keys(), flags: settings }
 }
 
-pub fn write(chart: Chart) -> Text { json.pretty(json.encode(of(chart))) }
+// Whether the text is a download of the chart.
+pub spec fn is_download(text: [u8], chart: Chart) -> Bool {
+  is_utf8(json.unmarked(text)) and any file: ChartFile {
+    json.means_strictly(json.unmarked(text), file) and file_meaning.spells_chart(file, chart)
+  }
+}
+
+pub fn write(chart: Chart) -> Text {
+  // Stet doesn't claim that `pretty` never writes half of a surrogate pair, so that's left to
+  // tests.
+  claim if not json_text.lone_surrogate_from(result, 0) { is_download(result, chart) }
+
+  file = of(chart)
+  text = json.pretty(json.encode(file))
+  prove if not json_text.lone_surrogate_from(text, 0) { json.means_strictly(text, file) }
+  text
+}
 
 // A misspelled field is refused, since to skip it could drop part of a rule unseen.
 pub fn read(text: [u8]) -> Chart fails Unreadable {
+  claim every chart: Chart {
+    if is_download(text, chart) {
+      succeeds and same_names(chart, result) and same_table(chart, result)
+    }
+  }
+
   file = json.decode_strict<ChartFile>(text) catch e {
     fail Unreadable { why: "It isn't a state table that this page saved ({e})." }
   }
 
+  proof files.copies_spell_alike(file)
+  prove every chart: Chart {
+    if is_download(text, chart) { file_meaning.spells_chart(file, chart) }
+  }
+
   file.open()
+}
+
+// Reads the text that the browser keeps.
+pub fn if_it_opens(text: Str) -> ChartFile? {
+  claim every chart: Chart {
+    if any saved: ChartFile {
+      json.means(text, saved) and file_meaning.spells_chart(saved, chart)
+    } {
+      result is some(kept) and file_meaning.spells_chart(kept, chart)
+    }
+  }
+
+  file = try json.try_decode<ChartFile>(text)
+  proof files.copies_spell_alike(file)
+  _ = file.open() catch Unreadable(_) { return none }
+  file
 }

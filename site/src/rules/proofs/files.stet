@@ -1,4 +1,5 @@
 // The file that's written for a chart can be opened, and means the same table.
+import json
 import ../chart { Chart, lies_within, mentions_only }
 import ../chart_file { ChartFile }
 import ../file_meaning { has_words_of, is_pattern, means_chart, means_pattern, spells_chart }
@@ -8,7 +9,7 @@ import ../grammar { state_called }
 import ../likeness {
   same_cell, same_names, same_pattern, same_state, same_table, same_words, spot_at,
 }
-import ../machine { Pattern }
+import ../machine { Branch, Pattern, StateId }
 import ../spelling { cell_text }
 import ./cells
 import ./settings
@@ -46,7 +47,7 @@ proof fn cell_is_read(file: ChartFile, a: Chart, row: Int, column: Int, b: Chart
 
   spec text = text_at(file, a.states[row].name, a.machine.events[column].name)
   claim grammar.is_cell(b.states, b.flags, text)
-  claim every read: List<machine.Branch> {
+  claim every read: List<Branch> {
     if grammar.means(b.states, b.flags, text, read) {
       same_cell(a, a.machine.cell(spot_at(a, row, column)), b, read)
     }
@@ -157,4 +158,46 @@ pub proof fn means_the_same(file: ChartFile, a: Chart, b: Chart) {
       b.machine.cell(spot_at(b, row, column)),
     )
   }
+}
+
+// What's read from JSON has the same entries as what was written, in Maps of its own.
+pub proof fn copies_spell_alike(got: ChartFile) {
+  claim every file: ChartFile {
+    every chart: Chart {
+      if json.is_copy(got, file) and spells_chart(file, chart) { spells_chart(got, chart) }
+    }
+  }
+
+  prove every file: ChartFile {
+    every chart: Chart {
+      if json.is_copy(got, file) and spells_chart(file, chart) { spells_chart(got, chart) }
+    }
+  } by {
+    copy_spells(got, file, chart)
+  }
+}
+
+proof fn copy_spells(got: ChartFile, file: ChartFile, chart: Chart) {
+  require json.is_copy(got, file) and spells_chart(file, chart)
+  claim spells_chart(got, chart)
+
+  prove got.cells == file.cells
+  prove every state in chart.states {
+    got.cells.get(state.name) is some(row) and file_meaning.spells_row(chart, state.id, row)
+  } by {
+    prove got.cells.get(state.name) == file.cells.get(state.name)
+    if got.cells.get(state.name) is some(row) and file.cells.get(state.name) is some(saved) {
+      equal_rows_spell(chart, state.id, row, saved)
+    }
+  }
+}
+
+proof fn equal_rows_spell(
+  chart: Chart,
+  state: StateId,
+  row: Map<Text, Text>,
+  saved: Map<Text, Text>,
+) {
+  require row == saved and file_meaning.spells_row(chart, state, saved)
+  claim file_meaning.spells_row(chart, state, row)
 }
