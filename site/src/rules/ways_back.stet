@@ -102,7 +102,7 @@ fn hops_into(machine: Machine, reached: Reached) -> Incoming {
   incoming
 }
 
-proof fn returns_by(machine: Machine, from: Situation, events: [EventId]) {
+pub proof fn returns_by(machine: Machine, from: Situation, events: [EventId]) {
   require ends_idle(machine, from, events)
   claim can_return(machine, from)
 }
