@@ -34,6 +34,7 @@ pub data Unreadable { why: Text }
 
 pub fn of(chart: Chart) -> ChartFile {
   claim file_meaning.spells_chart(result, chart)
+  claim never panics
 
   machine = chart.machine
   ChartFile {
@@ -49,6 +50,8 @@ pub fn of(chart: Chart) -> ChartFile {
 }
 
 fn saved_event(chart: Chart, event: Event) -> SavedEvent {
+  proved require lies_within(event.happens, chart.states)
+  claim never panics
   claim result.name == event.name
   claim file_meaning.spells_pattern(chart, event.happens, result.only_in, result.only_if)
 
@@ -60,6 +63,8 @@ fn saved_event(chart: Chart, event: Event) -> SavedEvent {
 }
 
 fn saved_rule(chart: Chart, rule: Rule) -> SavedRule {
+  proved require lies_within(rule.forbids, chart.states)
+  claim never panics
   claim file_meaning.spells_pattern(chart, rule.forbids, result.never_in, result.when)
 
   SavedRule {
@@ -96,6 +101,7 @@ fn rows_of(chart: Chart) -> Map<Text, Map<Text, Text>> {
 
 fn row_of(chart: Chart, state: StateId) -> Map<Text, Text> {
   claim file_meaning.spells_row(chart, state, result)
+  claim never panics
 
   var row = Map<Text, Text>()
   for done, event in chart.machine.events {

@@ -251,6 +251,8 @@ pub fn write_test(chart: Chart, test: Settings) -> Text {
 }
 
 pub fn phrases(chart: Chart, branches: [Branch]) -> List<Phrase> {
+  require goes_within(branches, chart.states)
+  claim never panics
   claim result.size == branches.size
   claim every i, phrase in result {
     phrase.spelled() == spelling.branch_text(chart, branches[i], branches.size == 1)
@@ -260,7 +262,9 @@ pub fn phrases(chart: Chart, branches: [Branch]) -> List<Phrase> {
 }
 
 fn phrase_for(chart: Chart, branch: Branch, is_alone: Bool) -> Phrase {
+  proved require goes_within([branch], chart.states)
   claim result.spelled() == spelling.branch_text(chart, branch, is_alone)
+  claim never panics
 
   guard = if not branch.test.is_empty() {
     "if {write_test(chart, branch.test)}:"
@@ -299,7 +303,9 @@ pub fn Phrase.text(self) -> Text {
 }
 
 pub fn write(chart: Chart, branches: [Branch]) -> Text {
+  require goes_within(branches, chart.states)
   claim result == spelling.cell_text(chart, branches)
+  claim never panics
 
   phrases(chart, branches).map(phrase => phrase.text()).join("; ")
 }
