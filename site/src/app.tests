@@ -1,5 +1,5 @@
-import test_tabs { css, open_tab }
-import ./helpers { fill, shown_in }
+import test_tabs { BrowserTab, css, open_tab }
+import ./helpers { fill, problems, sequences, shown_in }
 
 with test_tabs
 
@@ -11,6 +11,38 @@ test "the example's cells are drawn, and its blanks are told apart" {
   expect tab.count(css(`td[data-mark="unneeded"]`)) == 17
   expect tab.texts(css("th:has(.stranded) strong")) == ["Halted"]
   expect tab.texts(css("th:has(.forbidden) strong")) == ["Charging"]
+}
+
+// The example has no cell that's partly handled or never used, and starts in its idle state.
+test "each kind of mark is drawn on its own cell, and follows an edit" {
+  tab = open_tab("/")
+  tab.store(
+    :unsent,
+    "table",
+    """
+      \{"title": "Marks", "states": ["Idle", "Boot", "Spare"], "start": "Boot", "idle": "Idle",
+      "flags": ["lit"], "rules": [],
+      "events": [\{"name": "Go"}, \{"name": "Dim", "only_if": "lit"}],
+      "cells": \{"Boot": \{"Go": "Idle"}, "Idle": \{"Go": "if not lit: stay +lit"},
+      "Spare": \{"Go": "Idle"}}}
+      """,
+  )
+  tab.reload()
+  expect marks(tab) == ["partial", "gap", "handled", "unneeded", "unused", "unneeded"]
+  expect shown_in(tab, "Go in Idle") == "if not lit: stay +lit; else unhandled"
+  expect problems(tab) == ["Go in Idle", "Dim in Idle"]
+  expect sequences(tab) == ["Go → Go → Go", "Go → Go → Dim"]
+  fill(tab, "Go in Idle", "Spare")
+  expect marks(tab) == ["handled", "unneeded", "handled", "unneeded", "handled", "unneeded"]
+  expect problems(tab) == []
+}
+
+// The marks of a table of three states and two events, a row at a time.
+fn marks(tab: BrowserTab) -> List<Text> {
+  List.filled_by(6, at => {
+    cell = css("tbody tr:nth-child({at / 2 + 1}) td:nth-of-type({at % 2 + 1})")
+    tab.attribute(cell, "data-mark") else "none"
+  })
 }
 
 test "the keys undo and redo, but not behind an open cell" {

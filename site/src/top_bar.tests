@@ -1,5 +1,5 @@
 import test_tabs { BrowserTab, css, open_tab, role }
-import ./helpers { fill, problems, shown_in, type_in }
+import ./helpers { fill, problems, sequences, shown_in, type_in }
 
 with test_tabs
 
@@ -56,6 +56,26 @@ test "work is only replaced after asking, and a download opens again" {
   expect tab.downloads()[0].name == "Picking robot, aisle 12.json"
   open(tab, tab.downloads()[0].text())
   expect shown_in(tab, "New order in Charging") == "stay +loaded"
+}
+
+test "a renamed state's cells and problems survive a reload, and then a download" {
+  name = each("Stay put", "E-stop \"2\"", "z\u{307} 🤖 \\ud83e", "__proto__")
+  tab = open_tab("/")
+  before = sequences(tab)
+  tab.click("Edit state To shelf")
+  tab.type("Name", "\u{200b}")
+  tab.click("Save")
+  expect tab.texts(css("dialog [role=alert]")) == ["Type a name."]
+  tab.type("Name", name)
+  tab.click("Save")
+  tab.reload()
+  expect shown_in(tab, "New order in Idle") == name and sequences(tab) == before
+  cells = tab.texts(css(".tile"))
+  choose(tab, "Download, to open again")
+  choose(tab, "Start an empty table")
+  tab.click("Replace")
+  open(tab, tab.downloads()[0].text())
+  expect tab.texts(css(".tile")) == cells and sequences(tab) == before
 }
 
 test "a file that isn't a table changes nothing" {
