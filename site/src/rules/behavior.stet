@@ -74,7 +74,11 @@ pub proof fn same_tables_behave_alike(a: Chart, b: Chart) {
   require same_table(a, b)
   claim behave_alike(a, b)
 
-  goes_both_ways(a, b)
   is_matched(a, b)
+
+  // The other direction is the same proof, with the charts swapped.
+  goes_both_ways(a, b)
+
+  // So `b` has no run or fault that `a` lacks.
   is_matched(b, a)
 }

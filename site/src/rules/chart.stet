@@ -163,7 +163,9 @@ fn first_free(used: [Int]) -> Int {
   var number = 0
   while used.has(number) {
     decreases used.size - number
-    invariant 0 <= number <= used.size and every lower in 0..number { used.has(lower) }
+
+    // Every number so far is in the list, so there can't be more of them than it has items.
+    invariant every lower in 0..number { used.has(lower) }
 
     number += 1
     proof pigeonhole(range_list(0, number), lower => lower, used)

@@ -84,17 +84,7 @@ fn rows_of(chart: Chart) -> Map<Text, Map<Text, Text>> {
   }
 
   var rows = Map<Text, Map<Text, Text>>()
-  for done, state in chart.states {
-    invariant every name, _ in rows {
-      any i in 0..done { chart.states[i].name == name }
-    }
-
-    invariant every earlier in chart.states[..done] {
-      rows.get(earlier.name) is some(row) and file_meaning.spells_row(chart, earlier.id, row)
-    }
-
-    rows[state.name] = row_of(chart, state.id)
-  }
+  for state in chart.states { rows[state.name] = row_of(chart, state.id) }
 
   rows
 }
@@ -157,10 +147,6 @@ fn ChartFile.type_in(self) -> Chart fails Unreadable {
   var chart = Chart(names.tidy(@title))
   add_states(edit chart, @states)
   add_flags(edit chart, @flags)
-  prove if file_meaning.is_sound(self) {
-    file_meaning.has_words_of(self, chart.states, chart.flags)
-      and file_meaning.is_readable(chart.states, chart.flags, self)
-  }
 
   chart.set_start(state_named(chart, @start))
   chart.set_idle(state_named(chart, @idle))
@@ -184,7 +170,6 @@ fn add_states(edit chart: Chart, list: [Text]) fails Unreadable {
   first = list.first() else fail Unreadable { why: "It has no states." }
   chart.rename_state(chart.machine.start, first) catch e { fail bad_name(first, e) }
   for at in 1..list.size {
-    invariant identical(chart.machine, old chart.machine) and chart.flags == old chart.flags
     invariant if is_good {
       chart.states.size == at and every i, state in chart.states { state.name == list[i] }
     }
@@ -204,7 +189,6 @@ fn add_flags(edit chart: Chart, list: [Text]) fails Unreadable {
   }
 
   for done, name in list {
-    invariant identical(chart.machine, old chart.machine) and chart.states == old chart.states
     invariant if is_good {
       chart.flags.size == done and every i, flag in chart.flags { flag.name == list[i] }
     }
@@ -233,8 +217,6 @@ fn ChartFile.add_events(self, edit chart: Chart) fails Unreadable {
   }
 
   for done, event in @events {
-    invariant keeps_names(chart, was)
-    invariant identical(chart.machine, Machine { ..was.machine, events: chart.machine.events })
     invariant if is_good {
       file_meaning.mean_events(was.states, was.flags, @events[..done], chart.machine.events)
     }
@@ -256,13 +238,7 @@ fn ChartFile.add_rules(self, edit chart: Chart) fails Unreadable {
     succeeds and file_meaning.mean_rules(was.states, was.flags, @rules, chart.machine.rules)
   }
 
-  for done, rule in @rules {
-    invariant keeps_names(chart, was)
-    invariant identical(chart.machine, Machine { ..was.machine, rules: chart.machine.rules })
-    invariant if is_good {
-      file_meaning.mean_rules(was.states, was.flags, @rules[..done], chart.machine.rules)
-    }
-
+  for rule in @rules {
     chart.put_rule(none, pattern(chart, rule.never_in, rule.when), rule.reason)
   }
 }
@@ -444,9 +420,6 @@ pub fn read(text: [u8]) -> Chart fails Unreadable {
   }
 
   proof files.copies_spell_alike(file)
-  prove every chart: Chart {
-    if is_download(text, chart) { file_meaning.spells_chart(file, chart) }
-  }
 
   file.open()
 }

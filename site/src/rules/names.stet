@@ -75,8 +75,6 @@ fn has_punctuation(name: Str) -> Bool {
   claim result == any code in utf8_chars(name) { is_punctuation(code) }
 
   for c in name.chars {
-    invariant utf8_chars(name).any(is_punctuation) == utf8_chars(_rest).any(is_punctuation)
-
     if c is ';' | ':' | ',' | '+' | '−' { return true }
   }
 

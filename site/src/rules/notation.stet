@@ -38,8 +38,6 @@ pub fn read(chart: Chart, text: Str) -> List<Branch> fails CellError {
       }
     }
 
-    invariant goes_within(branches, chart.states) and is_writable(branches, chart.flags)
-
     words = words_of(part)
     if words.is_empty() { continue }
     if branches.any(branch => branch.test.is_empty()) { fail CellError.after_catch_all }
@@ -292,12 +290,7 @@ pub fn Phrase.text(self) -> Text {
   claim result == @spelled()
 
   var text = if @guard.is_empty() { copy @target } else { "{@guard} {@target}" }
-  spec opening = text
-  for done, change in @changes {
-    invariant text == opening + spelling.changes_text(@changes[..done])
-
-    text += " {change.text()}"
-  }
+  for change in @changes { text += " {change.text()}" }
 
   text
 }

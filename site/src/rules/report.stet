@@ -53,7 +53,6 @@ pub fn entries(chart: Chart, problems: [Problem]) -> List<Entry> {
 
   sorted = in_order(problems)
   listed = sorted.map(problem => entry(chart, problem))
-  proof permutation_map(sorted, problems, it => it.fault)
   prove identical(listed.map(it => it.fault), sorted.map(it => it.fault))
   listed
 }

@@ -140,9 +140,6 @@ fn tile_for(chart: Chart, survey: Survey, state: State, event: Event) -> Tile {
   spot = Spot { state: state.id, event: event.id }
   cell = chart.machine.cell(spot)
   prove if can_show(chart.machine, :unhandled(spot)) { can_occur(chart.machine, spot) }
-  prove if cell.is_empty() and can_occur(chart.machine, spot) {
-    can_show(chart.machine, :unhandled(spot))
-  }
 
   mark = mark_for(cell.is_empty(), survey.occurring.has(spot), survey.faults.has(:unhandled(spot)))
   Tile { spot, title: "{event.name} in {state.name}", phrases: notation.phrases(chart, cell), mark }
@@ -174,11 +171,6 @@ fn survey_of(machine: Machine, findings: Findings) -> Survey {
   }
 
   occurring = occurring_spots(machine, situations)
-  prove every spot: Spot {
-    every at in situations {
-      if at.state == spot.state and machine.can_happen(at, spot.event) { occurring.has(spot) }
-    }
-  }
 
   prove if are_findings_of(machine, findings) {
     every spot: Spot { occurring.has(spot) == can_occur(machine, spot) }

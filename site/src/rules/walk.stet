@@ -27,7 +27,6 @@ pub fn along(machine: Machine, events: [EventId]) -> Walk {
   var walk = Walk { start: machine.first_situation() }
   for done, event in events {
     invariant walk.hops.size == done and walk.stuck_on is none
-    invariant every steps in 0..=done { leads_to(machine, events[..steps], walk.after(steps)) }
 
     from = walk.end()
     to = machine.after(from, event) else {

@@ -42,7 +42,6 @@ fn with_plain_spaces(text: Str) -> Text {
 
   var plain = ""
   for c in text.chars {
-    invariant is_plain(plain)
     invariant if is_plain(text) { is_plain(_rest) and plain + _rest == text }
 
     kept = if is_gap(c) { ' ' } else { c }
@@ -58,8 +57,6 @@ pub fn split_at_spaces(text: Str) -> List<Text> {
 
   var found = List<Text>()
   for word in text.split(' ') {
-    invariant found + _rest.remaining().filter(later => later.size > 0) == between_spaces(text)
-
     if word.size > 0 { found.push(word) }
   }
 

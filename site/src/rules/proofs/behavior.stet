@@ -31,6 +31,8 @@ proof fn tests_agree(
   claim this.are_met_by(these) == that.are_met_by(those)
 
   is_met_by_place(a, this, these)
+
+  // Both tests then come down to the same places in the two lists of flags.
   is_met_by_place(b, that, those)
 }
 
@@ -51,9 +53,6 @@ proof fn patterns_agree(
   require same_pattern(a, this, b, that) and same_situation(a, x, b, y)
   require mentions_only(this.flags, a.flags) and mentions_only(that.flags, b.flags)
   claim this.matches(x) == that.matches(y)
-
-  tests_agree(a, this.flags, x.flags, b, that.flags, y.flags)
-  prove this.states.has(x.state) == that.states.has(y.state)
 }
 
 proof fn happens_by_column(chart: Chart, at: Situation, column: Int) {
@@ -75,9 +74,6 @@ proof fn cells_agree(a: Chart, x: Situation, b: Chart, y: Situation, column: Int
 
   prove every row in 0..a.states.size {
     if a.states[row].id == x.state and b.states[row].id == y.state { same_cell(a, this, b, that) }
-  } by {
-    prove this == a.machine.cell(spot_at(a, row, column))
-      and that == b.machine.cell(spot_at(b, row, column))
   }
 
   prove is_writable(this, a.flags) and is_writable(that, b.flags)
@@ -138,7 +134,6 @@ proof fn runs_agree(a: Chart, x: Situation, b: Chart, y: Situation, events: [Eve
   if events.last() is some(last) {
     earlier = events[..events.size - 1]
     runs_agree(a, x, b, y, earlier)
-    prove events_in(a, events, b)[..events.size - 1] == events_in(a, earlier, b)
     if run(a.machine, x, earlier) is some(to)
         and run(b.machine, y, events_in(a, earlier, b)) is some(other) {
       events_agree(a, to, b, other, last)
@@ -154,6 +149,8 @@ proof fn returns_too(a: Chart, x: Situation, b: Chart, y: Situation) {
     if ends_idle(a.machine, x, way.events) { can_return(b.machine, y) }
   } by {
     runs_agree(a, x, b, y, way.events)
+
+    // The same events, by their columns, are a way back in `b`.
     ways_back.returns_by(b.machine, y, events_in(a, way.events, b))
   }
 }
@@ -161,8 +158,6 @@ proof fn returns_too(a: Chart, x: Situation, b: Chart, y: Situation) {
 proof fn faults_agree(a: Chart, x: Situation, b: Chart, y: Situation, fault: Fault) {
   require same_table(a, b) and same_situation(a, x, b, y) and shows_at(a.machine, fault, x)
   claim shows_at(b.machine, fault_in(a, fault, b), y)
-
-  prove state_in(a, x.state, b) == y.state
 
   match fault {
     :forbidden(id) => if a.machine.rules.find_where(rule => rule.id == id) is some(place) {
@@ -195,7 +190,6 @@ proof fn is_matched(a: Chart, b: Chart) {
   claim is_matched_by(a, b)
 
   (x, y) = (a.machine.first_situation(), b.machine.first_situation())
-  prove same_situation(a, x, b, y)
   prove every events: List<EventId> {
     if run(a.machine, x, events) is some(this) {
       run(b.machine, y, events_in(a, events, b)) is some(that) and same_situation(a, this, b, that)

@@ -19,7 +19,6 @@ pub proof fn state_reads_back(a: Chart, id: StateId, b: Chart) {
 
   if a.states.find_where(state => state.id == id) is some(row) {
     prove name_of(a.states, id) == b.states[row].name
-    prove state_called(b.states, b.states[row].name) == b.states[row].id
   }
 }
 
@@ -73,12 +72,9 @@ proof fn action_reads_back(a: Chart, action: Action, b: Chart) {
   if action is :move(move) {
     (target, changes) = (target_tokens(a, move), listed(a.flags, move.changes))
     target_reads_back(a, move, b)
-    settings.lists_names(a, move.changes)
     tokens.changes_split(target_text(a, move), target, changes)
-    tokens.stays_visible(target_text(a, move), changes_text(changes))
     settings.ends_at_sign(target, changes_tokens(changes))
     prove list[..target.size] == target and list[target.size..] == changes_tokens(changes)
-    prove not is_just(list, "ignore")
     settings.changes_read_back(a, move.changes, b)
   } else {
     tokens.keyword_tokens("ignore")
@@ -104,11 +100,8 @@ proof fn after_if(terms: [Change], action: [u8], list: [[u8]]) {
   (guard, tested) = ("if" + " " + test_text(terms), ["if"] + test_tokens(terms))
   tokens.keyword_tokens("if")
   tokens.test_splits(terms)
-  tokens.side_by_side("if", ["if"], test_text(terms), test_tokens(terms))
   tokens.with_colon(guard, tested)
   tokens.side_by_side(guard + ":", tested + [":"], action, list)
-  prove text == guard + ":" + " " + action
-  tokens.stays_visible("if", " " + test_text(terms) + ": " + action)
 }
 
 proof fn reads_if(chart: Chart, test: [[u8]], action: [[u8]]) {
@@ -120,8 +113,6 @@ proof fn reads_if(chart: Chart, test: [[u8]], action: [[u8]]) {
   }
 
   list = ["if"] + test + [":"] + action
-  prove list[1 + test.size] == ":"
-  prove every i in 0..1 + test.size { list[i] != ":" }
   prove list.find(":") == 1 + test.size
   prove list[1..1 + test.size] == test and list[2 + test.size..] == action
 }
@@ -132,8 +123,6 @@ proof fn reads_else(chart: Chart, action: [[u8]]) {
     branch_in(chart.states, chart.flags, action) == Branch { action: read }
       and branch_in(chart.states, chart.flags, ["else"] + action) == Branch { action: read }
   }
-
-  prove (["else"] + action)[1..] == action
 }
 
 proof fn branch_reads_back(a: Chart, branch: Branch, is_alone: Bool, b: Chart) {
@@ -151,14 +140,11 @@ proof fn branch_reads_back(a: Chart, branch: Branch, is_alone: Bool, b: Chart) {
   if branch.test.is_empty() {
     tokens.keyword_tokens("else")
     tokens.side_by_side("else", ["else"], action, list)
-    tokens.stays_visible("else", " " + action)
     prove text == if is_alone { action } else { "else" + " " + action }
     reads_else(b, list)
   } else {
     terms = listed(a.flags, branch.test)
-    settings.lists_names(a, branch.test)
     after_if(terms, action, list)
-    prove text == "if " + test_text(terms) + ": " + action
     has_no_colon(terms)
     settings.test_reads_back(a, branch.test, b)
     reads_if(b, test_tokens(terms), list)
@@ -189,7 +175,6 @@ pub proof fn cell_reads_back(a: Chart, cell: [Branch], b: Chart) {
 
   if cell.size > 0 {
     tokens.parts_of_joined(texts)
-    words.join_from_front(texts, "; ")
     tokens.stays_visible(texts[0], if cell.size == 1 { "" } else { "; " + texts[1..].join("; ") })
     prove is_visible(text) and text.size > 0
   }

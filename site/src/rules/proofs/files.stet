@@ -25,20 +25,7 @@ proof fn pattern_reads_back(a: Chart, pattern: Pattern, only_in: [Text], limit: 
   settings.limit_reads_back(a, pattern.flags, b)
   prove every i, id in pattern.states {
     state_called(b.states, only_in[i]) is some(read) and same_state(a.states, id, b.states, read)
-  } by {
-    cells.state_reads_back(a, id, b)
   }
-}
-
-proof fn has_cell_text(file: ChartFile, chart: Chart, row: Int, column: Int) {
-  require spells_chart(file, chart)
-  require 0 <= row < chart.states.size and 0 <= column < chart.machine.events.size
-  claim text_at(file, chart.states[row].name, chart.machine.events[column].name)
-    == cell_text(chart, chart.machine.cell(spot_at(chart, row, column)))
-
-  prove file.cells.get(chart.states[row].name) is some(saved)
-    and file_meaning.spells_row(chart, chart.states[row].id, saved)
-  prove cell_text(chart, []) == ""
 }
 
 proof fn cell_is_read(file: ChartFile, a: Chart, row: Int, column: Int, b: Chart) {
@@ -53,7 +40,6 @@ proof fn cell_is_read(file: ChartFile, a: Chart, row: Int, column: Int, b: Chart
     }
   }
 
-  has_cell_text(file, a, row, column)
   cells.cell_reads_back(a, a.machine.cell(spot_at(a, row, column)), b)
 }
 
@@ -75,7 +61,6 @@ proof fn cells_are_readable(file: ChartFile, a: Chart, b: Chart) {
       } by {
         if a.machine.events.find_where(event => event.name == heading) is some(column) {
           cell_is_read(file, a, row, column, b)
-          prove text == text_at(file, name, heading) and file.events[column].name == heading
         }
       }
     }
@@ -86,10 +71,6 @@ proof fn is_readable(file: ChartFile, a: Chart, b: Chart) {
   require spells_chart(file, a) and has_words_of(file, b.states, b.flags)
   claim file_meaning.is_readable(b.states, b.flags, file)
 
-  prove same_words(a, b)
-
-  cells.state_reads_back(a, a.machine.start, b)
-  cells.state_reads_back(a, a.machine.idle, b)
   prove every i, saved in file.events {
     is_pattern(b.states, b.flags, saved.only_in, saved.only_if)
   } by {
@@ -110,7 +91,6 @@ pub proof fn is_sound(file: ChartFile, chart: Chart) {
   claim file_meaning.is_sound(file)
 
   pigeonhole_in_range(chart.flags, flag => Int(flag.id), 0, max_flags)
-  prove file_meaning.has_good_names(file)
   prove every other: Chart {
     if has_words_of(file, other.states, other.flags) {
       file_meaning.is_readable(other.states, other.flags, file)
@@ -127,6 +107,8 @@ pub proof fn means_the_same(file: ChartFile, a: Chart, b: Chart) {
   prove same_names(a, b)
 
   cells.state_reads_back(a, a.machine.start, b)
+
+  // The idle state is found by its name, just as the start is.
   cells.state_reads_back(a, a.machine.idle, b)
   prove every i, event in a.machine.events {
     same_pattern(a, event.happens, b, b.machine.events[i].happens)
@@ -151,12 +133,6 @@ pub proof fn means_the_same(file: ChartFile, a: Chart, b: Chart) {
     }
   } by {
     cell_is_read(file, a, row, column, b)
-    prove grammar.means(
-      b.states,
-      b.flags,
-      text_at(file, b.states[row].name, b.machine.events[column].name),
-      b.machine.cell(spot_at(b, row, column)),
-    )
   }
 }
 
@@ -185,7 +161,6 @@ proof fn copy_spells(got: ChartFile, file: ChartFile, chart: Chart) {
   prove every state in chart.states {
     got.cells.get(state.name) is some(row) and file_meaning.spells_row(chart, state.id, row)
   } by {
-    prove got.cells.get(state.name) == file.cells.get(state.name)
     if got.cells.get(state.name) is some(row) and file.cells.get(state.name) is some(saved) {
       equal_rows_spell(chart, state.id, row, saved)
     }

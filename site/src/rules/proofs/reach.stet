@@ -40,8 +40,6 @@ proof fn is_named(machine: Machine, hop: Hop) {
 
   cell = machine.cell(Spot { state: hop.from.state, event: hop.event })
   prove any branch in cell { branch.target() == hop.to.state }
-  prove machine.cells.values().has(cell)
-  prove targets(machine, cell).has(hop.to.state)
 }
 
 proof fn fits_in_states(reached: Reached, states: [StateId]) {

@@ -19,7 +19,6 @@ pub fn rename_and_reload(chart: Chart, id: StateId, typed: Str) -> Chart fails U
   kept = json.encode(chart_file.of(renamed))
   file = chart_file.if_it_opens(kept) else fail Unreadable { why: "The page shows the example." }
   reloaded = file.open()
-  prove same_names(renamed, reloaded)
   proof names_are_ignored(chart, renamed, reloaded)
   reloaded
 }

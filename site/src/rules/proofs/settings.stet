@@ -64,16 +64,12 @@ proof fn ends_at_and(first: [[u8]], rest: [[u8]]) {
   require every token in first { not is_keyword(token, "and") }
   require rest.size == 0 or rest[0] == "and"
   claim until_and(first + rest) == first.size
-
-  find_join(first, rest, token => is_keyword(token, "and"))
 }
 
 pub proof fn ends_at_sign(first: [[u8]], rest: [[u8]]) {
   require every token in first { token != "+" and token != "-" }
   require rest.size == 0 or rest[0] == "+" or rest[0] == "-"
   claim until_sign(first + rest) == first.size
-
-  find_join(first, rest, token => token == "+" or token == "-")
 }
 
 proof fn terms_are_read(chart: Chart, so_far: Settings, terms: [Change]) {
@@ -87,15 +83,11 @@ proof fn terms_are_read(chart: Chart, so_far: Settings, terms: [Change]) {
   rest = if terms.size == 1 { [] } else { ["and"] + test_tokens(terms[1..]) }
   prove list == first + rest
   prove name.size > 0 and not is_keyword(name[0], "not")
-  prove every word in name { not is_keyword(word, "and") }
   ends_at_and(first, rest)
   prove starts(list, "not") == not terms[0].is_on
   prove list[if terms[0].is_on { 0 } else { 1 }..first.size] == name
   if and_flag(chart.flags, so_far, name, terms[0].is_on) is some(next) {
     if terms.size > 1 {
-      prove list[first.size + 1..] == test_tokens(terms[1..])
-      prove test_in(chart.flags, so_far, list)
-        == test_in(chart.flags, next, test_tokens(terms[1..]))
       terms_are_read(chart, next, terms[1..])
     } else {
       prove test_in(chart.flags, so_far, list) == next
@@ -114,9 +106,7 @@ proof fn changes_are_read(chart: Chart, so_far: Settings, changes: [Change]) {
     tokens.name_tokens(:flag, changes[0].flag)
     (name, list) = (between_spaces(changes[0].flag), changes_tokens(changes))
     rest = changes_tokens(changes[1..])
-    prove list[1..] == name + rest and (list[0] == "+") == changes[0].is_on
     ends_at_sign(name, rest)
-    prove list[1..1 + name.size] == name and list[1 + name.size..] == rest
     if and_flag(chart.flags, so_far, name, changes[0].is_on) is some(next) {
       prove changes_in(chart.flags, so_far, list) == changes_in(chart.flags, next, rest)
       changes_are_read(chart, next, changes[1..])
@@ -159,7 +149,6 @@ proof fn lists_the_settings(a: Chart, settings: Settings, b: Chart) {
     setting_in(listed(a.flags, settings), flag.name) == settings.get(flag.id)
   }
 
-  flags_differ(a)
   is_listed(a.flags, settings)
   prove every flag in a.flags {
     setting_in(listed(a.flags, settings), flag.name) == settings.get(flag.id)
@@ -173,9 +162,6 @@ pub proof fn lists_names(chart: Chart, settings: Settings) {
   claim if mentions_only(settings, chart.flags) {
     (listed(chart.flags, settings).size == 0) == settings.is_empty()
   }
-
-  flags_differ(chart)
-  is_listed(chart.flags, settings)
 }
 
 pub proof fn changes_read_back(a: Chart, changes: Settings, b: Chart) {

@@ -13,17 +13,11 @@ pub spec fn splits_into(text: [u8], list: [[u8]]) -> Bool {
 proof fn spaced_join(left: [u8], right: [u8]) {
   require is_utf8(left)
   claim spaced(left + right) == spaced(left) + spaced(right)
-
-  utf8_chars_join(left, right)
-  flat_map_join(utf8_chars(left), utf8_chars(right), spacing)
 }
 
 proof fn signs_join(left: [u8], right: [u8]) {
   claim signs_apart(between_spaces(left + " " + right))
     == signs_apart(between_spaces(left)) + signs_apart(between_spaces(right))
-
-  words.splits_at_space(left, right)
-  flat_map_join(between_spaces(left), between_spaces(right), minus_apart)
 }
 
 pub proof fn side_by_side(left: [u8], firsts: [[u8]], right: [u8], lasts: [[u8]]) {
@@ -31,14 +25,9 @@ pub proof fn side_by_side(left: [u8], firsts: [[u8]], right: [u8], lasts: [[u8]]
   claim splits_into(left + " " + right, firsts + lasts)
 
   utf8_join(left, " ")
-  utf8_join(left + " ", right)
-  spaced_join(left, " ")
-  spaced_join(left + " ", right)
   prove spaced(" ") == " "
   signs_join(spaced(left), spaced(right))
 }
-
-pub proof fn no_tokens() { claim splits_into("", []) }
 
 // With nothing in it to set apart, a text is left as it is.
 proof fn stays_unspaced(text: [u8]) {
@@ -47,13 +36,9 @@ proof fn stays_unspaced(text: [u8]) {
   claim spaced(text) == text
 
   if text.size > 0 {
-    utf8_rest(text)
     width = utf8_width(text[0])
     code = utf8_chars(text)[0]
-    prove utf8_chars(text) == [code] + utf8_chars(text[width..])
     prove spacing(code) == utf8_of(code)
-    prove utf8_of(code) == text[..width]
-    flat_map_join([code], utf8_chars(text[width..]), spacing)
     stays_unspaced(text[width..])
   }
 }
@@ -63,16 +48,6 @@ proof fn stays_whole(list: [[u8]]) {
   claim signs_apart(list) == list
 
   if list.size > 0 { stays_whole(list[..list.size - 1]) }
-}
-
-proof fn lacks_byte(text: [u8], byte: u8) {
-  require is_utf8(text) and byte < 128 and not utf8_chars(text).has(Int(byte))
-  claim not text.has(byte)
-
-  if text.find(byte) is some(at) {
-    utf8_chars_cut(text, at)
-    prove utf8_chars(text[at..])[0] == Int(byte)
-  }
 }
 
 proof fn parts_lack_byte(text: [u8], byte: u8) {
@@ -91,13 +66,8 @@ pub proof fn name_tokens(kind: Kind, name: [u8]) {
   claim between_spaces(name).size > 0 and between_spaces(name).join(" ") == name
   claim every word in between_spaces(name) { word != "+" and word != "-" and word != ":" }
 
-  prove is_plain(name) and is_unpunctuated(name)
-
   stays_unspaced(name)
   stays_whole(between_spaces(name))
-  lacks_byte(name, ';')
-  lacks_byte(name, '+')
-  lacks_byte(name, ':')
   parts_lack_byte(name, '+')
   parts_lack_byte(name, ':')
 }
@@ -107,9 +77,7 @@ pub proof fn keyword_tokens(word: [u8]) {
   require word.size > 0 and every letter in word { 'a' <= letter <= 'z' }
   claim splits_into(word, [word]) and is_visible(word)
 
-  utf8_ascii(word)
   letters_are_codes(word)
-  prove not is_blank_char(utf8_chars(word)[0])
   stays_unspaced(word)
   words.is_one_word(word)
   stays_whole([word])
@@ -127,9 +95,7 @@ pub proof fn with_colon(text: [u8], list: [[u8]]) {
   require splits_into(text, list)
   claim splits_into(text + ":", list + [":"])
 
-  utf8_join(text, ":")
   spaced_join(text, ":")
-  prove spaced(":") == " : "
   prove spaced(text + ":") == spaced(text) + " " + ": "
   signs_join(spaced(text), ": ")
   signs_join(":", "")
@@ -207,16 +173,15 @@ pub proof fn test_splits(terms: [Change]) {
   require every term in terms { is_name(:flag, term.flag) }
   claim splits_into(test_text(terms), test_tokens(terms))
 
-  no_tokens()
   if terms.size > 0 { term_splits(terms[0]) }
   if terms.size > 1 {
     (first, firsts) = (term_text(terms[0]), term_tokens(terms[0]))
     test_splits(terms[1..])
-    words.join_from_front(terms.map(term_text), " and ")
     prove terms.map(term_text)[1..] == terms[1..].map(term_text)
+
+    // A test is its first term, then "and", and then a shorter test.
     prove test_text(terms) == first + " " + "and" + " " + test_text(terms[1..])
     keyword_tokens("and")
-    side_by_side(first, firsts, "and", ["and"])
     side_by_side(
       first + " " + "and",
       firsts + ["and"],
@@ -245,8 +210,6 @@ pub proof fn changes_split(target: [u8], list: [[u8]], changes: [Change]) {
 pub proof fn stays_visible(left: [u8], right: [u8]) {
   require is_utf8(left) and is_visible(left)
   claim is_visible(left + right)
-
-  utf8_chars_join(left, right)
 }
 
 // The space after each semicolon changes no part's tokens.
@@ -259,10 +222,7 @@ pub proof fn parts_of_joined(texts: [[u8]]) {
   parts_one(last, ';')
   if texts.size > 1 {
     parts_of_joined(earlier)
-    no_tokens()
     side_by_side("", [], last, tokens(last))
-    prove texts.join("; ") == earlier.join("; ") + ";" + (" " + last)
     parts_join(earlier.join("; "), ';', " " + last)
-    prove texts.join("; ").parts(';') == earlier.join("; ").parts(';') + [" " + last]
   }
 }

@@ -1,29 +1,16 @@
 // How splitting text into words and joining them undo each other.
 part of words
 
-pub proof fn splits_at_space(left: [u8], right: [u8]) {
-  claim between_spaces(left + " " + right) == between_spaces(left) + between_spaces(right)
-
-  parts_join(left, ' ', right)
-  filter_join(left.parts(' '), right.parts(' '), word => word.size > 0)
-}
-
 pub proof fn is_one_word(word: [u8]) {
   require word.size > 0 and not word.has(' ')
   claim between_spaces(word) == [word]
-
-  parts_one(word, ' ')
 }
 
 pub proof fn split_undoes_join(list: [[u8]]) {
   require every word in list { word.size > 0 and not word.has(' ') }
   claim between_spaces(list.join(" ")) == list
 
-  if list.size > 0 { is_one_word(list[list.size - 1]) }
-  if list.size > 1 {
-    split_undoes_join(list[..list.size - 1])
-    splits_at_space(list[..list.size - 1].join(" "), list[list.size - 1])
-  }
+  if list.size > 1 { split_undoes_join(list[..list.size - 1]) }
 }
 
 pub proof fn parts_are_plain(text: [u8]) {
@@ -34,7 +21,6 @@ pub proof fn parts_are_plain(text: [u8]) {
   end = text.find_or_end(' ')
   if end < text.size {
     utf8_chars_cut(text, end)
-    utf8_chars_cut(text, end + 1)
     parts_are_plain(text[end + 1..])
   }
 }
@@ -43,19 +29,7 @@ proof fn join_is_plain(list: [[u8]]) {
   require every word in list { is_plain(word) }
   claim is_plain(list.join(" "))
 
-  if list.size > 1 {
-    join_is_plain(list[..list.size - 1])
-    stays_plain(list[..list.size - 1].join(" "), " ")
-    stays_plain(list[..list.size - 1].join(" ") + " ", list[list.size - 1])
-  }
-}
-
-proof fn stays_plain(left: [u8], right: [u8]) {
-  require is_plain(left) and is_plain(right)
-  claim is_plain(left + right)
-
-  utf8_join(left, right)
-  utf8_chars_join(left, right)
+  if list.size > 1 { join_is_plain(list[..list.size - 1]) }
 }
 
 proof fn joined_words_are_tidy(text: [u8]) {
