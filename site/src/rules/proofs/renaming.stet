@@ -23,7 +23,7 @@ pub fn rename_and_reload(chart: Chart, id: StateId, typed: Str) -> Chart fails U
   reloaded
 }
 
-// It's none if the download has half of a surrogate pair. See `chart_file.write`.
+// The same for a download, unless it has half a surrogate pair. See `chart_file.write`.
 pub fn rename_and_download(chart: Chart, id: StateId, typed: Str) -> ProofOnly<Bool> {
   claim result
 
