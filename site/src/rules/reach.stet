@@ -92,9 +92,14 @@ fn spread(
     invariant is_traced(machine, reached)
     invariant every at, arrival in old reached { reached.get(at) == arrival }
     invariant every i in 0..done { is_within(reached, hops[i].to, steps + 1) }
+    invariant every _, arrival in reached { arrival.steps <= steps + 1 }
 
     if reached.has(hop.to) { continue }
+    spec before = reached
     reached[hop.to] = Arrival { steps: steps + 1, by: hop }
+
+    // Without this step, showing that the new arrival is traced takes a long search.
+    proof stays_traced(machine, before, hop, reached)
     beyond.push(hop.to)
   }
 

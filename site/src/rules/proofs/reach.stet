@@ -1,5 +1,16 @@
-// Why the search ends: a machine names only so many states, and each has only 256 sets of flags.
+// Lemmas for the search. It ends because a machine names only so many states, and each has only 256
+// sets of flags.
 part of reach
+
+proof fn stays_traced(machine: Machine, before: Reached, hop: Hop, reached: Reached) {
+  require is_traced(machine, before) and is_real(machine, hop) and not before.has(hop.to)
+  require before.get(hop.from) is some(from)
+    and reached.get(hop.to) is some(to)
+    and to.steps == from.steps + 1
+    and to.by == hop
+  require every at: Situation { at == hop.to or reached.get(at) == before.get(at) }
+  claim is_traced(machine, reached)
+}
 
 // The start and each state that a cell names, some of them more than once.
 spec fn named_states(machine: Machine) -> [StateId] {
