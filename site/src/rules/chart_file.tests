@@ -32,6 +32,13 @@ test "a file that was damaged by hand is refused, with the reason" {
   expect refusal(`"only_if"`, `"only_fi"`).starts_with("It isn't a state table")
 }
 
+test "a file that gives a cell twice is refused, however the second is spelled" {
+  expect refusal(`"Charged": `, `"charged": "ignore", "Charged": `)
+    == "The row for Charging has “Charged” twice."
+  expect refusal(`"Charging": {`, `"CHARGING ": {"Charged": "ignore"}, "Charging": {`)
+    == "It has two rows for “Charging”."
+}
+
 test "no file makes the reader panic" (file: ChartFile) {
   _ = file.open() catch Unreadable(_) { return }
 }
