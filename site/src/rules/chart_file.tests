@@ -146,3 +146,43 @@ test "the example is the same after a state or a flag is given any name" (name: 
   _ = chart.rename_flag(was.flags[0].id, name) catch NameError(_) {}
   expect_to_reopen(chart, was)
 }
+
+// One of the ways in which a person might type the name.
+fn respelled(name: Str, edit rng: random.Rng) -> Text {
+  match rng.below(4) {
+    0 => name.lower_ascii()
+    1 => name.upper_ascii()
+    2 => " {name}\u{a0}"
+    else => name
+  }
+}
+
+test "a file that was edited by hand opens with every cell that it gives, or not at all" (
+  seed: u64,
+) {
+  var rng = random.new(seed), file = of(model.draw(seed).chart())
+  if file.events.is_empty() { return }
+
+  // The cells are written afresh. `given` has the text that's under each pair of spellings.
+  file.cells = Map()
+  var given = Map<(Text, Text), (Size, Size, Text)>()
+  for _ in 0..rng.below(6) {
+    (row, column) = (rng.below(file.states.size), rng.below(file.events.size))
+    name = respelled(file.states[row], edit rng)
+    heading = respelled(file.events[column].name, edit rng)
+    text: Text = ["", "ignore", "stay", "Idle"][rng.below(4)]
+    file.cells.get_or_insert(name, Map())[heading] = text
+    given[(name, heading)] = (row, column, text)
+  }
+
+  chart = file.open() catch Unreadable(_) {
+    spots = Set.of(given.values().map(it => (it.0, it.1)))
+    expect spots.size < given.size or Set.of(given.values().map(it => it.0)).size < file.cells.size
+    return
+  }
+
+  for _, (row, column, text) in given {
+    spot = Spot { state: chart.states[row].id, event: chart.machine.events[column].id }
+    expect notation.write(chart, chart.machine.cell(spot)) == text
+  }
+}
