@@ -123,6 +123,11 @@ fn ChartFile.fill_cells(self, edit chart: Chart) fails Unreadable {
     }
   }
 
+  prove if is_good { are_names(:state, @cells.keys()) }
+  if repeated(@cells.keys()) is some(name) {
+    fail Unreadable { why: "It has two rows for “{name}”." }
+  }
+
   for name, row in @cells {
     invariant only_cells_differ(chart, was)
     invariant if is_good {
@@ -159,6 +164,11 @@ fn fill_row(edit chart: Chart, name: Str, row: Map<Text, Text>) fails Unreadable
     }
   }
 
+  prove if is_good { are_names(:event, row.keys()) }
+  if repeated(row.keys()) is some(heading) {
+    fail Unreadable { why: "The row for {name} has “{heading}” twice." }
+  }
+
   for heading, typed in row {
     invariant only_cells_differ(chart, was)
     invariant if is_good {
@@ -178,6 +188,19 @@ fn fill_row(edit chart: Chart, name: Str, row: Map<Text, Text>) fails Unreadable
 
     fill_cell(edit chart, name, heading, typed)
   }
+}
+
+// JSON lets "Go" and "go" both be keys, but here they're one name, and one cell would replace the
+// other.
+fn repeated(keys: [Text]) -> Text? {
+  claim if are_names(:event, keys) or are_names(:state, keys) { result is none }
+
+  tidied = keys.map(key => names.tidy(key))
+  for at, name in tidied {
+    if tidied[..at].any(earlier => names.are_same(earlier, name)) { return name }
+  }
+
+  none
 }
 
 spec fn can_fill(chart: Chart, name: Str, heading: Str, text: Str) -> Bool {
