@@ -126,3 +126,18 @@ test "a saved table that can't be opened isn't mistaken for the example" {
     "The table that this browser had saved can't be read, so this is the example."
   )
 }
+
+test "a table that was saved with a name that's now refused can be mended, even after an edit" {
+  tab = open_tab("/")
+  fill(tab, "New order in Charging", "ignore")
+  saved = (tab.stored(:unsent, "table") else "").replace("Halted", "\u{200b}")
+  tab.store(:unsent, "table", saved)
+  tab.reload()
+  tab.press_in("Arrived in Idle", "delete")
+  expect tab.has_text(role(:alert), "won't do. Type a name.")
+  tab.click("Download it")
+  open(tab, tab.downloads()[0].text().replace("\u{200b}", "Stopped"))
+  tab.click("Replace")
+  expect shown_in(tab, "New order in Charging") == "ignore"
+  expect shown_in(tab, "Obstacle in Lifting") == "Stopped"
+}
