@@ -1,0 +1,50 @@
+import json
+import test_tabs { BrowserTab, css, open_tab }
+import ./examples
+import ./helpers { shown_in }
+import ./rules/chart_file
+
+with test_tabs
+
+fn damaged(from: Str, to: Str) -> Text {
+  json.encode(chart_file.of(examples.picking_robot())).replace(from, to)
+}
+
+fn offered(tab: BrowserTab) -> List<Text> {
+  before = tab.downloads().size
+  for place in 1..=tab.count(css(".unreadable")) {
+    tab.click(css(".unreadable:nth-of-type({place}) button", text: "Download it"))
+  }
+
+  tab.downloads()[before..].map(file => file.text()).sorted()
+}
+
+test "saved text that can't be read is offered whole, whatever is done next" {
+  text = each(damaged(`"idle":`, `"rest":`), damaged("Idle -low", "Żadna"), "\{\"title\": \"Cut")
+  tab = open_tab("/")
+  tab.store(:unsent, "table", text)
+  if each(true, false) { tab.reload() }
+  expect offered(tab) == [text]
+  tab.press_in("Arrived in Idle", "delete")
+  expect offered(tab) == [text]
+  tab.click("Undo")
+  tab.reload()
+  expect offered(tab) == [text]
+}
+
+test "each text that can't be read is kept until it's discarded, which leaves the table alone" {
+  tab = open_tab("/")
+  for (text, cell) in [("first", "Arrived in Idle"), ("second", "Obstacle in Idle")] {
+    tab.store(:unsent, "table", text)
+    tab.press_in(cell, "delete")
+  }
+
+  for (answer, left) in [("Cancel", 2), ("Discard", 1), ("Discard", 0)] {
+    tab.click(css(".unreadable:first-of-type button", text: "Discard it"))
+    tab.click(answer)
+    tab.reload()
+    expect offered(tab).join(" ") == ["", "second", "first second"][left]
+  }
+
+  expect shown_in(tab, "Obstacle in Idle") == "unhandled"
+}
