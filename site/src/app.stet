@@ -5,7 +5,6 @@ import widgets/toasts
 import widgets/tooltips
 import ./clipboard
 import ./cursor
-import ./document
 import ./forms/forms
 import ./grid { Grid }
 import ./help
@@ -13,6 +12,7 @@ import ./player { Player }
 import ./side_panel { SidePanel }
 import ./toolbar { Toolbar }
 import ./top_bar { TopBar }
+import ./unreadable { UnreadableTables }
 
 // While a form or a cell is being filled in, the table underneath has to stay as it is.
 live is_busy = forms.is_open or cursor.is_editing
@@ -31,11 +31,7 @@ view Page() {
   >
     <TopBar/>
     <main>
-      if document.is_saved_one_unreadable {
-        <p class="alert warning" role="alert">
-          "The table that this browser had saved can't be read, so this is the example."
-        </p>
-      }
+      <UnreadableTables/>
       <Toolbar/>
       <Grid/>
       <Player/>

@@ -8,8 +8,10 @@ import ./rules/problems
 import ./rules/report
 import ./rules/sheet
 
+pub const storage_key = "table"
+
 live saved = storage.slot(
-  "table",
+  storage_key,
   chart_file.of(examples.picking_robot()),
   from_text: chart_file.if_it_opens,
   area: :unsent,

@@ -123,7 +123,7 @@ test "a saved table that can't be opened isn't mistaken for the example" {
   )
   tab.reload()
   expect tab.is_visible(
-    "The table that this browser had saved can't be read, so this is the example."
+    "A table that this browser had saved can't be read, so it isn't the one shown here."
   )
 }
 
