@@ -141,3 +141,14 @@ test "a table that was saved with a name that's now refused can be mended, even 
   expect shown_in(tab, "New order in Charging") == "ignore"
   expect shown_in(tab, "Obstacle in Lifting") == "Stopped"
 }
+
+test "undoing a change of table doesn't say that the other table's problem was mended" {
+  tab = open_tab("/")
+  open(tab, """
+    \{"title": "Other", "states": ["Idle"], "start": "Idle", "idle": "Idle", "flags": [],
+    "rules": [], "events": [\{"name": "Go"}], "cells": \{}}
+    """)
+  expect tab.texts(css(".player h2")) == ["Unhandled Go in Idle"]
+  tab.click("Undo")
+  expect tab.texts(css(".player h2")) == ["Broken rule Charging while loaded"]
+}
