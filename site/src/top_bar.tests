@@ -152,3 +152,40 @@ test "undoing a change of table doesn't say that the other table's problem was m
   tab.click("Undo")
   expect tab.texts(css(".player h2")) == ["Broken rule Charging while loaded"]
 }
+
+// Picks a cell and sends an event, which the page remembers by their numbers.
+fn point_into_table(tab: BrowserTab) {
+  tab.click(css("#tile-0-0"))
+  tab.click("Test drive")
+  tab.click(css(".sending button:first-of-type"))
+}
+
+fn pointed_at(tab: BrowserTab) -> (Int, List<Text>) {
+  (tab.count(css(".selection")), tab.texts(css(".player h2")))
+}
+
+test "however another table comes, nothing that pointed into the last one is left" {
+  tab = open_tab("/")
+  example = pointed_at(tab)
+  file = """
+    \{"title": "Other", "states": ["Idle"], "start": "Idle", "idle": "Idle", "flags": [],
+    "rules": [], "events": [\{"name": "Go"}], "cells": \{}}
+    """
+  other: (Int, List<Text>) = (0, ["Unhandled Go in Idle"])
+  for (way, expected) in [("Open", other), ("Undo", example), ("Redo", other), ("Tab", other)] {
+    point_into_table(tab)
+    match way {
+      "Open" => open(tab, file)
+      "Tab" => tab.store(:unsent, "table", file.replace("Other", "Third"))
+      else => tab.click(way)
+    }
+
+    expect pointed_at(tab) == expected
+  }
+
+  // An ordinary edit and its Undo stay within one table.
+  point_into_table(tab)
+  tab.click("Ignore the event")
+  tab.click("Undo")
+  expect pointed_at(tab) == (1, ["Test drive"])
+}
