@@ -18,12 +18,15 @@ live saved = storage.slot(
   on.outside_change: follow_saved(),
 )
 
-pub var chart = opened(@saved.value)
-var history = undo.History<Chart>.new(max_steps: 200)
+// The edition changes when another chart takes the place of this one, whose ids then mean other
+// things. It's in the history too, since Undo and Redo can do that.
+data Version { chart: Chart, edition: Int = 0 }
 
-// This goes up when another chart takes the place of this one, whose ids then mean other things.
-pub var edition = 0
+var current = Version { chart: opened(@saved.value) }
+var history = undo.History<Version>.new(max_steps: 200)
 
+pub live chart = @current.chart
+pub live edition = @current.edition
 live machine = @chart.machine
 pub live findings = problems.examine(@machine)
 pub live lines = sheet.lines(@chart, @findings)
@@ -34,30 +37,30 @@ pub live is_saved_one_unreadable = @saved.is_unreadable
 
 // Makes a change as one step of Undo. If it fails, the chart stays as it was.
 pub fn change<E>(make_change: pure fn(edit Chart) fails E) fails E {
-  @history.change(edit @chart, make_change)
+  @history.change(edit @current, (edit version) => make_change(edit version.chart))
   save()
 }
 
 pub fn replace_with(other: Chart) {
-  change((edit current) => current = other)
-  @edition += 1
+  @history.record(@current)
+  @current = Version { chart: other, edition: @edition + 1 }
+  save()
 }
 
 pub fn step_back() {
-  if @history.undo(edit @chart) { save() }
+  if @history.undo(edit @current) { save() }
 }
 
 pub fn step_forward() {
-  if @history.redo(edit @chart) { save() }
+  if @history.redo(edit @current) { save() }
 }
 
 fn save() { @saved.set(chart_file.of(@chart)) }
 
 // Undo starts afresh, or it would erase what was done in the other tab.
 fn follow_saved() {
-  @chart = opened(@saved.value)
   @history.clear()
-  @edition += 1
+  @current = Version { chart: opened(@saved.value), edition: @edition + 1 }
 }
 
 fn opened(file: ChartFile) -> Chart {
