@@ -1,6 +1,6 @@
 import json
-import test_tabs { css, open_tab }
-import ./helpers { fill }
+import test_tabs { BrowserTab, css, open_tab }
+import ./helpers { fill, shown_in }
 import ./rules/chart_file { SavedEvent, SavedRule }
 
 with test_tabs
@@ -33,4 +33,20 @@ test "a large table with every flag in use is explored in full" {
   expect tab.texts(css(".count")) == ["41"] and tab.texts(css(".problem .length"))[0] == "47 events"
   fill(tab, "Blank in S0", "S39 +f0")
   expect tab.texts(css(".count")) == ["40"] and tab.texts(css(".problem .length"))[0] == "8 events"
+}
+
+fn titled(title: Str) -> Text { json.encode(chart_file.of(Chart(title))) }
+
+test "a tab that missed another's save doesn't write over it" {
+  tab = open_tab("/")
+  tab.store(:unsent, "table", titled("A day's work"), is_heard: false)
+  tab.press_in("Arrived in Idle", "delete")
+  expect tab.stored(:unsent, "table") == titled("A day's work")
+}
+
+test "a table stays on the screen when the browser's copy is erased" {
+  tab = open_tab("/")
+  tab.press_in("Arrived in Idle", "delete")
+  tab.store(:unsent, "table", none)
+  expect shown_in(tab, "Arrived in Idle") == "unhandled"
 }
