@@ -1,5 +1,5 @@
 import json
-import test_tabs { BrowserTab, css, open_tab }
+import test_tabs { BrowserTab, css, open_tab, wait }
 import ./helpers { fill, shown_in }
 import ./rules/chart_file { SavedEvent, SavedRule }
 
@@ -49,4 +49,68 @@ test "a table stays on the screen when the browser's copy is erased" {
   tab.press_in("Arrived in Idle", "delete")
   tab.store(:unsent, "table", none)
   expect shown_in(tab, "Arrived in Idle") == "unhandled"
+}
+
+type Happening = edited | edited_while_full | saved_elsewhere | saved_unheard | erased
+
+const title_field = "Title of the table"
+
+// Each version of the table has a title of its own.
+fn happen(tab: BrowserTab, happening: Happening, title: Str) {
+  match happening {
+    :edited | :edited_while_full => {
+      tab.set_storage_full(happening is :edited_while_full)
+      tab.type(title_field, title)
+      tab.press("enter")
+      tab.set_storage_full(false)
+    }
+    :saved_elsewhere => tab.store(:unsent, "table", titled(title))
+    :saved_unheard => tab.store(:unsent, "table", titled(title), is_heard: false)
+    :erased => tab.store(:unsent, "table", none)
+  }
+}
+
+fn stored_title(tab: BrowserTab) -> Text? {
+  json.try_decode<ChartFile>(try tab.stored(:unsent, "table"))?.title
+}
+
+fn expect_nothing_lost(tab: BrowserTab, story: [Happening]) {
+  happen(tab, :saved_elsewhere, "Start of {story[0].name}, {story[1].name}")
+
+  // Earlier notices fade.
+  wait(1m)
+  var seen = Set<Text>()
+  for step, happening in story {
+    title = "{step + 1}"
+    (shown, stored) = (tab.value(title_field), stored_title(tab))
+    seen.add(shown)
+    is_edit = happening is :edited | :edited_while_full
+    is_behind = stored is some(theirs) and not seen.has(theirs)
+    happen(tab, happening, title)
+
+    // An edit is saved, unless that would replace a table that this tab has never shown.
+    if is_edit and is_behind {
+      expect stored_title(tab) == stored and tab.value(title_field) == stored
+    } else if happening is :edited | :saved_elsewhere {
+      expect stored_title(tab) == title and tab.value(title_field) == title
+    }
+
+    // A table that only this tab has is still shown, or else one Undo brings it back.
+    mine = if is_edit { title } else { shown }
+    if (is_edit or happening is :erased or (stored != shown and not is_behind))
+        and tab.value(title_field) != mine {
+      expect tab.has_text(css(".toasts"), "Undo brings back")
+      tab.click("Undo")
+      expect tab.value(title_field) == mine
+      return
+    }
+  }
+}
+
+test "whatever happens to the browser's copy, no table is dropped or written over unseen" {
+  set_time_limit(180s)
+  tab = open_tab("/")
+  for first in Happening.all {
+    for second in Happening.all { expect_nothing_lost(tab, [first, second, :edited]) }
+  }
 }
