@@ -1,6 +1,7 @@
 // The chart that's open, its history, and all that's worked out from it.
 import storage
 import extra/undo
+import widgets/toasts
 import ./examples
 import ./rules/chart { Chart }
 import ./rules/chart_file { ChartFile }
@@ -24,6 +25,9 @@ data Version { chart: Chart, edition: Int = 0 }
 
 var current = Version { chart: opened(@saved.value) }
 var history = undo.History<Version>.new(max_steps: 200)
+
+// Whether only this tab has the chart as it is now.
+var is_unsaved = false
 
 pub live chart = @current.chart
 pub live edition = @current.edition
@@ -55,12 +59,45 @@ pub fn step_forward() {
   if @history.redo(edit @current) { save() }
 }
 
-fn save() { @saved.set(chart_file.of(@chart)) }
+fn save() {
+  @is_unsaved = true
 
-// Undo starts afresh, or it would erase what was done in the other tab.
+  // A tab that was frozen may have missed another's save. If so, this runs `follow_saved`.
+  @saved.read_again()
+  if not @is_unsaved { return }
+
+  // After a failed save, `change` won't save over anything that has happened elsewhere. That keeps
+  // another tab's work, but an erasure leaves none to keep.
+  file = chart_file.of(@chart)
+  if Storage.get(:unsent, storage_key) is none {
+    @saved.set(file)
+  } else {
+    @saved.change((edit kept) => kept = copy file)
+  }
+
+  @is_unsaved = @saved.has_failed
+}
+
 fn follow_saved() {
+  // If the browser's copy was erased, this is the only one left.
+  if @saved.found is none {
+    @is_unsaved = @chart != examples.picking_robot()
+    return
+  }
+
+  // Undo starts afresh, or it would erase what was done in the other tab. But it's the only place
+  // for a table that was never saved.
   @history.clear()
+  if @is_unsaved {
+    @history.record(@current)
+    toasts.show(
+      "Another tab saved this table. Undo brings back the one that you had here, in its place.",
+      duration: 30s,
+    )
+  }
+
   @current = Version { chart: opened(@saved.value), edition: @edition + 1 }
+  @is_unsaved = false
 }
 
 fn opened(file: ChartFile) -> Chart {

@@ -1,5 +1,5 @@
 import json
-import test_tabs { BrowserTab, css, open_tab, wait }
+import test_tabs { BrowserTab, css, open_tab }
 import ./helpers { fill, shown_in }
 import ./rules/chart_file { SavedEvent, SavedRule }
 
@@ -75,30 +75,27 @@ fn stored_title(tab: BrowserTab) -> Text? {
 }
 
 fn expect_nothing_lost(tab: BrowserTab, story: [Happening]) {
-  happen(tab, :saved_elsewhere, "Start of {story[0].name}, {story[1].name}")
-
-  // Earlier notices fade.
-  wait(1m)
-  var seen = Set<Text>()
+  tab.store(:unsent, "table", titled("0"))
+  tab.reload()
+  var seen = Set<Text>(), is_only_here = false
   for step, happening in story {
     title = "{step + 1}"
     (shown, stored) = (tab.value(title_field), stored_title(tab))
     seen.add(shown)
     is_edit = happening is :edited | :edited_while_full
-    is_behind = stored is some(theirs) and not seen.has(theirs)
     happen(tab, happening, title)
 
     // An edit is saved, unless that would replace a table that this tab has never shown.
-    if is_edit and is_behind {
-      expect stored_title(tab) == stored and tab.value(title_field) == stored
-    } else if happening is :edited | :saved_elsewhere {
+    if is_edit and stored is some(theirs) and not seen.has(theirs) {
+      expect stored_title(tab) == theirs
+    } else if happening is :edited or (happening is :saved_elsewhere and not is_only_here) {
       expect stored_title(tab) == title and tab.value(title_field) == title
     }
 
     // A table that only this tab has is still shown, or else one Undo brings it back.
     mine = if is_edit { title } else { shown }
-    if (is_edit or happening is :erased or (stored != shown and not is_behind))
-        and tab.value(title_field) != mine {
+    if is_edit or happening is :erased { is_only_here = stored_title(tab) != mine }
+    if is_only_here and tab.value(title_field) != mine {
       expect tab.has_text(css(".toasts"), "Undo brings back")
       tab.click("Undo")
       expect tab.value(title_field) == mine
