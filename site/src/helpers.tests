@@ -22,3 +22,9 @@ pub fn shown_in(tab: BrowserTab, cell: Str) -> Text {
 pub fn problems(tab: BrowserTab) -> List<Text> { tab.texts(css(".problem strong")) }
 
 pub fn sequences(tab: BrowserTab) -> List<Text> { tab.texts(css(".problem .sequence")) }
+
+pub fn click_beside(tab: BrowserTab, target: Str) {
+  tab.point_at(target, -40.0, 5.0)
+  tab.pointer_down()
+  tab.pointer_up()
+}

@@ -189,3 +189,11 @@ test "however another table comes, nothing that pointed into the last one is lef
   tab.click("Undo")
   expect pointed_at(tab) == (1, ["Test drive"])
 }
+
+test "a reload doesn't silently drop edits that the browser had no room for" {
+  tab = open_tab("/")
+  tab.set_storage_full(true)
+  tab.press_in("Arrived in Idle", "delete")
+  tab.reload()
+  expect tab.browser_messages() == ["Leave site?"]
+}

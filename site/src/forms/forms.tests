@@ -111,3 +111,11 @@ test "a state that's typed but not picked doesn't turn into any state" {
   tab.click("Save")
   expect tab.texts(css(".item strong"))[2] == "Halted while loaded"
 }
+
+test "a click beside a form doesn't throw away what's in it" {
+  tab = open_tab("/")
+  tab.click("Add an event")
+  tab.type("Name", "Bin dropped")
+  helpers.click_beside(tab, css("dialog"))
+  expect tab.count(role(:dialog)) == 1 and tab.value("Name") == "Bin dropped"
+}
