@@ -1,0 +1,1 @@
+// Has the browser ask before a reload, or before the tab is closed.
