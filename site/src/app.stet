@@ -5,9 +5,11 @@ import widgets/toasts
 import widgets/tooltips
 import ./clipboard
 import ./cursor
+import ./document
 import ./forms/forms
 import ./grid { Grid }
 import ./help
+import ./leaving { AskBeforeLeaving }
 import ./player { Player }
 import ./side_panel { SidePanel }
 import ./toolbar { Toolbar }
@@ -38,6 +40,7 @@ view Page() {
     </main>
     <SidePanel/>
     <forms.OpenForm/>
+    if document.is_unsaved { <AskBeforeLeaving/> }
     <dialog.ConfirmDialog/>
     <toasts.ToastList/>
     <tooltips.Tooltips/>

@@ -4,6 +4,7 @@ import widgets/combobox
 import widgets/floating
 import ./cursor
 import ./document
+import ./leaving { AskBeforeLeaving }
 import ./rules/completion
 import ./rules/flags
 import ./rules/machine { Branch, Spot }
@@ -51,6 +52,7 @@ pub view CellEditor(spot: Spot, text: Str) {
 
   task take_focus { resume_typing() }
 
+  if text != cursor.text_of(spot) { <AskBeforeLeaving/> }
   <floating.Panel
     id="cell-editor"
     anchor={:element("#{cursor.id_of(spot)}")}

@@ -27,7 +27,7 @@ var current = Version { chart: opened(@saved.value) }
 var history = undo.History<Version>.new(max_steps: 200)
 
 // Whether only this tab has the chart as it is now.
-var is_unsaved = false
+pub var is_unsaved = false
 
 pub live chart = @current.chart
 pub live edition = @current.edition

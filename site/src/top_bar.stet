@@ -7,6 +7,7 @@ import widgets/toasts
 import ./document
 import ./examples
 import ./forms/forms
+import ./leaving { AskBeforeLeaving }
 import ./rules/chart { Chart }
 import ./rules/chart_file
 import ./rules/exports
@@ -18,13 +19,7 @@ pub view TopBar() {
     <span class="logo"><Icon name={icons.bot}/></span>
     <div class="titles">
       <h1>"Picking Robot State Table"</h1>
-      <input
-        aria-label="Title of the table"
-        placeholder={untitled}
-        autocomplete="off"
-        value={document.chart.title}
-        on.change={document.change((edit chart) => chart.set_title(value))}
-      />
+      <TitleField/>
     </div>
     <button
       class="ghost icon"
@@ -58,6 +53,24 @@ pub view TopBar() {
       <Icon name={icons.book_open}/>
     </button>
   </header>
+}
+
+view TitleField() {
+  // It's only saved when it's finished, so that it's one step of Undo.
+  var typed: Text? = none
+
+  <input
+    aria-label="Title of the table"
+    placeholder={untitled}
+    autocomplete="off"
+    value={@typed else document.chart.title}
+    on.input={@typed = if value == document.chart.title { none } else { value }}
+    on.change={
+      @typed = none
+      document.change((edit chart) => chart.set_title(value))
+    }
+  />
+  if @typed is not none { <AskBeforeLeaving/> }
 }
 
 view TableMenu() {

@@ -3,12 +3,16 @@ import text_search
 import widgets/combobox { Option }
 import widgets/dialog
 import ../document
+import ../leaving { AskBeforeLeaving }
 import ../rules/machine { Pattern, StateId }
 import ./forms
 
 // `removal` is drawn at the start of the buttons, and is for deleting what the form shows.
 pub view FormDialog(title: Str, problem: Text?, children: view(), removal: view(), on.save) {
-  <dialog.Dialog aria-label={title} class="form-dialog" on.close={forms.close()}>
+  <AskBeforeLeaving/>
+
+  // Unlike a plain Dialog, this one stays open at a click outside it.
+  <dialog.AlertDialog role="dialog" aria-label={title} class="form-dialog" on.close={forms.close()}>
     <form on.submit={on.save()}>
       <h2>{title}</h2>
       children()
@@ -19,7 +23,7 @@ pub view FormDialog(title: Str, problem: Text?, children: view(), removal: view(
         <button class="primary">"Save"</button>
       </footer>
     </form>
-  </dialog.Dialog>
+  </dialog.AlertDialog>
 }
 
 pub view NameField(edit name: Text, hint: Str) {
