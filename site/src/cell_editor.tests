@@ -118,3 +118,16 @@ test "a key that still goes to the cell adds to what was typed" {
   tab.press_in("Arrived in Idle", "t")
   expect tab.value(editor()) == "st"
 }
+
+test "Tab doesn't lead out of the editor, to where a key would drop its text" {
+  tab = open_tab("/")
+  type_in(tab, "Arrived in Idle", "if low: Halted; else Nowhere")
+  for key in ["tab", "tab", "tab"] { tab.press(key) }
+  expect tab.is_focused(editor())
+}
+
+test "a space or a Backspace that still goes to the cell doesn't drop the text or blank the cell" {
+  tab = open_tab("/")
+  for key in ["s", "space", "backspace"] { tab.press_in("Arrived in Idle", key) }
+  expect shown_in(tab, "Arrived in Idle") == "ignore" and tab.value(editor()).starts_with("s")
+}
