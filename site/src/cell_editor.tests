@@ -131,3 +131,26 @@ test "a space or a Backspace that still goes to the cell doesn't drop the text o
   for key in ["s", "space", "backspace"] { tab.press_in("Arrived in Idle", key) }
   expect shown_in(tab, "Arrived in Idle") == "ignore" and tab.value(editor()).starts_with("s")
 }
+
+fn expect_still_editing(tab: BrowserTab, typed: Str) {
+  expect tab.value(editor()).starts_with(typed) and tab.is_disabled("Undo")
+}
+
+test "until a cell is kept or canceled, nothing drops its text or changes the table" {
+  set_time_limit(120s)
+  typed = "if low: Halted; else Nowhere"
+  tab = open_tab("/")
+  type_in(tab, "Arrived in Idle", typed)
+  for step in ["tab", "tab", "tab", "shift+tab", "click", "tab", "shift+tab", "shift+tab", "tab"] {
+    if step == "click" { click_outside(tab) } else { tab.press(step) }
+    expect tab.count(css(".editor :focus")) == 1
+    expect_still_editing(tab, typed)
+  }
+
+  for key in "enter f2 delete backspace up down left right home end ctrl+z x space".split(' ') {
+    tab.press_in("Arrived in Idle", key)
+    expect_still_editing(tab, typed)
+  }
+
+  expect tab.value(editor()) == "{typed}x "
+}
