@@ -45,6 +45,9 @@ pub view CellEditor(spot: Spot, text: Str) {
       if key.key == "Enter" {
         cursor.move(if key.shift { :up } else { :down })
       }
+    } else if key.key == "Tab" and key.shift {
+      // The page is blocked for the keyboard as it is for the mouse, so the focus stays in here.
+      key.prevent_default()
     } else if key.key is "Enter" | "ArrowUp" | "ArrowDown" {
       _ = @list.press(key)
     }
@@ -58,7 +61,7 @@ pub view CellEditor(spot: Spot, text: Str) {
     anchor={:element("#{cursor.id_of(spot)}")}
     popup_class="editor-panel"
     blocks_page={true}
-    on.dismiss={cursor.keep()}
+    on.dismiss={if not cursor.keep() { resume_typing() }}
   >
     <div class="editor" on.keydown.escape={cursor.cancel()}>
       <label for={field_id}>
@@ -97,7 +100,13 @@ pub view CellEditor(spot: Spot, text: Str) {
       </div>
       <footer>
         <AddMissingName text={text}/>
-        <button class="ghost small end" on.click={cursor.cancel()}>"Cancel"</button>
+        <button
+          class="ghost small end"
+          on.click={cursor.cancel()}
+          on.keydown.tab.prevent={resume_typing()}
+        >
+          "Cancel"
+        </button>
         <button class="primary small" disabled={@reading is :refused(_)} on.click={cursor.keep()}>
           "Keep"
         </button>

@@ -91,7 +91,10 @@ pub fn move(how: cells.Move) {
 
 // Does what a key does in a spreadsheet, and returns false if the key means nothing here.
 pub fn press(spot: Spot, key: KeyEvent) -> Bool {
-  if cells.move_for(key.key, key.ctrl or key.meta, false) is some(how) {
+  if @is_editing {
+    // A quick typist's second key can come before the editor has taken the focus.
+    if is_typing(key) { @draft = "{@draft else ""}{key.key}" }
+  } else if cells.move_for(key.key, key.ctrl or key.meta, false) is some(how) {
     select(spot)
     move(how)
   } else if key.key is "Enter" | "F2" | " " {
@@ -101,9 +104,7 @@ pub fn press(spot: Spot, key: KeyEvent) -> Bool {
   } else if key.key == "c" and not is_typing(key) {
     clipboard.copy_cell(spot)
   } else if is_typing(key) {
-    // A quick typist's second key can come before the editor has taken the focus.
-    typed = if @selected == spot { @draft else "" } else { "" }
-    begin(spot, "{typed}{key.key}")
+    begin(spot, key.key)
   } else {
     return false
   }
