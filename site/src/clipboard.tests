@@ -41,3 +41,18 @@ test "a cell can be copied to another, even if it's blank" {
     tab.press("down")
   }
 }
+
+test "a copied cell is pasted as it was, even if a spreadsheet gives its text a meaning" {
+  tab = open_tab("/")
+  var old_name = "Halted"
+  for name in ["\"Waiting\"", "\"Stop", "'=A1", "=A1"] {
+    tab.click("Edit state {old_name}")
+    tab.type("Name", name)
+    tab.click("Save")
+    old_name = name
+    tab.press_in("Arrived in Idle", "delete")
+    tab.press_in("Obstacle in Lifting", "ctrl+c")
+    tab.paste("Arrived in Idle", tab.copied() else "")
+    expect shown_in(tab, "Arrived in Idle") == name
+  }
+}
