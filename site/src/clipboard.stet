@@ -9,8 +9,7 @@ import ./rules/pasting
 pub action copy_cell(spot: Spot) {
   restart if running
 
-  // The line break lets a blank cell be copied too.
-  if not await Clipboard.write("{cursor.text_of(spot)}\n") {
+  if not await Clipboard.write(clipboard_text.write([[cursor.text_of(spot)]])) {
     toasts.show("This browser wouldn't copy it.")
   }
 }
