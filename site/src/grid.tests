@@ -34,3 +34,19 @@ test "a replay's step isn't hidden behind a long state name" {
   tab.click(css("#frame-9 button"))
   expect is_clear_of_headings(tab, css(".marker[data-stage=current]"))
 }
+
+test "a cell that's replayed or moved to is in view, however large the headings are" {
+  set_time_limit(120s)
+  (state, limit) = each(("S", 0), ("Jazda do regału wysokiego ", 0), ("Strefa ", 9))
+  tab = open_staircase(state, limit)
+  for step in [1, 9, 13] {
+    tab.click(css("#frame-{step} button"))
+    expect is_clear_of_headings(tab, css("td:has(.marker[data-stage=current])"))
+  }
+
+  tab.click("E13 in {state}14")
+  for _ in 0..12 {
+    for key in ["up", "left"] { tab.press(key) }
+    expect is_clear_of_headings(tab, css(".tile:focus"))
+  }
+}
