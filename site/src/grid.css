@@ -120,7 +120,7 @@
 .sheet th.here { background: var(--selected) }
 
 /* Scrolling to a cell has to clear the headings, which stay in view. */
-.sheet td { scroll-margin: 80px 0 0 140px }
+.sheet td { scroll-margin: var(--corner-height) 0 0 var(--corner-width) }
 
 .sheet td[data-mark="handled"]:has(:global(.marker:not([data-stage="ahead"]))) {
   background: var(--selected);

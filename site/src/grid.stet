@@ -1,4 +1,5 @@
 // The table of states and events.
+import browser
 import fields
 import icons { Icon }
 import extra/data_table { Query }
@@ -17,6 +18,17 @@ import ./tape { Tape }
 pub data Heading { name: Text }
 pub Heading is fields.Fields
 
+// The corner's size is how far the headings reach over the cells that scroll.
+var corner_width = 0.0
+var corner_height = 0.0
+
+fn measure_corner(corner: HTMLElement) {
+  ResizeObserver(_ => {
+    box = corner.get_bounding_client_rect()
+    (@corner_width, @corner_height) = (box.width, box.height)
+  }).observe(corner)
+}
+
 pub view Grid() {
   live events = document.chart.machine.events
   live columns = [data_table.column("name", "State", sortable: false)]
@@ -28,14 +40,14 @@ pub view Grid() {
   <data_table.Table table={@table} label="State table" cards={false} class="sheet pin-first">
     view header(index, _) {
       if index == 0 {
-        <th scope="col" class="corner">"State"</th>
+        <th scope="col" class="corner" on.mount={measure_corner(element)}>"State"</th>
       } else if @events.get(index - 1) is some(event) {
         <EventHeading event={event}/>
       }
     }
     view body() {
       for row, line in document.lines {
-        <tr>
+        <tr style.--corner-width="{@corner_width}px" style.--corner-height="{@corner_height}px">
           <StateHeading line={line} piece={replay.path.get(Square { row, column: 0 })}/>
           for at, tile in line.tiles {
             <Cell
