@@ -1,6 +1,8 @@
 // The whole document: a machine, and the names that people know its states and flags by.
 import ./flags { FlagId, Flags, Settings, max_flags }
-import ./machine { Branch, Event, EventId, Machine, Move, Pattern, Rule, RuleId, Spot, StateId }
+import ./machine {
+  Branch, Event, EventId, Machine, Move, Pattern, Rule, RuleId, Situation, Spot, StateId,
+}
 import ./names { NameError, are_same, differ, is_name }
 
 part chart_removal
@@ -206,10 +208,14 @@ pub fn Chart.rename_state(edit self, id: StateId, typed: Str) fails NameError {
 }
 
 pub fn Chart.set_start(edit self, id: StateId) {
+  claim if has_state(@states, id) { identical(@machine, Machine { ..old @machine, start: id }) }
+
   if has_state(@states, id) { @machine.start = id }
 }
 
 pub fn Chart.set_idle(edit self, id: StateId) {
+  claim if has_state(@states, id) { identical(@machine, Machine { ..old @machine, idle: id }) }
+
   if has_state(@states, id) { @machine.idle = id }
 }
 
@@ -230,7 +236,10 @@ pub fn Chart.add_flag(edit self, typed: Str) -> ignorable FlagId fails NameError
 }
 
 pub fn Chart.rename_flag(edit self, id: FlagId, typed: Str) fails NameError {
-  claim identical(@machine, old @machine)
+  claim identical(@machine, old @machine) and @flags.size == old @flags.size
+  claim every i, was in old @flags {
+    @flags[i] == if succeeds and was.id == id { Flag { id, name: names.tidy(typed) } } else { was }
+  }
 
   at = @flags.find_where(flag => flag.id == id) else return
   others = @flags.filter(flag => flag.id != id).map(flag => flag.name)
@@ -249,6 +258,13 @@ pub fn Chart.put_event(edit self, id: EventId?, typed: Str, happens: Pattern) ->
     succeeds
       and @machine.events == old @machine.events + [Event { id: result, name: typed, happens }]
   }
+
+  // The event gets the limit that was asked for, and every other keeps its own.
+  claim if succeeds and id is some(edited) {
+    any event in @machine.events { event.id == edited and event.happens == happens }
+  }
+
+  claim every was in old @machine.events { was.id == id or @machine.events.has(was) }
 
   others = @machine.events.filter(event => event.id != id).map(event => event.name)
   name = names.accept(:event, typed, others)
@@ -271,6 +287,13 @@ pub fn Chart.put_rule(edit self, id: RuleId?, forbids: Pattern, reason: Str) {
     @machine.rules.map(rule => rule.forbids)
       == (old @machine.rules).map(rule => rule.forbids) + [forbids]
   }
+
+  // The rule forbids what was asked for, and every other stays as it was.
+  claim if id is some(edited) {
+    any rule in @machine.rules { rule.id == edited and rule.forbids == forbids }
+  }
+
+  claim every was in old @machine.rules { was.id == id or @machine.rules.has(was) }
 
   rule_id = id else RuleId(first_free(@machine.rules.map(rule => Int(rule.id))))
   rule = Rule { id: rule_id, forbids, reason: names.tidy(reason) }
@@ -301,9 +324,12 @@ pub fn Chart.set_cell(edit self, spot: Spot, branches: [Branch]) {
 pub fn Chart.move_state(edit self, from: Size, to: Size) {
   require from < @states.size and to < @states.size
   claim identical(@machine, old @machine) and is_permutation(@states, old @states)
+  claim @states[to] == old @states[from]
 
   var at = from
   while at != to {
+    invariant at < @states.size and @states[at] == old @states[from]
+
     next = if at < to { at + 1 } else { at - 1 }
     @states.swap(at, next)
     at = next
@@ -314,6 +340,7 @@ pub fn Chart.move_event(edit self, from: Size, to: Size) {
   require from < @machine.events.size and to < @machine.events.size
   claim identical(@machine, Machine { ..old @machine, events: @machine.events })
   claim is_permutation(@machine.events, old @machine.events)
+  claim @machine.events[to] == old @machine.events[from]
 
   event = @machine.events.remove(from)
   @machine.events.insert(to, event)

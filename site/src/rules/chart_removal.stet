@@ -16,8 +16,17 @@ pub fn is_only_about(pattern: Pattern, id: StateId) -> Bool {
   not pattern.states.is_empty() and pattern.states.all(state => state == id)
 }
 
+// Whether `now` matches all that `was` did, apart from the state that's gone.
+spec fn still_covers(now: Pattern, was: Pattern, gone: StateId) -> Bool {
+  opaque
+  every at: Situation {
+    if at.state != gone and was.matches(at) { now.matches(at) }
+  }
+}
+
 fn without(pattern: Pattern, id: StateId) -> Pattern {
   claim every state in result.states { state != id and pattern.states.has(state) }
+  claim still_covers(result, pattern, id)
 
   Pattern { ..pattern, states: pattern.states.filter(state => state != id) }
 }
@@ -36,6 +45,19 @@ pub fn Chart.remove_state(edit self, id: StateId) {
     }
   }
 
+  // In the other states, all that was forbidden still is, and all that could happen still can.
+  claim every was in old @machine.rules {
+    is_only_about(was.forbids, id) or any rule in @machine.rules {
+      rule.id == was.id and still_covers(rule.forbids, was.forbids, id)
+    }
+  }
+
+  claim every was in old @machine.events {
+    any event in @machine.events {
+      event.id == was.id and still_covers(event.happens, was.happens, id)
+    }
+  }
+
   @states.retain(state => state.id != id)
   @machine.cells.retain((spot, cell) => spot.state != id and not names_state(cell, id))
   @machine.events =
@@ -46,6 +68,13 @@ pub fn Chart.remove_state(edit self, id: StateId) {
 }
 
 pub fn Chart.remove_event(edit self, id: EventId) {
+  claim @machine.events == (old @machine.events).filter(event => event.id != id)
+  claim identical(@machine, Machine {
+    ..old @machine,
+    events: @machine.events,
+    cells: @machine.cells,
+  })
+
   claim every spot: Spot {
     if spot.event == id {
       @machine.cell(spot).is_empty()
@@ -58,7 +87,12 @@ pub fn Chart.remove_event(edit self, id: EventId) {
   @machine.cells.retain((spot, _) => spot.event != id)
 }
 
-pub fn Chart.remove_rule(edit self, id: RuleId) { @machine.rules.retain(rule => rule.id != id) }
+pub fn Chart.remove_rule(edit self, id: RuleId) {
+  claim @machine.rules == (old @machine.rules).filter(rule => rule.id != id)
+  claim identical(@machine, Machine { ..old @machine, rules: @machine.rules })
+
+  @machine.rules.retain(rule => rule.id != id)
+}
 
 // Whether a cell, an event or a rule depends on the flag.
 pub fn Chart.tests_flag(self, id: FlagId) -> Bool {
@@ -70,6 +104,7 @@ pub fn Chart.tests_flag(self, id: FlagId) -> Bool {
 // Only a flag that nothing depends on can go. The cells that set or clear it stop doing so.
 pub fn Chart.remove_flag(edit self, id: FlagId) {
   require not @tests_flag(id)
+  claim identical(@machine, Machine { ..old @machine, cells: @machine.cells })
 
   spec known = @flags
   @flags.retain(flag => flag.id != id)
