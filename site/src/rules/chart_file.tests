@@ -39,6 +39,23 @@ test "a file that gives a cell twice is refused, however the second is spelled" 
     == "It has two rows for “Charging”."
 }
 
+const sample: [u8] = embed "../examples/picking-robot.json"
+
+// A thorough run also tries this with the sample damaged.
+test "a real file opens, and downloads as the same table" {
+  chart = read(sample)
+  expect chart.states.size == 9 and model.of(read(write(chart))) == model.of(chart)
+}
+
+test "a download opens again, whatever its text has that looks like an escape" {
+  start = each("", "\\", "\\\\", "\"", "🤖")
+  end = each("ud83e", "\\ud83e", "\\udd16", "\\ud83e\\udd16", "\u{10ffff}", "\u{d7ff}\u{e000}")
+  var chart = Chart(start + end)
+  chart.add_state(start + end)
+  chart.put_rule(none, Pattern {}, end + start)
+  expect read(write(chart)) == chart
+}
+
 test "no file makes the reader panic" (file: ChartFile) {
   _ = file.open() catch Unreadable(_) { return }
 }
