@@ -10,6 +10,7 @@ import ./rules/report
 import ./rules/sheet
 
 pub const storage_key = "table"
+pub const undo_steps = 200
 
 live saved = storage.slot(
   storage_key,
@@ -24,7 +25,7 @@ live saved = storage.slot(
 data Version { chart: Chart, edition: Int = 0 }
 
 var current = Version { chart: opened(@saved.value) }
-var history = undo.History<Version>.new(max_steps: 200)
+var history = undo.History<Version>.new(max_steps: undo_steps)
 
 // Whether only this tab has the chart as it is now.
 pub var is_unsaved = false

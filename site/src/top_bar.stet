@@ -97,7 +97,7 @@ action switch_to(other: Chart) {
   skip if running
 
   has_work = document.chart != examples.picking_robot() and document.chart != Chart(untitled)
-  detail = "This browser keeps one table at a time. Undo brings this one back until you close or reload the page, so download it first if you need it."
+  detail = "This browser keeps one table at a time. Undo brings this one back, but not after {document.undo_steps} more changes, a change in another tab, or closing or reloading the page. So download it first if you need it."
   if has_work
       and not await dialog.confirm("Replace this table?", detail: detail, accept: "Replace") {
     return

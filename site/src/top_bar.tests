@@ -48,6 +48,7 @@ test "work is only replaced after asking, and a download opens again" {
   fill(tab, "New order in Charging", "stay +loaded")
   choose(tab, "Download, to open again")
   choose(tab, "Load the example")
+  expect tab.has_text(css("dialog"), "not after 200 more changes, a change in another tab")
   tab.click("Cancel")
   expect shown_in(tab, "New order in Charging") == "stay +loaded"
   choose(tab, "Load the example")
