@@ -13,6 +13,10 @@ pub fn names_state(cell: [Branch], id: StateId) -> Bool {
 
 // A pattern with no states is about all of them, so one that loses its last state changes meaning.
 pub fn is_only_about(pattern: Pattern, id: StateId) -> Bool {
+  claim every at: Situation {
+    if result and pattern.matches(at) { at.state == id }
+  }
+
   not pattern.states.is_empty() and pattern.states.all(state => state == id)
 }
 
