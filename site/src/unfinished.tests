@@ -1,0 +1,95 @@
+// What the page says, and doesn't say, while a table still has an unhandled event.
+import test_tabs { BrowserTab, css, open_tab }
+import ./helpers { fill, problems }
+
+with test_tabs
+
+// The rules' verdicts, those of them that are green, and what the list says is left to do.
+fn rule_list(tab: BrowserTab) -> (List<Text>, List<Text>, List<Text>) {
+  tab.click("Rules")
+  (
+    tab.texts(css(".item .status")),
+    tab.texts(css(".item .success")),
+    tab.texts(css("aside .remaining")),
+  )
+}
+
+fn said_of(tab: BrowserTab, cell: Str) -> Text { tab.attribute(cell, "aria-description") else "" }
+
+fn finish_example(tab: BrowserTab) {
+  fill(tab, "Battery low in Lifting", "To dock +low")
+  fill(tab, "New order in Charging", "ignore")
+}
+
+fn expect_untouched(tab: BrowserTab) {
+  expect rule_list(tab)
+    == (["Broken in 7 events", "Not reached so far"], [], ["2 unhandled events remain."])
+  expect said_of(tab, "Battery low in To dock") == "blank, and not reached so far"
+  expect said_of(tab, "Lift done in To dock") == "blank, but it can't occur"
+  tab.click("Problems 4")
+  expect problems(tab) == [
+    "Charging while loaded",
+    "No way back from Halted",
+    "Battery low in Lifting",
+    "New order in Charging",
+  ]
+}
+
+test "the example's second rule isn't cleared, since filling in a blank can break it" {
+  tab = open_tab("/")
+  expect_untouched(tab)
+  fill(tab, "Battery low in Lifting", "stay +low")
+  expect rule_list(tab).0[1] == "Broken in 3 events"
+}
+
+test "blanking a cell doesn't make a broken rule look kept" {
+  tab = open_tab("/")
+  tab.click("Replay Charging while loaded")
+  tab.press_in("Arrived in To dock", "delete")
+  expect rule_list(tab)
+    == (["Not reached so far", "Not reached so far"], [], ["2 unhandled events remain."])
+  expect tab.texts(css(".player h2"))
+    == ["No sequence of events shows that problem so far. 2 unhandled events remain."]
+  expect tab.count(css(".mended")) == 0
+  expect tab.texts(css("th.unreached strong, th.unreached small"))
+    == ["Charging", "not reached so far"]
+  expect tab.texts(css(".selection")) == ["Arrived in To dock is blank, and it can occur."]
+  tab.click("Charged in Charging")
+  expect tab.texts(css(".selection")) == ["Charged in Charging is not used so far."]
+  tab.click("Undo")
+  expect_untouched(tab)
+}
+
+test "a broken rule and a dead end don't make a table unfinished" {
+  tab = open_tab("/")
+  tab.click("Replay New order in Charging")
+  finish_example(tab)
+  expect problems(tab) == ["Charging while loaded", "No way back from Halted"]
+  expect rule_list(tab) == (["Broken in 7 events", "Never reached"], ["Never reached"], [])
+  expect said_of(tab, "Battery low in To dock") == "blank, but it can't occur"
+  expect tab.texts(css(".mended h2")) == ["No sequence of events shows that problem now."]
+}
+
+test "a cell that covers only some flags leaves a table unfinished" {
+  tab = open_tab("/")
+  fill(tab, "Battery low in Lifting", "To dock +low")
+  fill(tab, "New order in Charging", "if loaded: ignore")
+  expect rule_list(tab)
+    == (["Broken in 7 events", "Not reached so far"], [], ["1 unhandled event remains."])
+}
+
+test "a new state and flag are ruled out once the table is finished, though their row is blank" {
+  tab = open_tab("/")
+  tab.click("Flags")
+  for (button, name) in [("Add a state", "Service"), ("Add a flag", "wet")] {
+    tab.click(button)
+    tab.type("Name", name)
+    tab.click("Save")
+  }
+
+  expect tab.texts(css("th.unreached small")) == ["not reached so far"]
+  expect tab.texts(css(".item small"))[2] == "It isn't set so far."
+  finish_example(tab)
+  expect tab.texts(css("th.unreached small")) == ["never reached"]
+  expect tab.texts(css(".item small"))[2] == "It's never set."
+}
