@@ -1,6 +1,9 @@
 // What the page says, and doesn't say, while a table still has an unhandled event.
+import json
 import test_tabs { BrowserTab, css, open_tab }
 import ./helpers { fill, problems }
+import ./rules/chart_file
+import ./rules/model { Model, Robot }
 
 with test_tabs
 
@@ -92,4 +95,77 @@ test "a new state and flag are ruled out once the table is finished, though thei
   finish_example(tab)
   expect tab.texts(css("th.unreached small")) == ["never reached"]
   expect tab.texts(css(".item small"))[2] == "It's never set."
+}
+
+// What the page has to say of each rule, state, flag and cell that the robot doesn't get to. It
+// comes from trying to get there by filling in the table, and not from counting problems.
+fn expected_words(plain: Model) -> List<Str> {
+  robots = plain.distances(plain.first_robot()).keys()
+  var words = List<Str>()
+  for rule in plain.rules {
+    if robots.any(robot => rule.covers(robot)) { continue }
+    could = plain.could_reach(plain.robot_in(rule.states.first() else 0, rule.wishes))
+    words.push(if could { "Not reached so far" } else { "Never reached" })
+  }
+
+  for state in 0..plain.cells.size {
+    if robots.any(robot => robot.state == state) { continue }
+    could = plain.could_reach(plain.robot_in(state, []))
+    words.push(if could { "not reached so far" } else { "never reached" })
+  }
+
+  for flag in 0..plain.flags {
+    if robots.any(robot => robot.flags[flag]) { continue }
+    could = plain.could_reach(Robot { state: 0, flags: List.filled(plain.flags, true) })
+    words.push(if could { "It isn't set so far." } else { "It's never set." })
+  }
+
+  for state, row in plain.cells {
+    for event, parts in row {
+      if robots.any(robot => robot.state == state and plain.events[event].covers(robot)) {
+        continue
+      }
+
+      words.push(match (parts.is_empty(), plain.could_meet(state, event)) {
+        (true, true) => "blank, and not reached so far"
+        (true, false) => "blank, but it can't occur"
+        (false, true) => "not used so far"
+        (false, false) => "never used, since it can't occur"
+      })
+    }
+  }
+
+  words
+}
+
+fn shown_words(tab: BrowserTab, plain: Model) -> List<Text> {
+  var words = rule_list(tab).0.filter(text => not text.starts_with("Broken in"))
+  words += tab.texts(css("th .tags small")).filter(text => text.contains("reached"))
+  tab.click("Flags")
+  words += tab.texts(css(".item small")).filter(text => not text.starts_with("Can be set in"))
+  for state, row in plain.cells {
+    for event in 0..row.size {
+      said = said_of(tab, css("#tile-{state}-{event}"))
+      mark = said.cut_last(';').1?.trim() else said
+      if mark.contains("can't") or mark.contains("so far") { words.push(mark) }
+    }
+  }
+
+  words
+}
+
+test "in any table, the page rules out just what no filling in could bring about" {
+  set_time_limit(180s)
+  tab = open_tab("/")
+  var seen = Set<Text>()
+  for seed in 0..16 {
+    plain = model.draw(u64(seed))
+    tab.store(:unsent, "table", json.encode(chart_file.of(plain.chart())))
+    shown = shown_words(tab, plain)
+    expect shown == expected_words(plain).map(words => Text(words))
+    for words in shown { seen.add(words) }
+  }
+
+  // The tables call for both answers about a rule, a state, a flag, a blank cell and a filled one.
+  expect seen.size == 10
 }

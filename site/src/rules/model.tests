@@ -72,6 +72,26 @@ pub fn Model.distances(self, from: Robot) -> Map<Robot, Int> {
   }
 }
 
+// A robot in this state that has the flags which are wished for, and no others.
+pub fn Model.robot_in(self, state: Int, wishes: [Bool?]) -> Robot {
+  Robot { state, flags: List.filled_by(@flags, flag => flag < wishes.size and wishes[flag] == true) }
+}
+
+// Whether filling in what's unhandled could bring this robot about. No filling does better than the
+// one in which all of it leads straight there.
+pub fn Model.could_reach(self, goal: Robot) -> Bool {
+  changes = goal.flags.map(is_set => some(is_set))
+  shortcut = Part { test: [], is_ignored: false, to: goal.state, changes }
+  filled = Model { ..self, cells: @cells.map(row => row.map(parts => parts + [shortcut])) }
+  filled.distances(@first_robot()).has(goal)
+}
+
+// Whether filling in what's unhandled could bring the event to the state.
+pub fn Model.could_meet(self, state: Int, event: Int) -> Bool {
+  goal = @robot_in(state, @events[event].wishes)
+  @events[event].covers(goal) and @could_reach(goal)
+}
+
 pub fn Model.faults_at(self, robot: Robot) -> List<Fault> {
   var faults = List<Fault>()
   for rule, region in @rules {

@@ -1,5 +1,6 @@
 // What the grid shows of a chart: each cell's text, and how each cell and state is marked.
 import ./chart { Chart, State }
+import ./fillings { could_reach }
 import ./machine { Event, EventId, Machine, Situation, Spot, StateId }
 import ./notation { Phrase }
 import ./problems { Fault, Findings, are_findings_of, can_show }
@@ -48,6 +49,13 @@ claim every can_occur: Bool {
 spec fn can_occur(machine: Machine, spot: Spot) -> Bool {
   any at: Situation {
     can_reach(machine, at) and at.state == spot.state and machine.can_happen(at, spot.event)
+  }
+}
+
+// The same, if what's unhandled may be filled in.
+spec fn could_occur(machine: Machine, spot: Spot) -> Bool {
+  any at: Situation {
+    could_reach(machine, at) and at.state == spot.state and machine.can_happen(at, spot.event)
   }
 }
 
@@ -101,6 +109,15 @@ pub fn lines(chart: Chart, findings: Findings) -> List<Line> {
 
   claim if are_findings_of(chart.machine, findings) {
     every line in result { has_true_tags(chart.machine, line) }
+  }
+
+  // No way of filling in what's unhandled lets a cell occur that's marked as unable to.
+  claim if are_findings_of(chart.machine, findings) {
+    every line in result {
+      every tile in line.tiles {
+        if tile.mark is :unneeded | :unused { not could_occur(chart.machine, tile.spot) }
+      }
+    }
   }
 
   survey = survey_of(chart.machine, findings)
