@@ -9,6 +9,7 @@
   --hazard: #ffc629;
   --gap-fill: light-dark(#fff2c4, #40330d);
   --hatching: repeating-linear-gradient(135deg, transparent 0 6px, var(--border) 6px 7px);
+  --dots: radial-gradient(light-dark(#aab2bf, #566070) 1px, transparent 1.5px) 0 0 / 7px 7px;
   --stranded: light-dark(#7232c2, #c9a5ff);
   --stranded-soft: light-dark(#f1e9fd, #34254d);
 }

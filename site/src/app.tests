@@ -8,7 +8,8 @@ test "the example's cells are drawn, and its blanks are told apart" {
   expect tab.texts(css("tbody tr:nth-child(3) .tile"))
     == ["ignore", "ignore", "To station +loaded", "unhandled", "", "Halted", "ignore"]
   expect tab.count(css(`td[data-mark="gap"]`)) == 2
-  expect tab.count(css(`td[data-mark="unneeded"]`)) == 17
+  expect tab.count(css(`td[data-mark="unneeded"]`)) == 15
+  expect tab.count(css(`td[data-mark="unneeded_so_far"]`)) == 2
   expect tab.texts(css("th:has(.stranded) strong")) == ["Halted"]
   expect tab.texts(css("th:has(.forbidden) strong")) == ["Charging"]
 }
@@ -28,7 +29,8 @@ test "each kind of mark is drawn on its own cell, and follows an edit" {
       """,
   )
   tab.reload()
-  expect marks(tab) == ["partial", "gap", "handled", "unneeded", "unused", "unneeded"]
+  expect marks(tab)
+    == ["partial", "gap", "handled", "unneeded_so_far", "unused_so_far", "unneeded_so_far"]
   expect shown_in(tab, "Go in Idle") == "if not lit: stay +lit; else unhandled"
   expect problems(tab) == ["Go in Idle", "Dim in Idle"]
   expect sequences(tab) == ["Go → Go → Go", "Go → Go → Dim"]

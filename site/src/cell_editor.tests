@@ -12,7 +12,7 @@ fn click_outside(tab: BrowserTab) {
 test "mending the example's four problems leaves none" {
   tab = open_tab("/")
   fill(tab, "Path clear in Waiting", "if loaded: to station; if low: to dock; else to shelf")
-  expect tab.is_visible("No sequence of events shows that problem now.")
+  expect tab.is_visible("No sequence of events shows that problem so far.")
   tab.click("Next problem")
   expect tab.texts(css(".player h2")) == ["Dead end No way back from Halted"]
   fill(tab, "Path clear in Halted", "if loaded: Unloading; if low: To dock; else Idle")

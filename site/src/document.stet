@@ -5,6 +5,7 @@ import widgets/toasts
 import ./examples
 import ./rules/chart { Chart }
 import ./rules/chart_file { ChartFile }
+import ./rules/fillings
 import ./rules/problems
 import ./rules/report
 import ./rules/sheet
@@ -34,6 +35,8 @@ pub live chart = @current.chart
 pub live edition = @current.edition
 live machine = @chart.machine
 pub live findings = problems.examine(@machine)
+pub live unhandled_count = fillings.count_unhandled(@findings)
+pub live is_unfinished = @unhandled_count > 0
 pub live lines = sheet.lines(@chart, @findings)
 pub live entries = report.entries(@chart, @findings.problems)
 pub live can_undo = @history.can_undo()

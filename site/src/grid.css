@@ -114,6 +114,10 @@
 
 .sheet td[data-mark="unneeded"], .sheet td[data-mark="unused"] { background: var(--hatching) }
 
+.sheet td[data-mark="unneeded_so_far"], .sheet td[data-mark="unused_so_far"] {
+  background: var(--dots);
+}
+
 .sheet th[scope="col"] .heading { padding-left: 22px }
 .sheet th[scope="row"] .heading { align-content: center; padding: 6px 34px 4px 12px }
 .sheet th[scope="row"] strong { width: max-content; max-width: 180px; overflow-wrap: anywhere }

@@ -102,7 +102,11 @@ view StateHeading(line: Line, piece: Piece?) {
       <span class="tags">
         if line.is_start { <small>"start"</small> }
         if line.is_idle { <small>"idle"</small> }
-        if not line.is_reached { <small>"never reached"</small> }
+        if not line.is_reached {
+          <small>
+            if line.is_ruled_out { "never reached" } else { "not reached so far" }
+          </small>
+        }
         if line.breaks_rule { <small class="forbidden">"breaks a rule"</small> }
         if line.is_stranded { <small class="stranded">"no way back"</small> }
       </span>

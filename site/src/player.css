@@ -87,3 +87,5 @@
 }
 
 .mended { color: var(--success); background: var(--success-soft) }
+.so-far { color: var(--warning); background: var(--warning-soft) }
+.remaining { font-weight: 400 }

@@ -7,6 +7,7 @@ import ./rules/report { Entry }
 import ./rules/story { Frame }
 import ./rules/track
 import ./rules/walk { Walk }
+import ./rules/wording
 
 pub view Player() {
   if replay.shown_walk is some(walk) {
@@ -33,7 +34,7 @@ pub view Player() {
       <Timeline walk={walk}/>
     </section>
   } else if replay.subject is :problem(_) {
-    <Mended/>
+    <ProblemGone/>
   }
 }
 
@@ -57,11 +58,23 @@ view EventButtons() {
   </div>
 }
 
-view Mended() {
-  <section class="player mended" aria-label="Replay">
+// While the table is unfinished, the problem may only be hidden behind an unhandled event.
+view ProblemGone() {
+  <section
+    class="player"
+    class.mended={not document.is_unfinished}
+    class.so-far={document.is_unfinished}
+    aria-label="Replay"
+  >
     <header>
       <h2 role="status">
-        <Icon name={icons.circle_check}/>"No sequence of events shows that problem now."
+        if document.is_unfinished {
+          <KindIcon kind={:unhandled}/>
+          <span>"No sequence of events shows that problem so far."</span> " "
+          <span class="remaining">{wording.remaining(document.unhandled_count)}</span>
+        } else {
+          <Icon name={icons.circle_check}/>"No sequence of events shows that problem now."
+        }
       </h2>
       if document.entries.first() is some(next) {
         <button class="primary small" on.click={replay.show(next.fault)}>"Next problem"</button>

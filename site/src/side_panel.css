@@ -21,6 +21,7 @@
 .count.clear { color: var(--success); background: var(--success-soft) }
 
 .intro { margin: 0 0 10px; font-size: 13px; color: var(--muted-foreground) }
+.remaining { margin: 0 0 10px; font-size: 13px; font-weight: 600 }
 .contents h3 { margin: 14px 0 6px; font-size: 13px }
 .cards { margin: 0; padding: 0; list-style: none }
 .cards li { margin: 0 0 8px }

@@ -5,6 +5,7 @@ import widgets/tabs
 import ./document
 import ./forms/forms
 import ./problem_list { ProblemList }
+import ./rules/fillings
 import ./rules/flags
 import ./rules/machine { Rule }
 import ./rules/wording
@@ -52,6 +53,9 @@ view RuleList() {
   <p class="intro">
     "List the combinations that must never come about, such as charging while loaded."
   </p>
+  if document.is_unfinished {
+    <p class="remaining warning">{wording.remaining(document.unhandled_count)}</p>
+  }
   <ul class="cards">
     for rule in document.chart.machine.rules { <RuleCard rule={rule}/> }
   </ul>
@@ -75,8 +79,10 @@ view RuleCard(rule: Rule) {
         <span class="status danger">
           "Broken in {entry.events.size.with_noun("event", "events")}"
         </span>
-      } else {
+      } else if fillings.rules_out(document.chart.machine, document.findings, rule.forbids) {
         <span class="status success">"Never reached"</span>
+      } else {
+        <span class="status warning">"Not reached so far"</span>
       }
     </button>
   </li>
@@ -98,7 +104,7 @@ view FlagList() {
         >
           <strong>{flag.name}</strong>
           <Icon name={icons.pencil}/>
-          <small>{wording.where_set(document.chart, document.findings.reached, flag.id)}</small>
+          <small>{wording.where_set(document.chart, document.findings, flag.id)}</small>
         </button>
       </li>
     }

@@ -6,7 +6,7 @@ with test_tabs
 test "a new rule is checked at once, and can be changed and deleted" {
   tab = open_tab("/")
   tab.click("Rules")
-  expect tab.texts(css(".item .status")) == ["Broken in 7 events", "Never reached"]
+  expect tab.texts(css(".item .status")) == ["Broken in 7 events", "Not reached so far"]
   tab.click("Add a rule")
   tab.click("Save")
   expect tab.is_visible("Choose a state or a flag to forbid.")
@@ -25,7 +25,7 @@ test "a new rule is checked at once, and can be changed and deleted" {
   tab.click("Rules")
   tab.click("Edit rule Charging while loaded")
   tab.click("Delete")
-  expect tab.texts(css(".item .status")) == ["Never reached", "Broken in 8 events"]
+  expect tab.texts(css(".item .status")) == ["Not reached so far", "Broken in 8 events"]
 }
 
 test "a flag can be renamed, but not deleted while it's tested" {
@@ -51,7 +51,8 @@ test "there's room for eight flags" {
     tab.click("Save")
   }
 
-  expect tab.is_disabled("Add a flag") and tab.texts(css(".item small"))[7] == "It's never set."
+  expect tab.is_disabled("Add a flag")
+    and tab.texts(css(".item small"))[7] == "It isn't set so far."
   tab.click("Edit flag flag 3")
   tab.click("Delete")
   expect tab.is_enabled("Add a flag")

@@ -29,3 +29,4 @@
 .swatch { width: 22px; height: 14px; border: 1px solid var(--input); border-radius: 3px }
 .swatch.gap { background: var(--gap-fill); border-color: var(--warning-mark) }
 .swatch.unneeded { background: var(--hatching) }
+.swatch.so-far { background: var(--dots) }

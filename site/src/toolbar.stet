@@ -32,6 +32,9 @@ view Legend() {
   <p class="legend">
     <span>"Pick a cell, and type what the robot does."</span>
     <span><i class="swatch gap"></i>"Blank, and can occur"</span>
+    if document.is_unfinished {
+      <span><i class="swatch so-far"></i>"Not reached so far"</span>
+    }
     <span><i class="swatch unneeded"></i>"Can't occur"</span>
   </p>
 }

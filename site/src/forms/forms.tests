@@ -31,7 +31,7 @@ test "a name that's taken is refused, and nothing else in the form is saved" {
   expect tab.is_disabled("Undo")
 }
 
-test "a new state is never reached, until the robot starts there" {
+test "a new state isn't reached until the robot starts there" {
   tab = open_tab("/")
   tab.click("Add a state")
   tab.type("Name", "Booting")

@@ -74,7 +74,10 @@ pub fn Model.distances(self, from: Robot) -> Map<Robot, Int> {
 
 // A robot in this state that has the flags which are wished for, and no others.
 pub fn Model.robot_in(self, state: Int, wishes: [Bool?]) -> Robot {
-  Robot { state, flags: List.filled_by(@flags, flag => flag < wishes.size and wishes[flag] == true) }
+  Robot {
+    state,
+    flags: List.filled_by(@flags, flag => flag < wishes.size and wishes[flag] == true),
+  }
 }
 
 // Whether filling in what's unhandled could bring this robot about. No filling does better than the

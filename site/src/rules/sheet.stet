@@ -1,17 +1,19 @@
 // What the grid shows of a chart: each cell's text, and how each cell and state is marked.
 import ./chart { Chart, State }
-import ./fillings { could_reach }
+import ./fillings { could_reach, is_unfinished }
 import ./machine { Event, EventId, Machine, Situation, Spot, StateId }
 import ./notation { Phrase }
 import ./problems { Fault, Findings, are_findings_of, can_show }
 import ./runs { can_reach }
 
-pub table Mark | label: Str {
-  handled      | "handled"
-  gap          | "blank, and it can occur"
-  partial      | "not handled for all the flags that can occur"
-  unneeded     | "blank, but it can't occur"
-  unused       | "never used, since it can't occur"
+pub table Mark    | label: Str {
+  handled         | "handled"
+  gap             | "blank, and it can occur"
+  partial         | "not handled for all the flags that can occur"
+  unneeded        | "blank, but it can't occur"
+  unused          | "never used, since it can't occur"
+  unneeded_so_far | "blank, and not reached so far"
+  unused_so_far   | "not used so far"
 }
 
 pub data Tile { key spot: Spot, title: Text, phrases: List<Phrase>, mark: Mark }
@@ -27,22 +29,29 @@ pub data Line {
   is_start: Bool,
   is_idle: Bool,
   is_reached: Bool,
+  is_ruled_out: Bool,
   is_stranded: Bool,
   breaks_rule: Bool,
   tiles: List<Tile>,
 }
 
-table mark_for(is_blank: Bool, can_occur: Bool, is_unhandled: Bool) -> Mark {
-  true  | _     | true => :gap
-  false | _     | true => :partial
-  true  | _     | _    => :unneeded
-  false | false | _    => :unused
-  false | true  | _    => :handled
+// `is_final` says that filling in what's unhandled couldn't change whether the cell can occur.
+table mark_for(is_blank: Bool, can_occur: Bool, is_unhandled: Bool, is_final: Bool) -> Mark {
+  true  | _     | true | _     => :gap
+  false | _     | true | _     => :partial
+  true  | _     | _    | true  => :unneeded
+  true  | _     | _    | false => :unneeded_so_far
+  false | false | _    | true  => :unused
+  false | false | _    | false => :unused_so_far
+  false | true  | _    | _     => :handled
 }
 
 // A blank cell never looks like one that has been dealt with.
 claim every can_occur: Bool {
-  mark_for(true, can_occur, true) is :gap and mark_for(true, can_occur, false) is :unneeded
+  every is_final: Bool {
+    mark_for(true, can_occur, true, is_final) is :gap
+      and mark_for(true, can_occur, false, is_final) is :unneeded | :unneeded_so_far
+  }
 }
 
 // Whether some events bring the robot to the cell's state, with its event able to come next.
@@ -59,13 +68,24 @@ spec fn could_occur(machine: Machine, spot: Spot) -> Bool {
   }
 }
 
+spec fn is_limited_to_other_states(machine: Machine, spot: Spot) -> Bool {
+  any event in machine.events {
+    event.id == spot.event
+      and event.happens.states.size > 0
+      and every state in event.happens.states { state != spot.state }
+  }
+}
+
 spec fn is_true_mark(machine: Machine, spot: Spot, mark: Mark) -> Bool {
   is_blank = machine.cell(spot).is_empty()
   has_gap = can_show(machine, :unhandled(spot))
+  is_final = not is_unfinished(machine) or is_limited_to_other_states(machine, spot)
   (mark is :gap) == (is_blank and can_occur(machine, spot))
-    and (mark is :unneeded) == (is_blank and not can_occur(machine, spot))
+    and (mark is :unneeded) == (is_blank and not can_occur(machine, spot) and is_final)
+    and (mark is :unneeded_so_far) == (is_blank and not can_occur(machine, spot) and not is_final)
     and (mark is :partial) == (not is_blank and has_gap)
-    and (mark is :unused) == (not is_blank and not can_occur(machine, spot))
+    and (mark is :unused) == (not is_blank and not can_occur(machine, spot) and is_final)
+    and (mark is :unused_so_far) == (not is_blank and not can_occur(machine, spot) and not is_final)
 }
 
 spec fn can_enter(machine: Machine, state: StateId) -> Bool {
@@ -84,6 +104,7 @@ spec fn has_true_tags(machine: Machine, line: Line) -> Bool {
   line.is_start == (line.state == machine.start)
     and line.is_idle == (line.state == machine.idle)
     and line.is_reached == can_enter(machine, line.state)
+    and line.is_ruled_out == (not can_enter(machine, line.state) and not is_unfinished(machine))
     and line.is_stranded == can_show(machine, :stranded(line.state))
     and line.breaks_rule == can_break_rule(machine, line.state)
 }
@@ -120,6 +141,16 @@ pub fn lines(chart: Chart, findings: Findings) -> List<Line> {
     }
   }
 
+  // Nor does any let the robot into a state that's marked as never reached.
+  claim if are_findings_of(chart.machine, findings) {
+    every line in result {
+      every at: Situation {
+        if line.is_ruled_out and at.state == line.state { not could_reach(chart.machine, at) }
+      }
+    }
+  }
+
+  proof fillings.finished_is_final(chart.machine)
   survey = survey_of(chart.machine, findings)
   chart.states.map(state => line_for(chart, survey, state))
 }
@@ -142,6 +173,7 @@ fn line_for(chart: Chart, survey: Survey, state: State) -> Line {
     is_start: state.id == chart.machine.start,
     is_idle: state.id == chart.machine.idle,
     is_reached: survey.entered.has(state.id),
+    is_ruled_out: survey.is_finished and not survey.entered.has(state.id),
     is_stranded: survey.faults.has(:stranded(state.id)),
     breaks_rule: survey.breaking.has(state.id),
     tiles: chart.machine.events.map(event => tile_for(chart, survey, state, event)),
@@ -149,6 +181,7 @@ fn line_for(chart: Chart, survey: Survey, state: State) -> Line {
 }
 
 fn tile_for(chart: Chart, survey: Survey, state: State, event: Event) -> Tile {
+  proved require chart.machine.events.has(event)
   claim result.spot == Spot { state: state.id, event: event.id }
   claim if is_true_of(chart.machine, survey) {
     is_true_mark(chart.machine, result.spot, result.mark)
@@ -158,7 +191,14 @@ fn tile_for(chart: Chart, survey: Survey, state: State, event: Event) -> Tile {
   cell = chart.machine.cell(spot)
   prove if can_show(chart.machine, :unhandled(spot)) { can_occur(chart.machine, spot) }
 
-  mark = mark_for(cell.is_empty(), survey.occurring.has(spot), survey.faults.has(:unhandled(spot)))
+  limit = event.happens.states
+  is_final = survey.is_finished or not (limit.is_empty() or limit.has(state.id))
+  mark = mark_for(
+    cell.is_empty(),
+    survey.occurring.has(spot),
+    survey.faults.has(:unhandled(spot)),
+    is_final,
+  )
   Tile { spot, title: "{event.name} in {state.name}", phrases: notation.phrases(chart, cell), mark }
 }
 
@@ -168,12 +208,14 @@ data Survey {
   entered: Set<StateId>,
   breaking: Set<StateId>,
   occurring: Set<Spot>,
+  is_finished: Bool,
 }
 
 spec fn is_true_of(machine: Machine, survey: Survey) -> Bool {
   (every fault: Fault { survey.faults.has(fault) == can_show(machine, fault) })
     and (every state: StateId { survey.entered.has(state) == can_enter(machine, state) })
     and (every state: StateId { survey.breaking.has(state) == can_break_rule(machine, state) })
+    and survey.is_finished == not is_unfinished(machine)
     and every spot: Spot { survey.occurring.has(spot) == can_occur(machine, spot) }
 }
 
@@ -198,6 +240,7 @@ fn survey_of(machine: Machine, findings: Findings) -> Survey {
     entered: states_in(situations),
     breaking: states_in(forbidden),
     occurring,
+    is_finished: fillings.count_unhandled(findings) == 0,
   }
 }
 

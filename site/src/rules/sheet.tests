@@ -4,10 +4,14 @@ import ./model { Model, Robot }
 fn expected_mark(plain: Model, robots: [Robot], state: Int, event: Int) -> Mark {
   meeting = robots.filter(robot => plain.events[event].covers(robot))
   if plain.cells[state][event].is_empty() {
-    return if meeting.is_empty() { :unneeded } else { :gap }
+    if not meeting.is_empty() { return :gap }
+    return if plain.could_meet(state, event) { :unneeded_so_far } else { :unneeded }
   }
 
-  if meeting.is_empty() { return :unused }
+  if meeting.is_empty() {
+    return if plain.could_meet(state, event) { :unused_so_far } else { :unused }
+  }
+
   if meeting.any(robot => plain.next(robot, event) is none) { :partial } else { :handled }
 }
 
@@ -21,6 +25,8 @@ test "each cell and state is marked as the model says" (seed: u64) {
     robots = reachable.filter(robot => robot.state == state)
     expect (line.is_start, line.is_idle) == (state == plain.start, state == plain.idle)
     expect line.is_reached == not robots.is_empty()
+    expect line.is_ruled_out
+      == (robots.is_empty() and not plain.could_reach(plain.robot_in(state, [])))
     expect line.breaks_rule == robots.any(robot => plain.rules.any(rule => rule.covers(robot)))
     expect line.is_stranded
       == robots.any(robot => plain.faults_at(robot).has(:stranded(line.state)))

@@ -1,9 +1,10 @@
 // Puts a chart's parts into words, using the names that it has now.
 import ./chart { Chart, is_only_about, names_state }
-import ./flags { FlagId, Flags }
+import ./fillings
+import ./flags { FlagId, Flags, Settings }
 import ./machine { Action, Branch, Pattern, StateId }
 import ./notation
-import ./reach { Reached }
+import ./problems { Findings }
 
 // Such as "in Lifting or Unloading, if loaded". It's empty for an event that can always happen.
 pub fn when(chart: Chart, happens: Pattern) -> Text {
@@ -118,8 +119,20 @@ pub fn state_removal(chart: Chart, id: StateId) -> Text {
 }
 
 // The states in which a robot can have the flag set.
-pub fn where_set(chart: Chart, reached: Reached, flag: FlagId) -> Text {
-  ids = Set.of(reached.keys().filter(at => flags.is_set(at.flags, flag)).map(at => at.state))
+pub fn where_set(chart: Chart, findings: Findings, flag: FlagId) -> Text {
+  ids = Set.of(
+    findings.reached.keys().filter(at => flags.is_set(at.flags, flag)).map(at => at.state)
+  )
   states = chart.states.filter(state => ids.has(state.id)).map(state => state.name)
-  if states.is_empty() { "It's never set." } else { "Can be set in {states.join(", ")}." }
+  if not states.is_empty() { return "Can be set in {states.join(", ")}." }
+  with_flag = Pattern { flags: Settings { on: flags.only(flag) } }
+  if fillings.rules_out(chart.machine, findings, with_flag) {
+    "It's never set."
+  } else {
+    "It isn't set so far."
+  }
+}
+
+pub fn remaining(unhandled: Size) -> Text {
+  "{unhandled.with_noun("unhandled event remains", "unhandled events remain")}."
 }
