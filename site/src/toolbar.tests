@@ -1,4 +1,4 @@
-import test_tabs { css, open_tab }
+import test_tabs { BrowserTab, css, open_tab }
 import ./helpers { problems, shown_in }
 
 with test_tabs
@@ -13,4 +13,24 @@ test "the selected cell is explained, and a blank one can be replayed or ignored
   expect tab.texts(css(".frame strong")) == ["Idle", "To dock", "Charging", "unhandled"]
   tab.click("Ignore the event")
   expect shown_in(tab, "New order in Charging") == "ignore" and problems(tab).size == 3
+}
+
+fn legend(tab: BrowserTab) -> List<Text> { tab.texts(css(".legend span:has(.swatch)")) }
+
+// Whether each part of the legend lies within the toolbar's box for it, which hides what doesn't.
+fn is_legend_whole(tab: BrowserTab) -> Bool {
+  room = tab.bounding_box(css(".about"))
+  tab.bounding_boxes(css(".legend span")).all(part => {
+    part.x >= room.x
+      and part.y >= room.y
+      and part.x + part.width <= room.x + room.width + 0.5
+      and part.y + part.height <= room.y + room.height + 0.5
+  })
+}
+
+test "the whole legend can be read on a phone" {
+  tab = open_tab("/")
+  tab.resize(390, 800)
+  expect legend(tab) == ["Blank, and can occur", "Not reached so far", "Can't occur"]
+  expect is_legend_whole(tab) and not tab.overflows_horizontally(css("html"))
 }
