@@ -1,5 +1,5 @@
 import test_tabs { BrowserTab, css, open_tab }
-import ./helpers { problems, shown_in }
+import ./helpers { fill, problems, shown_in }
 
 with test_tabs
 
@@ -33,4 +33,27 @@ test "the whole legend can be read on a phone" {
   tab.resize(390, 800)
   expect legend(tab) == ["Blank, and can occur", "Not reached so far", "Can't occur"]
   expect is_legend_whole(tab) and not tab.overflows_horizontally(css("html"))
+}
+
+test "at any width the legend is whole, and picking a cell doesn't move the grid" {
+  set_time_limit(120s)
+  tab = open_tab("/")
+  for is_finished in [false, true] {
+    if is_finished {
+      fill(tab, "Battery low in Lifting", "To dock +low")
+      fill(tab, "New order in Charging", "ignore")
+    }
+
+    for width in [320, 390, 640, 901, 1100, 1280] {
+      tab.resize(width, 800)
+      tab.reload()
+      expect legend(tab).has("Not reached so far") == not is_finished
+      expect is_legend_whole(tab) and not tab.overflows_horizontally(css("html"))
+
+      // Otherwise the second click of a double click would land on another cell.
+      height = tab.bounding_box(css(".toolbar")).height
+      tab.click("Battery low in Lifting")
+      expect tab.bounding_box(css(".toolbar")).height == height
+    }
+  }
 }
