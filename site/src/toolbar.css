@@ -9,22 +9,44 @@
 }
 
 .toolbar p { margin: 0 6px 0 0 }
-/* This keeps to one line, or the grid would shift between the two clicks that open a cell. */
+
+/* The legend sets the height even while a selection covers it, or the grid would shift between the
+   two clicks that open a cell. */
 .about {
+  position: relative;
   display: flex;
   flex: 1 1 20rem;
   align-items: center;
   min-width: 0;
-  height: 30px;
+  min-height: 30px;
+}
+
+.covered { visibility: hidden }
+
+.picked {
+  position: absolute;
+  inset: 0;
+  display: flex;
+  align-items: center;
   overflow: auto hidden;
-  white-space: nowrap;
   scrollbar-width: none;
 }
 
-.about > * { flex: none }
-.about > .selection { flex: 0 1 auto; min-width: 7rem; overflow: hidden; text-overflow: ellipsis }
+.picked > * { flex: none }
+
+.picked > .selection {
+  display: -webkit-box;
+  flex: 0 1 auto;
+  min-width: 7rem;
+  overflow: hidden;
+  line-height: 15px;
+  overflow-wrap: anywhere;
+  -webkit-box-orient: vertical;
+  -webkit-line-clamp: 2;
+}
+
 .actions { display: flex; gap: 6px; margin-inline-start: auto }
-.legend { display: flex; gap: 18px; color: var(--muted-foreground) }
+.legend { display: flex; flex-wrap: wrap; gap: 2px 14px; color: var(--muted-foreground) }
 .legend span { display: flex; align-items: center; gap: 6px }
 .swatch { width: 22px; height: 14px; border: 1px solid var(--input); border-radius: 3px }
 .swatch.gap { background: var(--gap-fill); border-color: var(--warning-mark) }

@@ -12,7 +12,8 @@ pub view Toolbar() {
 
   <div class="toolbar">
     <div class="about">
-      if @tile is some(selected) { <Selection tile={selected}/> } else { <Legend/> }
+      <Legend is_covered={@tile is not none}/>
+      if @tile is some(selected) { <div class="picked"><Selection tile={selected}/></div> }
     </div>
     <span class="actions">
       <button class="ghost small" on.click={replay.start_drive()}>
@@ -28,8 +29,8 @@ pub view Toolbar() {
   </div>
 }
 
-view Legend() {
-  <p class="legend">
+view Legend(is_covered: Bool) {
+  <p class="legend" class.covered={is_covered}>
     <span>"Pick a cell, and type what the robot does."</span>
     <span><i class="swatch gap"></i>"Blank, and can occur"</span>
     if document.is_unfinished {
