@@ -118,6 +118,8 @@
   background: var(--dots);
 }
 
+.sheet td[data-mark="unused_so_far"] .branch { background: var(--background) }
+
 .sheet th[scope="col"] .heading { padding-left: 22px }
 .sheet th[scope="row"] .heading { align-content: center; padding: 6px 34px 4px 12px }
 .sheet th[scope="row"] strong { width: max-content; max-width: 180px; overflow-wrap: anywhere }

@@ -88,4 +88,6 @@
 
 .mended { color: var(--success); background: var(--success-soft) }
 .so-far { color: var(--warning); background: var(--warning-soft) }
+.so-far h2 { display: block }
+.so-far h2 :global(svg) { display: inline; margin-inline-end: 8px; vertical-align: -3px }
 .remaining { font-weight: 400 }
