@@ -56,3 +56,14 @@ test "a copied cell is pasted as it was, even if a spreadsheet gives its text a 
     expect shown_in(tab, "Arrived in Idle") == name
   }
 }
+
+test "a paste goes in at a cell that was reached by Tab" {
+  tab = open_tab("/")
+  tab.focus("Edit state Idle")
+  tab.press("tab")
+  expect tab.is_focused("New order in Idle")
+  tab.paste(css(":focus"), "Waiting")
+  expect shown_in(tab, "New order in Idle") == "Waiting"
+  tab.click("Undo")
+  expect shown_in(tab, "New order in Idle") == "To shelf" and tab.is_disabled("Undo")
+}
