@@ -1,5 +1,8 @@
-import test_tabs { css, open_tab }
+import json
+import test_tabs { BrowserTab, css, open_tab }
 import ./helpers { shown_in }
+import ./examples
+import ./rules/chart_file
 
 with test_tabs
 
@@ -66,4 +69,54 @@ test "a paste goes in at a cell that was reached by Tab" {
   expect shown_in(tab, "New order in Idle") == "Waiting"
   tab.click("Undo")
   expect shown_in(tab, "New order in Idle") == "To shelf" and tab.is_disabled("Undo")
+}
+
+type Approach = click | arrow | right_click | abandoned_click | screen_reader | left_by_other_tab
+
+fn bring_focus(tab: BrowserTab, approach: Approach) {
+  cell = "Arrived in To shelf"
+  match approach {
+    :click => tab.click(cell)
+    :arrow => tab.press_in("Arrived in Idle", "down")
+    :right_click => tab.right_click(cell)
+    :abandoned_click => tab.drag(cell, css(".corner"))
+    :screen_reader => tab.focus(cell)
+    :left_by_other_tab => {
+      tab.click(cell)
+      var retitled = examples.picking_robot()
+      retitled.set_title("Aisle 13")
+      tab.store(:unsent, "table", json.encode(chart_file.of(retitled)))
+    }
+  }
+
+  expect tab.is_focused(cell)
+}
+
+test "a paste changes the cell that has the focus and no other, however the focus got there" {
+  set_time_limit(120s)
+  tab = open_tab("/")
+  before = tab.texts(css(".tile"))
+  var expected = copy before
+  expected[8] = "Lifting -low"
+  for approach in Approach.all {
+    for is_another_selected in [true, false] {
+      tab.reload()
+      if is_another_selected { tab.click("Obstacle in Idle") }
+      bring_focus(tab, approach)
+      tab.paste(css(":focus"), "Lifting -low")
+      expect tab.texts(css(".tile")) == expected
+      expect tab.texts(css(".selection strong")) == ["Arrived in To shelf"]
+      tab.click("Undo")
+      expect tab.texts(css(".tile")) == before
+    }
+  }
+}
+
+test "while no cell has the focus, a paste goes in at the selected one, if there is one" {
+  tab = open_tab("/")
+  tab.paste("Edit state Idle", "Waiting")
+  expect tab.is_disabled("Undo")
+  tab.click("Obstacle in Idle")
+  tab.paste("Test drive", "Waiting")
+  expect shown_in(tab, "Obstacle in Idle") == "Waiting"
 }
