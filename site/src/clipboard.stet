@@ -16,6 +16,7 @@ pub action copy_cell(spot: Spot) {
 
 // Either every cell goes in, or none does.
 pub fn paste(text: Str) {
+  cursor.select_focused()
   corner = cursor.place else return
   if text.is_empty() { return }
   changed = pasting.pasted(

@@ -44,6 +44,14 @@ pub fn select(spot: Spot) {
   Window.focus(id_of(spot))
 }
 
+// The focus can come to a cell without selecting it, as by Tab or a right click.
+pub fn select_focused() {
+  (id, _) = Window.find(".tile", "id").first_where(((_, has_focus)) => has_focus) else return
+  for line in document.lines {
+    if line.tiles.first_where(tile => id_of(tile.spot) == id) is some(tile) { select(tile.spot) }
+  }
+}
+
 pub fn begin(spot: Spot, text: Str) {
   @chosen = spot
   @draft = text
