@@ -86,8 +86,11 @@ view TableMenu() {
     <menus.MenuItem on.click={download(chart_file.write(document.chart), "json")}>
       "Download, to open again"
     </menus.MenuItem>
-    <menus.MenuItem on.click={download(exports.as_csv(document.chart), "csv")}>
+    <menus.MenuItem on.click={download(exports.as_csv(document.chart, ','), "csv")}>
       "Download the grid as CSV"
+    </menus.MenuItem>
+    <menus.MenuItem on.click={download(exports.as_csv(document.chart, ';'), "csv")}>
+      "Download the grid as CSV, with semicolons"
     </menus.MenuItem>
     <menus.MenuItem on.click={copy_problems()}>"Copy the problems as text"</menus.MenuItem>
   </menus.Menu>

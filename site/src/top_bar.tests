@@ -1,3 +1,4 @@
+import csv
 import test_tabs { BrowserTab, css, open_tab, role }
 import ./helpers { fill, problems, sequences, shown_in, type_in }
 
@@ -98,6 +99,25 @@ test "the exports say what the page does" {
   expect report.ends_with(
     "Unhandled: New order in Charging\n  The cell is blank.\n  Battery low → Arrived → New order\n"
   )
+}
+
+test "the grid can be downloaded with semicolons, even if its texts have them" {
+  tab = open_tab("/")
+  tab.click("Edit event Obstacle")
+  tab.type("Name", `Stop; "now"`)
+  tab.click("Save")
+  choose(tab, "Download the grid as CSV")
+  choose(tab, "Download the grid as CSV, with semicolons")
+  [commas, semicolons] = tab.downloads() else panic("there are two downloads")
+  rows = csv.rows(semicolons.text(), ';')
+  expect rows.map(row => row.size) == List.filled(10, 8)
+  expect rows[0][6] == `Stop; "now"`
+  expect (rows[6][0], rows[6][7])
+    == ("Waiting", "if low: To dock; if loaded: To station; else To shelf")
+  expect (rows[3][0], rows[3][4]) == ("Lifting", "")
+  expect rows == csv.rows(commas.text(), ',')
+  expect semicolons.name == "Picking robot, aisle 12.csv"
+  expect semicolons.text().starts_with("\u{feff}")
 }
 
 test "two tabs share a table, and neither can undo or overwrite the other's work" {

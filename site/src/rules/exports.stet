@@ -6,8 +6,8 @@ import ./notation
 import ./report { Entry }
 
 // A blank cell stays empty, and an ignored event says "ignore".
-pub fn as_csv(chart: Chart) -> Text {
-  var writer = csv.Writer.for_people(',')
+pub fn as_csv(chart: Chart, separator: csv.Separator) -> Text {
+  var writer = csv.Writer.for_people(separator)
   writer.write_row(["State"] + chart.machine.events.map(event => event.name))
   for state in chart.states {
     cells = chart.machine.events.map(event => notation.write(chart, chart.machine.cell(Spot {
