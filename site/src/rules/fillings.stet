@@ -91,6 +91,7 @@ proof fn runs_alike(machine: Machine, filled: Machine, events: [EventId]) {
   before = events[..events.size - 1]
   runs_alike(machine, filled, before)
   at = run(machine, machine.first_situation(), before) else return
-  prove can_reach(machine, at)
+
+  // The two could only part ways at an unhandled event, and the robot meets none.
   prove not can_show(machine, :unhandled(Spot { state: at.state, event: last }))
 }
