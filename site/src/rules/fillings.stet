@@ -58,7 +58,7 @@ pub fn rules_out(machine: Machine, findings: Findings, pattern: Pattern) -> Bool
   }
 
   proof finished_is_final(machine)
-  count_unhandled(findings) == 0 and not findings.reached.any((at, _) => pattern.matches(at))
+  count_unhandled(findings) == 0 and not findings.reached.any(at => pattern.matches(at))
 }
 
 // Once no unhandled event can be met, filling in the other blanks takes the robot nowhere new.

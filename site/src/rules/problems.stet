@@ -1,6 +1,7 @@
 // Finds all that's wrong with a machine, each with a shortest sequence of events that shows it.
 import ./machine { EventId, Machine, RuleId, Situation, Spot, StateId }
-import ./reach { Reached, is_explored }
+import ./periods { Period }
+import ./reach { Point, Reached, is_explored }
 import ./runs { can_reach, run }
 import ./ways_back { can_return }
 
@@ -30,7 +31,7 @@ pub spec fn reproduces(machine: Machine, fault: Fault, events: [EventId]) -> Boo
   }
 }
 
-pub data Findings { reached: Reached, safe: Set<Situation>, problems: List<Problem> }
+pub data Findings { reached: Set<Situation>, safe: Set<Situation>, problems: List<Problem> }
 
 // Whether the robot can get into a situation in which the fault shows.
 pub spec fn can_show(machine: Machine, fault: Fault) -> Bool {
@@ -40,7 +41,7 @@ pub spec fn can_show(machine: Machine, fault: Fault) -> Bool {
 // What the grid's marks rely on.
 pub spec fn are_findings_of(machine: Machine, findings: Findings) -> Bool {
   (every at: Situation { findings.reached.has(at) == can_reach(machine, at) })
-    and (every at, _ in findings.reached { findings.safe.has(at) == can_return(machine, at) })
+    and (every at in findings.reached { findings.safe.has(at) == can_return(machine, at) })
     and every fault: Fault {
       (any problem in findings.problems { problem.fault == fault }) == can_show(machine, fault)
     }
@@ -70,10 +71,11 @@ pub fn examine(machine: Machine) -> Findings {
   claim terminates
   claim never panics
 
-  reached = reach.explore(machine)
+  search = reach.explore(machine, Period {})
+  reached = reach.situations(machine, Period {}, search)
   safe = ways_back.find_safe(machine, reached)
-  nearest = nearest_faults(machine, reached, safe)
-  problems = nearest.keys().map(fault => problem_at(machine, reached, fault, nearest[fault]))
+  nearest = nearest_faults(machine, search, safe)
+  problems = nearest.keys().map(fault => problem_at(machine, search, fault, nearest[fault]))
   prove every fault: Fault {
     every events: List<EventId> {
       if reproduces(machine, fault, events) {
@@ -83,11 +85,10 @@ pub fn examine(machine: Machine) -> Findings {
       }
     }
   } by {
-    reach.nothing_is_missed(machine, reached, events[..events.size - last_steps(fault)])
+    reach.nothing_is_missed(machine, Period {}, search, events[..events.size - last_steps(fault)])
     prove nearest.has(fault)
   }
 
-  proof reach.has_what_can_be_reached(machine, reached)
   prove every fault: Fault { nearest.has(fault) == can_show(machine, fault) }
   prove every fault: Fault {
     nearest.has(fault) == any problem in problems { problem.fault == fault }
@@ -101,78 +102,78 @@ spec fn last_steps(fault: Fault) -> Int {
   if fault is :unhandled(_) { 1 } else { 0 }
 }
 
-fn problem_at(machine: Machine, reached: Reached, fault: Fault, at: Situation) -> Problem {
-  proved require is_explored(machine, reached) and reached.has(at) and shows_at(machine, fault, at)
+fn problem_at(machine: Machine, reached: Reached, fault: Fault, point: Point) -> Problem {
+  proved require is_explored(machine, Period {}, reached) and reached.has(point)
+  proved require shows_at(machine, fault, point.at)
   claim result.fault == fault and reproduces(machine, fault, result.events)
-  claim result.events.size == reached[at].steps + last_steps(fault)
+  claim result.events.size == reached[point].steps + last_steps(fault)
 
-  var events = reach.way_to(machine, reached, at)
+  var events = reach.way_to(machine, Period {}, reached, point)
   if fault is :unhandled(spot) { events.push(spot.event) }
   Problem { fault, events }
 }
 
-// For each fault, the situation nearest to the start in which it shows.
-fn nearest_faults(
-  machine: Machine,
-  reached: Reached,
-  safe: Set<Situation>,
-) -> Map<Fault, Situation> {
-  proved require every at, _ in reached { safe.has(at) == can_return(machine, at) }
-  claim every fault, at in result { reached.has(at) and shows_at(machine, fault, at) }
-  claim every at, arrival in reached {
+// For each fault, the point nearest to the start at which it shows.
+fn nearest_faults(machine: Machine, reached: Reached, safe: Set<Situation>) -> Map<Fault, Point> {
+  proved require every point, _ in reached { safe.has(point.at) == can_return(machine, point.at) }
+  claim every fault, point in result { reached.has(point) and shows_at(machine, fault, point.at) }
+  claim every point, arrival in reached {
     every fault: Fault {
-      if shows_at(machine, fault, at) {
+      if shows_at(machine, fault, point.at) {
         result.get(fault) is some(best) and reach.is_within(reached, best, arrival.steps)
       }
     }
   }
 
-  sightings = reached.keys().flat_map(at => sightings_at(machine, at, safe.has(at)))
-  var nearest = Map<Fault, Situation>()
-  for done, (fault, at) in sightings {
-    invariant every each, best in nearest { reached.has(best) and shows_at(machine, each, best) }
+  sightings = reached.keys().flat_map(point => sightings_at(machine, point, safe.has(point.at)))
+  var nearest = Map<Fault, Point>()
+  for done, (fault, point) in sightings {
+    invariant every each, best in nearest { reached.has(best) and shows_at(machine, each, best.at) }
     invariant every i in 0..done {
       nearest.get(sightings[i].0) is some(best)
         and reach.is_within(reached, best, reached[sightings[i].1].steps)
     }
 
-    if nearest.get(fault) is some(best) and reached[best].steps <= reached[at].steps { continue }
-    nearest[fault] = at
+    if nearest.get(fault) is some(best) and reached[best].steps <= reached[point].steps { continue }
+    nearest[fault] = point
   }
 
   nearest
 }
 
-fn sightings_at(machine: Machine, at: Situation, is_safe: Bool) -> List<(Fault, Situation)> {
-  claim if is_safe == can_return(machine, at) {
-    every (fault, where_seen) in result { where_seen == at and shows_at(machine, fault, at) }
-  }
-
-  claim if is_safe == can_return(machine, at) {
-    every fault: Fault {
-      if shows_at(machine, fault, at) { result.has((fault, at)) }
+fn sightings_at(machine: Machine, point: Point, is_safe: Bool) -> List<(Fault, Point)> {
+  claim if is_safe == can_return(machine, point.at) {
+    every (fault, where_seen) in result {
+      where_seen == point and shows_at(machine, fault, point.at)
     }
   }
 
-  var sightings = List<(Fault, Situation)>()
+  claim if is_safe == can_return(machine, point.at) {
+    every fault: Fault {
+      if shows_at(machine, fault, point.at) { result.has((fault, point)) }
+    }
+  }
+
+  at = point.at
+  var sightings = List<(Fault, Point)>()
   for done, rule in machine.rules {
     invariant every earlier in machine.rules[..done] {
-      if earlier.forbids.matches(at) { sightings.has((:forbidden(earlier.id), at)) }
+      if earlier.forbids.matches(at) { sightings.has((:forbidden(earlier.id), point)) }
     }
 
-    if rule.forbids.matches(at) { sightings.push((:forbidden(rule.id), at)) }
+    if rule.forbids.matches(at) { sightings.push((:forbidden(rule.id), point)) }
   }
 
-  if not is_safe { sightings.push((:stranded(at.state), at)) }
+  if not is_safe { sightings.push((:stranded(at.state), point)) }
   for done, event in machine.events {
     invariant every earlier in machine.events[..done] {
       if machine.outcome(at, earlier.id) is :unhandled {
-        sightings.has((:unhandled(Spot { state: at.state, event: earlier.id }), at))
+        sightings.has((:unhandled(Spot { state: at.state, event: earlier.id }), point))
       }
     }
 
     spot = Spot { state: at.state, event: event.id }
-    if machine.outcome(at, event.id) is :unhandled { sightings.push((:unhandled(spot), at)) }
+    if machine.outcome(at, event.id) is :unhandled { sightings.push((:unhandled(spot), point)) }
   }
 
   sightings

@@ -1,175 +1,252 @@
-// Finds every situation that a robot can get into, and a shortest way to each.
+// Finds every situation that a robot can get into, both within a period and outside it, and a
+// shortest way to each.
 import ./machine { Branch, EventId, Machine, Situation, Spot, StateId }
-import ./runs { Hop, Sequence, can_reach, hops_from, is_real, leads_to, run }
+import ./periods { Period, ends_in_force, is_in_force }
+import ./runs { Hop, Sequence, can_reach, is_real, leads_to, run }
 
 part proofs/reach
 
-// How many events it takes to reach a situation, and the last of them. The start has none.
-pub data Arrival { steps: Size, by: Hop? }
+// A situation, and whether the events that led to it left the period in force.
+pub data Point { at: Situation, is_in_force: Bool }
 
-pub type Reached = Map<Situation, Arrival>
+// One event, and the points on each side of it.
+pub data Link { from: Point, event: EventId, to: Point }
 
-// Each arrival's hop comes from a situation that's one step nearer to the start.
-pub spec fn is_traced(machine: Machine, reached: Reached) -> Bool {
-  reached.get(machine.first_situation()) == Arrival { steps: 0, by: none }
-    and every at, arrival in reached {
+// How many events it takes to reach a point, and the last of them. The start has none.
+pub data Arrival { steps: Size, by: Link? }
+
+pub type Reached = Map<Point, Arrival>
+
+fn first_point(machine: Machine, period: Period) -> Point {
+  Point { at: machine.first_situation(), is_in_force: period.after.is_empty() }
+}
+
+fn next_point(machine: Machine, period: Period, from: Point, event: EventId) -> Point? {
+  Point { at: try machine.after(from.at, event), is_in_force: period.next(from.is_in_force, event) }
+}
+
+// Each arrival's link comes from a point that's one step nearer to the start.
+pub spec fn is_traced(machine: Machine, period: Period, reached: Reached) -> Bool {
+  reached.get(first_point(machine, period)) == Arrival { steps: 0, by: none }
+    and every point, arrival in reached {
       match arrival.by {
-        none => at == machine.first_situation()
-        some(hop) => hop.to == at
-          and is_real(machine, hop)
-          and reached.get(hop.from) is some(before)
+        none => point == first_point(machine, period)
+        some(link) => link.to == point
+          and next_point(machine, period, link.from, link.event) == point
+          and reached.get(link.from) is some(before)
           and before.steps + 1 == arrival.steps
       }
     }
 }
 
-pub spec fn is_within(reached: Reached, at: Situation, steps: Int) -> Bool {
-  reached.get(at) is some(arrival) and arrival.steps <= steps
+pub spec fn is_within(reached: Reached, point: Point, steps: Int) -> Bool {
+  reached.get(point) is some(arrival) and arrival.steps <= steps
 }
 
-// All that can follow `at` has been reached in at most one more step.
-pub spec fn is_followed(machine: Machine, reached: Reached, at: Situation, steps: Int) -> Bool {
+// All that can follow `point` has been reached in at most one more step.
+spec fn is_followed(
+  machine: Machine,
+  period: Period,
+  reached: Reached,
+  point: Point,
+  steps: Int,
+) -> Bool {
   every event: EventId {
-    if machine.after(at, event) is some(next) { is_within(reached, next, steps + 1) }
+    if next_point(machine, period, point, event) is some(next) {
+      is_within(reached, next, steps + 1)
+    }
   }
 }
 
-pub spec fn is_explored(machine: Machine, reached: Reached) -> Bool {
-  is_traced(machine, reached)
-    and every at, arrival in reached { is_followed(machine, reached, at, arrival.steps) }
+pub spec fn is_explored(machine: Machine, period: Period, reached: Reached) -> Bool {
+  is_traced(machine, period, reached) and every point, arrival in reached {
+    is_followed(machine, period, reached, point, arrival.steps)
+  }
 }
 
 // A breadth-first search, which goes one event further from the start in each round.
-pub fn explore(machine: Machine) -> Reached {
-  claim is_explored(machine, result)
+pub fn explore(machine: Machine, period: Period) -> Reached {
+  claim is_explored(machine, period, result)
   claim terminates
 
   var reached = Reached()
-  reached[machine.first_situation()] = Arrival { steps: 0, by: none }
-  var edge: List<Situation> = [machine.first_situation()], steps: Size = 0
+  reached[first_point(machine, period)] = Arrival { steps: 0, by: none }
+  var edge: List<Point> = [first_point(machine, period)], steps: Size = 0
   while not edge.is_empty() {
-    // Every round but the last finds a new situation, and there are only so many.
-    decreases (most_situations(machine) - reached.size, edge.size)
-    invariant steps + edge.size <= reached.size <= most_situations(machine)
-    invariant is_traced(machine, reached)
-    invariant every at in edge { reached.get(at) is some(arrival) and arrival.steps == steps }
-    invariant every at, arrival in reached {
-      arrival.steps <= steps and (edge.has(at) or is_followed(machine, reached, at, arrival.steps))
+    // Every round but the last finds a new point, and there are only so many.
+    decreases (most_points(machine) - reached.size, edge.size)
+    invariant steps + edge.size <= reached.size <= most_points(machine)
+    invariant is_traced(machine, period, reached)
+    invariant every point in edge {
+      reached.get(point) is some(arrival) and arrival.steps == steps
     }
 
-    edge = spread(machine, edit reached, edge, steps)
+    invariant every point, arrival in reached {
+      arrival.steps <= steps
+        and (edge.has(point) or is_followed(machine, period, reached, point, arrival.steps))
+    }
+
+    edge = spread(machine, period, edit reached, edge, steps)
     steps += 1
-    proof few_situations(machine, reached)
+    proof few_points(machine, period, reached)
   }
 
   reached
 }
 
-// Adds what's one event beyond `edge`, and returns the situations that are new.
+// Adds what's one event beyond `edge`, and returns the points that are new.
 fn spread(
   machine: Machine,
+  period: Period,
   edit reached: Reached,
-  edge: [Situation],
+  edge: [Point],
   steps: Size,
-) -> List<Situation> {
-  proved require is_traced(machine, reached)
-  proved require every at in edge { reached.get(at) is some(arrival) and arrival.steps == steps }
-  proved require every _, arrival in reached { arrival.steps <= steps }
-  proved require steps < reached.size
-  claim is_traced(machine, reached)
-  claim every at, arrival in old reached { reached.get(at) == arrival }
-  claim every at in edge { is_followed(machine, reached, at, steps) }
-  claim every at in result {
-    reached.get(at) is some(arrival) and arrival.steps == steps + 1
+) -> List<Point> {
+  proved require is_traced(machine, period, reached)
+  proved require every point in edge {
+    reached.get(point) is some(arrival) and arrival.steps == steps
   }
 
-  claim every at, _ in reached { (old reached).has(at) or result.has(at) }
+  proved require every _, arrival in reached { arrival.steps <= steps }
+  proved require steps < reached.size
+  claim is_traced(machine, period, reached)
+  claim every point, arrival in old reached { reached.get(point) == arrival }
+  claim every point in edge { is_followed(machine, period, reached, point, steps) }
+  claim every point in result {
+    reached.get(point) is some(arrival) and arrival.steps == steps + 1
+  }
+
+  claim every point, _ in reached { (old reached).has(point) or result.has(point) }
   claim reached.size == old reached.size + result.size
 
-  hops = edge.flat_map(at => hops_from(machine, at))
-  var beyond = List<Situation>()
-  for done, hop in hops {
-    invariant is_traced(machine, reached)
-    invariant every at, arrival in old reached { reached.get(at) == arrival }
-    invariant every i in 0..done { is_within(reached, hops[i].to, steps + 1) }
+  links = edge.flat_map(point => links_from(machine, period, point))
+  var beyond = List<Point>()
+  for done, link in links {
+    invariant is_traced(machine, period, reached)
+    invariant every point, arrival in old reached { reached.get(point) == arrival }
+    invariant every i in 0..done { is_within(reached, links[i].to, steps + 1) }
     invariant every _, arrival in reached { arrival.steps <= steps + 1 }
 
-    if reached.has(hop.to) { continue }
+    if reached.has(link.to) { continue }
     spec before = reached
-    reached[hop.to] = Arrival { steps: steps + 1, by: hop }
+    reached[link.to] = Arrival { steps: steps + 1, by: link }
 
     // Without this step, showing that the new arrival is traced takes a long search.
-    proof stays_traced(machine, before, hop, reached)
-    beyond.push(hop.to)
+    proof stays_traced(machine, period, before, link, reached)
+    beyond.push(link.to)
   }
 
   beyond
 }
 
-// The events that lead from the start to a situation that was reached.
-pub fn way_to(machine: Machine, reached: Reached, goal: Situation) -> List<EventId> {
-  proved require is_traced(machine, reached) and reached.has(goal)
-  claim leads_to(machine, result, goal) and result.size == reached[goal].steps
+fn links_from(machine: Machine, period: Period, from: Point) -> List<Link> {
+  claim every link in result {
+    link.from == from and next_point(machine, period, from, link.event) == link.to
+  }
+
+  claim every event: EventId {
+    if next_point(machine, period, from, event) is some(to) { result.has(Link { from, event, to }) }
+  }
+
+  var links = List<Link>()
+  for event in machine.events {
+    if next_point(machine, period, from, event.id) is some(to) {
+      links.push(Link { from, event: event.id, to })
+    }
+  }
+
+  links
+}
+
+// The events that lead from the start to a point that was reached.
+pub fn way_to(machine: Machine, period: Period, reached: Reached, goal: Point) -> List<EventId> {
+  proved require is_traced(machine, period, reached) and reached.has(goal)
+  claim leads_to(machine, result, goal.at) and result.size == reached[goal].steps
+  claim is_in_force(period, result) == goal.is_in_force
   claim terminates
 
-  var at = goal, events = List<EventId>()
-  while reached[at].by is some(hop) {
-    decreases reached[at].steps
-    invariant reached.get(at) is some(arrival)
+  var point = goal, events = List<EventId>()
+  while reached[point].by is some(link) {
+    decreases reached[point].steps
+    invariant reached.get(point) is some(arrival)
       and arrival.steps + events.size == reached[goal].steps
-    invariant run(machine, at, events) == goal
+    invariant run(machine, point.at, events) == goal.at
+    invariant ends_in_force(period, point.is_in_force, events) == goal.is_in_force
 
-    proof runs.hop_then_run(machine, hop, events)
-    events.insert(0, hop.event)
-    at = hop.from
+    proof runs.hop_then_run(machine, hop_of(link), events)
+    proof periods.event_then_rest(period, link.from.is_in_force, link.event, events)
+    events.insert(0, link.event)
+    point = link.from
   }
 
   events
 }
 
+// Just the situations that some events lead to, whatever the period.
+pub fn situations(machine: Machine, period: Period, reached: Reached) -> Set<Situation> {
+  proved require is_explored(machine, period, reached)
+  claim every at: Situation { result.has(at) == can_reach(machine, at) }
+  claim every point, _ in reached { result.has(point.at) }
+  claim runs.is_closed(machine, result)
+
+  prove every point, _ in reached { can_reach(machine, point.at) } by {
+    was_reached(machine, period, reached, point)
+  }
+
+  found = Set.of(reached.keys().map(point => point.at))
+  prove every way: Sequence {
+    if run(machine, machine.first_situation(), way.events) is some(at) { found.has(at) }
+  } by {
+    nothing_is_missed(machine, period, reached, way.events)
+  }
+
+  found
+}
+
 // Wherever some events lead, the search got there too, and took no more of them.
-pub proof fn nothing_is_missed(machine: Machine, reached: Reached, events: [EventId]) {
-  require is_explored(machine, reached)
+pub proof fn nothing_is_missed(
+  machine: Machine,
+  period: Period,
+  reached: Reached,
+  events: [EventId],
+) {
+  require is_explored(machine, period, reached)
   claim if run(machine, machine.first_situation(), events) is some(at) {
-    is_within(reached, at, events.size)
+    is_within(reached, Point { at, is_in_force: is_in_force(period, events) }, events.size)
   }
 
   if events.size > 0 {
-    nothing_is_missed(machine, reached, events[..events.size - 1])
+    nothing_is_missed(machine, period, reached, events[..events.size - 1])
   }
 }
 
-// The search has just the situations that some events lead to.
-pub proof fn has_what_can_be_reached(machine: Machine, reached: Reached) {
-  require is_explored(machine, reached)
-  claim every at: Situation { reached.has(at) == can_reach(machine, at) }
-
-  prove every at, _ in reached { can_reach(machine, at) } by { was_reached(machine, reached, at) }
-  prove every way: Sequence {
-    if run(machine, machine.first_situation(), way.events) is some(at) { reached.has(at) }
-  } by {
-    nothing_is_missed(machine, reached, way.events)
+pub spec fn can_reach_point(machine: Machine, period: Period, point: Point) -> Bool {
+  any way: Sequence {
+    leads_to(machine, way.events, point.at) and is_in_force(period, way.events) == point.is_in_force
   }
 }
 
-proof fn was_reached(machine: Machine, reached: Reached, at: Situation) {
-  require is_traced(machine, reached) and reached.has(at)
-  decreases reached[at].steps
-  claim can_reach(machine, at)
+pub proof fn was_reached(machine: Machine, period: Period, reached: Reached, point: Point) {
+  require is_traced(machine, period, reached) and reached.has(point)
+  decreases reached[point].steps
+  claim can_reach_point(machine, period, point)
 
-  if reached[at].by is some(hop) {
-    was_reached(machine, reached, hop.from)
+  if reached[point].by is some(link) {
+    was_reached(machine, period, reached, link.from)
     prove every way: Sequence {
-      if leads_to(machine, way.events, hop.from) { can_reach(machine, at) }
+      if leads_to(machine, way.events, link.from.at)
+          and is_in_force(period, way.events) == link.from.is_in_force {
+        can_reach_point(machine, period, point)
+      }
     } by {
-      reaches_by(machine, way.events + [hop.event], at)
+      reaches_by(machine, period, way.events + [link.event], point)
     }
   } else {
-    reaches_by(machine, [], at)
+    reaches_by(machine, period, [], point)
   }
 }
 
-proof fn reaches_by(machine: Machine, events: [EventId], at: Situation) {
-  require leads_to(machine, events, at)
-  claim can_reach(machine, at)
+proof fn reaches_by(machine: Machine, period: Period, events: [EventId], point: Point) {
+  require leads_to(machine, events, point.at) and is_in_force(period, events) == point.is_in_force
+  claim can_reach_point(machine, period, point)
 }

@@ -17,10 +17,15 @@ fn corridor(last: Int) -> Machine {
   machine
 }
 
-fn way(machine: Machine, state: Int) -> List<EventId>? {
-  reached = explore(machine)
-  goal = Situation { state: StateId(state) }
-  if reached.has(goal) { way_to(machine, reached, goal) } else { none }
+fn way(
+  machine: Machine,
+  state: Int,
+  period: Period = Period {},
+  in_force: Bool = true,
+) -> List<EventId>? {
+  reached = explore(machine, period)
+  goal = Point { at: Situation { state: StateId(state) }, is_in_force: in_force }
+  if reached.has(goal) { way_to(machine, period, reached, goal) } else { none }
 }
 
 test "the way to a situation takes any shortcut" {
@@ -33,3 +38,16 @@ test "the way to a situation takes any shortcut" {
 }
 
 test "a very long way is found too" { expect way(corridor(5000), 5000)?.size == 5000 }
+
+test "a situation has one shortest way within a period, and another outside it" {
+  var machine = corridor(3)
+  link(edit machine, 2, skip, 0)
+  after_skip = Period { after: [skip] }
+  expect way(machine, 1, period: after_skip) == [forward, forward, skip, forward]
+  expect way(machine, 1, period: after_skip, in_force: false) == [forward]
+
+  // Every way into state 1 ends with the event that lifts this one.
+  brief = Period { after: [skip], until: [forward] }
+  expect way(machine, 0, period: brief) == [forward, forward, skip]
+  expect way(machine, 1, period: brief) is none
+}

@@ -18,6 +18,15 @@ pub spec fn can_reach(machine: Machine, at: Situation) -> Bool {
   any way: Sequence { leads_to(machine, way.events, at) }
 }
 
+// Whether no event leads out of these situations.
+pub spec fn is_closed(machine: Machine, situations: Set<Situation>) -> Bool {
+  every at in situations {
+    every event: EventId {
+      if machine.after(at, event) is some(next) { situations.has(next) }
+    }
+  }
+}
+
 // One event, and the situations on each side of it.
 pub data Hop { from: Situation, event: EventId, to: Situation }
 

@@ -1,7 +1,6 @@
 // Finds the situations from which a robot can still get back to its idle state.
 import ./machine { EventId, Machine, Situation }
-import ./reach { Reached, is_explored }
-import ./runs { Hop, Sequence, hops_from, is_real, run }
+import ./runs { Hop, Sequence, hops_from, is_closed, is_real, run }
 
 pub spec fn ends_idle(machine: Machine, from: Situation, events: [EventId]) -> Bool {
   run(machine, from, events) is some(end) and end.state == machine.idle
@@ -12,9 +11,9 @@ pub spec fn can_return(machine: Machine, from: Situation) -> Bool {
 }
 
 // Works backward from the idle situations, along every hop that leads into one that's safe.
-pub fn find_safe(machine: Machine, reached: Reached) -> Set<Situation> {
-  proved require is_explored(machine, reached)
-  claim every at, _ in reached { result.has(at) == can_return(machine, at) }
+pub fn find_safe(machine: Machine, reached: Set<Situation>) -> Set<Situation> {
+  proved require is_closed(machine, reached)
+  claim every at in reached { result.has(at) == can_return(machine, at) }
   claim terminates
 
   incoming = hops_into(machine, reached)
@@ -28,7 +27,7 @@ pub fn find_safe(machine: Machine, reached: Reached) -> Set<Situation> {
     decreases reached.size - safe.size + pending.size
     invariant every each in safe { reached.has(each) }
     invariant safe.size <= reached.size
-    invariant every each, _ in reached {
+    invariant every each in reached {
       if each.state == machine.idle { safe.has(each) }
     }
 
@@ -57,7 +56,7 @@ pub fn find_safe(machine: Machine, reached: Reached) -> Set<Situation> {
     proof pigeonhole(safe.keys(), each => each, reached.keys())
   }
 
-  prove every at, _ in reached {
+  prove every at in reached {
     every way: Sequence {
       if ends_idle(machine, at, way.events) { safe.has(at) }
     }
@@ -72,14 +71,14 @@ type Incoming = Map<Situation, List<Hop>>
 
 fn hops_to(incoming: Incoming, to: Situation) -> [Hop] { incoming.get(to) else [] }
 
-fn hops_into(machine: Machine, reached: Reached) -> Incoming {
+fn hops_into(machine: Machine, reached: Set<Situation>) -> Incoming {
   claim every to, hops in result {
     every hop in hops {
       hop.to == to and is_real(machine, hop) and reached.has(hop.from)
     }
   }
 
-  claim every from, _ in reached {
+  claim every from in reached {
     every event: EventId {
       if machine.after(from, event) is some(to) { hops_to(result, to).has(Hop { from, event, to }) }
     }
@@ -124,13 +123,13 @@ proof fn returns_after(machine: Machine, hop: Hop) {
 // If all that leads straight into `safe` is in it, then so is all that ever leads there.
 proof fn safety_spreads_back(
   machine: Machine,
-  reached: Reached,
+  reached: Set<Situation>,
   safe: Set<Situation>,
   from: Situation,
   events: [EventId],
 ) {
-  require is_explored(machine, reached) and reached.has(from)
-  require every at, _ in reached {
+  require is_closed(machine, reached) and reached.has(from)
+  require every at in reached {
     every event: EventId {
       if machine.after(at, event) is some(to) and safe.has(to) { safe.has(at) }
     }

@@ -1,15 +1,26 @@
 // Lemmas for the search. It ends because a machine names only so many states, and each has only 256
-// sets of flags.
+// sets of flags, within the period and outside it.
 part of reach
 
-proof fn stays_traced(machine: Machine, before: Reached, hop: Hop, reached: Reached) {
-  require is_traced(machine, before) and is_real(machine, hop) and not before.has(hop.to)
-  require before.get(hop.from) is some(from)
-    and reached.get(hop.to) is some(to)
+spec fn hop_of(link: Link) -> Hop {
+  Hop { from: link.from.at, event: link.event, to: link.to.at }
+}
+
+proof fn stays_traced(
+  machine: Machine,
+  period: Period,
+  before: Reached,
+  link: Link,
+  reached: Reached,
+) {
+  require is_traced(machine, period, before) and not before.has(link.to)
+  require next_point(machine, period, link.from, link.event) == link.to
+  require before.get(link.from) is some(from)
+    and reached.get(link.to) is some(to)
     and to.steps == from.steps + 1
-    and to.by == hop
-  require every at: Situation { at == hop.to or reached.get(at) == before.get(at) }
-  claim is_traced(machine, reached)
+    and to.by == link
+  require every point: Point { point == link.to or reached.get(point) == before.get(point) }
+  claim is_traced(machine, period, reached)
 }
 
 // The start and each state that a cell names, some of them more than once.
@@ -21,27 +32,27 @@ spec fn targets(machine: Machine, cell: [Branch]) -> [StateId] {
   cell.map(branch => branch.target() else machine.start)
 }
 
-spec fn most_situations(machine: Machine) -> Int { 256 * named_states(machine).size }
+spec fn most_points(machine: Machine) -> Int { 512 * named_states(machine).size }
 
-proof fn few_situations(machine: Machine, reached: Reached) {
-  require is_traced(machine, reached)
-  claim reached.size <= most_situations(machine)
+proof fn few_points(machine: Machine, period: Period, reached: Reached) {
+  require is_traced(machine, period, reached)
+  claim reached.size <= most_points(machine)
 
-  prove every at, _ in reached { named_states(machine).has(at.state) } by {
-    is_in_named_state(machine, reached, at)
+  prove every point, _ in reached { named_states(machine).has(point.at.state) } by {
+    is_in_named_state(machine, period, reached, point)
   }
 
   fits_in_states(reached, named_states(machine))
 }
 
-proof fn is_in_named_state(machine: Machine, reached: Reached, at: Situation) {
-  require is_traced(machine, reached) and reached.has(at)
-  decreases reached[at].steps
-  claim named_states(machine).has(at.state)
+proof fn is_in_named_state(machine: Machine, period: Period, reached: Reached, point: Point) {
+  require is_traced(machine, period, reached) and reached.has(point)
+  decreases reached[point].steps
+  claim named_states(machine).has(point.at.state)
 
-  if reached[at].by is some(hop) {
-    is_in_named_state(machine, reached, hop.from)
-    if at.state != hop.from.state { is_named(machine, hop) }
+  if reached[point].by is some(link) {
+    is_in_named_state(machine, period, reached, link.from)
+    if point.at.state != link.from.at.state { is_named(machine, hop_of(link)) }
   }
 }
 
@@ -54,13 +65,15 @@ proof fn is_named(machine: Machine, hop: Hop) {
 }
 
 proof fn fits_in_states(reached: Reached, states: [StateId]) {
-  require every at, _ in reached { states.has(at.state) }
-  claim reached.size <= 256 * states.size
+  require every point, _ in reached { states.has(point.at.state) }
+  claim reached.size <= 512 * states.size
 
   pigeonhole_in_range(
     reached.keys(),
-    at => 256 * (states.find(at.state) else 0) + Int(at.flags),
+    point => 512 * (states.find(point.at.state) else 0)
+      + Int(point.at.flags)
+      + if point.is_in_force { 256 } else { 0 },
     0,
-    256 * states.size,
+    512 * states.size,
   )
 }

@@ -1,0 +1,32 @@
+// When a rule is in force. That depends only on the events so far, and not on what the robot did
+// about them.
+import ./machine { EventId }
+
+// With no events at all, it lasts from the start, and for ever.
+pub data Period { after: List<EventId> = [], until: List<EventId> = [] }
+
+pub fn Period.is_always(self) -> Bool { @after.is_empty() and @until.is_empty() }
+
+pub fn Period.names(self, event: EventId) -> Bool { @after.has(event) or @until.has(event) }
+
+// Whether it's in force after one more event.
+pub fn Period.next(self, was_in_force: Bool, event: EventId) -> Bool {
+  (was_in_force or @after.has(event)) and not @until.has(event)
+}
+
+pub spec fn ends_in_force(period: Period, was_in_force: Bool, events: [EventId]) -> Bool {
+  last = events.last() else return was_in_force
+  period.next(ends_in_force(period, was_in_force, events[..events.size - 1]), last)
+}
+
+// `events` are all that have come since the start.
+pub spec fn is_in_force(period: Period, events: [EventId]) -> Bool {
+  ends_in_force(period, period.after.is_empty(), events)
+}
+
+pub proof fn event_then_rest(period: Period, was_in_force: Bool, first: EventId, rest: [EventId]) {
+  claim ends_in_force(period, was_in_force, [first] + rest)
+    == ends_in_force(period, period.next(was_in_force, first), rest)
+
+  if rest.size > 0 { event_then_rest(period, was_in_force, first, rest[..rest.size - 1]) }
+}
