@@ -1,6 +1,7 @@
 // What a table makes a robot do. States and flags are known here only by number, so nothing that's
 // worked out from a Machine can depend on what they're called.
 import ./flags { FlagId, Flags, Settings, is_set }
+import ./periods { Period }
 
 pub type StateId = distinct Int
 pub type EventId = distinct Int
@@ -38,8 +39,8 @@ pub data Spot { state: StateId, event: EventId }
 
 pub data Event { key id: EventId, name: Text, happens: Pattern = Pattern {} }
 
-// A combination that must never come about.
-pub data Rule { key id: RuleId, forbids: Pattern, reason: Text = "" }
+// A combination that must never come about while its period is in force.
+pub data Rule { key id: RuleId, forbids: Pattern, period: Period = Period {}, reason: Text = "" }
 
 pub data Machine {
   start: StateId,

@@ -1,4 +1,5 @@
 // Finds all that's wrong with a machine, each with a shortest sequence of events that shows it.
+import ./breaches { Breaches, breaks, can_break, can_break_in }
 import ./machine { EventId, Machine, RuleId, Situation, Spot, StateId }
 import ./periods { Period }
 import ./reach { Point, Reached, is_explored }
@@ -9,7 +10,8 @@ pub type Fault = forbidden(RuleId) | stranded(StateId) | unhandled(Spot)
 
 pub data Problem { key fault: Fault, events: List<EventId> }
 
-// Whether the fault shows in this situation, or is one event away if it's an unhandled one.
+// Whether the fault shows in this situation, or is one event away if it's an unhandled one. A rule
+// also has to be in force, which depends on how the robot got there.
 pub spec fn shows_at(machine: Machine, fault: Fault, at: Situation) -> Bool {
   match fault {
     :forbidden(id) => any rule in machine.rules { rule.id == id and rule.forbids.matches(at) }
@@ -25,23 +27,40 @@ spec fn shows_after(machine: Machine, fault: Fault, events: [EventId]) -> Bool {
 // Whether these events, sent to a robot that has just started, run into the fault.
 pub spec fn reproduces(machine: Machine, fault: Fault, events: [EventId]) -> Bool {
   match fault {
+    :forbidden(id) => any rule in machine.rules { rule.id == id and breaks(machine, rule, events) }
     :unhandled(spot) =>
       events.last() == spot.event and shows_after(machine, fault, events[..events.size - 1])
-    else => shows_after(machine, fault, events)
+    :stranded(_) => shows_after(machine, fault, events)
   }
 }
 
-pub data Findings { reached: Set<Situation>, safe: Set<Situation>, problems: List<Problem> }
+// `breaking` has the states in which a rule can be broken.
+pub data Findings {
+  reached: Set<Situation>,
+  safe: Set<Situation>,
+  breaking: Set<StateId>,
+  problems: List<Problem>,
+}
 
 // Whether the robot can get into a situation in which the fault shows.
 pub spec fn can_show(machine: Machine, fault: Fault) -> Bool {
-  any at: Situation { can_reach(machine, at) and shows_at(machine, fault, at) }
+  match fault {
+    :forbidden(id) => any rule in machine.rules { rule.id == id and can_break(machine, rule) }
+    else => any at: Situation { can_reach(machine, at) and shows_at(machine, fault, at) }
+  }
+}
+
+pub spec fn can_break_rule(machine: Machine, state: StateId) -> Bool {
+  any rule in machine.rules { can_break_in(machine, rule, state) }
 }
 
 // What the grid's marks rely on.
 pub spec fn are_findings_of(machine: Machine, findings: Findings) -> Bool {
   (every at: Situation { findings.reached.has(at) == can_reach(machine, at) })
     and (every at in findings.reached { findings.safe.has(at) == can_return(machine, at) })
+    and (every state: StateId {
+      findings.breaking.has(state) == can_break_rule(machine, state)
+    })
     and every fault: Fault {
       (any problem in findings.problems { problem.fault == fault }) == can_show(machine, fault)
     }
@@ -75,7 +94,9 @@ pub fn examine(machine: Machine) -> Findings {
   reached = reach.situations(machine, Period {}, search)
   safe = ways_back.find_safe(machine, reached)
   nearest = nearest_faults(machine, search, safe)
-  problems = nearest.keys().map(fault => problem_at(machine, search, fault, nearest[fault]))
+  broken = breaches.find(machine, search)
+  problems = broken_rules(machine, broken)
+    + nearest.keys().map(fault => problem_at(machine, search, fault, nearest[fault]))
   prove every fault: Fault {
     every events: List<EventId> {
       if reproduces(machine, fault, events) {
@@ -94,7 +115,16 @@ pub fn examine(machine: Machine) -> Findings {
     nearest.has(fault) == any problem in problems { problem.fault == fault }
   }
 
-  Findings { reached, safe, problems }
+  Findings { reached, safe, breaking: broken.states, problems }
+}
+
+// They're in the order of their events' columns, in which the search meets the other faults too.
+fn broken_rules(machine: Machine, broken: Breaches) -> List<Problem> {
+  broken.shortest.keys()
+    .sorted_by(
+      id => broken.shortest[id].filter_map(event => machine.events.find_where(it => it.id == event))
+    )
+    .map(id => Problem { fault: :forbidden(id), events: broken.shortest[id] })
 }
 
 // An unhandled event is itself the last of its problem's events.
@@ -104,7 +134,7 @@ spec fn last_steps(fault: Fault) -> Int {
 
 fn problem_at(machine: Machine, reached: Reached, fault: Fault, point: Point) -> Problem {
   proved require is_explored(machine, Period {}, reached) and reached.has(point)
-  proved require shows_at(machine, fault, point.at)
+  proved require is_local_at(machine, fault, point.at)
   claim result.fault == fault and reproduces(machine, fault, result.events)
   claim result.events.size == reached[point].steps + last_steps(fault)
 
@@ -113,13 +143,21 @@ fn problem_at(machine: Machine, reached: Reached, fault: Fault, point: Point) ->
   Problem { fault, events }
 }
 
-// For each fault, the point nearest to the start at which it shows.
+// The faults that don't depend on how the robot got there.
+spec fn is_local_at(machine: Machine, fault: Fault, at: Situation) -> Bool {
+  fault is not :forbidden(_) and shows_at(machine, fault, at)
+}
+
+// For each dead end and unhandled event, the point nearest to the start at which it shows.
 fn nearest_faults(machine: Machine, reached: Reached, safe: Set<Situation>) -> Map<Fault, Point> {
   proved require every point, _ in reached { safe.has(point.at) == can_return(machine, point.at) }
-  claim every fault, point in result { reached.has(point) and shows_at(machine, fault, point.at) }
+  claim every fault, point in result {
+    reached.has(point) and is_local_at(machine, fault, point.at)
+  }
+
   claim every point, arrival in reached {
     every fault: Fault {
-      if shows_at(machine, fault, point.at) {
+      if is_local_at(machine, fault, point.at) {
         result.get(fault) is some(best) and reach.is_within(reached, best, arrival.steps)
       }
     }
@@ -128,7 +166,10 @@ fn nearest_faults(machine: Machine, reached: Reached, safe: Set<Situation>) -> M
   sightings = reached.keys().flat_map(point => sightings_at(machine, point, safe.has(point.at)))
   var nearest = Map<Fault, Point>()
   for done, (fault, point) in sightings {
-    invariant every each, best in nearest { reached.has(best) and shows_at(machine, each, best.at) }
+    invariant every each, best in nearest {
+      reached.has(best) and is_local_at(machine, each, best.at)
+    }
+
     invariant every i in 0..done {
       nearest.get(sightings[i].0) is some(best)
         and reach.is_within(reached, best, reached[sightings[i].1].steps)
@@ -144,26 +185,18 @@ fn nearest_faults(machine: Machine, reached: Reached, safe: Set<Situation>) -> M
 fn sightings_at(machine: Machine, point: Point, is_safe: Bool) -> List<(Fault, Point)> {
   claim if is_safe == can_return(machine, point.at) {
     every (fault, where_seen) in result {
-      where_seen == point and shows_at(machine, fault, point.at)
+      where_seen == point and is_local_at(machine, fault, point.at)
     }
   }
 
   claim if is_safe == can_return(machine, point.at) {
     every fault: Fault {
-      if shows_at(machine, fault, point.at) { result.has((fault, point)) }
+      if is_local_at(machine, fault, point.at) { result.has((fault, point)) }
     }
   }
 
   at = point.at
   var sightings = List<(Fault, Point)>()
-  for done, rule in machine.rules {
-    invariant every earlier in machine.rules[..done] {
-      if earlier.forbids.matches(at) { sightings.has((:forbidden(earlier.id), point)) }
-    }
-
-    if rule.forbids.matches(at) { sightings.push((:forbidden(rule.id), point)) }
-  }
-
   if not is_safe { sightings.push((:stranded(at.state), point)) }
   for done, event in machine.events {
     invariant every earlier in machine.events[..done] {

@@ -3,7 +3,7 @@ import ./chart { Chart, State }
 import ./fillings { could_reach, is_unfinished }
 import ./machine { Event, EventId, Machine, Situation, Spot, StateId }
 import ./notation { Phrase }
-import ./problems { Fault, Findings, are_findings_of, can_show }
+import ./problems { Fault, Findings, are_findings_of, can_break_rule, can_show }
 import ./runs { can_reach }
 
 pub table Mark    | label: Str {
@@ -90,14 +90,6 @@ spec fn is_true_mark(machine: Machine, spot: Spot, mark: Mark) -> Bool {
 
 spec fn can_enter(machine: Machine, state: StateId) -> Bool {
   any at: Situation { can_reach(machine, at) and at.state == state }
-}
-
-spec fn can_break_rule(machine: Machine, state: StateId) -> Bool {
-  any at: Situation {
-    can_reach(machine, at)
-      and at.state == state
-      and any rule in machine.rules { rule.forbids.matches(at) }
-  }
 }
 
 spec fn has_true_tags(machine: Machine, line: Line) -> Bool {
@@ -223,12 +215,6 @@ fn survey_of(machine: Machine, findings: Findings) -> Survey {
   claim if are_findings_of(machine, findings) { is_true_of(machine, result) }
 
   situations = findings.reached.keys()
-  forbidden = situations.filter(at => machine.rules.any(rule => rule.forbids.matches(at)))
-  prove every at: Situation {
-    forbidden.has(at)
-      == (findings.reached.has(at) and any rule in machine.rules { rule.forbids.matches(at) })
-  }
-
   occurring = occurring_spots(machine, situations)
 
   prove if are_findings_of(machine, findings) {
@@ -238,7 +224,7 @@ fn survey_of(machine: Machine, findings: Findings) -> Survey {
   Survey {
     faults: Set.of(findings.problems.map(problem => problem.fault)),
     entered: states_in(situations),
-    breaking: states_in(forbidden),
+    breaking: findings.breaking,
     occurring,
     is_finished: fillings.count_unhandled(findings) == 0,
   }
