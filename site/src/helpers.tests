@@ -28,3 +28,20 @@ pub fn click_beside(tab: BrowserTab, target: Str) {
   tab.pointer_down()
   tab.pointer_up()
 }
+
+// Chooses from the Table menu.
+pub fn choose(tab: BrowserTab, item: Str) {
+  tab.click("Table")
+  tab.click(item)
+}
+
+// Opens a file that has this text.
+pub fn open(tab: BrowserTab, text: Str) {
+  tab.add_file("robot.json", "application/json", text.bytes)
+  tab.type(css("input[type=file]"), "robot.json")
+}
+
+pub fn finish_example(tab: BrowserTab) {
+  fill(tab, "Battery low in Lifting", "To dock +low")
+  fill(tab, "New order in Charging", "ignore")
+}

@@ -63,7 +63,7 @@ view RuleList() {
 }
 
 view RuleCard(rule: Rule) {
-  live title = wording.combination(document.chart, rule.forbids)
+  live title = wording.rule(document.chart, rule.forbids, rule.period)
   live breach = document.entries.first_where(entry => entry.fault == :forbidden(rule.id))
 
   <li>

@@ -1,18 +1,8 @@
 import csv
 import test_tabs { BrowserTab, css, open_tab, role }
-import ./helpers { fill, problems, sequences, shown_in, type_in }
+import ./helpers { choose, fill, open, problems, sequences, shown_in, type_in }
 
 with test_tabs
-
-fn choose(tab: BrowserTab, item: Str) {
-  tab.click("Table")
-  tab.click(item)
-}
-
-fn open(tab: BrowserTab, text: Str) {
-  tab.add_file("robot.json", "application/json", text.bytes)
-  tab.type(css("input[type=file]"), "robot.json")
-}
 
 test "edits, an Undo and a Redo are still there after a reload" {
   tab = open_tab("/")

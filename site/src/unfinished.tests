@@ -1,7 +1,7 @@
 // What the page says, and doesn't say, while a table still has an unhandled event.
 import json
 import test_tabs { BrowserTab, css, open_tab }
-import ./helpers { fill, problems }
+import ./helpers { fill, finish_example, problems }
 import ./rules/chart_file
 import ./rules/model { Model, Robot }
 
@@ -18,11 +18,6 @@ fn rule_list(tab: BrowserTab) -> (List<Text>, List<Text>, List<Text>) {
 }
 
 fn said_of(tab: BrowserTab, cell: Str) -> Text { tab.attribute(cell, "aria-description") else "" }
-
-fn finish_example(tab: BrowserTab) {
-  fill(tab, "Battery low in Lifting", "To dock +low")
-  fill(tab, "New order in Charging", "ignore")
-}
 
 fn expect_untouched(tab: BrowserTab) {
   expect rule_list(tab)

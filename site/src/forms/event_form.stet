@@ -1,11 +1,18 @@
 import widgets/toasts
 import ../document
-import ../rules/machine { EventId, Pattern }
+import ../rules/machine { EventId, Pattern, Rule }
 import ../rules/names { NameError }
+import ../rules/wording
 import ./forms
 import ./parts { FormDialog, NameField, PatternFields }
 
 pub view EventForm(id: EventId?) {
+  live named_by: List<Rule> = if id is some(known) {
+    document.chart.rules_naming(known)
+  } else {
+    []
+  }
+
   var name: Text = if id is some(known) { document.chart.event_name(known) } else { "" }
   var happens: Pattern = if id is some(known) {
     document.chart.event(known)?.happens else Pattern {}
@@ -39,9 +46,26 @@ pub view EventForm(id: EventId?) {
     <p class="muted">
       "Limit an event only if it physically can't come elsewhere. The check takes your word for that, and doesn't try it there."
     </p>
+    if not @named_by.is_empty() {
+      <div class="muted named-by">
+        "It can't be deleted while a rule names it:"
+        <ul>
+          for rule in @named_by {
+            <li>{wording.rule(document.chart, rule.forbids, rule.period)}</li>
+          }
+        </ul>
+      </div>
+    }
     view removal() {
       if id is some(known) {
-        <button type="button" class="ghost danger" on.click={remove(known)}>"Delete"</button>
+        <button
+          type="button"
+          class="ghost danger"
+          disabled={not @named_by.is_empty()}
+          on.click={remove(known)}
+        >
+          "Delete"
+        </button>
       }
     }
   </FormDialog>

@@ -1,6 +1,7 @@
 import widgets/toasts
 import ../document
 import ../rules/machine { Pattern, RuleId }
+import ../rules/periods { Period }
 import ../rules/wording
 import ./forms
 import ./parts { FormDialog, PatternFields }
@@ -8,6 +9,7 @@ import ./parts { FormDialog, PatternFields }
 pub view RuleForm(id: RuleId?) {
   live saved = document.chart.machine.rules.first_where(rule => rule.id == id)
   var forbids: Pattern = @saved?.forbids else Pattern {}
+  var period: Period = @saved?.period else Period {}
   var reason: Text = @saved?.reason else ""
   var search = ""
   var has_tried = false
@@ -20,7 +22,7 @@ pub view RuleForm(id: RuleId?) {
 
   fn save() {
     @has_tried = true
-    if @mistake is none { save_rule(id, @forbids, @reason) }
+    if @mistake is none { save_rule(id, @forbids, @period, @reason) }
   }
 
   <FormDialog
@@ -34,7 +36,7 @@ pub view RuleForm(id: RuleId?) {
       states_label="The robot must never be in"
     />
     if not @is_empty {
-      <p class="alert">"Forbidden: {wording.combination(document.chart, @forbids)}"</p>
+      <p class="alert">"Forbidden: {wording.rule(document.chart, @forbids, @period)}"</p>
     }
     <label>"Why (optional)" <input autocomplete="off" value={edit @reason}/></label>
     view removal() {
@@ -45,8 +47,8 @@ pub view RuleForm(id: RuleId?) {
   </FormDialog>
 }
 
-fn save_rule(id: RuleId?, forbids: Pattern, reason: Str) {
-  document.change((edit chart) => chart.put_rule(id, forbids, reason))
+fn save_rule(id: RuleId?, forbids: Pattern, period: Period, reason: Str) {
+  document.change((edit chart) => chart.put_rule(id, forbids, reason, period: period))
   forms.close()
 }
 

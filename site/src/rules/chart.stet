@@ -4,6 +4,7 @@ import ./machine {
   Branch, Event, EventId, Machine, Move, Pattern, Rule, RuleId, Situation, Spot, StateId,
 }
 import ./names { NameError, are_same, differ, is_name }
+import ./periods { Period }
 
 part chart_removal
 
@@ -39,6 +40,8 @@ pub type Chart {
   claim every _, cell in @machine.cells { is_writable(cell, @flags) }
   claim every event in @machine.events { mentions_only(event.happens.flags, @flags) }
   claim every rule in @machine.rules { mentions_only(rule.forbids.flags, @flags) }
+  // A rule names only events that are there, and none as both After and Until.
+  claim every rule in @machine.rules { is_period_of(rule.period, @machine.events) }
 
 spec fn are_distinct(events: [Event]) -> Bool {
   every j in 0..events.size {
@@ -56,6 +59,14 @@ pub fn goes_within(branches: [Branch], states: [State]) -> Bool {
 
 pub fn lies_within(pattern: Pattern, states: [State]) -> Bool {
   pattern.states.all(id => has_state(states, id))
+}
+
+pub fn has_event(events: [Event], id: EventId) -> Bool { events.any(event => event.id == id) }
+
+pub fn is_period_of(period: Period, events: [Event]) -> Bool {
+  period.after.all(id => has_event(events, id))
+    and period.until.all(id => has_event(events, id))
+    and period.clash() is none
 }
 
 fn refers_within(machine: Machine, states: [State]) -> Bool {
@@ -132,6 +143,10 @@ pub fn Chart.state_names(self, ids: [StateId]) -> List<Text> {
 
 pub fn Chart.event_name(self, id: EventId) -> Str {
   @event(id)?.name else panic("a chart only refers to its own events")
+}
+
+pub fn Chart.event_names(self, ids: [EventId]) -> List<Text> {
+  ids.map(id => Text(@event_name(id)))
 }
 
 pub fn Chart.state_named(self, name: Str) -> StateId? {
@@ -279,24 +294,35 @@ pub fn Chart.put_event(edit self, id: EventId?, typed: Str, happens: Pattern) ->
 }
 
 // Adds a rule if `id` is none.
-pub fn Chart.put_rule(edit self, id: RuleId?, forbids: Pattern, reason: Str) {
+pub fn Chart.put_rule(
+  edit self,
+  id: RuleId?,
+  forbids: Pattern,
+  reason: Str,
+  period: Period = Period {},
+) {
   require lies_within(forbids, @states) and mentions_only(forbids.flags, @flags)
+  require is_period_of(period, @machine.events)
   claim identical(@machine, Machine { ..old @machine, rules: @machine.rules })
   claim @states == old @states and @flags == old @flags
   claim if id is none {
     @machine.rules.map(rule => rule.forbids)
-      == (old @machine.rules).map(rule => rule.forbids) + [forbids]
+        == (old @machine.rules).map(rule => rule.forbids) + [forbids]
+      and @machine.rules.map(rule => rule.period)
+        == (old @machine.rules).map(rule => rule.period) + [period]
   }
 
   // The rule forbids what was asked for, and every other stays as it was.
   claim if id is some(edited) {
-    any rule in @machine.rules { rule.id == edited and rule.forbids == forbids }
+    any rule in @machine.rules {
+      rule.id == edited and rule.forbids == forbids and rule.period == period
+    }
   }
 
   claim every was in old @machine.rules { was.id == id or @machine.rules.has(was) }
 
   rule_id = id else RuleId(first_free(@machine.rules.map(rule => Int(rule.id))))
-  rule = Rule { id: rule_id, forbids, reason: names.tidy(reason) }
+  rule = Rule { id: rule_id, forbids, period, reason: names.tidy(reason) }
   match @machine.rules.find_where(known => known.id == rule_id) {
     some(at) => @machine.rules[at] = rule
     none => @machine.rules.push(rule)

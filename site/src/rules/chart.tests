@@ -49,6 +49,19 @@ test "a rule about only a removed state goes with it, and doesn't spread to ever
   expect file.events[2].only_in == ["Unloading"] and file.events[4].only_in == []
 }
 
+test "a rule keeps its events when it loses a state, and frees them when it goes with its last" {
+  var chart = examples.picking_robot()
+  (obstacle, clear) = (chart.machine.events[5].id, chart.machine.events[6].id)
+  period = Period { after: [obstacle], until: [clear] }
+  chart.put_rule(RuleId(1), chart.machine.rules[1].forbids, "", period: period)
+  chart.remove_state(named(chart, "Lifting"))
+  expect chart.machine.rules[1].period == period
+  expect chart.machine.events.map(event => Int(chart.rules_naming(event.id).size))
+    == [0, 0, 0, 0, 0, 1, 1]
+  chart.remove_state(named(chart, "To shelf"))
+  expect chart.rules_naming(obstacle) == [] and chart.rules_naming(clear) == []
+}
+
 test "a new flag or event inherits nothing from a removed one" {
   var chart = examples.picking_robot()
   spot = Spot { state: chart.machine.idle, event: EventId(0) }

@@ -2,7 +2,9 @@
 // and compare its versions. It's opened by typing it all in again, with the same checks.
 import json { Json }
 import json/grammar as json_text
-import ./chart { Chart, TooManyFlags, has_state, lies_within, mentions_only }
+import ./chart {
+  Chart, TooManyFlags, has_event, has_state, is_period_of, lies_within, mentions_only,
+}
 import ./file_meaning { are_cells, are_events, are_names, are_rules, has_good_names }
 import ./flags
 import ./grammar { is_cell, means, state_called }
@@ -10,6 +12,7 @@ import ./likeness { same_names, same_table }
 import ./machine { Event, EventId, Machine, Pattern, Rule, Spot, StateId }
 import ./names { NameError }
 import ./notation { CellError }
+import ./periods { Period }
 import ./proofs/files
 import ./spelling
 
@@ -28,7 +31,14 @@ pub data ChartFile {
 }
 
 pub data SavedEvent { name: Text, only_in: List<Text> = [], only_if: Text = "" }
-pub data SavedRule { never_in: List<Text> = [], when: Text = "", reason: Text = "" }
+
+pub data SavedRule {
+  never_in: List<Text> = [],
+  when: Text = "",
+  after: List<Text> = [],
+  until: List<Text> = [],
+  reason: Text = "",
+}
 
 pub ChartFile is Json { is_saved = true }
 
@@ -66,12 +76,15 @@ fn saved_event(chart: Chart, event: Event) -> SavedEvent {
 
 fn saved_rule(chart: Chart, rule: Rule) -> SavedRule {
   proved require lies_within(rule.forbids, chart.states)
+  proved require is_period_of(rule.period, chart.machine.events)
   claim never panics
   claim file_meaning.spells_pattern(chart, rule.forbids, result.never_in, result.when)
 
   SavedRule {
     never_in: chart.state_names(rule.forbids.states),
     when: notation.write_test(chart, rule.forbids.flags),
+    after: chart.event_names(rule.period.after),
+    until: chart.event_names(rule.period.until),
     reason: rule.reason,
   }
 }

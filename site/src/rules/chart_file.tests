@@ -32,6 +32,16 @@ test "a file that was damaged by hand is refused, with the reason" {
   expect refusal(`"only_if"`, `"only_fi"`).starts_with("It isn't a state table")
 }
 
+test "a rule's events are read by name, and one that's unknown or in both lists is refused" {
+  chart = changed(`"after": []`, `"after": ["Obstacle", " charged", "OBSTACLE"]`)
+  expect of(chart).rules[0].after == ["Obstacle", "Charged"]
+  expect refusal(`"after": []`, `"after": ["Fire"]`) == "There's no event called “Fire”."
+  expect refusal(`"until": []`, `"until": ["Fire"]`) == "There's no event called “Fire”."
+  expect read(
+    write(chart).replace(`"until": []`, `"until": ["Arrived", "charged "]`)
+  ) fails Unreadable { why: "A rule has “Charged” in both “after” and “until”." }
+}
+
 test "a file that gives a cell twice is refused, however the second is spelled" {
   expect refusal(`"Charged": `, `"charged": "ignore", "Charged": `)
     == "The row for Charging has “Charged” twice."

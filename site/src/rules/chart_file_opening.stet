@@ -99,7 +99,8 @@ fn ChartFile.add_rules(self, edit chart: Chart) fails Unreadable {
   }
 
   for rule in @rules {
-    chart.put_rule(none, pattern(chart, rule.never_in, rule.when), rule.reason)
+    forbids = pattern(chart, rule.never_in, rule.when)
+    chart.put_rule(none, forbids, rule.reason, period: period_of(chart, rule))
   }
 }
 
@@ -270,4 +271,19 @@ fn pattern(chart: Chart, states: [Text], test: Str) -> Pattern fails Unreadable 
 
   settings = notation.read_test(chart, test) catch e { fail Unreadable { why: e.explain() } }
   Pattern { states: Set.of(states.map(name => state_named(chart, name))).keys(), flags: settings }
+}
+
+fn period_of(chart: Chart, rule: SavedRule) -> Period fails Unreadable {
+  claim if succeeds { is_period_of(result, chart.machine.events) }
+
+  period = Period { after: events_named(chart, rule.after), until: events_named(chart, rule.until) }
+  if period.clash() is some(event) {
+    fail Unreadable { why: "A rule has “{chart.event_name(event)}” in both “after” and “until”." }
+  }
+
+  period
+}
+
+fn events_named(chart: Chart, list: [Text]) -> List<EventId> fails Unreadable {
+  Set.of(list.map(name => event_named(chart, name))).keys()
 }

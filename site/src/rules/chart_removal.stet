@@ -52,7 +52,9 @@ pub fn Chart.remove_state(edit self, id: StateId) {
   // In the other states, all that was forbidden still is, and all that could happen still can.
   claim every was in old @machine.rules {
     is_only_about(was.forbids, id) or any rule in @machine.rules {
-      rule.id == was.id and still_covers(rule.forbids, was.forbids, id)
+      rule.id == was.id
+        and rule.period == was.period
+        and still_covers(rule.forbids, was.forbids, id)
     }
   }
 
@@ -71,7 +73,13 @@ pub fn Chart.remove_state(edit self, id: StateId) {
     .map(rule => Rule { ..rule, forbids: without(rule.forbids, id) })
 }
 
+pub fn Chart.rules_naming(self, id: EventId) -> List<Rule> {
+  @machine.rules.filter(rule => rule.period.names(id))
+}
+
+// Only an event that no rule names can go, since the rule would come to mean something else.
 pub fn Chart.remove_event(edit self, id: EventId) {
+  require @rules_naming(id).is_empty()
   claim @machine.events == (old @machine.events).filter(event => event.id != id)
   claim identical(@machine, Machine {
     ..old @machine,

@@ -9,6 +9,14 @@ pub fn Period.is_always(self) -> Bool { @after.is_empty() and @until.is_empty() 
 
 pub fn Period.names(self, event: EventId) -> Bool { @after.has(event) or @until.has(event) }
 
+// An event that would both put it in force and lift it.
+pub fn Period.clash(self) -> EventId? {
+  claim (result is none) == every event in @after { not @until.has(event) }
+  claim if result is some(event) { @after.has(event) and @until.has(event) }
+
+  @after.first_where(event => @until.has(event))
+}
+
 // Whether it's in force after one more event.
 pub fn Period.next(self, was_in_force: Bool, event: EventId) -> Bool {
   (was_in_force or @after.has(event)) and not @until.has(event)
@@ -28,5 +36,7 @@ pub proof fn event_then_rest(period: Period, was_in_force: Bool, first: EventId,
   claim ends_in_force(period, was_in_force, [first] + rest)
     == ends_in_force(period, period.next(was_in_force, first), rest)
 
-  if rest.size > 0 { event_then_rest(period, was_in_force, first, rest[..rest.size - 1]) }
+  if rest.size > 0 {
+    event_then_rest(period, was_in_force, first, rest[..rest.size - 1])
+  }
 }

@@ -78,7 +78,7 @@ fn describe(chart: Chart, fault: Fault, at: Situation) -> (Text, Text) {
   match fault {
     :forbidden(id) => {
       rule = chart.rule(id) else panic("only a chart's own rules can be broken")
-      (wording.combination(chart, rule.forbids), rule.reason)
+      (wording.rule(chart, rule.forbids, rule.period), rule.reason)
     }
     :stranded(_) => {
       idle = chart.state_name(chart.machine.idle)

@@ -50,7 +50,7 @@ pub data Warning { kind: report.Kind, text: Text }
 pub fn warnings(chart: Chart, findings: Findings, at: Situation) -> List<Warning> {
   var found = chart.machine.rules.filter(rule => rule.forbids.matches(at)).map(rule => Warning {
     kind: :forbidden,
-    text: "Forbidden: {wording.combination(chart, rule.forbids)}.",
+    text: "Forbidden: {wording.rule(chart, rule.forbids, rule.period)}.",
   })
 
   if not findings.safe.has(at) {

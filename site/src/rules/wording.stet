@@ -4,6 +4,7 @@ import ./fillings
 import ./flags { FlagId, Flags, Settings }
 import ./machine { Action, Branch, Pattern, StateId }
 import ./notation
+import ./periods { Period }
 import ./problems { Findings }
 
 // Such as "in Lifting or Unloading, if loaded". It's empty for an event that can always happen.
@@ -17,8 +18,18 @@ pub fn when(chart: Chart, happens: Pattern) -> Text {
   parts.join(", ")
 }
 
+// Such as "To station while loaded, after Battery low, until Charged".
+pub fn rule(chart: Chart, forbids: Pattern, period: Period) -> Text {
+  var text = combination(chart, forbids)
+  for (word, events) in [("after", period.after), ("until", period.until)] {
+    if not events.is_empty() { text += ", {word} {chart.event_names(events).join(" or ")}" }
+  }
+
+  text
+}
+
 // Such as "Charging while loaded".
-pub fn combination(chart: Chart, pattern: Pattern) -> Text {
+fn combination(chart: Chart, pattern: Pattern) -> Text {
   states = if pattern.states.is_empty() {
     "Any state"
   } else {
