@@ -37,6 +37,7 @@ live machine = @chart.machine
 pub live findings = problems.examine(@machine)
 pub live unhandled_count = fillings.count_unhandled(@findings)
 pub live is_unfinished = @unhandled_count > 0
+pub live kept_rules = fillings.kept_rules(@machine, @findings)
 pub live lines = sheet.lines(@chart, @findings)
 pub live entries = report.entries(@chart, @findings.problems)
 pub live can_undo = @history.can_undo()

@@ -5,7 +5,6 @@ import widgets/tabs
 import ./document
 import ./forms/forms
 import ./problem_list { ProblemList }
-import ./rules/fillings
 import ./rules/flags
 import ./rules/machine { Rule }
 import ./rules/wording
@@ -79,7 +78,7 @@ view RuleCard(rule: Rule) {
         <span class="status danger">
           "Broken in {entry.events.size.with_noun("event", "events")}"
         </span>
-      } else if fillings.rules_out(document.chart.machine, document.findings, rule.forbids) {
+      } else if document.kept_rules.has(rule.id) {
         <span class="status success">"Never reached"</span>
       } else {
         <span class="status warning">"Not reached so far"</span>

@@ -98,8 +98,15 @@ fn expected_words(plain: Model) -> List<Str> {
   robots = plain.distances(plain.first_robot()).keys()
   var words = List<Str>()
   for rule in plain.rules {
-    if robots.any(robot => rule.covers(robot)) { continue }
-    could = plain.could_reach(plain.robot_in(rule.states.first() else 0, rule.wishes))
+    if not plain.breaches(rule).is_empty() { continue }
+
+    // A rule with events is held back by any unhandled event, even if no filling in would break it.
+    could = if rule.after.is_empty() and rule.until.is_empty() {
+      plain.could_reach(plain.robot_in(rule.region.states.first() else 0, rule.region.wishes))
+    } else {
+      plain.fewest_events().any((fault, _) => fault is :unhandled(_))
+    }
+
     words.push(if could { "Not reached so far" } else { "Never reached" })
   }
 

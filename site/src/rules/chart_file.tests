@@ -107,7 +107,9 @@ fn rearrange(edit chart: Chart, edit rng: random.Rng) {
   match rng.below(8) {
     0 => if chart.can_remove_state(state) { chart.remove_state(state) }
     1 => if events > 0 {
-      chart.remove_event(chart.machine.events[rng.below(events)].id)
+      event = chart.machine.events[rng.below(events)].id
+      for naming in chart.rules_naming(event) { chart.remove_rule(naming.id) }
+      chart.remove_event(event)
     }
     2 => if flag is some(id) and not chart.tests_flag(id) { chart.remove_flag(id) }
     3 => if rule is some(id) { chart.remove_rule(id) }

@@ -1,6 +1,7 @@
 // What could still come about, once someone has filled in what a machine leaves unhandled. The page
 // only says "never" or "can't" of what couldn't.
-import ./machine { EventId, Machine, Pattern, Situation, Spot }
+import ./breaches { can_break }
+import ./machine { EventId, Machine, Pattern, Rule, RuleId, Situation, Spot }
 import ./problems { Findings, are_findings_of, can_show }
 import ./runs { Sequence, can_reach, run }
 
@@ -52,13 +53,36 @@ pub fn rules_out(machine: Machine, findings: Findings, pattern: Pattern) -> Bool
         and every at: Situation { not (can_reach(machine, at) and pattern.matches(at)) })
   }
 
-  // The harm: someone signs a rule off, and then breaks it by filling in a blank.
+  // The harm: someone relies on that, and then brings it about by filling in a blank.
   claim if are_findings_of(machine, findings) and result {
     every at: Situation { not (could_reach(machine, at) and pattern.matches(at)) }
   }
 
   proof finished_is_final(machine)
   count_unhandled(findings) == 0 and not findings.reached.any(at => pattern.matches(at))
+}
+
+// Whether some way of filling in what's unhandled lets the rule be broken.
+spec fn could_break(machine: Machine, rule: Rule) -> Bool {
+  any filled: Machine { is_filling(machine, filled) and can_break(filled, rule) }
+}
+
+// The rules of which the page may say "Never reached".
+pub fn kept_rules(machine: Machine, findings: Findings) -> Set<RuleId> {
+  claim if are_findings_of(machine, findings) {
+    every rule in machine.rules {
+      result.has(rule.id) == (not is_unfinished(machine) and not can_show(machine, :forbidden(rule.id)))
+    }
+  }
+
+  // The harm: someone signs a rule off, and then breaks it by filling in a blank.
+  claim if are_findings_of(machine, findings) {
+    every rule in machine.rules { not (result.has(rule.id) and could_break(machine, rule)) }
+  }
+
+  if count_unhandled(findings) > 0 { return Set() }
+  faults = Set.of(findings.problems.map(problem => problem.fault))
+  Set.of(machine.rules.map(rule => rule.id).filter(id => not faults.has(:forbidden(id))))
 }
 
 // Once no unhandled event can be met, filling in the other blanks takes the robot nowhere new.

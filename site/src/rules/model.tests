@@ -4,12 +4,14 @@ import random
 import ./chart { Chart }
 import ./flags { Settings }
 import ./machine { Action, Branch, EventId, Move, Pattern, RuleId, Situation, Spot, StateId }
+import ./periods { Period }
 import ./problems { Fault }
 
 // What a test asks of each flag, or what a move does to it.
 type Wishes = List<Bool?>
 
 pub data Region { states: List<Int>, wishes: Wishes }
+pub data Ban { region: Region, after: List<Int> = [], until: List<Int> = [] }
 pub data Part { test: Wishes, is_ignored: Bool, to: Int?, changes: Wishes }
 pub data Robot { state: Int, flags: List<Bool> }
 
@@ -19,7 +21,7 @@ pub data Model {
   start: Int,
   idle: Int,
   events: List<Region>,
-  rules: List<Region>,
+  rules: List<Ban>,
   cells: List<List<List<Part>>>,
 }
 
@@ -95,12 +97,46 @@ pub fn Model.could_meet(self, state: Int, event: Int) -> Bool {
   @events[event].covers(goal) and @could_reach(goal)
 }
 
-pub fn Model.faults_at(self, robot: Robot) -> List<Fault> {
-  var faults = List<Fault>()
-  for rule, region in @rules {
-    if region.covers(robot) { faults.push(:forbidden(RuleId(rule))) }
+// Of the events so far, the latest that the rule names.
+fn Ban.latest(self, history: [Int]) -> Int? {
+  history.last_where(event => @after.has(event) or @until.has(event))
+}
+
+pub fn Ban.is_in_force(self, history: [Int]) -> Bool {
+  if @latest(history) is some(event) { @after.has(event) } else { @after.is_empty() }
+}
+
+pub fn Ban.is_broken(self, robot: Robot, history: [Int]) -> Bool {
+  @is_in_force(history) and @region.covers(robot)
+}
+
+// Each robot that breaks the rule, with a history that does it, shortest first. A history is only
+// dropped if an earlier one has the same robot and the same latest event of the rule's.
+pub fn Model.breaches(self, rule: Ban) -> List<(Robot, List<Int>)> {
+  var tried: List<(Robot, List<Int>)> = [(@first_robot(), [])]
+  var seen = Set<(Robot, Int?)>(), done = 0
+  while done < tried.size {
+    (robot, history) = copy tried[done]
+    for event in 0..@events.size {
+      to = @next(robot, event) else continue
+      longer = history + [event]
+      if seen.add((to, rule.latest(longer))) { tried.push((to, longer)) }
+    }
+
+    done += 1
   }
 
+  tried.filter(((robot, history)) => rule.is_broken(robot, history))
+}
+
+pub fn Model.shows(self, fault: Fault, robot: Robot, history: [Int]) -> Bool {
+  :forbidden(id) = fault else return @faults_at(robot).has(fault)
+  @rules[Int(id)].is_broken(robot, history)
+}
+
+// The dead ends and unhandled events, which don't depend on the history.
+pub fn Model.faults_at(self, robot: Robot) -> List<Fault> {
+  var faults = List<Fault>()
   if not @distances(robot).any((later, _) => later.state == @idle) {
     faults.push(:stranded(StateId(robot.state)))
   }
@@ -118,6 +154,12 @@ pub fn Model.fewest_events(self) -> Map<Fault, Int> {
     for fault in @faults_at(robot) {
       count = if fault is :unhandled(_) { distance + 1 } else { distance }
       fewest[fault] = min(fewest.get(fault) else count, count)
+    }
+  }
+
+  for place, rule in @rules {
+    if @breaches(rule).first() is some((_, history)) {
+      fewest[:forbidden(RuleId(place))] = history.size
     }
   }
 
@@ -147,6 +189,10 @@ fn Region.pattern(self) -> Pattern {
   Pattern { states: @states.map(state => StateId(state)), flags: settings(@wishes) }
 }
 
+fn Ban.period(self) -> Period {
+  Period { after: @after.map(event => EventId(event)), until: @until.map(event => EventId(event)) }
+}
+
 fn Part.branch(self) -> Branch {
   move = Move { to: @to.map(state => StateId(state)), changes: settings(@changes) }
   Branch { test: settings(@test), action: if @is_ignored { :ignore } else { :move(move) } }
@@ -158,7 +204,10 @@ pub fn Model.chart(self) -> Chart {
   for state in 1..@cells.size { chart.add_state("S{state}") }
   for flag in 0..@flags { chart.add_flag("f{flag}") }
   for event, region in @events { chart.put_event(none, "E{event}", region.pattern()) }
-  for rule, region in @rules { chart.put_rule(none, region.pattern(), "R{rule}") }
+  for place, rule in @rules {
+    chart.put_rule(none, rule.region.pattern(), "R{place}", period: rule.period())
+  }
+
   chart.set_start(StateId(@start))
   chart.set_idle(StateId(@idle))
   for state, row in @cells {
@@ -178,7 +227,11 @@ pub fn of(chart: Chart) -> Model {
     start: row_of(chart, machine.start),
     idle: row_of(chart, machine.idle),
     events: machine.events.map(event => region_of(chart, event.happens)),
-    rules: machine.rules.map(rule => region_of(chart, rule.forbids)),
+    rules: machine.rules.map(rule => Ban {
+      region: region_of(chart, rule.forbids),
+      after: columns_of(chart, rule.period.after),
+      until: columns_of(chart, rule.period.until),
+    }),
     cells: chart.states.map(state => machine.events.map(event => {
       machine.cell(Spot { state: state.id, event: event.id }).map(branch => part_of(chart, branch))
     })),
@@ -187,6 +240,12 @@ pub fn of(chart: Chart) -> Model {
 
 fn row_of(chart: Chart, id: StateId) -> Int {
   chart.states.find_where(state => state.id == id) else panic("no such state")
+}
+
+fn columns_of(chart: Chart, ids: [EventId]) -> List<Int> {
+  ids.map(
+    id => Int(chart.machine.events.find_where(event => event.id == id) else panic("no such event"))
+  )
 }
 
 fn wishes_of(chart: Chart, given: Settings) -> Wishes {
@@ -247,13 +306,20 @@ pub fn draw(seed: u64) -> Model {
   var model = Model { flags, start, idle, events: [], rules: [], cells: List.filled(states, []) }
   rules = rng.below(5)
   var dice = Dice { rng, states, flags }
-  for _ in 0..rules { model.rules.push(dice.region()) }
+  for _ in 0..rules { model.rules.push(Ban { region: dice.region() }) }
   for _ in 0..events {
     model.events.push(
       if dice.one_in(2) { dice.region() } else { Region { states: [], wishes: [] } }
     )
     for edit row in model.cells {
       row.push(if dice.one_in(blank_odds) { [] } else { dice.cell() })
+    }
+  }
+
+  for edit rule in model.rules {
+    if dice.one_in(3) { continue }
+    for event in 0..events {
+      if dice.one_in(3) { rule.after.push(event) } else if dice.one_in(2) { rule.until.push(event) }
     }
   }
 
@@ -264,8 +330,14 @@ test "the random tables have every shape that a slip could hide in" {
   models = List.filled_by(200, seed => draw(u64(seed)))
   expect models.count(model => model.start != 0 and model.start != model.idle) >= 50
   expect models.count(model => model.events.any(event => event.states.size > 1)) >= 50
-  expect models.count(model => model.rules.any(rule => rule.states.size > 1)) >= 50
-  expect models.count(model => model.rules.any(rule => rule.states.is_empty())) >= 50
+  expect models.count(model => model.rules.any(rule => rule.region.states.size > 1)) >= 50
+  expect models.count(model => model.rules.any(rule => rule.region.states.is_empty())) >= 50
+  for shape in [(0, 0), (0, 1), (1, 0), (1, 1), (2, 1), (1, 2)] {
+    expect models.count(
+      model => model.rules.any(rule => rule.after.size == shape.0 and rule.until.size == shape.1)
+    ) >= 10
+  }
+
   expect models.count(model => model.flags == 8) >= 10
   expect models.count(model => model.distances(model.first_robot()).any((_, far) => far >= 5)) >= 20
 }

@@ -129,6 +129,6 @@ test "a table of any shape has the model's faults, and their events show them th
       robot = plain.next(robot, Int(event)) else panic("the model stops here")
     }
 
-    expect plain.faults_at(robot).has(problem.fault)
+    expect plain.shows(problem.fault, robot, events.map(event => Int(event)))
   }
 }

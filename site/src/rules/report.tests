@@ -1,4 +1,4 @@
-import ./model { Model, Region, Robot }
+import ./model { Ban, Model, Region, Robot }
 
 fn flags_set(robot: Robot) -> Text {
   set = List
@@ -28,11 +28,24 @@ fn combination(rule: Region) -> Text {
   if tests.is_empty() { states } else { "{states} while {tests.join(" and ")}" }
 }
 
+fn rule_text(rule: Ban) -> Text {
+  var text = combination(rule.region)
+  for i, event in rule.after {
+    text += if i == 0 { ", after E{event}" } else { " or E{event}" }
+  }
+
+  for i, event in rule.until {
+    text += if i == 0 { ", until E{event}" } else { " or E{event}" }
+  }
+
+  text
+}
+
 // `robot` is where the entry's own events lead.
 fn expected_words(plain: Model, fault: Fault, robot: Robot) -> (Str, Text, Text) {
   state = state_name(robot.state)
   match fault {
-    :forbidden(id) => ("Broken rule", combination(plain.rules[Int(id)]), "R{id}")
+    :forbidden(id) => ("Broken rule", rule_text(plain.rules[Int(id)]), "R{id}")
     :stranded(_) => (
       "Dead end",
       "No way back from {state}",
@@ -59,12 +72,9 @@ test "an entry's words are true of the robot that its events lead to" (seed: u64
   for it in listed {
     expect fewest.get(it.fault) == it.events.size
     var robot = plain.first_robot()
-    for name in it.events {
-      robot =
-        plain.next(robot, name[1..].to_int() else panic("an event is E and a number")) else break
-    }
-
-    expect plain.faults_at(robot).has(it.fault)
+    history = it.events.map(name => name[1..].to_int() else panic("an event is E and a number"))
+    for event in history { robot = plain.next(robot, event) else break }
+    expect plain.shows(it.fault, robot, history)
     expect (it.kind.label, it.title, it.detail) == expected_words(plain, it.fault, robot)
   }
 }
