@@ -24,7 +24,7 @@ pub view EventForm(id: EventId?) {
   var problem: Text? = none
 
   fn save() {
-    @problem = parts.unpicked(@search)
+    @problem = parts.unpicked(@search, "states")
     if @problem is not none { return }
     save_event(id, @name, @happens) catch NameError(error) { @problem = error.explain() }
   }

@@ -4,7 +4,7 @@ import widgets/combobox { Option }
 import widgets/dialog
 import ../document
 import ../leaving { AskBeforeLeaving }
-import ../rules/machine { Pattern, StateId }
+import ../rules/machine { EventId, Pattern, StateId }
 import ./forms
 
 // `removal` is drawn at the start of the buttons, and is for deleting what the form shows.
@@ -34,41 +34,66 @@ pub view NameField(edit name: Text, hint: Str) {
   </label>
 }
 
-fn option_for(id: StateId) -> Option {
+fn state_option(id: StateId) -> Option {
   Option { value: "{id}", label: document.chart.state_name(id) }
 }
 
-// A state that's typed but not picked mustn't be dropped unseen, which would mean "any state".
-pub fn unpicked(search: Str) -> Text? {
+fn event_option(id: EventId) -> Option {
+  Option { value: "{id}", label: document.chart.event_name(id) }
+}
+
+// A name that's typed but not picked mustn't be dropped unseen, since an empty field means something
+// else, such as "any state".
+pub fn unpicked(search: Str, list: Str) -> Text? {
   if search.is_blank() {
     none
   } else {
-    "Pick “{search.trim()}” from the list of states, or erase it."
+    "Pick “{search.trim()}” from the list of {list}, or erase it."
   }
+}
+
+// A field for some of `options`. `search` is what has been typed.
+view Picker(id: HtmlName, label: Str, if_empty: Str, options: [Option], chosen: [Option], edit search: Text, on.change: List<Option>) {
+  <div class="field">
+    <label for={id}>{label}</label>
+    <combobox.MultiSelect
+      id={id}
+      placeholder={if chosen.is_empty() { if_empty } else { "or…" }}
+      chosen={chosen}
+      options={options.filter(option => text_search.contains(option.label, @search))}
+      on.search={@search = value}
+      on.change={on.change(value)}
+    />
+  </div>
+}
+
+pub view EventsField(id: HtmlName, label: Str, if_empty: Str, edit events: List<EventId>, edit search: Text) {
+  live known = document.chart.machine.events.map(event => event.id)
+
+  <Picker
+    id={id}
+    label={label}
+    if_empty={if_empty}
+    options={@known.map(event_option)}
+    chosen={@events.map(event_option)}
+    search={edit @search}
+    on.change={@events = @known.filter(each => value.has(event_option(each)))}
+  />
 }
 
 // `search` is what has been typed in the field for states.
 pub view PatternFields(edit pattern: Pattern, edit search: Text, states_label: Str) {
-  live offered = document.chart.states
-    .filter(state => text_search.contains(state.name, @search))
-    .map(state => option_for(state.id))
+  live known = document.chart.states.map(state => state.id)
 
-  fn choose(options: [Option]) {
-    states = document.chart.states.filter(state => options.has(option_for(state.id)))
-    @pattern.states = states.map(state => state.id)
-  }
-
-  <div class="field">
-    <label for="pattern-states">{states_label}</label>
-    <combobox.MultiSelect
-      id="pattern-states"
-      placeholder={if @pattern.states.is_empty() { "Any state" } else { "or…" }}
-      chosen={@pattern.states.map(option_for)}
-      options={@offered}
-      on.search={@search = value}
-      on.change={choose(value)}
-    />
-  </div>
+  <Picker
+    id="pattern-states"
+    label={states_label}
+    if_empty="Any state"
+    options={@known.map(state_option)}
+    chosen={@pattern.states.map(state_option)}
+    search={edit @search}
+    on.change={@pattern.states = @known.filter(each => value.has(state_option(each)))}
+  />
   for flag in document.chart.flags {
     <div class="flag-choice">
       <span>{flag.name}</span>

@@ -1,0 +1,203 @@
+// Rules with After and Until events, from their form to the list, the grid, the replay and the
+// file.
+import test_tabs { BrowserTab, css, open_tab, role }
+import ./helpers { choose, fill, finish_example, open, problems, sequences }
+
+with test_tabs
+
+const obstacle_rule = "To shelf, after Obstacle, until Path clear"
+const explored = "Explored 22 reachable combinations of state and flags."
+
+fn pick(tab: BrowserTab, field: Str, names: [Text]) {
+  for name in names {
+    tab.type(field, name)
+    tab.click(role(:option, name))
+  }
+
+  // The list stays open, over the rest of the form, until the focus leaves.
+  tab.focus("Why (optional)")
+}
+
+fn add_rule(
+  tab: BrowserTab,
+  state: Str,
+  flag: Str? = none,
+  after: [Text] = [],
+  until: [Text] = [],
+) {
+  tab.click("Rules")
+  tab.click("Add a rule")
+  pick(tab, "The robot must never be in", [Text(state)])
+  if flag is some(name) { tab.click("{name}: Set") }
+  pick(tab, "After", after)
+  pick(tab, "Until", until)
+  tab.click("Save")
+}
+
+fn with_obstacle_rule() -> BrowserTab {
+  tab = open_tab("/")
+  add_rule(tab, "To shelf", after: ["Obstacle"], until: ["Path clear"])
+  tab
+}
+
+// These two leave out the example's own rules.
+fn titles(tab: BrowserTab) -> List<Text> { tab.texts(css(".item strong"))[2..] }
+
+fn verdicts(tab: BrowserTab) -> List<Text> { tab.texts(css(".item .status"))[2..] }
+
+fn tagged(tab: BrowserTab) -> List<Text> { tab.texts(css("th:has(.forbidden) strong")) }
+
+fn expect_obstacle_problem(tab: BrowserTab) {
+  tab.click("Problems 5")
+  expect problems(tab) == [
+    obstacle_rule,
+    "Charging while loaded",
+    "No way back from Halted",
+    "Battery low in Lifting",
+    "New order in Charging",
+  ]
+  expect sequences(tab) == [
+    "Obstacle → New order",
+    "New order → Arrived → Lift done → Battery low → Obstacle → Path clear → Arrived",
+    "New order → Arrived → Lift done → Arrived → Obstacle",
+    "New order → Arrived → Battery low",
+    "Battery low → Arrived → New order",
+  ]
+  expect tab.is_visible(explored) and tagged(tab) == ["To shelf", "Charging"]
+}
+
+test "the obstacle rule is broken through an ignored event, and changes no other problem" {
+  tab = with_obstacle_rule()
+  expect titles(tab) == [obstacle_rule] and verdicts(tab) == ["Broken in 2 events"]
+  expect_obstacle_problem(tab)
+  choose(tab, "Copy the problems as text")
+  expect (tab.copied() else "").contains(
+    "5 problems\n\nBroken rule: {obstacle_rule}\n  Obstacle → New order\n"
+  )
+}
+
+test "the obstacle rule is mended a cell at a time" {
+  tab = with_obstacle_rule()
+  fill(tab, "Obstacle in Idle", "Halted")
+  expect verdicts(tab) == ["Broken in 5 events"]
+  tab.click("Problems 5")
+  expect sequences(tab)[0] == "Battery low → Arrived → Obstacle → Charged → New order"
+  tab.click("Rules")
+  fill(tab, "Obstacle in Charging", "Halted")
+  expect verdicts(tab) == ["Not reached so far"] and tagged(tab) == ["Charging"]
+  finish_example(tab)
+  expect verdicts(tab) == ["Never reached"] and tab.count(css(".cards li:last-child .success")) == 1
+}
+
+test "a rule can have a flag, several events of each kind, or none of one" {
+  set_time_limit(180s)
+  tab = open_tab("/")
+  add_rule(tab, "To station", flag: "loaded", after: ["Battery low"], until: ["Charged"])
+  add_rule(tab, "Unloading", after: ["Obstacle", "Battery low"], until: ["Charged", "Path clear"])
+  add_rule(tab, "Charging", until: ["Battery low"])
+  add_rule(tab, "Idle", until: ["Charged"])
+  add_rule(tab, "To shelf", after: ["Charged"])
+  expect titles(tab) == [
+    "To station while loaded, after Battery low, until Charged",
+    "Unloading, after Battery low or Obstacle, until Charged or Path clear",
+    "Charging, until Battery low",
+    "Idle, until Charged",
+    "To shelf, after Charged",
+  ]
+  expect verdicts(tab) == [
+    "Broken in 4 events", "Broken in 5 events", "Not reached so far", "Broken in 0 events",
+    "Broken in 4 events",
+  ]
+}
+
+test "an event in both lists is refused by name" {
+  tab = open_tab("/")
+  add_rule(tab, "To shelf", after: ["Arrived", "Obstacle"], until: ["Charged", "Obstacle"])
+  expect tab.texts(css("dialog [role=alert]"))
+    == ["“Obstacle” can't be both an After and an Until event."]
+  tab.click("Cancel")
+  expect titles(tab) == [] and tab.is_disabled("Undo")
+}
+
+test "events alone aren't a rule, and one that's typed but not picked isn't dropped" {
+  field = each("After", "Until")
+  tab = open_tab("/")
+  tab.click("Rules")
+  tab.click("Add a rule")
+  pick(tab, field, ["Obstacle"])
+  tab.click("Save")
+  expect tab.is_visible("Choose a state or a flag to forbid.")
+  tab.click("loaded: Set")
+  tab.type(field, "Fire")
+  tab.press_in("Why (optional)", "enter")
+  expect tab.is_visible("Pick “Fire” from the list of events, or erase it.")
+}
+
+test "a rule's form keeps its events, and they can be changed or taken out" {
+  tab = with_obstacle_rule()
+  tab.click("Edit rule {obstacle_rule}")
+  pick(tab, "Until", ["New order"])
+  tab.click("Remove: Obstacle")
+  tab.press_in("Why (optional)", "enter")
+  expect titles(tab) == ["To shelf, until New order or Path clear"]
+  expect verdicts(tab) == ["Not reached so far"]
+  tab.click("Undo")
+  expect titles(tab) == [obstacle_rule]
+}
+
+test "a rule follows renames and moves through a reload, and holds on to its events" {
+  tab = with_obstacle_rule()
+  tab.resize(1366, 1100)
+  for (button, name) in [
+    ("Edit event Obstacle", "Przeszkoda"),
+    ("Edit state To shelf", "Do regału"),
+  ] {
+    tab.click(button)
+    tab.type("Name", name)
+    tab.click("Save")
+  }
+
+  tab.click("Order")
+  tab.drag(css("aside li", text: "Przeszkoda"), css("aside li", text: "New order"))
+  tab.reload()
+  renamed = "Do regału, after Przeszkoda, until Path clear"
+  expect tab.texts(css("th[scope=col] strong"))[0] == "Przeszkoda"
+  expect problems(tab)[0] == renamed and sequences(tab)[0] == "Przeszkoda → New order"
+  tab.click("Edit event Path clear")
+  expect tab.is_disabled("Delete") and tab.texts(css(".named-by li")) == [renamed]
+  tab.click("Cancel")
+  tab.click("Rules")
+  tab.click("Edit rule {renamed}")
+  tab.click("Delete")
+  tab.click("Edit event Path clear")
+  tab.click("Delete")
+  expect not tab.texts(css("th[scope=col] strong")).has("Path clear")
+}
+
+test "a download has a rule's events by name, and isn't opened with an unknown one" {
+  tab = with_obstacle_rule()
+  choose(tab, "Download, to open again")
+  text = tab.downloads()[0].text().lines().map(line => line.trim()).join("")
+  expect text.contains(`"after": ["Obstacle"],"until": ["Path clear"]`)
+  other = open_tab("/", browser: "phone")
+  open(other, text.replace(`"after": ["Obstacle"]`, `"after": ["Fire"]`))
+  expect other.has_text(css(".toast"), "There's no event called “Fire”.")
+  expect problems(other).size == 4 and other.is_disabled("Undo")
+  open(other, text)
+  expect_obstacle_problem(other)
+}
+
+// As the page wrote it before rules had events.
+const older_file = """
+  \{"title": "Older", "states": ["Idle", "Out"], "start": "Idle", "idle": "Idle", "flags": ["lit"],
+  "events": [\{"name": "Go", "only_in": [], "only_if": ""}],
+  "rules": [\{"never_in": ["Out"], "when": "lit", "reason": ""}],
+  "cells": \{"Idle": \{"Go": "Out +lit"}, "Out": \{}}}
+  """
+
+test "an older file or saved table opens with the problems that it had" {
+  tab = open_tab("/")
+  if each(true, false) { open(tab, older_file) } else { tab.store(:unsent, "table", older_file) }
+  tab.reload()
+  expect problems(tab) == ["Out while lit", "No way back from Out", "Go in Out"]
+}
