@@ -201,3 +201,48 @@ test "an older file or saved table opens with the problems that it had" {
   tab.reload()
   expect problems(tab) == ["Out while lit", "No way back from Out", "Go in Out"]
 }
+
+fn steps_in_force(tab: BrowserTab) -> List<Text> { tab.texts(css(".frame:has(.in-force) .event")) }
+
+fn steps_with_warnings(tab: BrowserTab) -> List<Int> {
+  var steps = List<Int>()
+  for step in 0..tab.count(css(".frame")) {
+    tab.click(css("#frame-{step} button"))
+    warnings = tab.texts(css(".telling strong"))
+    if warnings.is_empty() { continue }
+    expect warnings == ["Forbidden: {obstacle_rule}."]
+    steps.push(step)
+  }
+
+  steps
+}
+
+test "a rule's own replay marks where it's in force, and a drive from there keeps the history" {
+  tab = with_obstacle_rule()
+  expect tab.count(css(".frame")) == 8 and steps_in_force(tab) == []
+  tab.click("Problems 5")
+  tab.click("Replay {obstacle_rule}")
+  expect steps_in_force(tab) == ["1 Obstacle", "2 New order"]
+  expect steps_with_warnings(tab) == [2]
+  tab.click("Step back")
+  tab.click("Drive from here")
+  tab.click("Send New order")
+  expect steps_with_warnings(tab) == [2] and steps_in_force(tab) == []
+}
+
+fn drive(tab: BrowserTab, events: [Text]) -> List<Int> {
+  tab.click("Start over")
+  for event in events { tab.click("Send {event}") }
+  steps_with_warnings(tab)
+}
+
+test "a test drive warns at just the steps where the events so far break the rule" {
+  set_time_limit(180s)
+  tab = with_obstacle_rule()
+  tab.click("Test drive")
+  expect drive(tab, ["New order"]) == []
+  expect drive(tab, ["Obstacle", "New order"]) == [2]
+  expect drive(tab, ["Obstacle", "Path clear", "New order"]) == []
+  expect drive(tab, ["Obstacle", "Path clear", "Obstacle", "New order"]) == [4]
+  expect drive(tab, ["Obstacle", "Obstacle", "New order", "Path clear"]) == [3]
+}

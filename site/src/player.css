@@ -65,7 +65,7 @@
 .event b { color: var(--primary-text) }
 .flags { display: flex; gap: 3px; min-height: 17px }
 
-.flags span {
+.flags span, .in-force {
   padding: 0 4px;
   font-size: 11.5px;
   line-height: 17px;
@@ -74,7 +74,15 @@
   border-radius: 4px;
 }
 
-.telling { margin: 0; color: var(--muted-foreground) }
+.flags .in-force {
+  font-style: normal;
+  color: var(--destructive);
+  background: none;
+  box-shadow: inset 0 0 0 1px currentcolor;
+}
+
+/* Many rules can be broken at one step, and their warnings mustn't crowd out the grid. */
+.telling { max-height: 6rem; margin: 0; overflow-y: auto; color: var(--muted-foreground) }
 .telling strong { font-weight: 600; color: var(--tone) }
 
 .sending {

@@ -124,11 +124,11 @@ view CloseButton() {
 
 view Timeline(walk: Walk) {
   <ol class="frames">
-    for frame in story.frames(document.chart, walk) { <FrameButton frame={frame}/> }
+    for frame in story.frames(document.chart, walk, replay.rule) { <FrameButton frame={frame}/> }
   </ol>
   <p class="telling" role="status">
     <span class="sentence">{story.sentence(document.chart, walk, replay.step)}</span>
-    for i, warning in story.warnings(document.chart, document.findings, walk.after(replay.step))
+    for i, warning in story.warnings(document.chart, document.findings, walk, replay.step)
         key i {
       " " <strong data-kind={warning.kind}>{warning.text}</strong>
     }
@@ -148,6 +148,7 @@ view FrameButton(frame: Frame) {
       <strong>{frame.state else "unhandled"}</strong>
       <span class="flags">
         for flag in frame.flags { <span>{flag}</span> }
+        if frame.is_in_force { <em class="in-force">"rule in force"</em> }
       </span>
     </button>
   </li>

@@ -1,7 +1,7 @@
 // The problem or test drive that's being replayed, and how far it has got. A replay follows the
 // table as it is now, so an edit changes its path, or shows that the problem has gone.
 import ./document
-import ./rules/machine { EventId }
+import ./rules/machine { EventId, Rule }
 import ./rules/problems { Fault }
 import ./rules/track { Track }
 import ./rules/walk { Walk }
@@ -17,6 +17,9 @@ pub var is_playing = false
 var position: Size? = none
 
 pub live entry = document.entries.first_where(listed => @subject == :problem(listed.fault))
+
+pub live rule: Rule? =
+  document.chart.machine.rules.first_where(it => @subject == :problem(:forbidden(it.id)))
 
 pub live shown_walk: Walk? =
   events_of(@subject).map(events => walk.along(document.chart.machine, events))
@@ -42,11 +45,8 @@ pub fn show(fault: Fault) {
 
 pub fn start_drive() { drive([]) }
 
-// Goes on by hand from the step that's shown. An unhandled event led nowhere, so it's left out.
-pub fn drive_on(next: [EventId]) {
-  hops = (@shown_walk else return).hops
-  drive(hops[..min(@step, hops.size)].map(hop => hop.event) + next)
-}
+// Goes on by hand from the step that's shown.
+pub fn drive_on(next: [EventId]) { drive((@shown_walk else return).history(@step) + next) }
 
 fn drive(events: List<EventId>) {
   @subject = :drive(events)

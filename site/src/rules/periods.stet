@@ -32,6 +32,14 @@ pub spec fn is_in_force(period: Period, events: [EventId]) -> Bool {
   ends_in_force(period, period.after.is_empty(), events)
 }
 
+pub fn Period.is_in_force_after(self, events: [EventId]) -> Bool {
+  claim result == is_in_force(self, events)
+
+  var in_force = @after.is_empty()
+  for event in events { in_force = @next(in_force, event) }
+  in_force
+}
+
 pub proof fn event_then_rest(period: Period, was_in_force: Bool, first: EventId, rest: [EventId]) {
   claim ends_in_force(period, was_in_force, [first] + rest)
     == ends_in_force(period, period.next(was_in_force, first), rest)

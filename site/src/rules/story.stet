@@ -1,15 +1,22 @@
 // Tells a walk step by step, for the strip under the grid.
 import ./chart { Chart }
-import ./machine { Situation }
+import ./machine { Rule }
 import ./problems { Findings }
 import ./report
 import ./walk { Walk }
 import ./wording
 
 // Step 0 is the start, and has no event. An unhandled event has no state to lead to.
-pub data Frame { key step: Size, event: Text, state: Text?, flags: List<Text> }
+pub data Frame {
+  key step: Size,
+  event: Text,
+  state: Text?,
+  flags: List<Text>,
+  is_in_force: Bool = false,
+}
 
-pub fn frames(chart: Chart, walk: Walk) -> List<Frame> {
+// `replayed` is the rule that the walk is about, if any. One that's always in force isn't marked.
+pub fn frames(chart: Chart, walk: Walk, replayed: Rule?) -> List<Frame> {
   titles: List<Text> = ["Start"] + walk.events().map(event => Text(chart.event_name(event)))
   List.filled_by(titles.size, step => {
     if step > walk.hops.size {
@@ -22,6 +29,9 @@ pub fn frames(chart: Chart, walk: Walk) -> List<Frame> {
       event: titles[step],
       state: Text(chart.state_name(at.state)),
       flags: wording.flag_names(chart, at.flags),
+      is_in_force: replayed is some(rule)
+        and not rule.period.is_always()
+        and rule.period.is_in_force_after(walk.history(step)),
     }
   })
 }
@@ -46,14 +56,14 @@ pub fn sentence(chart: Chart, walk: Walk, step: Size) -> Text {
 
 pub data Warning { kind: report.Kind, text: Text }
 
-// What's wrong with being in a situation that a walk has reached.
-pub fn warnings(chart: Chart, findings: Findings, at: Situation) -> List<Warning> {
-  var found = chart.machine.rules.filter(rule => rule.forbids.matches(at)).map(rule => Warning {
+// What's wrong at one step of a walk.
+pub fn warnings(chart: Chart, findings: Findings, walk: Walk, step: Size) -> List<Warning> {
+  var found = walk.rules_broken(chart.machine.rules, step).map(rule => Warning {
     kind: :forbidden,
     text: "Forbidden: {wording.rule(chart, rule.forbids, rule.period)}.",
   })
 
-  if not findings.safe.has(at) {
+  if not findings.safe.has(walk.after(step)) {
     found.push(Warning {
       kind: :stranded,
       text: "There's no way back to {chart.state_name(chart.machine.idle)}.",

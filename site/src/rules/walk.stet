@@ -1,5 +1,5 @@
 // Sends events to a robot one at a time, and keeps each step for a replay.
-import ./machine { EventId, Machine, Situation }
+import ./machine { EventId, Machine, Rule, Situation }
 import ./runs { Hop, is_real, leads_to, run }
 
 // `stuck_on` is the unhandled event that ended the walk, if one did.
@@ -44,6 +44,16 @@ pub fn along(machine: Machine, events: [EventId]) -> Walk {
 pub fn Walk.after(self, steps: Size) -> Situation {
   taken = min(steps, @hops.size)
   if taken == 0 { @start } else { @hops[taken - 1].to }
+}
+
+// The events that brought the robot there. An unhandled one led nowhere, so it's left out.
+pub fn Walk.history(self, steps: Size) -> List<EventId> {
+  @hops[..min(steps, @hops.size)].map(hop => hop.event)
+}
+
+pub fn Walk.rules_broken(self, rules: [Rule], steps: Size) -> List<Rule> {
+  (at, history) = (@after(steps), @history(steps))
+  rules.filter(rule => rule.forbids.matches(at) and rule.period.is_in_force_after(history))
 }
 
 pub fn Walk.end(self) -> Situation { @after(@hops.size) }
