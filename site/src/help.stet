@@ -42,6 +42,14 @@ pub view Help() {
         <dd>{meaning}</dd>
       }
     </dl>
+    <h3>"Rules about what came before"</h3>
+    <p>
+      "Give a rule After and Until events, as in “To shelf, after Obstacle, until Path clear”, and it only forbids its combination while it's in force. "
+      "An After event puts it in force, and an Until event lifts it. With no After events it's in force from the start, and with no Until events it's never lifted."
+    </p>
+    <p>
+      "An event counts even where the cell ignores it. It counts first, and then the state and flags that it leads to are judged, so an After event can itself break the rule."
+    </p>
     <h3>"Getting around"</h3>
     <p>
       "The arrows move between cells, Enter or typing opens one, and Delete blanks it. You can paste a block from a spreadsheet. "

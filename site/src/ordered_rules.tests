@@ -246,3 +246,10 @@ test "a test drive warns at just the steps where the events so far break the rul
   expect drive(tab, ["Obstacle", "Path clear", "Obstacle", "New order"]) == [4]
   expect drive(tab, ["Obstacle", "Obstacle", "New order", "Path clear"]) == [3]
 }
+
+test "the help explains these rules, with one as the page words it" {
+  tab = open_tab("/")
+  tab.press("f1")
+  expect tab.is_visible("Rules about what came before")
+    and tab.has_text(css("dialog"), obstacle_rule)
+}
