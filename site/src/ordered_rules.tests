@@ -1,7 +1,10 @@
 // Rules with After and Until events, from their form to the list, the grid, the replay and the
 // file.
+import json
 import test_tabs { BrowserTab, css, open_tab, role }
+import ./examples
 import ./helpers { choose, fill, finish_example, open, problems, sequences }
+import ./rules/chart_file { SavedRule }
 
 with test_tabs
 
@@ -252,4 +255,29 @@ test "the help explains these rules, with one as the page words it" {
   tab.press("f1")
   expect tab.is_visible("Rules about what came before")
     and tab.has_text(css("dialog"), obstacle_rule)
+}
+
+test "a rule for every pair of events adds no combinations, and uses up no flags" {
+  set_time_limit(180s)
+  var file = chart_file.of(examples.picking_robot())
+  names = file.events.map(event => event.name)
+  for after in names {
+    for until in names.filter(name => name != after) {
+      file.rules.push(SavedRule { never_in: ["To shelf"], after: [after], until: [until] })
+    }
+  }
+
+  tab = open_tab("/")
+  open(tab, json.encode(file))
+  expect tab.is_visible("Problems 41") and tab.is_visible(explored)
+  tab.click("Flags")
+  for number in 1..=6 {
+    tab.click("Add a flag")
+    tab.type("Name", "flag {number}")
+    tab.click("Save")
+  }
+
+  expect tab.count(css(".item")) == 8
+  tab.click("Rules")
+  expect verdicts(tab).size == 42 and verdicts(tab).count(text => text.starts_with("Broken")) == 37
 }

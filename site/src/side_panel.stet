@@ -49,6 +49,8 @@ pub view SidePanel() {
 }
 
 view RuleList() {
+  live lengths = Map.of(document.entries, entry => (entry.fault, entry.events.size))
+
   <p class="intro">
     "List the combinations that must never come about, such as charging while loaded."
   </p>
@@ -56,14 +58,15 @@ view RuleList() {
     <p class="remaining warning">{wording.remaining(document.unhandled_count)}</p>
   }
   <ul class="cards">
-    for rule in document.chart.machine.rules { <RuleCard rule={rule}/> }
+    for rule in document.chart.machine.rules {
+      <RuleCard rule={rule} broken_in={@lengths.get(:forbidden(rule.id))}/>
+    }
   </ul>
   <button on.click={forms.open(:rule(none))}><Icon name={icons.plus}/>"Add a rule"</button>
 }
 
-view RuleCard(rule: Rule) {
+view RuleCard(rule: Rule, broken_in: Size?) {
   live title = wording.rule(document.chart, rule.forbids, rule.period)
-  live breach = document.entries.first_where(entry => entry.fault == :forbidden(rule.id))
 
   <li>
     <button
@@ -74,10 +77,8 @@ view RuleCard(rule: Rule) {
       <strong>{@title}</strong>
       <Icon name={icons.pencil}/>
       if not rule.reason.is_empty() { <small>{rule.reason}</small> }
-      if @breach is some(entry) {
-        <span class="status danger">
-          "Broken in {entry.events.size.with_noun("event", "events")}"
-        </span>
+      if broken_in is some(length) {
+        <span class="status danger">"Broken in {length.with_noun("event", "events")}"</span>
       } else if document.kept_rules.has(rule.id) {
         <span class="status success">"Never reached"</span>
       } else {

@@ -129,10 +129,6 @@ pub fn Chart.event(self, id: EventId) -> read Event? {
   @machine.events.first_where(event => event.id == id)
 }
 
-pub fn Chart.rule(self, id: RuleId) -> read Rule? {
-  @machine.rules.first_where(rule => rule.id == id)
-}
-
 pub fn Chart.state_name(self, id: StateId) -> Str {
   @state(id)?.name else panic("a chart only refers to its own states")
 }
@@ -177,8 +173,9 @@ fn first_free(used: [Int]) -> Int {
   claim not used.has(result) and 0 <= result <= used.size
   claim terminates
 
+  taken = Set.of(used)
   var number = 0
-  while used.has(number) {
+  while taken.has(number) {
     decreases used.size - number
 
     // Every number so far is in the list, so there can't be more of them than it has items.

@@ -1,6 +1,6 @@
 // The list of problems, as a person reads it.
 import ./chart { Chart }
-import ./machine { EventId, Machine, Situation }
+import ./machine { EventId, Machine, Rule, RuleId, Situation }
 import ./problems { Fault, Problem, reproduces, shows_at }
 import ./runs
 import ./walk { Walk }
@@ -51,8 +51,9 @@ pub fn entries(chart: Chart, problems: [Problem]) -> List<Entry> {
       <= (Int(result[i].kind), result[i].events.size)
   }
 
+  rules = Map.of(chart.machine.rules, rule => (rule.id, rule))
   sorted = in_order(problems)
-  listed = sorted.map(problem => entry(chart, problem))
+  listed = sorted.map(problem => entry(chart, rules, problem))
   prove identical(listed.map(it => it.fault), sorted.map(it => it.fault))
   listed
 }
@@ -63,21 +64,21 @@ fn in_order(problems: [Problem]) -> List<Problem> {
   problems.sorted_by(problem => (Int(kind_of(problem.fault)), problem.events.size))
 }
 
-fn entry(chart: Chart, problem: Problem) -> Entry {
+fn entry(chart: Chart, rules: Map<RuleId, Rule>, problem: Problem) -> Entry {
   claim tells(chart, result, problem.fault, problem.events)
 
   end = walk.along(chart.machine, problem.events).end()
-  (title, detail) = describe(chart, problem.fault, end)
+  (title, detail) = describe(chart, rules, problem.fault, end)
   events = problem.events.map(event => Text(chart.event_name(event)))
   Entry { fault: problem.fault, kind: kind_of(problem.fault), title, detail, events }
 }
 
-fn describe(chart: Chart, fault: Fault, at: Situation) -> (Text, Text) {
+fn describe(chart: Chart, rules: Map<RuleId, Rule>, fault: Fault, at: Situation) -> (Text, Text) {
   state = chart.state_name(at.state)
   flags_set = wording.flags_set(chart, at.flags)
   match fault {
     :forbidden(id) => {
-      rule = chart.rule(id) else panic("only a chart's own rules can be broken")
+      rule = rules.get(id) else panic("only a chart's own rules can be broken")
       (wording.rule(chart, rule.forbids, rule.period), rule.reason)
     }
     :stranded(_) => {
