@@ -128,8 +128,7 @@ view Timeline(walk: Walk) {
   </ol>
   <p class="telling" role="status">
     <span class="sentence">{story.sentence(document.chart, walk, replay.step)}</span>
-    for i, warning in story.warnings(document.chart, document.findings, walk, replay.step)
-        key i {
+    for i, warning in story.warnings(document.chart, document.findings, walk, replay.step) key i {
       " " <strong data-kind={warning.kind}>{warning.text}</strong>
     }
   </p>

@@ -42,8 +42,8 @@ fn event_option(id: EventId) -> Option {
   Option { value: "{id}", label: document.chart.event_name(id) }
 }
 
-// A name that's typed but not picked mustn't be dropped unseen, since an empty field means something
-// else, such as "any state".
+// A name that's typed but not picked mustn't be dropped unseen, since an empty field means
+// something else, such as "any state".
 pub fn unpicked(search: Str, list: Str) -> Text? {
   if search.is_blank() {
     none
@@ -53,7 +53,15 @@ pub fn unpicked(search: Str, list: Str) -> Text? {
 }
 
 // A field for some of `options`. `search` is what has been typed.
-view Picker(id: HtmlName, label: Str, if_empty: Str, options: [Option], chosen: [Option], edit search: Text, on.change: List<Option>) {
+view Picker(
+  id: HtmlName,
+  label: Str,
+  if_empty: Str,
+  options: [Option],
+  chosen: [Option],
+  edit search: Text,
+  on.change: List<Option>,
+) {
   <div class="field">
     <label for={id}>{label}</label>
     <combobox.MultiSelect
@@ -67,7 +75,13 @@ view Picker(id: HtmlName, label: Str, if_empty: Str, options: [Option], chosen: 
   </div>
 }
 
-pub view EventsField(id: HtmlName, label: Str, if_empty: Str, edit events: List<EventId>, edit search: Text) {
+pub view EventsField(
+  id: HtmlName,
+  label: Str,
+  if_empty: Str,
+  edit events: List<EventId>,
+  edit search: Text,
+) {
   live known = document.chart.machine.events.map(event => event.id)
 
   <Picker

@@ -41,9 +41,23 @@ pub view RuleForm(id: RuleId?) {
       search={edit @search}
       states_label="The robot must never be in"
     />
-    <EventsField id="rule-after" label="After" if_empty="From the start" events={edit @period.after} search={edit @after_search}/>
-    <EventsField id="rule-until" label="Until" if_empty="Never lifted" events={edit @period.until} search={edit @until_search}/>
-    <p class="muted">"An After event puts the rule in force, and an Until event lifts it, even where a cell ignores the event."</p>
+    <EventsField
+      id="rule-after"
+      label="After"
+      if_empty="From the start"
+      events={edit @period.after}
+      search={edit @after_search}
+    />
+    <EventsField
+      id="rule-until"
+      label="Until"
+      if_empty="Never lifted"
+      events={edit @period.until}
+      search={edit @until_search}
+    />
+    <p class="muted">
+      "An After event puts the rule in force, and an Until event lifts it, even where a cell ignores the event."
+    </p>
     if not @is_empty {
       <p class="alert">"Forbidden: {wording.rule(document.chart, @forbids, @period)}"</p>
     }

@@ -26,21 +26,28 @@ pub spec fn can_break_in(machine: Machine, rule: Rule, state: StateId) -> Bool {
 // The fewest events that break each rule that can be broken, and all the states where one can be.
 pub data Breaches { shortest: Map<RuleId, List<EventId>> = Map(), states: Set<StateId> = Set() }
 
+// Each sequence breaks its rule, and any that breaks one of the rules is at least as long.
+pub spec fn are_shortest(
+  machine: Machine,
+  rules: [Rule],
+  shortest: Map<RuleId, List<EventId>>,
+) -> Bool {
+  (every id, events in shortest {
+    any rule in rules { rule.id == id and breaks(machine, rule, events) }
+  })
+    and every rule in rules {
+      every way: Sequence {
+        if breaks(machine, rule, way.events) {
+          shortest.get(rule.id) is some(events) and events.size <= way.events.size
+        }
+      }
+    }
+}
+
 // The rules that are always in force share the search that has been made already.
 pub fn find(machine: Machine, always: Reached) -> Breaches {
   proved require is_explored(machine, Period {}, always)
-  claim every id, events in result.shortest {
-    any rule in machine.rules { rule.id == id and breaks(machine, rule, events) }
-  }
-
-  claim every rule in machine.rules {
-    every way: Sequence {
-      if breaks(machine, rule, way.events) {
-        result.shortest.get(rule.id) is some(events) and events.size <= way.events.size
-      }
-    }
-  }
-
+  claim are_shortest(machine, machine.rules, result.shortest)
   claim every state: StateId {
     result.states.has(state) == any rule in machine.rules { can_break_in(machine, rule, state) }
   }
@@ -66,9 +73,33 @@ data Breach { events: List<EventId>, states: Set<StateId> }
 
 fn breach_of(machine: Machine, rule: Rule, reached: Reached) -> Breach? {
   proved require is_explored(machine, rule.period, reached)
+  claim if result is some(breach) { breaks(machine, rule, breach.events) }
+  claim every way: Sequence {
+    if breaks(machine, rule, way.events) {
+      result is some(breach) and breach.events.size <= way.events.size
+    }
+  }
+
+  claim every state: StateId {
+    can_break_in(machine, rule, state) == (result is some(breach) and breach.states.has(state))
+  }
 
   broken = reached.keys().filter(point => point.is_in_force and rule.forbids.matches(point.at))
-  nearest = try broken.min_by(point => reached[point].steps)
+  prove every point in broken { can_break_in(machine, rule, point.at.state) } by {
+    reach.was_reached(machine, rule.period, reached, point)
+  }
+
+  prove every way: Sequence {
+    if broken_in(machine, rule, way.events) is some(state) {
+      any point in broken {
+        point.at.state == state and reach.is_within(reached, point, way.events.size)
+      }
+    }
+  } by {
+    reach.nothing_is_missed(machine, rule.period, reached, way.events)
+  }
+
+  (_, nearest) = try broken.map(point => (reached[point].steps, point)).min_by(it => it.0)
   Breach {
     events: reach.way_to(machine, rule.period, reached, nearest),
     states: Set.of(broken.map(point => point.at.state)),

@@ -71,7 +71,8 @@ spec fn could_break(machine: Machine, rule: Rule) -> Bool {
 pub fn kept_rules(machine: Machine, findings: Findings) -> Set<RuleId> {
   claim if are_findings_of(machine, findings) {
     every rule in machine.rules {
-      result.has(rule.id) == (not is_unfinished(machine) and not can_show(machine, :forbidden(rule.id)))
+      result.has(rule.id)
+        == (not is_unfinished(machine) and not can_show(machine, :forbidden(rule.id)))
     }
   }
 
@@ -80,6 +81,7 @@ pub fn kept_rules(machine: Machine, findings: Findings) -> Set<RuleId> {
     every rule in machine.rules { not (result.has(rule.id) and could_break(machine, rule)) }
   }
 
+  proof finished_is_final(machine)
   if count_unhandled(findings) > 0 { return Set() }
   faults = Set.of(findings.problems.map(problem => problem.fault))
   Set.of(machine.rules.map(rule => rule.id).filter(id => not faults.has(:forbidden(id))))
@@ -90,6 +92,12 @@ pub proof fn finished_is_final(machine: Machine) {
   claim if not is_unfinished(machine) {
     every at: Situation {
       if could_reach(machine, at) { can_reach(machine, at) }
+    }
+  }
+
+  claim if not is_unfinished(machine) {
+    every rule in machine.rules {
+      if could_break(machine, rule) { can_break(machine, rule) }
     }
   }
 

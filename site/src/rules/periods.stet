@@ -36,8 +36,26 @@ pub fn Period.is_in_force_after(self, events: [EventId]) -> Bool {
   claim result == is_in_force(self, events)
 
   var in_force = @after.is_empty()
-  for event in events { in_force = @next(in_force, event) }
+  for done, event in events {
+    invariant in_force == is_in_force(self, events[..done])
+
+    in_force = @next(in_force, event)
+  }
+
   in_force
+}
+
+// The same, as an engineer would say it: the start or an After event put it in force, and no Until
+// event has come since.
+pub proof fn lasts_until_lifted(period: Period, events: [EventId]) {
+  claim is_in_force(period, events)
+    == ((period.after.is_empty() and every event in events { not period.until.has(event) })
+      or any i in 0..events.size {
+        period.after.has(events[i])
+          and every j in i..events.size { not period.until.has(events[j]) }
+      })
+
+  if events.size > 0 { lasts_until_lifted(period, events[..events.size - 1]) }
 }
 
 pub proof fn event_then_rest(period: Period, was_in_force: Bool, first: EventId, rest: [EventId]) {

@@ -93,13 +93,78 @@ pub fn examine(machine: Machine) -> Findings {
   search = reach.explore(machine, Period {})
   reached = reach.situations(machine, Period {}, search)
   safe = ways_back.find_safe(machine, reached)
-  nearest = nearest_faults(machine, search, safe)
   broken = breaches.find(machine, search)
-  problems = broken_rules(machine, broken)
-    + nearest.keys().map(fault => problem_at(machine, search, fault, nearest[fault]))
+  problems = broken_rules(machine, broken) + local_problems(machine, search, safe)
+  prove every fault: Fault {
+    (any problem in problems { problem.fault == fault }) == can_show(machine, fault)
+  }
+
+  Findings { reached, safe, breaking: broken.states, problems }
+}
+
+// Whether these are all the broken rules, or else all the other faults, each given once with the
+// fewest events that show it.
+spec fn are_all(machine: Machine, problems: [Problem], of_rules: Bool) -> Bool {
+  problems.all_distinct(problem => problem.fault)
+    and (every problem in problems {
+      (problem.fault is :forbidden(_)) == of_rules
+        and reproduces(machine, problem.fault, problem.events)
+        and can_show(machine, problem.fault)
+    })
+    and (every fault: Fault {
+      if (fault is :forbidden(_)) == of_rules and can_show(machine, fault) {
+        any problem in problems { problem.fault == fault }
+      }
+    })
+    and every fault: Fault {
+      every events: List<EventId> {
+        if (fault is :forbidden(_)) == of_rules and reproduces(machine, fault, events) {
+          any problem in problems {
+            problem.fault == fault and problem.events.size <= events.size
+          }
+        }
+      }
+    }
+}
+
+fn broken_rules(machine: Machine, broken: Breaches) -> List<Problem> {
+  proved require breaches.are_shortest(machine, machine.rules, broken.shortest)
+  claim are_all(machine, result, true)
+
+  found =
+    broken.shortest.keys().map(id => Problem { fault: :forbidden(id), events: broken.shortest[id] })
+  prove are_all(machine, found, true)
+  sorted = by_columns(machine, found)
+  proof permutation_distinct(sorted, found, problem => problem.fault)
+  sorted
+}
+
+// Sorts by the events' columns, as the search does with other faults that are equally far.
+fn by_columns(machine: Machine, problems: [Problem]) -> List<Problem> {
+  claim is_permutation(result, problems)
+
+  problems.sorted_by(problem => columns_of(machine, problem.events))
+}
+
+fn columns_of(machine: Machine, events: [EventId]) -> List<Size> {
+  events.filter_map(id => machine.events.find_where(event => event.id == id))
+}
+
+// The dead ends and unhandled events.
+fn local_problems(machine: Machine, search: Reached, safe: Set<Situation>) -> List<Problem> {
+  proved require is_explored(machine, Period {}, search)
+  proved require every point, _ in search { safe.has(point.at) == can_return(machine, point.at) }
+  proved require every at: Situation {
+    can_reach(machine, at) == any point, _ in search { point.at == at }
+  }
+
+  claim are_all(machine, result, false)
+
+  nearest = nearest_faults(machine, search, safe)
+  problems = nearest.keys().map(fault => problem_at(machine, search, fault, nearest[fault]))
   prove every fault: Fault {
     every events: List<EventId> {
-      if reproduces(machine, fault, events) {
+      if fault is not :forbidden(_) and reproduces(machine, fault, events) {
         any problem in problems {
           problem.fault == fault and problem.events.size <= events.size
         }
@@ -110,21 +175,15 @@ pub fn examine(machine: Machine) -> Findings {
     prove nearest.has(fault)
   }
 
-  prove every fault: Fault { nearest.has(fault) == can_show(machine, fault) }
+  prove every fault: Fault {
+    nearest.has(fault) == (fault is not :forbidden(_) and can_show(machine, fault))
+  }
+
   prove every fault: Fault {
     nearest.has(fault) == any problem in problems { problem.fault == fault }
   }
 
-  Findings { reached, safe, breaking: broken.states, problems }
-}
-
-// They're in the order of their events' columns, in which the search meets the other faults too.
-fn broken_rules(machine: Machine, broken: Breaches) -> List<Problem> {
-  broken.shortest.keys()
-    .sorted_by(
-      id => broken.shortest[id].filter_map(event => machine.events.find_where(it => it.id == event))
-    )
-    .map(id => Problem { fault: :forbidden(id), events: broken.shortest[id] })
+  problems
 }
 
 // An unhandled event is itself the last of its problem's events.

@@ -186,7 +186,10 @@ pub fn way_to(machine: Machine, period: Period, reached: Reached, goal: Point) -
 pub fn situations(machine: Machine, period: Period, reached: Reached) -> Set<Situation> {
   proved require is_explored(machine, period, reached)
   claim every at: Situation { result.has(at) == can_reach(machine, at) }
-  claim every point, _ in reached { result.has(point.at) }
+  claim every at: Situation {
+    result.has(at) == any point, _ in reached { point.at == at }
+  }
+
   claim runs.is_closed(machine, result)
 
   prove every point, _ in reached { can_reach(machine, point.at) } by {

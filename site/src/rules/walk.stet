@@ -1,4 +1,5 @@
 // Sends events to a robot one at a time, and keeps each step for a replay.
+import ./breaches { breaks }
 import ./machine { EventId, Machine, Rule, Situation }
 import ./runs { Hop, is_real, leads_to, run }
 
@@ -66,4 +67,17 @@ pub fn Walk.events(self) -> List<EventId> {
 
 pub fn Walk.steps(self) -> Size {
   @hops.size + if @stuck_on is none { 0 } else { 1 }
+}
+
+// A step of a replay or a test drive warns of just the rules that the events up to it break.
+pub proof fn warnings_are_true(machine: Machine, events: [EventId], steps: Size) {
+  claim if along(machine, events) returns walk {
+    if walk.rules_broken(machine.rules, steps) returns warned {
+      so_far = events[..min(steps, walk.hops.size)]
+      (every rule in warned { machine.rules.has(rule) and breaks(machine, rule, so_far) })
+        and every rule in machine.rules {
+          if breaks(machine, rule, so_far) { warned.has(rule) }
+        }
+    }
+  }
 }
