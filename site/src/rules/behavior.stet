@@ -1,11 +1,13 @@
 // Two charts that are the same table make a robot do the same things, and have the same problems.
 // This is only for proofs.
-import ./chart { Chart, is_writable, mentions_only, uses_only }
+import ./breaches { breaks }
+import ./chart { Chart, has_event, is_period_of, is_writable, mentions_only, uses_only }
 import ./flags { Flags, Settings, is_set }
 import ./likeness {
-  same_branch, same_cell, same_pattern, same_settings, same_state, same_table, spot_at,
+  same_branch, same_cell, same_pattern, same_period, same_settings, same_state, same_table, spot_at,
 }
 import ./machine { Branch, EventId, Pattern, RuleId, Situation, Spot, StateId, is_first_to_apply }
+import ./periods { Period, is_in_force }
 import ./problems { Fault, reproduces, shows_at }
 import ./runs { Sequence, run }
 import ./ways_back { can_return, ends_idle }

@@ -142,6 +142,12 @@ pub fn Chart.event_name(self, id: EventId) -> Str {
 }
 
 pub fn Chart.event_names(self, ids: [EventId]) -> List<Text> {
+  claim every name in result {
+    any event in @machine.events { event.name == name }
+  }
+
+  claim every event in @machine.events { result.has(event.name) == ids.has(event.id) }
+
   ids.map(id => Text(@event_name(id)))
 }
 

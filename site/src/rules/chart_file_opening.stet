@@ -92,13 +92,22 @@ fn ChartFile.add_rules(self, edit chart: Chart) fails Unreadable {
   proved require chart.machine.rules.size == 0
   spec was = old chart
   spec is_good = are_rules(was.states, was.flags, @rules)
+    and file_meaning.mean_events(was.states, was.flags, @events, was.machine.events)
+    and every rule in @rules { file_meaning.has_period(@events, rule) }
   claim keeps_names(chart, was)
   claim identical(chart.machine, Machine { ..was.machine, rules: chart.machine.rules })
   claim if is_good {
-    succeeds and file_meaning.mean_rules(was.states, was.flags, @rules, chart.machine.rules)
+    succeeds
+      and file_meaning.mean_rules(was.states, was.flags, @rules, chart.machine.rules)
+      and file_meaning.mean_periods(was.machine.events, @rules, chart.machine.rules)
   }
 
-  for rule in @rules {
+  for done, rule in @rules {
+    invariant if is_good {
+      file_meaning.mean_rules(was.states, was.flags, @rules[..done], chart.machine.rules)
+        and file_meaning.mean_periods(was.machine.events, @rules[..done], chart.machine.rules)
+    }
+
     forbids = pattern(chart, rule.never_in, rule.when)
     chart.put_rule(none, forbids, rule.reason, period: period_of(chart, rule))
   }
@@ -251,6 +260,7 @@ fn state_named(chart: Chart, name: Str) -> StateId fails Unreadable {
 }
 
 fn event_named(chart: Chart, name: Str) -> EventId fails Unreadable {
+  claim if succeeds { has_event(chart.machine.events, result) }
   claim every event in chart.machine.events {
     if event.name == name { succeeds and result == event.id }
   }
@@ -275,6 +285,11 @@ fn pattern(chart: Chart, states: [Text], test: Str) -> Pattern fails Unreadable 
 
 fn period_of(chart: Chart, rule: SavedRule) -> Period fails Unreadable {
   claim if succeeds { is_period_of(result, chart.machine.events) }
+  claim if file_meaning.are_known(chart.machine.events, rule.after)
+      and file_meaning.are_known(chart.machine.events, rule.until)
+      and rule.after.all(name => not rule.until.has(name)) {
+    succeeds and file_meaning.means_period(chart.machine.events, rule.after, rule.until, result)
+  }
 
   period = Period { after: events_named(chart, rule.after), until: events_named(chart, rule.until) }
   if period.clash() is some(event) {
@@ -285,5 +300,13 @@ fn period_of(chart: Chart, rule: SavedRule) -> Period fails Unreadable {
 }
 
 fn events_named(chart: Chart, list: [Text]) -> List<EventId> fails Unreadable {
+  claim if succeeds {
+    every id in result { has_event(chart.machine.events, id) }
+  }
+
+  claim if file_meaning.are_known(chart.machine.events, list) {
+    succeeds and file_meaning.lists_events(chart.machine.events, list, result)
+  }
+
   Set.of(list.map(name => event_named(chart, name))).keys()
 }

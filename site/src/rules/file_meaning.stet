@@ -3,8 +3,9 @@ import ./chart { Chart, Flag, State }
 import ./chart_file { ChartFile, SavedEvent, SavedRule }
 import ./flags { max_flags }
 import ./grammar { is_cell, limit_in, means, state_called }
-import ./machine { Event, Pattern, Rule, Spot, StateId }
+import ./machine { Event, EventId, Pattern, Rule, Spot, StateId }
 import ./names { Kind, differ, is_name }
+import ./periods { Period }
 import ./spelling { cell_text, listed, name_of, test_text }
 
 pub spec fn are_names(kind: Kind, list: [Text]) -> Bool {
@@ -79,6 +80,39 @@ pub spec fn mean_rules(states: [State], flags: [Flag], saved: [SavedRule], rules
   }
 }
 
+pub spec fn are_known(events: [Event], list: [Text]) -> Bool {
+  every name in list {
+    any event in events { event.name == name }
+  }
+}
+
+// Whether the list has the names of just these events.
+pub spec fn lists_events(events: [Event], list: [Text], ids: [EventId]) -> Bool {
+  are_known(events, list) and every event in events { list.has(event.name) == ids.has(event.id) }
+}
+
+// Whether the rule names only the file's events, and none in both of its lists.
+pub spec fn has_period(saved: [SavedEvent], rule: SavedRule) -> Bool {
+  opaque
+  (every name in rule.after {
+    not rule.until.has(name) and any event in saved { event.name == name }
+  })
+    and every name in rule.until {
+      any event in saved { event.name == name }
+    }
+}
+
+pub spec fn means_period(events: [Event], after: [Text], until: [Text], period: Period) -> Bool {
+  opaque
+  lists_events(events, after, period.after) and lists_events(events, until, period.until)
+}
+
+pub spec fn mean_periods(events: [Event], saved: [SavedRule], rules: [Rule]) -> Bool {
+  rules.size == saved.size and every i, rule in rules {
+    means_period(events, saved[i].after, saved[i].until, rule.period)
+  }
+}
+
 // Whether each cell is under the name of a state and an event, and can be read.
 pub spec fn are_cells(states: [State], flags: [Flag], file: ChartFile) -> Bool {
   every name, row in file.cells {
@@ -98,6 +132,7 @@ pub spec fn is_readable(states: [State], flags: [Flag], file: ChartFile) -> Bool
     and state_called(states, file.idle) is not none
     and are_events(states, flags, file.events)
     and are_rules(states, flags, file.rules)
+    and (every rule in file.rules { has_period(file.events, rule) })
     and are_cells(states, flags, file)
 }
 
@@ -117,6 +152,7 @@ pub spec fn means_chart(file: ChartFile, chart: Chart) -> Bool {
     and state_called(states, file.idle) == machine.idle
     and mean_events(states, flags, file.events, machine.events)
     and mean_rules(states, flags, file.rules, machine.rules)
+    and mean_periods(machine.events, file.rules, machine.rules)
     and every state in states {
       every event in machine.events {
         cell = machine.cell(Spot { state: state.id, event: event.id })
@@ -163,6 +199,7 @@ pub spec fn spells_chart(file: ChartFile, chart: Chart) -> Bool {
     and (every i, saved in file.rules {
       spells_pattern(chart, machine.rules[i].forbids, saved.never_in, saved.when)
     })
+    and mean_periods(machine.events, file.rules, machine.rules)
     and (every name, _ in file.cells {
       any state in chart.states { state.name == name }
     })

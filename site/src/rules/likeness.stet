@@ -2,7 +2,8 @@
 // by their places in the charts' lists. It's only for proofs.
 import ./chart { Chart, Flag, State }
 import ./flags { Settings }
-import ./machine { Action, Branch, Pattern, Spot, StateId }
+import ./machine { Action, Branch, Event, Pattern, Spot, StateId }
+import ./periods { Period }
 
 pub spec fn same_state(these: [State], this: StateId, those: [State], that: StateId) -> Bool {
   these.size == those.size
@@ -56,6 +57,14 @@ pub spec fn same_pattern(a: Chart, this: Pattern, b: Chart, that: Pattern) -> Bo
     and same_settings(a.flags, this.flags, b.flags, that.flags)
 }
 
+pub spec fn same_period(these: [Event], this: Period, those: [Event], that: Period) -> Bool {
+  opaque
+  these.size == those.size and every i in 0..these.size {
+    this.after.has(these[i].id) == that.after.has(those[i].id)
+      and this.until.has(these[i].id) == that.until.has(those[i].id)
+  }
+}
+
 pub spec fn spot_at(chart: Chart, row: Int, column: Int) -> Spot {
   require 0 <= row < chart.states.size and 0 <= column < chart.machine.events.size
 
@@ -76,6 +85,9 @@ pub spec fn same_table(a: Chart, b: Chart) -> Bool {
       same_pattern(a, event.happens, b, that.events[i].happens)
     })
     and (every i, rule in this.rules { same_pattern(a, rule.forbids, b, that.rules[i].forbids) })
+    and (every i, rule in this.rules {
+      same_period(this.events, rule.period, that.events, that.rules[i].period)
+    })
     and every row in 0..a.states.size {
       every column in 0..this.events.size {
         same_cell(a, this.cell(spot_at(a, row, column)), b, that.cell(spot_at(b, row, column)))

@@ -171,6 +171,25 @@ proof fn faults_agree(a: Chart, x: Situation, b: Chart, y: Situation, fault: Fau
   }
 }
 
+proof fn periods_agree(a: Chart, this: Period, b: Chart, that: Period, events: [EventId]) {
+  require same_period(a.machine.events, this, b.machine.events, that)
+  require is_period_of(this, a.machine.events) and is_period_of(that, b.machine.events)
+  require run(a.machine, a.machine.first_situation(), events) is not none
+  claim is_in_force(this, events) == is_in_force(that, events_in(a, events, b))
+
+  if events.last() is some(last) {
+    earlier = events[..events.size - 1]
+    periods_agree(a, this, b, that, earlier)
+    prove events_in(a, events, b)[..earlier.size] == events_in(a, earlier, b)
+    prove has_event(a.machine.events, last)
+    prove this.after.has(last) == that.after.has(event_in(a, last, b))
+    prove this.until.has(last) == that.until.has(event_in(a, last, b))
+  } else {
+    if this.after.first() is some(first) { prove that.after.has(event_in(a, first, b)) }
+    if that.after.first() is some(first) { prove this.after.has(event_in(b, first, a)) }
+  }
+}
+
 proof fn problems_agree(a: Chart, fault: Fault, events: [EventId], b: Chart) {
   require same_table(a, b) and reproduces(a.machine, fault, events)
   claim reproduces(b.machine, fault_in(a, fault, b), events_in(a, events, b))
@@ -182,6 +201,11 @@ proof fn problems_agree(a: Chart, fault: Fault, events: [EventId], b: Chart) {
   if run(a.machine, x, handled) is some(to)
       and run(b.machine, y, events_in(a, handled, b)) is some(other) {
     faults_agree(a, to, b, other, fault)
+  }
+
+  if fault is :forbidden(id) and a.machine.rules.find_where(rule => rule.id == id) is some(place) {
+    periods_agree(a, a.machine.rules[place].period, b, b.machine.rules[place].period, events)
+    prove breaks(b.machine, b.machine.rules[place], events_in(a, events, b))
   }
 }
 

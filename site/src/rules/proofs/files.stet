@@ -28,6 +28,20 @@ proof fn pattern_reads_back(a: Chart, pattern: Pattern, only_in: [Text], limit: 
   }
 }
 
+proof fn periods_read_back(file: ChartFile, a: Chart, b: Chart) {
+  require file_meaning.mean_periods(a.machine.events, file.rules, a.machine.rules)
+  require file_meaning.mean_periods(b.machine.events, file.rules, b.machine.rules)
+  require same_names(a, b)
+  claim every i, rule in a.machine.rules {
+    likeness.same_period(a.machine.events, rule.period, b.machine.events, b.machine.rules[i].period)
+  }
+}
+
+proof fn period_is_readable(file: ChartFile, chart: Chart, place: Int) {
+  require spells_chart(file, chart) and 0 <= place < file.rules.size
+  claim file_meaning.has_period(file.events, file.rules[place])
+}
+
 proof fn cell_is_read(file: ChartFile, a: Chart, row: Int, column: Int, b: Chart) {
   require spells_chart(file, a) and same_words(a, b)
   require 0 <= row < a.states.size and 0 <= column < a.machine.events.size
@@ -83,6 +97,10 @@ proof fn is_readable(file: ChartFile, a: Chart, b: Chart) {
     pattern_reads_back(a, a.machine.rules[i].forbids, saved.never_in, saved.when, b)
   }
 
+  prove every i, saved in file.rules { file_meaning.has_period(file.events, saved) } by {
+    period_is_readable(file, a, i)
+  }
+
   cells_are_readable(file, a, b)
 }
 
@@ -122,6 +140,7 @@ pub proof fn means_the_same(file: ChartFile, a: Chart, b: Chart) {
     pattern_reads_back(a, rule.forbids, file.rules[i].never_in, file.rules[i].when, b)
   }
 
+  periods_read_back(file, a, b)
   prove every row in 0..a.states.size {
     every column in 0..a.machine.events.size {
       same_cell(
