@@ -4,6 +4,7 @@ import ./fillings { could_reach, is_unfinished }
 import ./machine { Event, EventId, Machine, Situation, Spot, StateId }
 import ./notation { Phrase }
 import ./problems { Fault, Findings, are_findings_of, can_break_rule, can_show }
+import ./proofs/watching
 import ./runs { can_reach }
 
 pub table Mark    | label: Str {
@@ -86,6 +87,13 @@ spec fn is_true_mark(machine: Machine, spot: Spot, mark: Mark) -> Bool {
     and (mark is :partial) == (not is_blank and has_gap)
     and (mark is :unused) == (not is_blank and not can_occur(machine, spot) and is_final)
     and (mark is :unused_so_far) == (not is_blank and not can_occur(machine, spot) and not is_final)
+}
+
+pub proof fn marks_ignore_rules(a: Machine, b: Machine, spot: Spot, this: Mark, that: Mark) {
+  require watching.only_rules_differ(a, b)
+  claim if is_true_mark(a, spot, this) and is_true_mark(b, spot, that) { this == that }
+
+  watching.rules_only_watch(a, b)
 }
 
 spec fn can_enter(machine: Machine, state: StateId) -> Bool {
