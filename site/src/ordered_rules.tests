@@ -281,3 +281,10 @@ test "a rule for every pair of events adds no combinations, and uses up no flags
   tab.click("Rules")
   expect verdicts(tab).size == 42 and verdicts(tab).count(text => text.starts_with("Broken")) == 37
 }
+
+test "a rule's open form gives way to another tab's table, which lacks its events" {
+  tab = with_obstacle_rule()
+  tab.click("Edit rule {obstacle_rule}")
+  tab.store(:unsent, "table", older_file)
+  expect tab.count(role(:dialog)) == 0 and tab.texts(css(".item strong")) == ["Out while lit"]
+}
