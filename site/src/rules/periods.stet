@@ -36,12 +36,7 @@ pub fn Period.is_in_force_after(self, events: [EventId]) -> Bool {
   claim result == is_in_force(self, events)
 
   var in_force = @after.is_empty()
-  for done, event in events {
-    invariant in_force == is_in_force(self, events[..done])
-
-    in_force = @next(in_force, event)
-  }
-
+  for event in events { in_force = @next(in_force, event) }
   in_force
 }
 

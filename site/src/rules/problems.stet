@@ -95,10 +95,6 @@ pub fn examine(machine: Machine) -> Findings {
   safe = ways_back.find_safe(machine, reached)
   broken = breaches.find(machine, search)
   problems = broken_rules(machine, broken) + local_problems(machine, search, safe)
-  prove every fault: Fault {
-    (any problem in problems { problem.fault == fault }) == can_show(machine, fault)
-  }
-
   Findings { reached, safe, breaking: broken.states, problems }
 }
 

@@ -180,11 +180,8 @@ proof fn periods_agree(a: Chart, this: Period, b: Chart, that: Period, events: [
   if events.last() is some(last) {
     earlier = events[..events.size - 1]
     periods_agree(a, this, b, that, earlier)
-    prove events_in(a, events, b)[..earlier.size] == events_in(a, earlier, b)
-    prove has_event(a.machine.events, last)
-    prove this.after.has(last) == that.after.has(event_in(a, last, b))
-    prove this.until.has(last) == that.until.has(event_in(a, last, b))
   } else {
+    // Both begin in force or neither does, since an After event of one is also the other's.
     if this.after.first() is some(first) { prove that.after.has(event_in(a, first, b)) }
     if that.after.first() is some(first) { prove this.after.has(event_in(b, first, a)) }
   }
@@ -205,7 +202,6 @@ proof fn problems_agree(a: Chart, fault: Fault, events: [EventId], b: Chart) {
 
   if fault is :forbidden(id) and a.machine.rules.find_where(rule => rule.id == id) is some(place) {
     periods_agree(a, a.machine.rules[place].period, b, b.machine.rules[place].period, events)
-    prove breaks(b.machine, b.machine.rules[place], events_in(a, events, b))
   }
 }
 

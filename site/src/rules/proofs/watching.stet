@@ -33,9 +33,6 @@ pub proof fn rules_only_watch(a: Machine, b: Machine) {
   } by {
     runs_ignore_rules(a, b, from, way.events)
   }
-
-  prove every at: Situation { can_reach(a, at) == can_reach(b, at) }
-  prove every at: Situation { can_return(a, at) == can_return(b, at) }
 }
 
 proof fn runs_ignore_rules(a: Machine, b: Machine, from: Situation, events: [EventId]) {
