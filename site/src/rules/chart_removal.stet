@@ -65,12 +65,31 @@ pub fn Chart.remove_state(edit self, id: StateId) {
   }
 
   @states.retain(state => state.id != id)
+
+  // The other states are still there for all that names them.
+  prove every other: StateId {
+    has_state(@states, other) == (other != id and has_state(old @states, other))
+  }
+
   @machine.cells.retain((spot, cell) => spot.state != id and not names_state(cell, id))
   @machine.events =
     @machine.events.map(event => Event { ..event, happens: without(event.happens, id) })
+
+  // Every event is still there for the rules that name it.
+  prove every event: EventId {
+    has_event(@machine.events, event) == has_event(old @machine.events, event)
+  }
+
   @machine.rules = @machine.rules
     .filter(rule => not is_only_about(rule.forbids, id))
     .map(rule => Rule { ..rule, forbids: without(rule.forbids, id) })
+
+  // Taken one list at a time, it's quick to show that nothing refers to the state.
+  prove every event in @machine.events { lies_within(event.happens, @states) }
+  prove every rule in @machine.rules { lies_within(rule.forbids, @states) }
+  prove every spot, cell in @machine.cells {
+    has_state(@states, spot.state) and goes_within(cell, @states)
+  }
 }
 
 pub fn Chart.rules_naming(self, id: EventId) -> List<Rule> {
