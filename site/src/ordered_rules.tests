@@ -108,7 +108,10 @@ test "a rule can have a flag, several events of each kind, or none of one" {
     "To shelf, after Charged",
   ]
   expect verdicts(tab) == [
-    "Broken in 4 events", "Broken in 5 events", "Not reached so far", "Broken in 0 events",
+    "Broken in 4 events",
+    "Broken in 5 events",
+    "Not reached so far",
+    "Broken from the start",
     "Broken in 4 events",
   ]
 }

@@ -77,7 +77,9 @@ view RuleCard(rule: Rule, broken_in: Size?) {
       <strong>{@title}</strong>
       <Icon name={icons.pencil}/>
       if not rule.reason.is_empty() { <small>{rule.reason}</small> }
-      if broken_in is some(length) {
+      if broken_in == 0 {
+        <span class="status danger">"Broken from the start"</span>
+      } else if broken_in is some(length) {
         <span class="status danger">"Broken in {length.with_noun("event", "events")}"</span>
       } else if document.kept_rules.has(rule.id) {
         <span class="status success">"Never reached"</span>

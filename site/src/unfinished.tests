@@ -141,7 +141,7 @@ fn expected_words(plain: Model) -> List<Str> {
 }
 
 fn shown_words(tab: BrowserTab, plain: Model) -> List<Text> {
-  var words = rule_list(tab).0.filter(text => not text.starts_with("Broken in"))
+  var words = rule_list(tab).0.filter(text => not text.starts_with("Broken "))
   words += tab.texts(css("th .tags small")).filter(text => text.contains("reached"))
   tab.click("Flags")
   words += tab.texts(css(".item small")).filter(text => not text.starts_with("Can be set in"))
