@@ -1,4 +1,4 @@
-import test_tabs { css, open_tab, role }
+import test_tabs { BrowserTab, css, open_blank_tab, open_tab, role }
 import ../helpers { problems, sequences, shown_in }
 
 with test_tabs
@@ -118,4 +118,35 @@ test "a click beside a form doesn't throw away what's in it" {
   tab.type("Name", "Bin dropped")
   helpers.click_beside(tab, css("dialog"))
   expect tab.count(role(:dialog)) == 1 and tab.value("Name") == "Bin dropped"
+}
+
+fn is_inside_dialog(tab: BrowserTab, target: Str) -> Bool {
+  (dialog, box) = (tab.bounding_box(css("dialog")), tab.bounding_box(target))
+  dialog.x <= box.x
+    and box.x + box.width <= dialog.x + dialog.width
+    and dialog.y <= box.y
+    and box.y + box.height <= dialog.y + dialog.height
+}
+
+test "on a phone, a rule's form keeps its buttons and its refusal in view" {
+  (width, height) = each((375, 740), (320, 480))
+  tab = open_blank_tab()
+  tab.add_touch_screen()
+  tab.resize(width, height)
+  tab.visit("/")
+  tab.click("Rules")
+  tab.click("Add a rule")
+  tab.click("Save")
+  expect is_inside_dialog(tab, role(:alert)) and is_inside_dialog(tab, "Save")
+  tab.type("The robot must never be in", "Idle")
+  tab.click(role(:option, "Idle"))
+  tab.press_in("Why (optional)", "enter")
+  expect tab.texts(css(".item .status"))[2] == "Broken from the start"
+  tab.click("Edit rule Idle")
+  dialog = tab.bounding_box(css("dialog"))
+  expect dialog.y >= 0.0 and dialog.y + dialog.height <= F64(height)
+  for button in ["Delete", "Cancel", "Save"] { expect is_inside_dialog(tab, button) }
+  tab.focus("Why (optional)")
+  expect is_inside_dialog(tab, "Why (optional)")
+  expect not tab.bounding_box("Why (optional)").overlaps(tab.bounding_box(css("dialog footer")))
 }

@@ -16,8 +16,8 @@ pub view FormDialog(title: Str, problem: Text?, children: view(), removal: view(
     <form on.submit={on.save()}>
       <h2>{title}</h2>
       children()
-      if problem is some(message) { <p class="alert danger" role="alert">{message}</p> }
       <footer>
+        if problem is some(message) { <p class="alert danger" role="alert">{message}</p> }
         <span class="removal">removal()</span>
         <button type="button" class="ghost" on.click={forms.close()}>"Cancel"</button>
         <button class="primary">"Save"</button>
