@@ -166,3 +166,13 @@ test "track that a later step uses again shows the step that's being played" {
   expect tab.attribute(css("#cell-1-5 [data-side=right]"), "data-stage") == "ahead"
   expect tab.texts(css("#cell-1-5 .marker")) == ["2", "4"]
 }
+
+test "a cell that's used often shows three of its steps, with the current one among them" {
+  tab = open_tab("/")
+  tab.click("Test drive")
+  for _ in 0..6 { send(tab, ["Obstacle"]) }
+  expect tab.texts(css(".marker")) == ["4", "5", "6"]
+  tab.click(css("#frame-2 button"))
+  expect tab.texts(css(".marker")) == ["1", "2", "3"]
+  expect tab.texts(css(".marker[data-stage=current]")) == ["2"]
+}

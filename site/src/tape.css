@@ -40,18 +40,7 @@
   clip-path: polygon(0 50%, 100% 0, 100% 100%);
 }
 
-/* A cell that's used many times shows its latest steps. */
-.markers {
-  position: absolute;
-  top: 0;
-  left: 2px;
-  z-index: 1;
-  display: flex;
-  justify-content: end;
-  gap: 2px;
-  max-width: calc(100% - 4px);
-  overflow: hidden;
-}
+.markers { position: absolute; top: 0; left: 2px; z-index: 1; display: flex; gap: 2px }
 
 .marker {
   flex: none;

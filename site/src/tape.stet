@@ -8,7 +8,7 @@ pub view Tape(piece: Piece) {
       <span class="arm" class.tip={arm.is_tip} data-side={arm.side} data-stage={arm.stage}></span>
     }
     <span class="markers">
-      for step in piece.steps {
+      for step in track.numbered(piece.steps, replay.step) {
         <span class="marker" data-stage={track.stage_of(step, replay.step)}>"{step}"</span>
       }
     </span>

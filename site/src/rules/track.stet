@@ -25,6 +25,16 @@ pub fn stage_of(step: Int, shown: Int) -> Stage {
   if step < shown { :done } else if step == shown { :current } else { :ahead }
 }
 
+// Which of a cell's steps get their number drawn: the latest that have been played, and then the
+// next. The narrowest cell has room for nine digits.
+pub fn numbered(steps: [Int], shown: Int) -> List<Int> {
+  last = steps.last() else return []
+  room = if last < 1_000 { 3 } else if last < 10_000 { 2 } else { 1 }
+  latest = steps.find_last_where(step => step <= shown) else 0
+  first = max(latest + 1 - room, 0)
+  steps[first..min(first + room, steps.size)]
+}
+
 // `shown` is how many of the walk's steps have been played.
 pub fn lay(chart: Chart, walk: Walk, shown: Size) -> Track {
   var track = Track()
