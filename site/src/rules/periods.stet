@@ -32,6 +32,13 @@ pub spec fn is_in_force(period: Period, events: [EventId]) -> Bool {
   ends_in_force(period, period.after.is_empty(), events)
 }
 
+// Whether it's in force at the start, and then after each of the events.
+pub fn Period.in_force_by_step(self, events: [EventId]) -> List<Bool> {
+  var marks: List<Bool> = [@after.is_empty()]
+  for step, event in events { marks.push(@next(marks[step], event)) }
+  marks
+}
+
 pub fn Period.is_in_force_after(self, events: [EventId]) -> Bool {
   claim result == is_in_force(self, events)
 
