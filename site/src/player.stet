@@ -1,6 +1,7 @@
 // The strip under the grid, which steps through a replay.
 import icons { Icon }
 import ./document
+import ./forms/forms
 import ./problem_list { KindIcon }
 import ./replay
 import ./rules/report { Entry }
@@ -23,6 +24,9 @@ pub view Player() {
           </button>
         } else {
           <h2>"Test drive"</h2>
+          <button class="ghost small" on.click={forms.open(:log)}>
+            <Icon name={icons.clipboard_paste}/>"Paste a log"
+          </button>
           <button class="ghost small" on.click={replay.start_drive()}>
             <Icon name={icons.rotate_ccw}/>"Start over"
           </button>

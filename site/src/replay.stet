@@ -1,8 +1,11 @@
 // The problem or test drive that's being replayed, and how far it has got. A replay follows the
 // table as it is now, so an edit changes its path, or shows that the problem has gone.
 import ./document
+import ./rules/logs
 import ./rules/machine { EventId, Rule }
 import ./rules/problems { Fault }
+import ./rules/sifting
+import ./rules/story
 import ./rules/track { Track }
 import ./rules/walk { Walk }
 
@@ -47,6 +50,15 @@ pub fn start_drive() { drive([]) }
 
 // Goes on by hand from the step that's shown.
 pub fn drive_on(next: [EventId]) { drive((@shown_walk else return).history(@step) + next) }
+
+// If the log is refused, whatever was being shown stays as it is.
+pub fn drive_log(text: Str) fails logs.LogError {
+  machine = document.chart.machine
+  sifted = sifting.sift(machine, logs.read(machine.events, text))
+  kept = walk.along(machine, sifted.kept)
+  @subject = :drive(sifted.kept)
+  go_to(story.first_warned(machine, document.findings, kept) else kept.steps())
+}
 
 fn drive(events: List<EventId>) {
   @subject = :drive(events)

@@ -5,10 +5,11 @@ import ../rules/flags { FlagId }
 import ../rules/machine { EventId, RuleId, StateId }
 import ./event_form { EventForm }
 import ./flag_form { FlagForm }
+import ./log_form { LogForm }
 import ./rule_form { RuleForm }
 import ./state_form { StateForm }
 
-pub type Form = state(StateId?) | event(EventId?) | flag(FlagId?) | rule(RuleId?) | help
+pub type Form = state(StateId?) | event(EventId?) | flag(FlagId?) | rule(RuleId?) | log | help
 
 var current: Form? = none
 
@@ -30,6 +31,7 @@ pub view OpenForm() {
     some(:event(id)) => <EventForm id={id}/>
     some(:flag(id)) => <FlagForm id={id}/>
     some(:rule(id)) => <RuleForm id={id}/>
+    some(:log) => <LogForm/>
     some(:help) => <Help/>
     none => {}
   }

@@ -8,7 +8,14 @@ import ../rules/machine { EventId, Pattern, StateId }
 import ./forms
 
 // `removal` is drawn at the start of the buttons, and is for deleting what the form shows.
-pub view FormDialog(title: Str, problem: Text?, children: view(), removal: view(), on.save) {
+pub view FormDialog(
+  title: Str,
+  problem: Text?,
+  save_label: Str = "Save",
+  children: view(),
+  removal: view(),
+  on.save,
+) {
   <AskBeforeLeaving/>
 
   // Unlike a plain Dialog, this one stays open at a click outside it.
@@ -20,7 +27,7 @@ pub view FormDialog(title: Str, problem: Text?, children: view(), removal: view(
         if problem is some(message) { <p class="alert danger" role="alert">{message}</p> }
         <span class="removal">removal()</span>
         <button type="button" class="ghost" on.click={forms.close()}>"Cancel"</button>
-        <button class="primary">"Save"</button>
+        <button class="primary">{save_label}</button>
       </footer>
     </form>
   </dialog.AlertDialog>

@@ -1,6 +1,6 @@
 // Tells a walk step by step, for the strip under the grid.
 import ./chart { Chart }
-import ./machine { Rule }
+import ./machine { Machine, Rule }
 import ./problems { Findings }
 import ./report
 import ./walk { Walk }
@@ -71,4 +71,19 @@ pub fn warnings(chart: Chart, findings: Findings, walk: Walk, step: Size) -> Lis
   }
 
   found
+}
+
+// The first step that has a warning, found without going back over the history at each one.
+pub fn first_warned(machine: Machine, findings: Findings, walk: Walk) -> Size? {
+  situations = List.filled_by(walk.hops.size + 1, step => walk.after(step))
+  history = walk.history(walk.hops.size)
+  var is_warned = situations.map(at => not findings.safe.has(at))
+  for rule in machine.rules {
+    in_force = rule.period.in_force_by_step(history)
+    for step, at in situations {
+      if in_force[step] and rule.forbids.matches(at) { is_warned[step] = true }
+    }
+  }
+
+  is_warned.find(true)
 }

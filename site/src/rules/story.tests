@@ -34,4 +34,7 @@ test "each step of any drive has the model's warnings and marks" (seed: u64) {
     shown = warnings(chart, findings, drive, step).filter(warning => warning.kind is :forbidden)
     expect shown.map(warning => warning.text) == expected
   }
+
+  counts = List.filled_by(sent.size + 1, step => warnings(chart, findings, drive, step).size)
+  expect first_warned(chart.machine, findings, drive) == counts.find_where(count => count > 0)
 }

@@ -1,0 +1,146 @@
+// Test drives from a pasted log. In these logs, "/" stands for a line break.
+import json
+import test_tabs { BrowserTab, css, open_tab, role }
+import ./examples
+import ./helpers { choose, fill, problems, sequences }
+import ./rules/chart_file { SavedRule }
+
+with test_tabs
+
+const one_pick = "New order / Arrived / Lift done / Arrived / Lift done"
+const noisy = "  new   ORDER // Path clear / New order / Arrived / Arrived"
+
+// Opens a test drive of the example, with these rules added.
+fn open_drive(rules: [SavedRule] = []) -> BrowserTab {
+  tab = open_tab("/")
+  if not rules.is_empty() {
+    var file = chart_file.of(examples.picking_robot())
+    file.rules.extend(rules)
+    tab.store(:unsent, "table", json.encode(file))
+    tab.reload()
+  }
+
+  tab.click("Test drive")
+  tab
+}
+
+fn replace_log(tab: BrowserTab, log: Str) {
+  tab.type("Log", "")
+  tab.paste("Log", log.replace("/", "\n"))
+}
+
+fn run(tab: BrowserTab, log: Str) {
+  tab.click("Paste a log")
+  replace_log(tab, log)
+  tab.click("Run")
+}
+
+fn steps(tab: BrowserTab) -> List<Text> { tab.texts(css(".frame .event"))[1..] }
+
+fn states(tab: BrowserTab) -> List<Text> { tab.texts(css(".frame strong"))[1..] }
+
+fn shown(tab: BrowserTab) -> Text { tab.texts(css(".frame[aria-current=true] .event")).join("") }
+
+fn flags_at(tab: BrowserTab, step: Int) -> List<Text> {
+  tab.texts(css("#frame-{step} .flags span"))
+}
+
+fn warnings(tab: BrowserTab) -> List<Text> { tab.texts(css(".telling strong")) }
+
+fn refusal(tab: BrowserTab) -> List<Text> { tab.texts(css("dialog [role=alert]")) }
+
+test "a log becomes a drive that shows its last step, and leaves the table alone" {
+  tab = open_drive()
+  before = sequences(tab)
+  run(tab, one_pick)
+  expect steps(tab) == ["1 New order", "2 Arrived", "3 Lift done", "4 Arrived", "5 Lift done"]
+  expect states(tab) == ["To shelf", "Lifting", "To station", "Unloading", "Idle"]
+  expect shown(tab) == "5 Lift done" and flags_at(tab, 5) == [] and flags_at(tab, 4) == ["loaded"]
+  expect problems(tab).size == 4 and sequences(tab) == before
+  expect tab.is_disabled("Undo") and tab.stored(:unsent, "table") is none
+}
+
+test "Undo and Redo are as they were after a log" {
+  tab = open_drive()
+  for cell in ["Arrived in Idle", "Obstacle in Idle"] { fill(tab, cell, "Halted") }
+  tab.click("Undo")
+  run(tab, one_pick)
+  tab.click("Redo")
+  expect helpers.shown_in(tab, "Obstacle in Idle") == "Halted"
+  for _ in 0..2 { tab.click("Undo") }
+  expect helpers.shown_in(tab, "Arrived in Idle") == "ignore" and tab.is_disabled("Undo")
+}
+
+test "a log's noise is dropped, but not an event that's sent by hand" {
+  tab = open_drive()
+  run(tab, noisy)
+  expect steps(tab) == ["1 New order", "2 Arrived"] and states(tab) == ["To shelf", "Lifting"]
+  tab.click("Send Arrived")
+  expect shown(tab) == "3 Arrived" and tab.is_visible("Arrived is ignored in Lifting.")
+}
+
+test "the form keeps its log until a reload, to run again after an edit" {
+  tab = open_drive()
+  run(tab, noisy)
+  fill(tab, "Path clear in To shelf", "Waiting")
+  tab.click("Paste a log")
+  expect tab.value("Log") == noisy.replace("/", "\n")
+  tab.click("Run")
+  expect steps(tab) == ["1 New order", "2 Path clear"] and states(tab) == ["To shelf", "Waiting"]
+  tab.reload()
+  tab.click("Test drive")
+  tab.click("Paste a log")
+  expect tab.value("Log") == ""
+}
+
+test "a log shows its first step that has a warning" {
+  tab = open_drive()
+  run(
+    tab,
+    "New order → Arrived → Lift done → Battery low → Obstacle → Path clear → Arrived / Charged",
+  )
+  expect steps(tab).size == 8 and steps(tab)[3] == "4 Battery low"
+  expect shown(tab) == "7 Arrived" and warnings(tab) == ["Forbidden: Charging while loaded."]
+  expect states(tab)[7] == "Idle" and flags_at(tab, 8) == ["loaded"]
+  run(tab, "New order / Arrived / Lift done / Arrived / Obstacle / Battery low")
+  expect steps(tab).size == 6
+  expect shown(tab) == "5 Obstacle" and warnings(tab) == ["There's no way back to Idle."]
+}
+
+test "a log shows the start if that has a warning" {
+  tab = open_drive(rules: [SavedRule { never_in: ["Idle"] }])
+  run(tab, one_pick)
+  expect steps(tab).size == 5 and shown(tab) == "Start" and warnings(tab) == ["Forbidden: Idle."]
+}
+
+test "an unknown name or an empty log is refused, and the drive stays as it was" {
+  tab = open_drive()
+  tab.click("Send New order")
+  run(tab, "New order // Arived / Fire")
+  expect refusal(tab) == ["There's no event called “Arived”, on line 3."]
+  replace_log(tab, "  // /")
+  tab.click("Run")
+  expect refusal(tab) == ["The log is empty. Give it at least one event."]
+  tab.click("Cancel")
+  expect tab.count(role(:dialog)) == 0 and steps(tab) == ["1 New order"]
+}
+
+test "an ignored event is kept just where it puts a rule in force or lifts it" {
+  rule = SavedRule { never_in: ["To shelf"], after: ["Obstacle"], until: ["Path clear"] }
+  tab = open_drive(rules: [rule])
+  run(tab, sequences(tab)[0])
+  expect steps(tab) == ["1 Obstacle", "2 New order"]
+  expect warnings(tab) == ["Forbidden: To shelf, after Obstacle, until Path clear."]
+  run(tab, "Path clear / Obstacle / Obstacle / Arrived / Path clear / Path clear / New order")
+  expect steps(tab) == ["1 Obstacle", "2 Path clear", "3 New order"]
+  expect shown(tab) == "3 New order" and warnings(tab) == []
+}
+
+test "a log can be run with the keyboard alone" {
+  tab = open_drive()
+  tab.press_in("Paste a log", "enter")
+  expect tab.is_focused("Log")
+  tab.type("Log", "New order")
+  for key in ["tab", "tab", "enter"] { tab.press(key) }
+  expect steps(tab) == ["1 New order"] and tab.is_focused("Paste a log")
+}
