@@ -47,6 +47,8 @@ fn flags_at(tab: BrowserTab, step: Int) -> List<Text> {
 
 fn warnings(tab: BrowserTab) -> List<Text> { tab.texts(css(".telling strong")) }
 
+fn notes(tab: BrowserTab) -> List<Text> { tab.texts(css(".log-notes")) }
+
 fn refusal(tab: BrowserTab) -> List<Text> { tab.texts(css("dialog [role=alert]")) }
 
 test "a log becomes a drive that shows its last step, and leaves the table alone" {
@@ -56,6 +58,7 @@ test "a log becomes a drive that shows its last step, and leaves the table alone
   expect steps(tab) == ["1 New order", "2 Arrived", "3 Lift done", "4 Arrived", "5 Lift done"]
   expect states(tab) == ["To shelf", "Lifting", "To station", "Unloading", "Idle"]
   expect shown(tab) == "5 Lift done" and flags_at(tab, 5) == [] and flags_at(tab, 4) == ["loaded"]
+  expect notes(tab) == []
   expect problems(tab).size == 4 and sequences(tab) == before
   expect tab.is_disabled("Undo") and tab.stored(:unsent, "table") is none
 }
@@ -75,6 +78,7 @@ test "a log's noise is dropped, but not an event that's sent by hand" {
   tab = open_drive()
   run(tab, noisy)
   expect steps(tab) == ["1 New order", "2 Arrived"] and states(tab) == ["To shelf", "Lifting"]
+  expect notes(tab) == ["3 events were dropped from the log."]
   tab.click("Send Arrived")
   expect shown(tab) == "3 Arrived" and tab.is_visible("Arrived is ignored in Lifting.")
 }
@@ -87,6 +91,7 @@ test "the form keeps its log until a reload, to run again after an edit" {
   expect tab.value("Log") == noisy.replace("/", "\n")
   tab.click("Run")
   expect steps(tab) == ["1 New order", "2 Path clear"] and states(tab) == ["To shelf", "Waiting"]
+  expect notes(tab) == ["3 events were dropped from the log."]
   tab.reload()
   tab.click("Test drive")
   tab.click("Paste a log")
@@ -134,6 +139,77 @@ test "an ignored event is kept just where it puts a rule in force or lifts it" {
   run(tab, "Path clear / Obstacle / Obstacle / Arrived / Path clear / Path clear / New order")
   expect steps(tab) == ["1 Obstacle", "2 Path clear", "3 New order"]
   expect shown(tab) == "3 New order" and warnings(tab) == []
+  expect notes(tab) == ["4 events were dropped from the log."]
+}
+
+test "an event that its limits rule out ends the drive just before it" {
+  tab = open_drive()
+  run(tab, "New order / Path clear / Charged / Arrived")
+  expect steps(tab) == ["1 New order"] and states(tab) == ["To shelf"]
+  expect notes(tab) == [
+    "1 event was dropped from the log. Charged, on line 3, can't happen in To shelf, so the log stops there.",
+  ]
+  run(tab, "Battery low → Battery low / Obstacle")
+  expect notes(tab)
+    == ["Battery low, on line 1, can't happen in To dock with low set, so the log stops there."]
+  run(tab, "/ Charged")
+  expect steps(tab) == [] and shown(tab) == "Start"
+  expect notes(tab) == ["Charged, on line 2, can't happen in Idle, so the log stops there."]
+}
+
+test "an unhandled event isn't noise, and is the log's last step" {
+  tab = open_drive()
+  run(tab, "New order / Arrived / Battery low / Path clear / Arrived")
+  expect states(tab) == ["To shelf", "Lifting", "unhandled"] and shown(tab) == "3 Battery low"
+  expect notes(tab) == ["Battery low, on line 3, is unhandled in Lifting, so the log stops there."]
+  fill(tab, "Battery low in Lifting", "To dock +low")
+  expect states(tab) == ["To shelf", "Lifting", "To dock"]
+  expect notes(tab) == ["The log stopped at line 3, but the table has changed since. Run it again."]
+}
+
+test "where a log stopped follows a state's new name, and survives its event being deleted" {
+  tab = open_drive()
+  run(tab, "New order / Charged")
+  tab.click("Edit state To shelf")
+  tab.type("Name", "Do regału")
+  tab.click("Save")
+  expect notes(tab) == ["Charged, on line 2, can't happen in Do regału, so the log stops there."]
+  tab.click("Edit event Charged")
+  tab.click("Delete")
+  expect notes(tab) == ["The log stopped at line 2, but the table has changed since. Run it again."]
+}
+
+test "what's said of a log goes with its drive" {
+  tab = open_drive()
+  for button in ["Start over", "Replay Charging while loaded", "Load the example"] {
+    tab.click("Test drive")
+    run(tab, noisy)
+    expect notes(tab).size == 1
+    if button == "Load the example" { choose(tab, button) } else { tab.click(button) }
+    expect notes(tab) == []
+  }
+}
+
+// Whether each of the cell's numbers lies inside it.
+fn has_whole_numbers(tab: BrowserTab, cell: Str) -> Bool {
+  room = tab.bounding_box(css(cell))
+  tab.bounding_boxes(css("{cell} .marker"))
+    .all(box => room.x <= box.x and box.x + box.width <= room.x + room.width)
+}
+
+test "a log of 1,000 steps has at most three numbers in a cell, each whole" {
+  set_time_limit(120s)
+  tab = open_drive()
+  run(tab, "New order / Path clear / Arrived / Lift done / Arrived / Lift done /".repeat(200))
+  expect tab.count(css(".frame")) == 1001 and shown(tab) == "1000 Lift done"
+  expect tab.texts(css("#frame-1000 strong")) == ["Idle"]
+  expect notes(tab) == ["200 events were dropped from the log."]
+  expect tab.texts(css("#cell-1-1 .marker")) == ["987", "992", "997"]
+  expect tab.texts(css("#cell-4-2 .marker")) == ["995", "1000"]
+  expect tab.count(css(".marker:nth-child(4)")) == 0
+  for cell in ["0-0", "1-1", "2-2", "3-1", "4-2"] { expect has_whole_numbers(tab, "#cell-{cell}") }
+  tab.click(css("#frame-5 button"))
+  expect tab.texts(css("#cell-4-2 .marker")) == ["5", "10"]
 }
 
 test "a log can be run with the keyboard alone" {

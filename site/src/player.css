@@ -20,6 +20,9 @@
   overflow-wrap: anywhere;
 }
 
+/* On a phone, a test drive's short title shares its line with the buttons. */
+.player h2.short { flex-basis: auto }
+
 .controls { display: flex; margin-inline-start: auto; align-items: center; gap: 2px }
 .play { min-width: 80px }
 
@@ -84,6 +87,7 @@
 /* Many rules can be broken at one step, and their warnings mustn't crowd out the grid. */
 .telling { max-height: 6rem; margin: 0; overflow-y: auto; color: var(--muted-foreground) }
 .telling strong { font-weight: 600; color: var(--tone) }
+.log-notes { margin: 0; font-size: 13px; overflow-wrap: anywhere }
 
 .sending {
   display: flex;

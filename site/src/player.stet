@@ -23,7 +23,7 @@ pub view Player() {
             <Icon name={icons.gamepad_2}/>"Drive from here"
           </button>
         } else {
-          <h2>"Test drive"</h2>
+          <h2 class="short">"Test drive"</h2>
           <button class="ghost small" on.click={forms.open(:log)}>
             <Icon name={icons.clipboard_paste}/>"Paste a log"
           </button>
@@ -36,6 +36,9 @@ pub view Player() {
       </header>
       if replay.subject is :drive(_) { <EventButtons/> }
       <Timeline walk={walk}/>
+      if not replay.log_notes.is_empty() {
+        <p class="log-notes" role="status">{replay.log_notes.join(" ")}</p>
+      }
     </section>
   } else if replay.subject is :problem(_) {
     <ProblemGone/>

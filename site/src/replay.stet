@@ -2,9 +2,9 @@
 // table as it is now, so an edit changes its path, or shows that the problem has gone.
 import ./document
 import ./rules/logs
-import ./rules/machine { EventId, Rule }
+import ./rules/machine { EventId, Machine, Rule }
 import ./rules/problems { Fault }
-import ./rules/sifting
+import ./rules/sifting { Sifted }
 import ./rules/story
 import ./rules/track { Track }
 import ./rules/walk { Walk }
@@ -18,6 +18,12 @@ pub var is_playing = false
 
 // With none, it's at the end, however long the path becomes.
 var position: Size? = none
+
+// The log that the test drive began with, if any, and the table that it was run on.
+var log_run: (Machine, Sifted)? = none
+
+pub live log_notes: List<Text> =
+  @log_run.map(((ran_on, sifted)) => story.log_notes(document.chart, ran_on, sifted)) else []
 
 pub live entry = document.entries.first_where(listed => @subject == :problem(listed.fault))
 
@@ -42,11 +48,15 @@ fn events_of(shown: Subject) -> List<EventId>? {
 
 pub fn show(fault: Fault) {
   @subject = :problem(fault)
+  @log_run = none
   go_to(0)
   play()
 }
 
-pub fn start_drive() { drive([]) }
+pub fn start_drive() {
+  @log_run = none
+  drive([])
+}
 
 // Goes on by hand from the step that's shown.
 pub fn drive_on(next: [EventId]) { drive((@shown_walk else return).history(@step) + next) }
@@ -57,6 +67,7 @@ pub fn drive_log(text: Str) fails logs.LogError {
   sifted = sifting.sift(machine, logs.read(machine.events, text))
   kept = walk.along(machine, sifted.kept)
   @subject = :drive(sifted.kept)
+  @log_run = (machine, sifted)
   go_to(story.first_warned(machine, document.findings, kept) else kept.steps())
 }
 
@@ -67,6 +78,7 @@ fn drive(events: List<EventId>) {
 
 pub fn close() {
   @subject = :nothing
+  @log_run = none
   @is_playing = false
 }
 

@@ -3,6 +3,7 @@ import ./chart { Chart }
 import ./machine { Machine, Rule }
 import ./problems { Findings }
 import ./report
+import ./sifting { Sifted, Stop }
 import ./walk { Walk }
 import ./wording
 
@@ -86,4 +87,31 @@ pub fn first_warned(machine: Machine, findings: Findings, walk: Walk) -> Size? {
   }
 
   is_warned.find(true)
+}
+
+// What was left out of a log when it was run on the machine `ran_on`.
+pub fn log_notes(chart: Chart, ran_on: Machine, sifted: Sifted) -> List<Text> {
+  var notes = List<Text>()
+  if sifted.dropped > 0 {
+    notes.push("{sifted.dropped.with_noun("event was", "events were")} dropped from the log.")
+  }
+
+  if sifted.stop is some(stop) {
+    // After an edit, the reason may not hold, and its event or state may be gone.
+    notes.push(if chart.machine == ran_on {
+      "{stop_reason(chart, stop)}, so the log stops there."
+    } else {
+      "The log stopped at line {stop.logged.line}, but the table has changed since. Run it again."
+    })
+  }
+
+  notes
+}
+
+fn stop_reason(chart: Chart, stop: Stop) -> Text {
+  event = chart.event(stop.logged.event) else panic("a log has only real events")
+  (which, state) = ("{event.name}, on line {stop.logged.line},", chart.state_name(stop.at.state))
+  if event.happens.matches(stop.at) { return "{which} is unhandled in {state}" }
+  if event.happens.flags.are_met_by(stop.at.flags) { return "{which} can't happen in {state}" }
+  "{which} can't happen in {state} with {wording.flags_set(chart, stop.at.flags)}"
 }
