@@ -50,6 +50,17 @@ pub view Help() {
     <p>
       "An event counts even where the cell ignores it. It counts first, and then the state and flags that it leads to are judged, so an After event can itself break the rule."
     </p>
+    <h3>"Driving from a log"</h3>
+    <p>
+      "In a test drive, choose “Paste a log”, and give one event on each line, or several with “→” between them, as in a copied problem. "
+      "Case, extra spaces and empty lines don't matter, but with an unknown name nothing runs. "
+      "A new drive begins from the start, and shows its first step that has a warning, or else its last."
+    </p>
+    <p>
+      "An event that changes neither the state nor a flag is dropped, unless it puts a rule in force or lifts it. "
+      "The log stops at an unhandled event, or just before one that can't happen. "
+      "Events that you send by hand are never dropped. The form keeps its text until a reload, so you can run it again after an edit."
+    </p>
     <h3>"Getting around"</h3>
     <p>
       "The arrows move between cells, Enter or typing opens one, and Delete blanks it. You can paste a block from a spreadsheet. "

@@ -220,3 +220,9 @@ test "a log can be run with the keyboard alone" {
   for key in ["tab", "tab", "enter"] { tab.press(key) }
   expect steps(tab) == ["1 New order"] and tab.is_focused("Paste a log")
 }
+
+test "the help explains logs" {
+  tab = open_tab("/")
+  tab.press("f1")
+  expect tab.is_visible("Driving from a log") and tab.has_text(role(:dialog), "“Paste a log”")
+}
