@@ -63,6 +63,12 @@ pub fn drive_on(next: [EventId]) { drive((@shown_walk else return).history(@step
 
 // If the log is refused, whatever was being shown stays as it is.
 pub fn drive_log(text: Str) fails logs.LogError {
+  // These are the page's only ways to change the table or Undo.
+  claim never uses document.change
+  claim never uses document.replace_with
+  claim never uses document.step_back
+  claim never uses document.step_forward
+
   machine = document.chart.machine
   sifted = sifting.sift(machine, logs.read(machine.events, text))
   kept = walk.along(machine, sifted.kept)

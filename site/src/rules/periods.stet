@@ -34,6 +34,9 @@ pub spec fn is_in_force(period: Period, events: [EventId]) -> Bool {
 
 // Whether it's in force at the start, and then after each of the events.
 pub fn Period.in_force_by_step(self, events: [EventId]) -> List<Bool> {
+  claim result.size == events.size + 1
+  claim every step in 0..=events.size { result[step] == is_in_force(self, events[..step]) }
+
   var marks: List<Bool> = [@after.is_empty()]
   for step, event in events { marks.push(@next(marks[step], event)) }
   marks

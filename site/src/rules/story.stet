@@ -1,6 +1,7 @@
 // Tells a walk step by step, for the strip under the grid.
 import ./chart { Chart }
 import ./machine { Machine, Rule }
+import ./periods
 import ./problems { Findings }
 import ./report
 import ./sifting { Sifted, Stop }
@@ -74,19 +75,50 @@ pub fn warnings(chart: Chart, findings: Findings, walk: Walk, step: Size) -> Lis
   found
 }
 
-// The first step that has a warning, found without going back over the history at each one.
-pub fn first_warned(machine: Machine, findings: Findings, walk: Walk) -> Size? {
-  situations = List.filled_by(walk.hops.size + 1, step => walk.after(step))
-  history = walk.history(walk.hops.size)
-  var is_warned = situations.map(at => not findings.safe.has(at))
-  for rule in machine.rules {
-    in_force = rule.period.in_force_by_step(history)
-    for step, at in situations {
-      if in_force[step] and rule.forbids.matches(at) { is_warned[step] = true }
-    }
+spec fn is_broken_at(rule: Rule, walk: Walk, step: Int) -> Bool {
+  require 0 <= step <= walk.hops.size
+
+  history = walk.hops.map(hop => hop.event)[..step]
+  rule.forbids.matches(walk.after(step)) and periods.is_in_force(rule.period, history)
+}
+
+fn first_broken(rule: Rule, walk: Walk) -> Size? {
+  claim if result is some(first) { first <= walk.hops.size and is_broken_at(rule, walk, first) }
+  claim every step in 0..=walk.hops.size {
+    if is_broken_at(rule, walk, step) { result is some(first) and first <= step }
   }
 
-  is_warned.find(true)
+  in_force = rule.period.in_force_by_step(walk.hops.map(hop => hop.event))
+  for step in 0..=walk.hops.size {
+    if in_force[step] and rule.forbids.matches(walk.after(step)) { return step }
+  }
+
+  none
+}
+
+spec fn is_warned_at(machine: Machine, findings: Findings, walk: Walk, step: Int) -> Bool {
+  require 0 <= step <= walk.hops.size
+
+  not findings.safe.has(walk.after(step))
+    or any rule in machine.rules { is_broken_at(rule, walk, step) }
+}
+
+// The first step that has a warning, found without going back over the history at each one.
+pub fn first_warned(machine: Machine, findings: Findings, walk: Walk) -> Size? {
+  claim if result is some(first) {
+    first <= walk.hops.size and is_warned_at(machine, findings, walk, first)
+  }
+
+  claim every step in 0..=walk.hops.size {
+    if is_warned_at(machine, findings, walk, step) { result is some(first) and first <= step }
+  }
+
+  broken = machine.rules.filter_map(rule => first_broken(rule, walk)).min()
+  for step in 0..=walk.hops.size {
+    if broken == step or not findings.safe.has(walk.after(step)) { return step }
+  }
+
+  none
 }
 
 // What was left out of a log when it was run on the machine `ran_on`.
@@ -98,11 +130,13 @@ pub fn log_notes(chart: Chart, ran_on: Machine, sifted: Sifted) -> List<Text> {
 
   if sifted.stop is some(stop) {
     // After an edit, the reason may not hold, and its event or state may be gone.
-    notes.push(if chart.machine == ran_on {
-      "{stop_reason(chart, stop)}, so the log stops there."
-    } else {
-      "The log stopped at line {stop.logged.line}, but the table has changed since. Run it again."
-    })
+    notes.push(
+      if chart.machine == ran_on {
+        "{stop_reason(chart, stop)}, so the log stops there."
+      } else {
+        "The log stopped at line {stop.logged.line}, but the table has changed since. Run it again."
+      }
+    )
   }
 
   notes

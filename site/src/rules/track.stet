@@ -28,6 +28,14 @@ pub fn stage_of(step: Int, shown: Int) -> Stage {
 // Which of a cell's steps get their number drawn: the latest that have been played, and then the
 // next. The narrowest cell has room for nine digits.
 pub fn numbered(steps: [Int], shown: Int) -> List<Int> {
+  claim result.size <= 3 and result.is_empty() == steps.is_empty()
+  claim every step in result { steps.has(step) }
+  claim if steps.has(shown) and every j in 0..steps.size {
+    every i in 0..j { steps[i] < steps[j] }
+  } {
+    result.has(shown)
+  }
+
   last = steps.last() else return []
   room = if last < 1_000 { 3 } else if last < 10_000 { 2 } else { 1 }
   latest = steps.find_last_where(step => step <= shown) else 0
