@@ -226,3 +226,13 @@ test "the help explains logs" {
   tab.press("f1")
   expect tab.is_visible("Driving from a log") and tab.has_text(role(:dialog), "“Paste a log”")
 }
+
+test "another tab's edit closes the form, and its log then runs on the new table" {
+  tab = open_drive()
+  tab.click("Paste a log")
+  replace_log(tab, noisy)
+  fill(open_tab("/"), "Path clear in To shelf", "Waiting")
+  expect tab.count(role(:dialog)) == 0
+  for button in ["Test drive", "Paste a log", "Run"] { tab.click(button) }
+  expect states(tab) == ["To shelf", "Waiting"]
+}
