@@ -45,3 +45,10 @@ pub fn finish_example(tab: BrowserTab) {
   fill(tab, "Battery low in Lifting", "To dock +low")
   fill(tab, "New order in Charging", "ignore")
 }
+
+// `what` is such as "state Idle" or "event Arrived".
+pub fn rename(tab: BrowserTab, what: Str, name: Str) {
+  tab.click("Edit {what}")
+  tab.type("Name", name)
+  tab.click("Save")
+}
