@@ -1,6 +1,9 @@
 // Picking states and events in a form by typing their names.
+import json
 import test_tabs { BrowserTab, css, open_tab, role }
+import unicode
 import ../helpers { fill, problems, rename, sequences }
+import ../rules/chart_file { ChartFile, SavedEvent }
 
 with test_tabs
 
@@ -58,4 +61,62 @@ test "Obstacle doesn't pick Obstacle gone, under After or Until" {
   tab.click("loaded: Set")
   enter(tab, field, "Obstacle")
   expect tab.is_visible("Forbidden: Any state while loaded, {field.lower_ascii()} Obstacle")
+}
+
+// Each of these begins, ends or is inside another, or differs from one only in an accent.
+const alike: List<Text> = ["Nie na łuk", "Na łuk 2", "Na luk", "Na łuk", "Łuk", "Na"]
+
+// Opens the field's form, on a table whose states and events both have these names.
+fn open_field(field: Str, names: [Text]) -> BrowserTab {
+  events = names.map(name => SavedEvent { name })
+  (start, idle) = (names[0], names[0])
+  file = ChartFile {
+    title: "",
+    states: names,
+    start,
+    idle,
+    flags: [],
+    events,
+    rules: [],
+    cells: Map(),
+  }
+
+  tab = open_tab("/")
+  tab.store(:unsent, "table", json.encode(file))
+  if field == event_states { tab.click("Add an event") } else { add_rule(tab) }
+  tab
+}
+
+fn spellings(name: Str) -> List<Text> {
+  [name, unicode.upper(name), "  {unicode.lower(name).replace(" ", " \u{a0} ")} "]
+}
+
+fn is_only_pick(tab: BrowserTab, name: Str) -> Bool {
+  tab.count(css(`dialog [aria-label^="Remove: "]`)) == 1 and tab.is_visible("Remove: {name}")
+}
+
+test "in every field, a whole name is offered first, and Enter picks it and never another" {
+  set_time_limit(180s)
+  field = each(rule_states, event_states, "After", "Until")
+  tab = open_field(field, if each(true, false) { alike } else { alike.reversed() })
+  for name in alike.reversed() {
+    for typed in spellings(name) {
+      tab.type(field, typed)
+      expect offered(tab).first() == name
+      tab.press("enter")
+      expect is_only_pick(tab, name)
+      enter(tab, field, typed)
+      expect is_only_pick(tab, name) and tab.value(field) == ""
+      tab.press("backspace")
+    }
+  }
+}
+
+test "a name that's picked can still be typed to find those that contain it" {
+  tab = open_field(rule_states, alike)
+  enter(tab, rule_states, "Na łuk")
+  tab.type(rule_states, "Na łuk")
+  expect offered(tab) == ["Na łuk (already picked)", "Nie na łuk", "Na łuk 2", "Na luk"]
+  tab.click(role(:option, "Na łuk 2"))
+  expect tab.is_visible("Forbidden: Na łuk 2 or Na łuk")
 }
