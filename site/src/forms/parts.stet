@@ -5,6 +5,7 @@ import widgets/dialog
 import ../document
 import ../leaving { AskBeforeLeaving }
 import ../rules/machine { EventId, Pattern, StateId }
+import ../rules/names
 import ./forms
 
 // `removal` is drawn at the start of the buttons, and is for deleting what the form shows.
@@ -59,6 +60,26 @@ pub fn unpicked(search: Str, list: Str) -> Text? {
   }
 }
 
+// The options that contain what's typed. Enter picks the first, so a whole name goes there.
+fn options_for(options: [Option], chosen: [Option], typed: Str) -> List<Option> {
+  wanted = names.tidy(typed)
+  var found = List<Option>()
+  for option in options {
+    if names.are_same(option.label, wanted) {
+      found.insert(0, if chosen.has(option) { stand_in(option) } else { option })
+    } else if text_search.contains(option.label, wanted) {
+      found.push(option)
+    }
+  }
+
+  found
+}
+
+// The list leaves out an option that's chosen, and Enter would pick the next. This keeps its place.
+fn stand_in(option: Option) -> Option {
+  Option { value: "picked", label: "{option.label} (already picked)" }
+}
+
 // A field for some of `options`. `search` is what has been typed.
 view Picker(
   id: HtmlName,
@@ -75,9 +96,9 @@ view Picker(
       id={id}
       placeholder={if chosen.is_empty() { if_empty } else { "or…" }}
       chosen={chosen}
-      options={options.filter(option => text_search.contains(option.label, @search))}
+      options={options_for(options, chosen, @search)}
       on.search={@search = value}
-      on.change={on.change(value)}
+      on.change={on.change(value.filter(option => options.has(option)))}
     />
   </div>
 }
