@@ -2,12 +2,17 @@
 import json
 import test_tabs { BrowserTab, css, open_tab, role }
 import ./examples
-import ./helpers { choose, fill, problems, sequences }
+import ./helpers { choose, fill, problems, rename, sequences }
 import ./rules/chart_file { SavedRule }
 
 with test_tabs
 
 const one_pick = "New order / Arrived / Lift done / Arrived / Lift done"
+
+const loaded_charge =
+  "New order / Arrived / Lift done / Battery low / Obstacle / Path clear / Arrived / Charged"
+
+const changed = "The table has changed since the log was run. Run it again."
 const noisy = "  new   ORDER // Path clear / New order / Arrived / Arrived"
 
 // Opens a test drive of the example, with these rules added.
@@ -188,6 +193,75 @@ test "what's said of a log goes with its drive" {
     if button == "Load the example" { choose(tab, button) } else { tab.click(button) }
     expect notes(tab) == []
   }
+}
+
+test "a log's drive says that a rule was added, until that's undone or the log is run again" {
+  dropped = "1 event was dropped from the log."
+  tab = open_drive()
+  run(tab, "Obstacle / New order")
+  rename(tab, "state Halted", "Stopped")
+  tab.type("Title of the table", "Aisle 13")
+  tab.press("enter")
+  expect steps(tab) == ["1 New order"] and notes(tab) == [dropped]
+  for button in ["Rules", "Add a rule"] { tab.click(button) }
+  for (field, name) in [
+    ("The robot must never be in", "To shelf"),
+    ("After", "Obstacle"),
+    ("Until", "Path clear"),
+  ] {
+    tab.type(field, name)
+    tab.press("enter")
+  }
+
+  tab.press_in("Why (optional)", "enter")
+  expect steps(tab) == ["1 New order"] and notes(tab) == ["{dropped} {changed}"]
+  tab.click("Undo")
+  expect notes(tab) == [dropped]
+  tab.click("Redo")
+  expect notes(tab) == ["{dropped} {changed}"]
+  for button in ["Paste a log", "Run"] { tab.click(button) }
+  expect steps(tab) == ["1 Obstacle", "2 New order"] and notes(tab) == []
+  expect shown(tab) == "2 New order"
+    and warnings(tab) == ["Forbidden: To shelf, after Obstacle, until Path clear."]
+}
+
+test "a log's drive says so when a limit cuts it short" {
+  tab = open_drive()
+  run(tab, loaded_charge)
+  expect steps(tab).size == 8 and notes(tab) == []
+  for button in ["Edit event Obstacle", "low: Not set", "Save"] { tab.click(button) }
+  expect steps(tab).size == 4 and notes(tab) == [changed]
+}
+
+test "a log's drive says so when the cell of an event that it dropped is blanked" {
+  tab = open_drive()
+  run(tab, "New order / Path clear / Arrived")
+  tab.press_in("Path clear in To shelf", "delete")
+  expect steps(tab) == ["1 New order", "2 Arrived"]
+  expect notes(tab) == ["1 event was dropped from the log. {changed}"]
+}
+
+test "a log's notes stay for an event after its steps, and go for one in place of them" {
+  tab = open_drive()
+  run(tab, "New order / Path clear / Charged / Arrived")
+  before = notes(tab)
+  tab.click("Send Arrived")
+  expect steps(tab).size == 2 and before.size == 1 and notes(tab) == before
+  for button in ["Step back", "Send Obstacle"] { tab.click(button) }
+  expect steps(tab) == ["1 New order", "2 Obstacle"] and notes(tab) == before
+  tab.click(css("#frame-0 button"))
+  tab.click("Send Battery low")
+  expect steps(tab) == ["1 Battery low"] and notes(tab) == []
+}
+
+test "an event that's sent where an edit cut a log short takes the place of the rest" {
+  tab = open_drive()
+  run(tab, "New order / Path clear / Obstacle")
+  for button in ["Edit event Obstacle", "low: Set", "Save", "Send Arrived", "Undo"] {
+    tab.click(button)
+  }
+
+  expect steps(tab) == ["1 New order", "2 Arrived"] and notes(tab) == []
 }
 
 // Whether each of the cell's numbers lies inside it.
