@@ -19,7 +19,7 @@ pub view Player() {
             <span class="kind"><KindIcon kind={entry.kind}/>{entry.kind.label}</span> " "
             {entry.title}
           </h2>
-          <button class="ghost small" on.click={replay.drive_on([])}>
+          <button class="ghost small" on.click={replay.drive_from_here()}>
             <Icon name={icons.gamepad_2}/>"Drive from here"
           </button>
         } else {
@@ -57,7 +57,7 @@ view EventButtons() {
         class="small"
         aria-label="Send {known.name}"
         disabled={not (replay.situation is some(at) and @machine.can_happen(at, known.id))}
-        on.click={replay.drive_on([known.id])}
+        on.click={replay.send_event(known.id)}
       >
         {known.name}
       </button>

@@ -1,17 +1,17 @@
 // The problem or test drive that's being replayed, and how far it has got. A replay follows the
 // table as it is now, so an edit changes its path, or shows that the problem has gone.
 import ./document
+import ./rules/drives { Drive }
 import ./rules/logs
-import ./rules/machine { EventId, Machine, Rule }
+import ./rules/machine { EventId, Rule }
 import ./rules/problems { Fault }
-import ./rules/sifting { Sifted }
 import ./rules/story
 import ./rules/track { Track }
 import ./rules/walk { Walk }
 
 const step_time = 900ms
 
-pub type Subject = nothing | problem(Fault) | drive(List<EventId>)
+pub type Subject = nothing | problem(Fault) | drive(Drive)
 
 pub var subject = Subject.nothing
 pub var is_playing = false
@@ -19,11 +19,11 @@ pub var is_playing = false
 // With none, it's at the end, however long the path becomes.
 var position: Size? = none
 
-// The log that the test drive began with, if any, and the table that it was run on.
-var log_run: (Machine, Sifted)? = none
-
-pub live log_notes: List<Text> =
-  @log_run.map(((ran_on, sifted)) => story.log_notes(document.chart, ran_on, sifted)) else []
+pub live log_notes: List<Text> = if @subject is :drive(drive) and drive.log is some(log) {
+  story.log_notes(document.chart, log.ran_on, log.sifted)
+} else {
+  []
+}
 
 pub live entry = document.entries.first_where(listed => @subject == :problem(listed.fault))
 
@@ -42,24 +42,27 @@ fn events_of(shown: Subject) -> List<EventId>? {
   match shown {
     :nothing => none
     :problem(fault) => document.findings.problems.first_where(it => it.fault == fault)?.events
-    :drive(events) => events
+    :drive(drive) => drive.events
   }
 }
 
 pub fn show(fault: Fault) {
   @subject = :problem(fault)
-  @log_run = none
   go_to(0)
   play()
 }
 
-pub fn start_drive() {
-  @log_run = none
-  drive([])
-}
+pub fn start_drive() { show_drive(Drive()) }
+
+pub fn drive_from_here() { show_drive(Drive.up_to(@shown_walk else return, @step)) }
 
 // Goes on by hand from the step that's shown.
-pub fn drive_on(next: [EventId]) { drive((@shown_walk else return).history(@step) + next) }
+pub fn send_event(event: EventId) {
+  :drive(so_far) = @subject else return
+  var drive = copy so_far
+  drive.send(document.chart.machine, @step, event)
+  show_drive(drive)
+}
 
 // If the log is refused, whatever was being shown stays as it is.
 pub fn drive_log(text: Str) fails logs.LogError {
@@ -70,21 +73,19 @@ pub fn drive_log(text: Str) fails logs.LogError {
   claim never uses document.step_forward
 
   machine = document.chart.machine
-  sifted = sifting.sift(machine, logs.read(machine.events, text))
-  kept = walk.along(machine, sifted.kept)
-  @subject = :drive(sifted.kept)
-  @log_run = (machine, sifted)
+  drive = Drive.of_log(machine, logs.read(machine.events, text))
+  kept = walk.along(machine, drive.events)
+  @subject = :drive(drive)
   go_to(story.first_warned(machine, document.findings, kept) else kept.steps())
 }
 
-fn drive(events: List<EventId>) {
-  @subject = :drive(events)
-  go_to(events.size)
+fn show_drive(drive: Drive) {
+  @subject = :drive(drive)
+  go_to(drive.events.size)
 }
 
 pub fn close() {
   @subject = :nothing
-  @log_run = none
   @is_playing = false
 }
 

@@ -1,0 +1,25 @@
+// A test drive, which is the events that were sent by hand, after those of any log or problem that
+// it began with.
+import ./logs { Logged }
+import ./machine { EventId, Machine }
+import ./sifting { Sifted }
+import ./walk { Walk }
+
+pub data LogRun { ran_on: Machine, sifted: Sifted }
+
+pub type Drive { pub readonly events: List<EventId>, pub readonly log: LogRun? = none }
+
+pub fn Drive.new() -> Drive { Drive { events: [] } }
+
+pub fn Drive.of_log(machine: Machine, log: [Logged]) -> Drive {
+  sifted = sifting.sift(machine, log)
+  Drive { events: sifted.kept, log: LogRun { ran_on: machine, sifted } }
+}
+
+// Takes over from a replay at one of its steps.
+pub fn Drive.up_to(replayed: Walk, step: Size) -> Drive { Drive { events: replayed.history(step) } }
+
+// The event takes the place of all that came after `step`.
+pub fn Drive.send(edit self, machine: Machine, step: Size, event: EventId) {
+  @events = walk.along(machine, @events).history(step) + [event]
+}
