@@ -8,10 +8,16 @@ import ./walk { Walk }
 pub data LogRun { ran_on: Machine, sifted: Sifted }
 
 pub type Drive { pub readonly events: List<EventId>, pub readonly log: LogRun? = none }
+  // A drive only speaks of a log while it begins with all of that log's steps.
+  claim if @log is some(log) {
+    log.sifted.kept.size <= @events.size and @events[..log.sifted.kept.size] == log.sifted.kept
+  }
 
 pub fn Drive.new() -> Drive { Drive { events: [] } }
 
 pub fn Drive.of_log(machine: Machine, log: [Logged]) -> Drive {
+  claim result.log is some(made) and made.ran_on == machine and result.events == made.sifted.kept
+
   sifted = sifting.sift(machine, log)
   Drive { events: sifted.kept, log: LogRun { ran_on: machine, sifted } }
 }

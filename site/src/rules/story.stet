@@ -123,6 +123,9 @@ pub fn first_warned(machine: Machine, findings: Findings, walk: Walk) -> Size? {
 
 // What was left out of a log when it was run on the machine `ran_on`.
 pub fn log_notes(chart: Chart, ran_on: Machine, sifted: Sifted) -> List<Text> {
+  // A drive never passes for its log's result on another table.
+  claim chart.machine == ran_on or (result.last() is some(note) and note.ends_with("Run it again."))
+
   var notes = List<Text>()
   if sifted.dropped > 0 {
     notes.push("{sifted.dropped.with_noun("event was", "events were")} dropped from the log.")
