@@ -59,7 +59,7 @@ pub view Help() {
     <p>
       "An event that changes neither the state nor a flag is dropped, unless it puts a rule in force or lifts it. "
       "The log stops at an unhandled event, or just before one that can't happen. "
-      "Events that you send by hand are never dropped. The form keeps its text until a reload, so you can run it again after an edit."
+      "Events that you send by hand are never dropped. The drive says when the table has changed since the log was run, and the form keeps its text until a reload, so you can run it again."
     </p>
     <h3>"Getting around"</h3>
     <p>

@@ -27,5 +27,7 @@ pub fn Drive.up_to(replayed: Walk, step: Size) -> Drive { Drive { events: replay
 
 // The event takes the place of all that came after `step`.
 pub fn Drive.send(edit self, machine: Machine, step: Size, event: EventId) {
-  @events = walk.along(machine, @events).history(step) + [event]
+  earlier = walk.along(machine, @events).history(step)
+  if @log is some(log) and earlier.size < log.sifted.kept.size { @log = none }
+  @events = earlier + [event]
 }

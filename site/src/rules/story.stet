@@ -121,7 +121,7 @@ pub fn first_warned(machine: Machine, findings: Findings, walk: Walk) -> Size? {
   none
 }
 
-// What was left out of a log when it was run on the machine `ran_on`.
+// What was left out of a log when it was run on the machine `ran_on`, and whether that's changed.
 pub fn log_notes(chart: Chart, ran_on: Machine, sifted: Sifted) -> List<Text> {
   // A drive never passes for its log's result on another table.
   claim chart.machine == ran_on or (result.last() is some(note) and note.ends_with("Run it again."))
@@ -140,6 +140,8 @@ pub fn log_notes(chart: Chart, ran_on: Machine, sifted: Sifted) -> List<Text> {
         "The log stopped at line {stop.logged.line}, but the table has changed since. Run it again."
       }
     )
+  } else if chart.machine != ran_on {
+    notes.push("The table has changed since the log was run. Run it again.")
   }
 
   notes
