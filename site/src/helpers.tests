@@ -52,3 +52,19 @@ pub fn rename(tab: BrowserTab, what: Str, name: Str) {
   tab.type("Name", name)
   tab.click("Save")
 }
+
+// In these logs, "/" stands for a line break.
+pub fn replace_log(tab: BrowserTab, log: Str) {
+  tab.type("Log", "")
+  tab.paste("Log", log.replace("/", "\n"))
+}
+
+pub fn run(tab: BrowserTab, log: Str) {
+  tab.click("Paste a log")
+  replace_log(tab, log)
+  tab.click("Run")
+}
+
+pub fn steps(tab: BrowserTab) -> List<Text> { tab.texts(css(".frame .event"))[1..] }
+
+pub fn states(tab: BrowserTab) -> List<Text> { tab.texts(css(".frame strong"))[1..] }

@@ -2,7 +2,7 @@
 import json
 import test_tabs { BrowserTab, css, open_tab, role }
 import ./examples
-import ./helpers { choose, fill, problems, rename, sequences }
+import ./helpers { choose, fill, problems, rename, replace_log, run, sequences, states, steps }
 import ./rules/chart_file { SavedRule }
 
 with test_tabs
@@ -28,21 +28,6 @@ fn open_drive(rules: [SavedRule] = []) -> BrowserTab {
   tab.click("Test drive")
   tab
 }
-
-fn replace_log(tab: BrowserTab, log: Str) {
-  tab.type("Log", "")
-  tab.paste("Log", log.replace("/", "\n"))
-}
-
-fn run(tab: BrowserTab, log: Str) {
-  tab.click("Paste a log")
-  replace_log(tab, log)
-  tab.click("Run")
-}
-
-fn steps(tab: BrowserTab) -> List<Text> { tab.texts(css(".frame .event"))[1..] }
-
-fn states(tab: BrowserTab) -> List<Text> { tab.texts(css(".frame strong"))[1..] }
 
 fn shown(tab: BrowserTab) -> Text { tab.texts(css(".frame[aria-current=true] .event")).join("") }
 
