@@ -2,6 +2,7 @@
 // it began with.
 import ./logs { Logged }
 import ./machine { EventId, Machine }
+import ./runs { run }
 import ./sifting { Sifted }
 import ./walk { Walk }
 
@@ -23,10 +24,28 @@ pub fn Drive.of_log(machine: Machine, log: [Logged]) -> Drive {
 }
 
 // Takes over from a replay at one of its steps.
-pub fn Drive.up_to(replayed: Walk, step: Size) -> Drive { Drive { events: replayed.history(step) } }
+pub fn Drive.up_to(replayed: Walk, step: Size) -> Drive {
+  require step <= replayed.steps()
+  claim result.events == replayed.events()[..step] and result.log is none
 
-// The event takes the place of all that came after `step`.
+  Drive { events: replayed.history(step) }
+}
+
+// The event takes the place of all that came after `step`, if the robot gets that far.
 pub fn Drive.send(edit self, machine: Machine, step: Size, event: EventId) {
+  require step <= @events.size
+
+  // No step up to that one is lost, and nothing follows one that's unhandled.
+  spec so_far = old @events[..step]
+  claim if run(machine, machine.first_situation(), so_far) is none {
+    identical(self, old self)
+  } else {
+    @events == so_far + [event]
+  }
+
+  // It stays a log's drive unless the event takes the place of one of the log's steps.
+  claim if old @log is some(log) and step >= log.sifted.kept.size { @log == old @log }
+
   earlier = walk.along(machine, @events).history(step)
   if @log is some(log) and earlier.size < log.sifted.kept.size { @log = none }
   @events = earlier + [event]
