@@ -87,6 +87,7 @@
 /* Many rules can be broken at one step, and their warnings mustn't crowd out the grid. */
 .telling { max-height: 6rem; margin: 0; overflow-y: auto; color: var(--muted-foreground) }
 .telling strong { font-weight: 600; color: var(--tone) }
+.stuck { margin: 0; font-weight: 600 }
 .log-notes { margin: 0; font-size: 13px; overflow-wrap: anywhere }
 
 .sending {

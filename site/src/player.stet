@@ -36,6 +36,9 @@ pub view Player() {
       </header>
       if replay.subject is :drive(_) { <EventButtons/> }
       <Timeline walk={walk}/>
+      if replay.subject is :drive(_) and replay.is_at_unhandled {
+        <p class="stuck warning" role="status">"Fill in the cell, or step back, to go on."</p>
+      }
       if not replay.log_notes.is_empty() {
         <p class="log-notes" role="status">{replay.log_notes.join(" ")}</p>
       }
@@ -56,7 +59,10 @@ view EventButtons() {
       <button
         class="small"
         aria-label="Send {known.name}"
-        disabled={not (replay.situation is some(at) and @machine.can_happen(at, known.id))}
+        disabled={
+          replay.is_at_unhandled
+            or not (replay.situation is some(at) and @machine.can_happen(at, known.id))
+        }
         on.click={replay.send_event(known.id)}
       >
         {known.name}

@@ -36,6 +36,7 @@ pub live shown_walk: Walk? =
 pub live steps: Size = @shown_walk?.steps() else 0
 pub live step: Size = min(@position else @steps, @steps)
 pub live situation = @shown_walk?.after(@step)
+pub live is_at_unhandled = @shown_walk is some(it) and @step > it.hops.size
 pub live path: Track = @shown_walk.map(it => track.lay(document.chart, it, @step)) else Track()
 
 fn events_of(shown: Subject) -> List<EventId>? {

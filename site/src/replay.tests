@@ -120,7 +120,8 @@ test "a test drive sends only events that can happen, and warns of what it runs 
 test "a test drive can't go past a blank cell until that's filled in" {
   tab = open_tab("/")
   tab.click("Test drive")
-  send(tab, ["Battery low", "Arrived", "New order", "New order"])
+  send(tab, ["Battery low", "Arrived", "New order"])
+  expect tab.is_disabled("Send New order")
   expect tab.texts(css(".frame strong")) == ["Idle", "To dock", "Charging", "unhandled"]
   helpers.fill(tab, "New order in Charging", "To shelf -low")
   expect sentence(tab) == "New order takes the robot from Charging to To shelf, and clears low."

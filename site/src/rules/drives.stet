@@ -28,7 +28,7 @@ pub fn Drive.up_to(replayed: Walk, step: Size) -> Drive {
   require step <= replayed.steps()
   claim result.events == replayed.events()[..step] and result.log is none
 
-  Drive { events: replayed.history(step) }
+  Drive { events: replayed.events()[..step] }
 }
 
 // The event takes the place of all that came after `step`, if the robot gets that far.
@@ -46,7 +46,7 @@ pub fn Drive.send(edit self, machine: Machine, step: Size, event: EventId) {
   // It stays a log's drive unless the event takes the place of one of the log's steps.
   claim if old @log is some(log) and step >= log.sifted.kept.size { @log == old @log }
 
-  earlier = walk.along(machine, @events).history(step)
-  if @log is some(log) and earlier.size < log.sifted.kept.size { @log = none }
-  @events = earlier + [event]
+  if walk.along(machine, @events[..step]).hops.size < step { return }
+  if @log is some(log) and step < log.sifted.kept.size { @log = none }
+  @events = @events[..step] + [event]
 }
