@@ -48,3 +48,55 @@ test "a drive goes on from an unhandled step once its cell is filled in" {
   expect steps(tab)[2..] == ["3 Battery low", "4 Lift done"] and states(tab)[3] == "To station"
   expect tab.texts(css("#frame-4 .flags span")) == ["loaded", "low"]
 }
+
+fn add_event(tab: BrowserTab, name: Str) {
+  tab.click("Add an event")
+  tab.type("Name", name)
+  tab.click("Save")
+}
+
+fn delete_event(tab: BrowserTab, name: Str) {
+  tab.click("Edit event {name}")
+  tab.click("Delete")
+}
+
+test "a new event doesn't take a deleted one's step, which Undo brings back" {
+  is_logged = each(true, false)
+  tab = open_tab("/")
+  tab.click("Test drive")
+  events = ["New order", "Obstacle", "Path clear", "Arrived"]
+  if is_logged { run(tab, events.join("/")) }
+  for event in events {
+    if not is_logged { tab.click("Send {event}") }
+  }
+
+  delete_event(tab, "Obstacle")
+  expect steps(tab) == ["1 New order"]
+  add_event(tab, "Fire alarm")
+  expect steps(tab) == ["1 New order"]
+  fill(tab, "Fire alarm in To shelf", "Halted")
+  expect steps(tab) == ["1 New order"]
+  for _ in 0..3 { tab.click("Undo") }
+  expect steps(tab) == ["1 New order", "2 Obstacle", "3 Path clear", "4 Arrived"]
+  expect states(tab)[3] == "Lifting" and tab.count(css(".log-notes")) == 0
+}
+
+test "a new event doesn't take the step of one whose adding was undone" {
+  tab = open_tab("/")
+  add_event(tab, "Bump")
+  for button in ["Test drive", "Send Bump"] { tab.click(button) }
+  expect steps(tab) == ["1 Bump"]
+  tab.click("Undo")
+  add_event(tab, "Fire alarm")
+  expect steps(tab) == []
+}
+
+test "a deleted event that Undo brings back doesn't take a newer one's step" {
+  tab = open_tab("/")
+  delete_event(tab, "Path clear")
+  add_event(tab, "Fire alarm")
+  for button in ["Test drive", "Send Fire alarm", "Undo", "Undo"] { tab.click(button) }
+  expect steps(tab) == []
+  for _ in 0..2 { tab.click("Redo") }
+  expect steps(tab) == ["1 Fire alarm"]
+}
