@@ -1,4 +1,5 @@
 // What a test drive lets you send, and which steps it keeps.
+import random
 import test_tabs { BrowserTab, css, open_tab }
 import ./helpers { fill, run, states, steps }
 
@@ -99,4 +100,37 @@ test "a deleted event that Undo brings back doesn't take a newer one's step" {
   expect steps(tab) == []
   for _ in 0..2 { tab.click("Redo") }
   expect steps(tab) == ["1 Fire alarm"]
+}
+
+type Move = send | add | delete | undo | redo
+
+// In Idle, the example ignores three events, and those that are added are unhandled. No name is
+// used twice, so the model knows an event by its name.
+test "through any edits, a drive is the events that were sent, up to the first that's gone" {
+  set_time_limit(180s)
+  var rng = random.new(each(1, 2, 3)), sent = List<Text>()
+  tab = open_tab("/")
+  for name in ["New order", "Lift done", "Battery low", "Charged"] { delete_event(tab, name) }
+  tab.reload()
+  tab.click("Test drive")
+  for turn in 0..60 {
+    known = tab.texts(css("th[scope=col] strong"))
+    picked = known.get(rng.below(max(known.size, 1)))
+    match Move.all[rng.below(Move.all.size)] {
+      :send => if picked is some(name) {
+        if states(tab).has("unhandled") { tab.click("Step back") }
+        sent.truncate(states(tab).count(state => state != "unhandled"))
+        sent.push(name)
+        tab.click("Send {name}")
+      }
+      :add => add_event(tab, "Event {turn}")
+      :delete => if picked is some(name) { delete_event(tab, name) }
+      :undo => if tab.is_enabled("Undo") { tab.click("Undo") }
+      :redo => if tab.is_enabled("Redo") { tab.click("Redo") }
+    }
+
+    left = tab.texts(css("th[scope=col] strong"))
+    count = sent.find_where(name => not left.has(name)) else sent.size
+    expect steps(tab) == List.filled_by(count, at => "{at + 1} {sent[at]}")
+  }
 }
