@@ -6,6 +6,7 @@ import ./examples
 import ./rules/chart { Chart }
 import ./rules/chart_file { ChartFile }
 import ./rules/fillings
+import ./rules/machine { EventId }
 import ./rules/problems
 import ./rules/report
 import ./rules/sheet
@@ -28,6 +29,10 @@ data Version { chart: Chart, edition: Int = 0 }
 var current = Version { chart: opened(@saved.value) }
 var history = undo.History<Version>.new(max_steps: undo_steps)
 
+// The events that the chart had before any change or Undo. A drive may still name one that's gone,
+// and Undo or Redo may bring it back, so no new event can have its id.
+pub var past_events = List<EventId>()
+
 // Whether only this tab has the chart as it is now.
 pub var is_unsaved = false
 
@@ -46,6 +51,7 @@ pub live is_saved_one_unreadable = @saved.is_unreadable
 
 // Makes a change as one step of Undo. If it fails, the chart stays as it was.
 pub fn change<E>(make_change: pure fn(edit Chart) fails E) fails E {
+  remember_events()
   @history.change(edit @current, (edit version) => make_change(edit version.chart))
   save()
 }
@@ -57,11 +63,18 @@ pub fn replace_with(other: Chart) {
 }
 
 pub fn step_back() {
+  remember_events()
   if @history.undo(edit @current) { save() }
 }
 
 pub fn step_forward() {
   if @history.redo(edit @current) { save() }
+}
+
+fn remember_events() {
+  for event in @machine.events {
+    if not @past_events.has(event.id) { @past_events.push(event.id) }
+  }
 }
 
 fn save() {

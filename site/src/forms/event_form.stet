@@ -72,7 +72,8 @@ pub view EventForm(id: EventId?) {
 }
 
 fn save_event(id: EventId?, name: Str, happens: Pattern) fails NameError {
-  document.change((edit chart) => { chart.put_event(id, name, happens) })
+  past = copy document.past_events
+  document.change((edit chart) => { chart.put_event(id, name, happens, past: past) })
   forms.close()
 }
 

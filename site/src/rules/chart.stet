@@ -264,9 +264,21 @@ pub fn Chart.rename_flag(edit self, id: FlagId, typed: Str) fails NameError {
   @flags[at].name = names.accept(:flag, typed, others)
 }
 
-// Adds an event if `id` is none. A new event's cells are blank.
-pub fn Chart.put_event(edit self, id: EventId?, typed: Str, happens: Pattern) -> ignorable EventId
-    fails NameError {
+fn unused_event_id(events: [Event], past: [EventId]) -> EventId {
+  claim not has_event(events, result) and not past.has(result)
+  claim terminates
+
+  EventId(first_free(events.map(event => Int(event.id)) + past.map(id => Int(id))))
+}
+
+// Adds an event if `id` is none. A new event's cells are blank, and its id isn't one of `past`.
+pub fn Chart.put_event(
+  edit self,
+  id: EventId?,
+  typed: Str,
+  happens: Pattern,
+  past: [EventId] = [],
+) -> ignorable EventId fails NameError {
   require lies_within(happens, @states) and mentions_only(happens.flags, @flags)
   claim identical(@machine, Machine { ..old @machine, events: @machine.events })
   claim @states == old @states and @flags == old @flags
@@ -277,6 +289,8 @@ pub fn Chart.put_event(edit self, id: EventId?, typed: Str, happens: Pattern) ->
       and @machine.events == old @machine.events + [Event { id: result, name: typed, happens }]
   }
 
+  claim if succeeds and id is none { not past.has(result) }
+
   // The event gets the limit that was asked for, and every other keeps its own.
   claim if succeeds and id is some(edited) {
     any event in @machine.events { event.id == edited and event.happens == happens }
@@ -286,7 +300,7 @@ pub fn Chart.put_event(edit self, id: EventId?, typed: Str, happens: Pattern) ->
 
   others = @machine.events.filter(event => event.id != id).map(event => event.name)
   name = names.accept(:event, typed, others)
-  event_id = id else EventId(first_free(@machine.events.map(event => Int(event.id))))
+  event_id = id else unused_event_id(@machine.events, past)
   event = Event { id: event_id, name, happens }
   match @machine.events.find_where(known => known.id == event_id) {
     some(at) => @machine.events[at] = event
