@@ -1,5 +1,7 @@
 import json
-import test_tabs { BrowserTab, css, open_tab }
+import test_tabs { BrowserTab, css, open_blank_tab, open_tab }
+import ./examples
+import ./helpers
 import ./rules/chart_file { ChartFile, SavedEvent, SavedRule }
 
 with test_tabs
@@ -49,4 +51,68 @@ test "a cell that's replayed or moved to is in view, however large the headings 
     for key in ["up", "left"] { tab.press(key) }
     expect is_clear_of_headings(tab, css(".tile:focus"))
   }
+}
+
+const loaded_charge =
+  "New order / Arrived / Lift done / Battery low / Obstacle / Path clear / Arrived / Charged"
+
+// A narrow screen is a touch screen.
+fn open_on(width: Int, height: Int, file: ChartFile) -> BrowserTab {
+  tab = open_blank_tab()
+  if width < 600 { tab.add_touch_screen() }
+  tab.resize(width, height)
+  tab.visit("/")
+  tab.store(:unsent, "table", json.encode(file))
+  tab.reload()
+  tab
+}
+
+fn example() -> ChartFile { chart_file.of(examples.picking_robot()) }
+
+// The example with more states, and an event that can happen in every state but Charging.
+fn with_gates(count: Int) -> ChartFile {
+  var file = example()
+  file.states.extend(List.filled_by(count, n => "Waiting at gate {n + 1}"))
+  only_in = file.states.filter(state => state != "Charging")
+  file.events.push(SavedEvent { name: "Bump", only_in })
+  file
+}
+
+// Whether it's under the headings, and above the foot of both the grid and the window.
+fn is_seen(tab: BrowserTab, box: test_tabs.BoundingBox, window_height: Int) -> Bool {
+  (corner, grid) = (tab.bounding_box(css(".corner")), tab.bounding_box(css(".sheet")))
+  box.y + 1.0 >= max(corner.y + corner.height, 0.0)
+    and box.y + box.height - 1.0 <= min(grid.y + grid.height, F64(window_height))
+}
+
+fn rows_seen(tab: BrowserTab, window_height: Int) -> Int {
+  tab.bounding_boxes(css("tbody tr")).count(row => is_seen(tab, row, window_height))
+}
+
+test "a limit of 24 states leaves rows to see and click, and its form has all of it" {
+  tab = open_on(1366, 650, with_gates(16))
+  expect tab.count(css(".player")) == 1 and rows_seen(tab, 650) >= 2
+  for cell in ["Arrived in Idle", "Arrived in To shelf"] {
+    tab.click(cell)
+    expect tab.attribute(cell, "aria-current") == "true"
+  }
+
+  tab.click("Edit event Bump")
+  expect tab.count(css(`dialog [aria-label^="Remove: "]`)) == 24
+}
+
+test "a log's drive on a small screen shows its step's cell, and all of it can be reached" {
+  (width, height) = each((360, 640), (911, 430))
+  tab = open_on(width, height, example())
+  tab.click("Test drive")
+  helpers.run(tab, loaded_charge)
+  cell = css("td:has(.marker[data-stage=current])")
+  expect tab.texts(css(".marker[data-stage=current]")) == ["7"] and rows_seen(tab, height) >= 2
+  expect is_seen(tab, tab.bounding_box(cell), height) and is_clear_of_headings(tab, cell)
+  tab.hover(css(".telling strong"))
+  warning = tab.bounding_box(css(".telling strong"))
+  expect warning.y >= 0.0 and warning.y + warning.height <= F64(height)
+  for button in ["Step back", "Step forward", "Send Path clear"] { tab.click(button) }
+  expect helpers.steps(tab)[7] == "8 Path clear"
+  for button in ["Start over", "Close the replay"] { tab.click(button) }
 }
