@@ -116,3 +116,42 @@ test "a log's drive on a small screen shows its step's cell, and all of it can b
   expect helpers.steps(tab)[7] == "8 Path clear"
   for button in ["Start over", "Close the replay"] { tab.click(button) }
 }
+
+// It has all that makes the headings or the replay tall: long limits and names, many events to
+// send, and many rules with long titles, which are all broken at once.
+fn crowded() -> ChartFile {
+  var file = with_gates(40)
+  file.events.push(SavedEvent { name: "The bin on the top shelf has been left half way out" })
+  file.events.extend(List.filled_by(12, n => SavedEvent { name: "Sensor {n}", only_if: "loaded" }))
+  file.rules.extend(List.filled(8, SavedRule { never_in: file.states[1..] }))
+  file
+}
+
+// An ordinary row is one like To shelf's, whose cells have a line each.
+fn expect_room_for_two_rows(tab: BrowserTab, window_height: Int) {
+  (corner, grid) = (tab.bounding_box(css(".corner")), tab.bounding_box(css(".sheet")))
+  row = tab.bounding_box(css("tbody tr:nth-child(2)"))
+  expect corner.height + 2.0 * row.height <= min(grid.height, F64(window_height))
+  expect tab.bounding_boxes(css(".player")).all(player => player.y + 1.0 >= grid.y + grid.height)
+  expect not tab.overflows_horizontally(css("html"))
+}
+
+test "on any screen, with any table and any replay, the grid has room for two rows" {
+  set_time_limit(180s)
+  (width, height) = each((360, 430), (360, 640), (900, 430), (911, 430), (1366, 650))
+  tab = open_on(width, height, if each(true, false) { crowded() } else { example() })
+  expect_room_for_two_rows(tab, height)
+  tab.click("Test drive")
+  for log in [loaded_charge, "Obstacle / New order / Arrived / Battery low", "Arrived / Charged"] {
+    helpers.run(tab, log)
+    expect_room_for_two_rows(tab, height)
+    tab.click(css(".frames li:last-child button"))
+    expect_room_for_two_rows(tab, height)
+    for cell in tab.bounding_boxes(css("td:has(.marker[data-stage=current])")) {
+      expect is_seen(tab, cell, height)
+    }
+  }
+
+  tab.click("Close the replay")
+  expect_room_for_two_rows(tab, height)
+}
