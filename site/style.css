@@ -19,8 +19,11 @@
 [data-kind="stranded"] { --tone: var(--stranded); --tone-soft: var(--stranded-soft) }
 [data-kind="unhandled"] { --tone: var(--warning); --tone-soft: var(--warning-soft) }
 
-.app { display: grid; grid-template: auto minmax(0, 1fr) / minmax(0, 1fr) 330px; height: 100dvh }
+/* It fills the window, and the page scrolls if the grid and the replay need more. The panel scrolls
+   by itself, so it has no say in the height. */
+.app { display: grid; grid-template: auto 1fr / minmax(0, 1fr) 330px; min-height: 100dvh }
 .app > main { display: flex; flex-direction: column; min-width: 0 }
+.app > aside { contain: size }
 
 .editor-panel {
   padding: 12px;
@@ -33,6 +36,7 @@
 
 /* On a narrow screen the panel goes under the grid, and the page scrolls. */
 @media (max-width: 900px) {
-  .app { grid-template: none / minmax(0, 1fr); height: auto }
-  .app > main { height: calc(100dvh - 100px); min-height: 420px }
+  .app { grid-template: none / minmax(0, 1fr); min-height: 0 }
+  .app > main { min-height: max(100dvh - 100px, 420px) }
+  .app > aside { contain: none }
 }

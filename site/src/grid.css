@@ -1,4 +1,15 @@
-.sheet { flex: 1; width: 100%; min-height: 0; margin: 0; padding: 0; border: 0; border-radius: 0 }
+/* It takes the height that's left, but never less than the headings, two rows and a scroll bar need,
+   wherever it's scrolled to. */
+.sheet {
+  flex: 1 1 0px;
+  width: 100%;
+  min-height: calc(var(--corner-height) + 150px);
+  margin: 0;
+  padding: 0;
+  border: 0;
+  border-radius: 0;
+}
+
 .sheet :global(table) { border-collapse: separate; border-spacing: 0 }
 
 /* A cell's own height lets what's in it fill the row. */
@@ -48,6 +59,14 @@
   font-weight: 400;
   line-height: 1.25;
   color: var(--muted-foreground);
+}
+
+/* A long limit ends in "…". The event's form has all of it. */
+.limit {
+  display: -webkit-box;
+  overflow: hidden;
+  -webkit-box-orient: vertical;
+  -webkit-line-clamp: 4;
 }
 
 .unreached strong { color: var(--muted-foreground) }

@@ -37,7 +37,14 @@ pub view Grid() {
   live table =
     data_table.table(@headings, row => row.name, @columns, Query { page_size: @headings.size })
 
-  <data_table.Table table={@table} label="State table" cards={false} class="sheet pin-first">
+  <data_table.Table
+    table={@table}
+    label="State table"
+    cards={false}
+    class="sheet pin-first"
+    style.--corner-width="{@corner_width}px"
+    style.--corner-height="{@corner_height}px"
+  >
     view header(index, _) {
       if index == 0 {
         <th scope="col" class="corner" on.mount={measure_corner(element)}>"State"</th>
@@ -47,7 +54,7 @@ pub view Grid() {
     }
     view body() {
       for row, line in document.lines {
-        <tr style.--corner-width="{@corner_width}px" style.--corner-height="{@corner_height}px">
+        <tr>
           <StateHeading line={line} piece={replay.path.get(Square { row, column: 0 })}/>
           for at, tile in line.tiles {
             <Cell
@@ -84,7 +91,7 @@ view EventHeading(event: Event) {
       on.click={forms.open(:event(some(event.id)))}
     >
       <strong>{event.name}</strong>
-      if not @limit.is_empty() { <small>"only {@limit}"</small> }
+      if not @limit.is_empty() { <small class="limit">"only {@limit}"</small> }
     </button>
   </th>
 }

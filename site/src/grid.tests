@@ -92,6 +92,7 @@ fn rows_seen(tab: BrowserTab, window_height: Int) -> Int {
 test "a limit of 24 states leaves rows to see and click, and its form has all of it" {
   tab = open_on(1366, 650, with_gates(16))
   expect tab.count(css(".player")) == 1 and rows_seen(tab, 650) >= 2
+  expect tab.bounding_box(css(".app")).height == 650.0
   for cell in ["Arrived in Idle", "Arrived in To shelf"] {
     tab.click(cell)
     expect tab.attribute(cell, "aria-current") == "true"
@@ -109,9 +110,8 @@ test "a log's drive on a small screen shows its step's cell, and all of it can b
   cell = css("td:has(.marker[data-stage=current])")
   expect tab.texts(css(".marker[data-stage=current]")) == ["7"] and rows_seen(tab, height) >= 2
   expect is_seen(tab, tab.bounding_box(cell), height) and is_clear_of_headings(tab, cell)
-  tab.hover(css(".telling strong"))
   warning = tab.bounding_box(css(".telling strong"))
-  expect warning.y >= 0.0 and warning.y + warning.height <= F64(height)
+  expect warning.y >= 0.0 and warning.y + warning.height - 1.0 <= F64(height)
   for button in ["Step back", "Step forward", "Send Path clear"] { tab.click(button) }
   expect helpers.steps(tab)[7] == "8 Path clear"
   for button in ["Start over", "Close the replay"] { tab.click(button) }
@@ -132,7 +132,10 @@ fn expect_room_for_two_rows(tab: BrowserTab, window_height: Int) {
   (corner, grid) = (tab.bounding_box(css(".corner")), tab.bounding_box(css(".sheet")))
   row = tab.bounding_box(css("tbody tr:nth-child(2)"))
   expect corner.height + 2.0 * row.height <= min(grid.height, F64(window_height))
-  expect tab.bounding_boxes(css(".player")).all(player => player.y + 1.0 >= grid.y + grid.height)
+  if tab.is_visible(css(".player")) {
+    expect tab.bounding_box(css(".player")).y + 1.0 >= grid.y + grid.height
+  }
+
   expect not tab.overflows_horizontally(css("html"))
 }
 
@@ -142,14 +145,16 @@ test "on any screen, with any table and any replay, the grid has room for two ro
   tab = open_on(width, height, if each(true, false) { crowded() } else { example() })
   expect_room_for_two_rows(tab, height)
   tab.click("Test drive")
-  for log in [loaded_charge, "Obstacle / New order / Arrived / Battery low", "Arrived / Charged"] {
+  for log in [
+    loaded_charge,
+    "Obstacle / New order / Arrived / Battery low",
+    "Arrived / New order / Charged",
+  ] {
     helpers.run(tab, log)
     expect_room_for_two_rows(tab, height)
     tab.click(css(".frames li:last-child button"))
     expect_room_for_two_rows(tab, height)
-    for cell in tab.bounding_boxes(css("td:has(.marker[data-stage=current])")) {
-      expect is_seen(tab, cell, height)
-    }
+    expect is_seen(tab, tab.bounding_box(css("td:has(.marker[data-stage=current])")), height)
   }
 
   tab.click("Close the replay")

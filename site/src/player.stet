@@ -12,7 +12,7 @@ import ./rules/wording
 
 pub view Player() {
   if replay.shown_walk is some(walk) {
-    <section class="player" aria-label="Replay" data-kind={replay.entry?.kind}>
+    <section id="player" class="player" aria-label="Replay" data-kind={replay.entry?.kind}>
       <header>
         if replay.entry is some(entry) {
           <h2>

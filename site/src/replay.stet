@@ -104,6 +104,9 @@ pub fn pause() { @is_playing = false }
 
 fn move_to(target: Size) {
   @position = if target < @steps { target } else { none }
+
+  // On a screen that's too small for them all, each of these matters more than the one before.
+  Window.scroll_into_view("player")
   Window.scroll_into_view("frame-{@step}")
 
   // At the start, it's the first step's cell that's brought into view.
