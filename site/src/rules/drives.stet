@@ -17,7 +17,9 @@ pub type Drive { pub readonly events: List<EventId>, pub readonly log: LogRun? =
 pub fn Drive.new() -> Drive { Drive { events: [] } }
 
 pub fn Drive.of_log(machine: Machine, log: [Logged]) -> Drive {
-  claim result.log is some(made) and made.ran_on == machine and result.events == made.sifted.kept
+  claim if sifting.sift(machine, log) returns left {
+    result.events == left.kept and result.log == LogRun { ran_on: machine, sifted: left }
+  }
 
   sifted = sifting.sift(machine, log)
   Drive { events: sifted.kept, log: LogRun { ran_on: machine, sifted } }
