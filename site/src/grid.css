@@ -1,5 +1,5 @@
-/* It takes the height that's left, but never less than the headings, two rows and a scroll bar need,
-   wherever it's scrolled to. */
+/* It takes the height that's left, but never less than the headings, two rows and a scroll bar
+   need, wherever it's scrolled to. */
 .sheet {
   flex: 1 1 0px;
   width: 100%;

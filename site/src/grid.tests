@@ -1,7 +1,7 @@
 import json
 import test_tabs { BrowserTab, css, open_blank_tab, open_tab }
 import ./examples
-import ./helpers
+import ./helpers { loaded_charge }
 import ./rules/chart_file { ChartFile, SavedEvent, SavedRule }
 
 with test_tabs
@@ -52,9 +52,6 @@ test "a cell that's replayed or moved to is in view, however large the headings 
     expect is_clear_of_headings(tab, css(".tile:focus"))
   }
 }
-
-const loaded_charge =
-  "New order / Arrived / Lift done / Battery low / Obstacle / Path clear / Arrived / Charged"
 
 // A narrow screen is a touch screen.
 fn open_on(width: Int, height: Int, file: ChartFile) -> BrowserTab {

@@ -53,7 +53,10 @@ pub fn rename(tab: BrowserTab, what: Str, name: Str) {
   tab.click("Save")
 }
 
-// In these logs, "/" stands for a line break.
+// In these logs, "/" stands for a line break. This one charges while loaded, at step 7 of 8.
+pub const loaded_charge =
+  "New order / Arrived / Lift done / Battery low / Obstacle / Path clear / Arrived / Charged"
+
 pub fn replace_log(tab: BrowserTab, log: Str) {
   tab.type("Log", "")
   tab.paste("Log", log.replace("/", "\n"))

@@ -2,15 +2,14 @@
 import json
 import test_tabs { BrowserTab, css, open_tab, role }
 import ./examples
-import ./helpers { choose, fill, problems, rename, replace_log, run, sequences, states, steps }
+import ./helpers {
+  choose, fill, loaded_charge, problems, rename, replace_log, run, sequences, states, steps,
+}
 import ./rules/chart_file { SavedRule }
 
 with test_tabs
 
 const one_pick = "New order / Arrived / Lift done / Arrived / Lift done"
-
-const loaded_charge =
-  "New order / Arrived / Lift done / Battery low / Obstacle / Path clear / Arrived / Charged"
 
 const changed = "The table has changed since the log was run. Run it again."
 const noisy = "  new   ORDER // Path clear / New order / Arrived / Arrived"
