@@ -1,8 +1,6 @@
-import json
 import test_tabs { BrowserTab, css, open_tab }
-import ./helpers { shown_in }
-import ./examples
-import ./rules/chart_file
+import ./helpers { example, shown_in, store_table }
+import ./rules/chart_file { ChartFile }
 
 with test_tabs
 
@@ -83,9 +81,7 @@ fn bring_focus(tab: BrowserTab, approach: Approach) {
     :screen_reader => tab.focus(cell)
     :left_by_other_tab => {
       tab.click(cell)
-      var retitled = examples.picking_robot()
-      retitled.set_title("Aisle 13")
-      tab.store(:unsent, "table", json.encode(chart_file.of(retitled)))
+      store_table(tab, ChartFile { ..example(), title: "Aisle 13" })
     }
   }
 

@@ -1,6 +1,6 @@
 import json
 import test_tabs { BrowserTab, css, open_tab }
-import ./helpers { fill, shown_in }
+import ./helpers { fill, load_table, shown_in }
 import ./rules/chart_file { SavedEvent, SavedRule }
 
 with test_tabs
@@ -27,8 +27,7 @@ fn largest() -> ChartFile {
 test "a large table with every flag in use is explored in full" {
   set_time_limit(120s)
   tab = open_tab("/")
-  tab.store(:unsent, "table", json.encode(largest()))
-  tab.reload()
+  load_table(tab, largest())
   expect tab.has_text(css(".explored:first-child"), "Explored 10,240 reachable")
   expect tab.texts(css(".count")) == ["41"] and tab.texts(css(".problem .length"))[0] == "47 events"
   fill(tab, "Blank in S0", "S39 +f0")

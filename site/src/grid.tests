@@ -1,7 +1,5 @@
-import json
 import test_tabs { BrowserTab, css, open_blank_tab, open_tab }
-import ./examples
-import ./helpers { loaded_charge }
+import ./helpers { example, load_table, loaded_charge, run_log, steps }
 import ./rules/chart_file { ChartFile, SavedEvent, SavedRule }
 
 with test_tabs
@@ -19,9 +17,8 @@ fn open_staircase(state: Str, limit: Int) -> BrowserTab {
 
   rules: List<SavedRule> = [SavedRule { never_in: [states[0]] }]
   (start, idle) = (states[14], states[0])
-  file = ChartFile { title: "", states, start, idle, flags: [], events, rules, cells }
   tab = open_tab("/")
-  tab.store(:unsent, "table", json.encode(file))
+  load_table(tab, ChartFile { title: "", states, start, idle, flags: [], events, rules, cells })
   tab
 }
 
@@ -59,12 +56,9 @@ fn open_on(width: Int, height: Int, file: ChartFile) -> BrowserTab {
   if width < 600 { tab.add_touch_screen() }
   tab.resize(width, height)
   tab.visit("/")
-  tab.store(:unsent, "table", json.encode(file))
-  tab.reload()
+  load_table(tab, file)
   tab
 }
-
-fn example() -> ChartFile { chart_file.of(examples.picking_robot()) }
 
 // The example with more states, and an event that can happen in every state but Charging.
 fn with_gates(count: Int) -> ChartFile {
@@ -103,14 +97,14 @@ test "a log's drive on a small screen shows its step's cell, and all of it can b
   (width, height) = each((360, 640), (911, 430))
   tab = open_on(width, height, example())
   tab.click("Test drive")
-  helpers.run(tab, loaded_charge)
+  run_log(tab, loaded_charge)
   cell = css("td:has(.marker[data-stage=current])")
   expect tab.texts(css(".marker[data-stage=current]")) == ["7"] and rows_seen(tab, height) >= 2
   expect is_seen(tab, tab.bounding_box(cell), height) and is_clear_of_headings(tab, cell)
   warning = tab.bounding_box(css(".telling strong"))
   expect warning.y >= 0.0 and warning.y + warning.height - 1.0 <= F64(height)
   for button in ["Step back", "Step forward", "Send Path clear"] { tab.click(button) }
-  expect helpers.steps(tab)[7] == "8 Path clear"
+  expect steps(tab)[7] == "8 Path clear"
   for button in ["Start over", "Close the replay"] { tab.click(button) }
 }
 
@@ -147,7 +141,7 @@ test "on any screen, with any table and any replay, the grid has room for two ro
     "Obstacle / New order / Arrived / Battery low",
     "Arrived / New order / Charged",
   ] {
-    helpers.run(tab, log)
+    run_log(tab, log)
     expect_room_for_two_rows(tab, height)
     tab.click(css(".frames li:last-child button"))
     expect_room_for_two_rows(tab, height)

@@ -1,5 +1,8 @@
 // Steps and questions that several page tests share.
+import json
 import test_tabs { BrowserTab, css }
+import ./examples
+import ./rules/chart_file { ChartFile }
 
 pub fn editor() -> Text { css("#cell-text") }
 
@@ -36,11 +39,25 @@ pub fn choose(tab: BrowserTab, item: Str) {
 }
 
 // Opens a file that has this text.
-pub fn open(tab: BrowserTab, text: Str) {
+pub fn open_file(tab: BrowserTab, text: Str) {
   tab.add_file("robot.json", "application/json", text.bytes)
   tab.type(css("input[type=file]"), "robot.json")
 }
 
+pub fn example() -> ChartFile { chart_file.of(examples.picking_robot()) }
+
+// Saves a table in the browser, as another tab would.
+pub fn store_table(tab: BrowserTab, file: ChartFile) {
+  tab.store(:unsent, "table", json.encode(file))
+}
+
+// Starts the page afresh on this table.
+pub fn load_table(tab: BrowserTab, file: ChartFile) {
+  store_table(tab, file)
+  tab.reload()
+}
+
+// Fills in the example's two unhandled cells.
 pub fn finish_example(tab: BrowserTab) {
   fill(tab, "Battery low in Lifting", "To dock +low")
   fill(tab, "New order in Charging", "ignore")
@@ -62,7 +79,7 @@ pub fn replace_log(tab: BrowserTab, log: Str) {
   tab.paste("Log", log.replace("/", "\n"))
 }
 
-pub fn run(tab: BrowserTab, log: Str) {
+pub fn run_log(tab: BrowserTab, log: Str) {
   tab.click("Paste a log")
   replace_log(tab, log)
   tab.click("Run")

@@ -1,5 +1,5 @@
 import test_tabs { BrowserTab, css, open_tab }
-import ./helpers { editor, type_in }
+import ./helpers { click_beside, type_in }
 
 with test_tabs
 
@@ -16,7 +16,7 @@ fn begin(tab: BrowserTab, place: Place) {
       tab.click(if place is :event { "Add an event" } else { "Add a {place.name}" })
       if place is :rule { tab.click("low: Set") }
       tab.type(if place is :rule { "Why (optional)" } else { "Name" }, "new {place.name}")
-      helpers.click_beside(tab, css("dialog"))
+      click_beside(tab, css("dialog"))
     }
     :full_storage => {
       tab.set_storage_full(true)

@@ -1,11 +1,10 @@
 // Test drives from a pasted log. In these logs, "/" stands for a line break.
-import json
 import test_tabs { BrowserTab, css, open_tab, role }
-import ./examples
 import ./helpers {
-  choose, fill, loaded_charge, problems, rename, replace_log, run, sequences, states, steps,
+  choose, example, fill, load_table, loaded_charge, problems, rename, replace_log, run_log,
+  sequences, shown_in, states, steps,
 }
-import ./rules/chart_file { SavedRule }
+import ./rules/chart_file { ChartFile, SavedRule }
 
 with test_tabs
 
@@ -18,10 +17,7 @@ const noisy = "  new   ORDER // Path clear / New order / Arrived / Arrived"
 fn open_drive(rules: [SavedRule] = []) -> BrowserTab {
   tab = open_tab("/")
   if not rules.is_empty() {
-    var file = chart_file.of(examples.picking_robot())
-    file.rules.extend(rules)
-    tab.store(:unsent, "table", json.encode(file))
-    tab.reload()
+    load_table(tab, ChartFile { ..example(), rules: example().rules + rules })
   }
 
   tab.click("Test drive")
@@ -43,7 +39,7 @@ fn refusal(tab: BrowserTab) -> List<Text> { tab.texts(css("dialog [role=alert]")
 test "a log becomes a drive that shows its last step, and leaves the table alone" {
   tab = open_drive()
   before = sequences(tab)
-  run(tab, one_pick)
+  run_log(tab, one_pick)
   expect steps(tab) == ["1 New order", "2 Arrived", "3 Lift done", "4 Arrived", "5 Lift done"]
   expect states(tab) == ["To shelf", "Lifting", "To station", "Unloading", "Idle"]
   expect shown(tab) == "5 Lift done" and flags_at(tab, 5) == [] and flags_at(tab, 4) == ["loaded"]
@@ -56,16 +52,16 @@ test "Undo and Redo are as they were after a log" {
   tab = open_drive()
   for cell in ["Arrived in Idle", "Obstacle in Idle"] { fill(tab, cell, "Halted") }
   tab.click("Undo")
-  run(tab, one_pick)
+  run_log(tab, one_pick)
   tab.click("Redo")
-  expect helpers.shown_in(tab, "Obstacle in Idle") == "Halted"
+  expect shown_in(tab, "Obstacle in Idle") == "Halted"
   for _ in 0..2 { tab.click("Undo") }
-  expect helpers.shown_in(tab, "Arrived in Idle") == "ignore" and tab.is_disabled("Undo")
+  expect shown_in(tab, "Arrived in Idle") == "ignore" and tab.is_disabled("Undo")
 }
 
 test "a log's noise is dropped, but not an event that's sent by hand" {
   tab = open_drive()
-  run(tab, noisy)
+  run_log(tab, noisy)
   expect steps(tab) == ["1 New order", "2 Arrived"] and states(tab) == ["To shelf", "Lifting"]
   expect notes(tab) == ["3 events were dropped from the log."]
   tab.click("Send Arrived")
@@ -74,7 +70,7 @@ test "a log's noise is dropped, but not an event that's sent by hand" {
 
 test "the form keeps its log until a reload, to run again after an edit" {
   tab = open_drive()
-  run(tab, noisy)
+  run_log(tab, noisy)
   fill(tab, "Path clear in To shelf", "Waiting")
   tab.click("Paste a log")
   expect tab.value("Log") == noisy.replace("/", "\n")
@@ -89,28 +85,28 @@ test "the form keeps its log until a reload, to run again after an edit" {
 
 test "a log shows its first step that has a warning" {
   tab = open_drive()
-  run(
+  run_log(
     tab,
     "New order → Arrived → Lift done → Battery low → Obstacle → Path clear → Arrived / Charged",
   )
   expect steps(tab).size == 8 and steps(tab)[3] == "4 Battery low"
   expect shown(tab) == "7 Arrived" and warnings(tab) == ["Forbidden: Charging while loaded."]
   expect states(tab)[7] == "Idle" and flags_at(tab, 8) == ["loaded"]
-  run(tab, "New order / Arrived / Lift done / Arrived / Obstacle / Battery low")
+  run_log(tab, "New order / Arrived / Lift done / Arrived / Obstacle / Battery low")
   expect steps(tab).size == 6
   expect shown(tab) == "5 Obstacle" and warnings(tab) == ["There's no way back to Idle."]
 }
 
 test "a log shows the start if that has a warning" {
   tab = open_drive(rules: [SavedRule { never_in: ["Idle"] }])
-  run(tab, one_pick)
+  run_log(tab, one_pick)
   expect steps(tab).size == 5 and shown(tab) == "Start" and warnings(tab) == ["Forbidden: Idle."]
 }
 
 test "an unknown name or an empty log is refused, and the drive stays as it was" {
   tab = open_drive()
   tab.click("Send New order")
-  run(tab, "New order // Arived / Fire")
+  run_log(tab, "New order // Arived / Fire")
   expect refusal(tab) == ["There's no event called “Arived”, on line 3."]
   replace_log(tab, "  // /")
   tab.click("Run")
@@ -122,10 +118,10 @@ test "an unknown name or an empty log is refused, and the drive stays as it was"
 test "an ignored event is kept just where it puts a rule in force or lifts it" {
   rule = SavedRule { never_in: ["To shelf"], after: ["Obstacle"], until: ["Path clear"] }
   tab = open_drive(rules: [rule])
-  run(tab, sequences(tab)[0])
+  run_log(tab, sequences(tab)[0])
   expect steps(tab) == ["1 Obstacle", "2 New order"]
   expect warnings(tab) == ["Forbidden: To shelf, after Obstacle, until Path clear."]
-  run(tab, "Path clear / Obstacle / Obstacle / Arrived / Path clear / Path clear / New order")
+  run_log(tab, "Path clear / Obstacle / Obstacle / Arrived / Path clear / Path clear / New order")
   expect steps(tab) == ["1 Obstacle", "2 Path clear", "3 New order"]
   expect shown(tab) == "3 New order" and warnings(tab) == []
   expect notes(tab) == ["4 events were dropped from the log."]
@@ -133,22 +129,22 @@ test "an ignored event is kept just where it puts a rule in force or lifts it" {
 
 test "an event that its limits rule out ends the drive just before it" {
   tab = open_drive()
-  run(tab, "New order / Path clear / Charged / Arrived")
+  run_log(tab, "New order / Path clear / Charged / Arrived")
   expect steps(tab) == ["1 New order"] and states(tab) == ["To shelf"]
   expect notes(tab) == [
     "1 event was dropped from the log. Charged, on line 3, can't happen in To shelf, so the log stops there.",
   ]
-  run(tab, "Battery low → Battery low / Obstacle")
+  run_log(tab, "Battery low → Battery low / Obstacle")
   expect notes(tab)
     == ["Battery low, on line 1, can't happen in To dock with low set, so the log stops there."]
-  run(tab, "/ Charged")
+  run_log(tab, "/ Charged")
   expect steps(tab) == [] and shown(tab) == "Start"
   expect notes(tab) == ["Charged, on line 2, can't happen in Idle, so the log stops there."]
 }
 
 test "an unhandled event isn't noise, and is the log's last step" {
   tab = open_drive()
-  run(tab, "New order / Arrived / Battery low / Path clear / Arrived")
+  run_log(tab, "New order / Arrived / Battery low / Path clear / Arrived")
   expect states(tab) == ["To shelf", "Lifting", "unhandled"] and shown(tab) == "3 Battery low"
   expect notes(tab) == ["Battery low, on line 3, is unhandled in Lifting, so the log stops there."]
   fill(tab, "Battery low in Lifting", "To dock +low")
@@ -158,7 +154,7 @@ test "an unhandled event isn't noise, and is the log's last step" {
 
 test "where a log stopped follows a state's new name, and survives its event being deleted" {
   tab = open_drive()
-  run(tab, "New order / Charged")
+  run_log(tab, "New order / Charged")
   tab.click("Edit state To shelf")
   tab.type("Name", "Do regału")
   tab.click("Save")
@@ -172,7 +168,7 @@ test "what's said of a log goes with its drive" {
   tab = open_drive()
   for button in ["Start over", "Replay Charging while loaded", "Load the example"] {
     tab.click("Test drive")
-    run(tab, noisy)
+    run_log(tab, noisy)
     expect notes(tab).size == 1
     if button == "Load the example" { choose(tab, button) } else { tab.click(button) }
     expect notes(tab) == []
@@ -182,7 +178,7 @@ test "what's said of a log goes with its drive" {
 test "a log's drive says that a rule was added, until that's undone or the log is run again" {
   dropped = "1 event was dropped from the log."
   tab = open_drive()
-  run(tab, "Obstacle / New order")
+  run_log(tab, "Obstacle / New order")
   rename(tab, "state Halted", "Stopped")
   tab.type("Title of the table", "Aisle 13")
   tab.press("enter")
@@ -211,7 +207,7 @@ test "a log's drive says that a rule was added, until that's undone or the log i
 
 test "a log's drive says so when a limit cuts it short" {
   tab = open_drive()
-  run(tab, loaded_charge)
+  run_log(tab, loaded_charge)
   expect steps(tab).size == 8 and notes(tab) == []
   for button in ["Edit event Obstacle", "low: Not set", "Save"] { tab.click(button) }
   expect steps(tab).size == 4 and notes(tab) == [changed]
@@ -219,7 +215,7 @@ test "a log's drive says so when a limit cuts it short" {
 
 test "a log's drive says so when the cell of an event that it dropped is blanked" {
   tab = open_drive()
-  run(tab, "New order / Path clear / Arrived")
+  run_log(tab, "New order / Path clear / Arrived")
   tab.press_in("Path clear in To shelf", "delete")
   expect steps(tab) == ["1 New order", "2 Arrived"]
   expect notes(tab) == ["1 event was dropped from the log. {changed}"]
@@ -227,7 +223,7 @@ test "a log's drive says so when the cell of an event that it dropped is blanked
 
 test "a log's notes stay for an event after its steps, and go for one in place of them" {
   tab = open_drive()
-  run(tab, "New order / Path clear / Charged / Arrived")
+  run_log(tab, "New order / Path clear / Charged / Arrived")
   before = notes(tab)
   tab.click("Send Arrived")
   expect steps(tab).size == 2 and before.size == 1 and notes(tab) == before
@@ -240,7 +236,7 @@ test "a log's notes stay for an event after its steps, and go for one in place o
 
 test "an event that's sent where an edit cut a log short takes the place of the rest" {
   tab = open_drive()
-  run(tab, "New order / Path clear / Obstacle")
+  run_log(tab, "New order / Path clear / Obstacle")
   for button in ["Edit event Obstacle", "low: Set", "Save", "Send Arrived", "Undo"] {
     tab.click(button)
   }
@@ -258,7 +254,7 @@ fn has_whole_numbers(tab: BrowserTab, cell: Str) -> Bool {
 test "a log of 1,000 steps has at most three numbers in a cell, each whole" {
   set_time_limit(120s)
   tab = open_drive()
-  run(tab, "New order / Path clear / Arrived / Lift done / Arrived / Lift done /".repeat(200))
+  run_log(tab, "New order / Path clear / Arrived / Lift done / Arrived / Lift done /".repeat(200))
   expect tab.count(css(".frame")) == 1001 and shown(tab) == "1000 Lift done"
   expect tab.texts(css("#frame-1000 strong")) == ["Idle"]
   expect notes(tab) == ["200 events were dropped from the log."]

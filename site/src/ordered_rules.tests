@@ -2,8 +2,7 @@
 // file.
 import json
 import test_tabs { BrowserTab, css, open_tab, role }
-import ./examples
-import ./helpers { choose, fill, finish_example, open, problems, sequences }
+import ./helpers { choose, example, fill, finish_example, open_file, problems, sequences }
 import ./rules/chart_file { SavedRule }
 
 with test_tabs
@@ -186,10 +185,10 @@ test "a download has a rule's events by name, and isn't opened with an unknown o
   text = tab.downloads()[0].text().lines().map(line => line.trim()).join("")
   expect text.contains(`"after": ["Obstacle"],"until": ["Path clear"]`)
   other = open_tab("/", browser: "phone")
-  open(other, text.replace(`"after": ["Obstacle"]`, `"after": ["Fire"]`))
+  open_file(other, text.replace(`"after": ["Obstacle"]`, `"after": ["Fire"]`))
   expect other.has_text(css(".toast"), "There's no event called “Fire”.")
   expect problems(other).size == 4 and other.is_disabled("Undo")
-  open(other, text)
+  open_file(other, text)
   expect_obstacle_problem(other)
 }
 
@@ -203,7 +202,12 @@ const older_file = """
 
 test "an older file or saved table opens with the problems that it had" {
   tab = open_tab("/")
-  if each(true, false) { open(tab, older_file) } else { tab.store(:unsent, "table", older_file) }
+  if each(true, false) {
+    open_file(tab, older_file)
+  } else {
+    tab.store(:unsent, "table", older_file)
+  }
+
   tab.reload()
   expect problems(tab) == ["Out while lit", "No way back from Out", "Go in Out"]
 }
@@ -262,7 +266,7 @@ test "the help explains these rules, with one as the page words it" {
 
 test "a rule for every pair of events adds no combinations, and uses up no flags" {
   set_time_limit(180s)
-  var file = chart_file.of(examples.picking_robot())
+  var file = example()
   names = file.events.map(event => event.name)
   for after in names {
     for until in names.filter(name => name != after) {
@@ -271,7 +275,7 @@ test "a rule for every pair of events adds no combinations, and uses up no flags
   }
 
   tab = open_tab("/")
-  open(tab, json.encode(file))
+  open_file(tab, json.encode(file))
   expect tab.is_visible("Problems 41") and tab.is_visible(explored)
   tab.click("Flags")
   for number in 1..=6 {

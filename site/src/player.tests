@@ -1,7 +1,7 @@
 // What a test drive lets you send, and which steps it keeps.
 import random
 import test_tabs { BrowserTab, css, open_tab }
-import ./helpers { fill, run, states, steps }
+import ./helpers { fill, run_log, states, steps }
 
 with test_tabs
 
@@ -18,7 +18,7 @@ fn stuck_in_lifting(way: Way) -> BrowserTab {
     }
     :from_log => {
       tab.click("Test drive")
-      run(tab, "New order / Arrived / Battery low")
+      run_log(tab, "New order / Arrived / Battery low")
     }
     :from_problem => {
       tab.click("Replay Battery low in Lifting")
@@ -66,7 +66,7 @@ test "a new event doesn't take a deleted one's step, which Undo brings back" {
   tab = open_tab("/")
   tab.click("Test drive")
   events = ["New order", "Obstacle", "Path clear", "Arrived"]
-  if is_logged { run(tab, events.join("/")) }
+  if is_logged { run_log(tab, events.join("/")) }
   for event in events {
     if not is_logged { tab.click("Send {event}") }
   }

@@ -1,5 +1,5 @@
 import test_tabs { BrowserTab, css, open_tab, wait }
-import ./helpers
+import ./helpers { fill, type_in }
 
 with test_tabs
 
@@ -123,7 +123,7 @@ test "a test drive can't go past a blank cell until that's filled in" {
   send(tab, ["Battery low", "Arrived", "New order"])
   expect tab.is_disabled("Send New order")
   expect tab.texts(css(".frame strong")) == ["Idle", "To dock", "Charging", "unhandled"]
-  helpers.fill(tab, "New order in Charging", "To shelf -low")
+  fill(tab, "New order in Charging", "To shelf -low")
   expect sentence(tab) == "New order takes the robot from Charging to To shelf, and clears low."
 }
 
@@ -153,7 +153,7 @@ test "opening a cell pauses a replay" {
   tab = open_tab("/")
   tab.click("Play")
   wait(1s)
-  helpers.type_in(tab, "Arrived in Idle", "stay")
+  type_in(tab, "Arrived in Idle", "stay")
   wait(5s)
   expect robot_row(tab) == ["To shelf"]
 }

@@ -1,6 +1,6 @@
 import csv
 import test_tabs { BrowserTab, css, open_tab, role }
-import ./helpers { choose, fill, open, problems, sequences, shown_in, type_in }
+import ./helpers { choose, editor, fill, open_file, problems, sequences, shown_in, type_in }
 
 with test_tabs
 
@@ -46,7 +46,7 @@ test "work is only replaced after asking, and a download opens again" {
   tab.click("Replace")
   expect shown_in(tab, "New order in Charging") == "unhandled"
   expect tab.downloads()[0].name == "Picking robot, aisle 12.json"
-  open(tab, tab.downloads()[0].text())
+  open_file(tab, tab.downloads()[0].text())
   expect shown_in(tab, "New order in Charging") == "stay +loaded"
 }
 
@@ -66,13 +66,13 @@ test "a renamed state's cells and problems survive a reload, and then a download
   choose(tab, "Download, to open again")
   choose(tab, "Start an empty table")
   tab.click("Replace")
-  open(tab, tab.downloads()[0].text())
+  open_file(tab, tab.downloads()[0].text())
   expect tab.texts(css(".tile")) == cells and sequences(tab) == before
 }
 
 test "a file that isn't a table changes nothing" {
   tab = open_tab("/")
-  open(tab, "[1, 2]")
+  open_file(tab, "[1, 2]")
   expect tab.has_text(css(".toast"), "robot.json wasn't opened.") and tab.is_disabled("Undo")
 }
 
@@ -120,7 +120,7 @@ test "two tabs share a table, and neither can undo or overwrite the other's work
   type_in(first, "Arrived in To dock", "Halted")
   second.click("Edit state To shelf")
   second.click("Delete")
-  expect first.count(helpers.editor()) == 0 and problems(first) == problems(second)
+  expect first.count(editor()) == 0 and problems(first) == problems(second)
   expect first.count(css("tbody tr")) == 7
 }
 
@@ -147,7 +147,7 @@ test "a table that was saved with a name that's now refused can be mended, even 
   tab.press_in("Arrived in Idle", "delete")
   expect tab.has_text(role(:alert), "won't do. Type a name.")
   tab.click("Download it")
-  open(tab, tab.downloads()[0].text().replace("\u{200b}", "Stopped"))
+  open_file(tab, tab.downloads()[0].text().replace("\u{200b}", "Stopped"))
   tab.click("Replace")
   expect shown_in(tab, "New order in Charging") == "ignore"
   expect shown_in(tab, "Obstacle in Lifting") == "Stopped"
@@ -155,7 +155,7 @@ test "a table that was saved with a name that's now refused can be mended, even 
 
 test "undoing a change of table doesn't say that the other table's problem was mended" {
   tab = open_tab("/")
-  open(tab, """
+  open_file(tab, """
     \{"title": "Other", "states": ["Idle"], "start": "Idle", "idle": "Idle", "flags": [],
     "rules": [], "events": [\{"name": "Go"}], "cells": \{}}
     """)
@@ -186,7 +186,7 @@ test "however another table comes, nothing that pointed into the last one is lef
   for (way, expected) in [("Open", other), ("Undo", example), ("Redo", other), ("Tab", other)] {
     point_into_table(tab)
     match way {
-      "Open" => open(tab, file)
+      "Open" => open_file(tab, file)
       "Tab" => tab.store(:unsent, "table", file.replace("Other", "Third"))
       else => tab.click(way)
     }

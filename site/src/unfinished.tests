@@ -1,7 +1,6 @@
 // What the page says, and doesn't say, while a table still has an unhandled event.
-import json
 import test_tabs { BrowserTab, css, open_tab }
-import ./helpers { fill, finish_example, problems }
+import ./helpers { fill, finish_example, problems, store_table }
 import ./rules/chart_file
 import ./rules/model { Model, Robot }
 
@@ -162,7 +161,7 @@ test "in any table, the page rules out just what no filling in could bring about
   var seen = Set<Text>()
   for seed in 0..16 {
     plain = model.draw(u64(seed))
-    tab.store(:unsent, "table", json.encode(chart_file.of(plain.chart())))
+    store_table(tab, chart_file.of(plain.chart()))
     shown = shown_words(tab, plain)
     expect shown == expected_words(plain).map(words => Text(words))
     for words in shown { seen.add(words) }

@@ -1,14 +1,10 @@
 import json
 import test_tabs { BrowserTab, css, open_tab }
-import ./examples
-import ./helpers { shown_in }
-import ./rules/chart_file
+import ./helpers { example, shown_in }
 
 with test_tabs
 
-fn damaged(from: Str, to: Str) -> Text {
-  json.encode(chart_file.of(examples.picking_robot())).replace(from, to)
-}
+fn damaged(from: Str, to: Str) -> Text { json.encode(example()).replace(from, to) }
 
 fn offered(tab: BrowserTab) -> List<Text> {
   before = tab.downloads().size

@@ -1,5 +1,5 @@
 import test_tabs { BrowserTab, css, open_blank_tab, open_tab, role }
-import ../helpers { problems, sequences, shown_in }
+import ../helpers { click_beside, problems, sequences, shown_in }
 
 with test_tabs
 
@@ -116,7 +116,7 @@ test "a click beside a form doesn't throw away what's in it" {
   tab = open_tab("/")
   tab.click("Add an event")
   tab.type("Name", "Bin dropped")
-  helpers.click_beside(tab, css("dialog"))
+  click_beside(tab, css("dialog"))
   expect tab.count(role(:dialog)) == 1 and tab.value("Name") == "Bin dropped"
 }
 

@@ -1,8 +1,7 @@
 // Picking states and events in a form by typing their names.
-import json
 import test_tabs { BrowserTab, css, open_tab, role }
 import unicode
-import ../helpers { fill, problems, rename, sequences }
+import ../helpers { fill, load_table, problems, rename, sequences }
 import ../rules/chart_file { ChartFile, SavedEvent }
 
 with test_tabs
@@ -82,7 +81,7 @@ fn open_field(field: Str, names: [Text]) -> BrowserTab {
   }
 
   tab = open_tab("/")
-  tab.store(:unsent, "table", json.encode(file))
+  load_table(tab, file)
   if field == event_states { tab.click("Add an event") } else { add_rule(tab) }
   tab
 }
