@@ -1,5 +1,5 @@
 import test_tabs { BrowserTab, css, open_tab }
-import ./helpers { example, shown_in, store_table }
+import ./helpers { example, rename, shown_in, store_table }
 import ./rules/chart_file { ChartFile }
 
 with test_tabs
@@ -47,9 +47,7 @@ test "a copied cell is pasted as it was, even if a spreadsheet gives its text a 
   tab = open_tab("/")
   var old_name = "Halted"
   for name in ["\"Waiting\"", "\"Stop", "'=A1", "=A1"] {
-    tab.click("Edit state {old_name}")
-    tab.type("Name", name)
-    tab.click("Save")
+    rename(tab, "state {old_name}", name)
     old_name = name
     tab.press_in("Arrived in Idle", "delete")
     tab.press_in("Obstacle in Lifting", "ctrl+c")

@@ -1,8 +1,8 @@
 // Test drives from a pasted log. In these logs, "/" stands for a line break.
 import test_tabs { BrowserTab, css, open_tab, role }
 import ./helpers {
-  choose, example, fill, load_table, loaded_charge, problems, rename, replace_log, run_log,
-  sequences, shown_in, states, steps,
+  add_rule, choose, delete, example, fill, load_table, loaded_charge, problems, rename, replace_log,
+  run_log, sequences, shown_in, states, steps, warnings,
 }
 import ./rules/chart_file { ChartFile, SavedRule }
 
@@ -29,8 +29,6 @@ fn shown(tab: BrowserTab) -> Text { tab.texts(css(".frame[aria-current=true] .ev
 fn flags_at(tab: BrowserTab, step: Int) -> List<Text> {
   tab.texts(css("#frame-{step} .flags span"))
 }
-
-fn warnings(tab: BrowserTab) -> List<Text> { tab.texts(css(".telling strong")) }
 
 fn notes(tab: BrowserTab) -> List<Text> { tab.texts(css(".log-notes")) }
 
@@ -155,12 +153,9 @@ test "an unhandled event isn't noise, and is the log's last step" {
 test "where a log stopped follows a state's new name, and survives its event being deleted" {
   tab = open_drive()
   run_log(tab, "New order / Charged")
-  tab.click("Edit state To shelf")
-  tab.type("Name", "Do regału")
-  tab.click("Save")
+  rename(tab, "state To shelf", "Do regału")
   expect notes(tab) == ["Charged, on line 2, can't happen in Do regału, so the log stops there."]
-  tab.click("Edit event Charged")
-  tab.click("Delete")
+  delete(tab, "event Charged")
   expect notes(tab) == ["The log stopped at line 2, but the table has changed since. Run it again."]
 }
 
@@ -183,17 +178,7 @@ test "a log's drive says that a rule was added, until that's undone or the log i
   tab.type("Title of the table", "Aisle 13")
   tab.press("enter")
   expect steps(tab) == ["1 New order"] and notes(tab) == [dropped]
-  for button in ["Rules", "Add a rule"] { tab.click(button) }
-  for (field, name) in [
-    ("The robot must never be in", "To shelf"),
-    ("After", "Obstacle"),
-    ("Until", "Path clear"),
-  ] {
-    tab.type(field, name)
-    tab.press("enter")
-  }
-
-  tab.press_in("Why (optional)", "enter")
+  add_rule(tab, "To shelf", after: ["Obstacle"], until: ["Path clear"])
   expect steps(tab) == ["1 New order"] and notes(tab) == ["{dropped} {changed}"]
   tab.click("Undo")
   expect notes(tab) == [dropped]

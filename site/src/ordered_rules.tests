@@ -2,39 +2,16 @@
 // file.
 import json
 import test_tabs { BrowserTab, css, open_tab, role }
-import ./helpers { choose, example, fill, finish_example, open_file, problems, sequences }
+import ./helpers {
+  add, add_rule, choose, delete, example, fill, finish_example, open_file, open_rule_form, pick,
+  problems, rename, send, sequences, warnings,
+}
 import ./rules/chart_file { SavedRule }
 
 with test_tabs
 
 const obstacle_rule = "To shelf, after Obstacle, until Path clear"
 const explored = "Explored 22 reachable combinations of state and flags."
-
-fn pick(tab: BrowserTab, field: Str, names: [Text]) {
-  for name in names {
-    tab.type(field, name)
-    tab.click(role(:option, name))
-  }
-
-  // The list stays open, over the rest of the form, until the focus leaves.
-  tab.focus("Why (optional)")
-}
-
-fn add_rule(
-  tab: BrowserTab,
-  state: Str,
-  flag: Str? = none,
-  after: [Text] = [],
-  until: [Text] = [],
-) {
-  tab.click("Rules")
-  tab.click("Add a rule")
-  pick(tab, "The robot must never be in", [Text(state)])
-  if flag is some(name) { tab.click("{name}: Set") }
-  pick(tab, "After", after)
-  pick(tab, "Until", until)
-  tab.click("Save")
-}
 
 fn with_obstacle_rule() -> BrowserTab {
   tab = open_tab("/")
@@ -127,9 +104,10 @@ test "an event in both lists is refused by name" {
 test "events alone aren't a rule, and one that's typed but not picked isn't dropped" {
   field = each("After", "Until")
   tab = open_tab("/")
-  tab.click("Rules")
-  tab.click("Add a rule")
-  pick(tab, field, ["Obstacle"])
+  open_rule_form(tab)
+  tab.type(field, "Obstacle")
+  tab.click(role(:option, "Obstacle"))
+  tab.focus("Why (optional)")
   tab.click("Save")
   expect tab.is_visible("Choose a state or a flag to forbid.")
   tab.click("loaded: Set")
@@ -141,7 +119,8 @@ test "events alone aren't a rule, and one that's typed but not picked isn't drop
 test "a rule's form keeps its events, and they can be changed or taken out" {
   tab = with_obstacle_rule()
   tab.click("Edit rule {obstacle_rule}")
-  pick(tab, "Until", ["New order"])
+  pick(tab, "Until", "New order")
+  tab.focus("Why (optional)")
   tab.click("Remove: Obstacle")
   tab.press_in("Why (optional)", "enter")
   expect titles(tab) == ["To shelf, until New order or Path clear"]
@@ -153,15 +132,8 @@ test "a rule's form keeps its events, and they can be changed or taken out" {
 test "a rule follows renames and moves through a reload, and holds on to its events" {
   tab = with_obstacle_rule()
   tab.resize(1366, 1100)
-  for (button, name) in [
-    ("Edit event Obstacle", "Przeszkoda"),
-    ("Edit state To shelf", "Do regału"),
-  ] {
-    tab.click(button)
-    tab.type("Name", name)
-    tab.click("Save")
-  }
-
+  rename(tab, "event Obstacle", "Przeszkoda")
+  rename(tab, "state To shelf", "Do regału")
   tab.click("Order")
   tab.drag(css("aside li", text: "Przeszkoda"), css("aside li", text: "New order"))
   tab.reload()
@@ -172,10 +144,8 @@ test "a rule follows renames and moves through a reload, and holds on to its eve
   expect tab.is_disabled("Delete") and tab.texts(css(".named-by li")) == [renamed]
   tab.click("Cancel")
   tab.click("Rules")
-  tab.click("Edit rule {renamed}")
-  tab.click("Delete")
-  tab.click("Edit event Path clear")
-  tab.click("Delete")
+  delete(tab, "rule {renamed}")
+  delete(tab, "event Path clear")
   expect not tab.texts(css("th[scope=col] strong")).has("Path clear")
 }
 
@@ -215,16 +185,15 @@ test "an older file or saved table opens with the problems that it had" {
 fn steps_in_force(tab: BrowserTab) -> List<Text> { tab.texts(css(".frame:has(.in-force) .event")) }
 
 fn steps_with_warnings(tab: BrowserTab) -> List<Int> {
-  var steps = List<Int>()
+  var warned = List<Int>()
   for step in 0..tab.count(css(".frame")) {
     tab.click(css("#frame-{step} button"))
-    warnings = tab.texts(css(".telling strong"))
-    if warnings.is_empty() { continue }
-    expect warnings == ["Forbidden: {obstacle_rule}."]
-    steps.push(step)
+    if warnings(tab).is_empty() { continue }
+    expect warnings(tab) == ["Forbidden: {obstacle_rule}."]
+    warned.push(step)
   }
 
-  steps
+  warned
 }
 
 test "a rule's own replay marks where it's in force, and a drive from there keeps the history" {
@@ -240,9 +209,9 @@ test "a rule's own replay marks where it's in force, and a drive from there keep
   expect steps_with_warnings(tab) == [2] and steps_in_force(tab) == []
 }
 
-fn drive(tab: BrowserTab, events: [Text]) -> List<Int> {
+fn drive(tab: BrowserTab, events: [Str]) -> List<Int> {
   tab.click("Start over")
-  for event in events { tab.click("Send {event}") }
+  send(tab, events)
   steps_with_warnings(tab)
 }
 
@@ -278,11 +247,7 @@ test "a rule for every pair of events adds no combinations, and uses up no flags
   open_file(tab, json.encode(file))
   expect tab.is_visible("Problems 41") and tab.is_visible(explored)
   tab.click("Flags")
-  for number in 1..=6 {
-    tab.click("Add a flag")
-    tab.type("Name", "flag {number}")
-    tab.click("Save")
-  }
+  for number in 1..=6 { add(tab, "a flag", "flag {number}") }
 
   expect tab.count(css(".item")) == 8
   tab.click("Rules")

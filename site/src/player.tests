@@ -1,7 +1,7 @@
 // What a test drive lets you send, and which steps it keeps.
 import random
 import test_tabs { BrowserTab, css, open_tab }
-import ./helpers { fill, run_log, states, steps }
+import ./helpers { add, delete, fill, run_log, send, states, steps }
 
 with test_tabs
 
@@ -14,7 +14,7 @@ fn stuck_in_lifting(way: Way) -> BrowserTab {
   match way {
     :by_hand => {
       tab.click("Test drive")
-      for event in ["New order", "Arrived", "Battery low"] { tab.click("Send {event}") }
+      send(tab, ["New order", "Arrived", "Battery low"])
     }
     :from_log => {
       tab.click("Test drive")
@@ -50,30 +50,15 @@ test "a drive goes on from an unhandled step once its cell is filled in" {
   expect tab.texts(css("#frame-4 .flags span")) == ["loaded", "low"]
 }
 
-fn add_event(tab: BrowserTab, name: Str) {
-  tab.click("Add an event")
-  tab.type("Name", name)
-  tab.click("Save")
-}
-
-fn delete_event(tab: BrowserTab, name: Str) {
-  tab.click("Edit event {name}")
-  tab.click("Delete")
-}
-
 test "a new event doesn't take a deleted one's step, which Undo brings back" {
   is_logged = each(true, false)
   tab = open_tab("/")
   tab.click("Test drive")
   events = ["New order", "Obstacle", "Path clear", "Arrived"]
-  if is_logged { run_log(tab, events.join("/")) }
-  for event in events {
-    if not is_logged { tab.click("Send {event}") }
-  }
-
-  delete_event(tab, "Obstacle")
+  if is_logged { run_log(tab, events.join("/")) } else { send(tab, events) }
+  delete(tab, "event Obstacle")
   expect steps(tab) == ["1 New order"]
-  add_event(tab, "Fire alarm")
+  add(tab, "an event", "Fire alarm")
   expect steps(tab) == ["1 New order"]
   fill(tab, "Fire alarm in To shelf", "Halted")
   expect steps(tab) == ["1 New order"]
@@ -84,18 +69,18 @@ test "a new event doesn't take a deleted one's step, which Undo brings back" {
 
 test "a new event doesn't take the step of one whose adding was undone" {
   tab = open_tab("/")
-  add_event(tab, "Bump")
+  add(tab, "an event", "Bump")
   for button in ["Test drive", "Send Bump"] { tab.click(button) }
   expect steps(tab) == ["1 Bump"]
   tab.click("Undo")
-  add_event(tab, "Fire alarm")
+  add(tab, "an event", "Fire alarm")
   expect steps(tab) == []
 }
 
 test "a deleted event that Undo brings back doesn't take a newer one's step" {
   tab = open_tab("/")
-  delete_event(tab, "Path clear")
-  add_event(tab, "Fire alarm")
+  delete(tab, "event Path clear")
+  add(tab, "an event", "Fire alarm")
   for button in ["Test drive", "Send Fire alarm", "Undo", "Undo"] { tab.click(button) }
   expect steps(tab) == []
   for _ in 0..2 { tab.click("Redo") }
@@ -110,7 +95,7 @@ test "through any edits, a drive is the events that were sent, up to the first t
   set_time_limit(180s)
   var rng = random.new(each(1, 2, 3)), sent = List<Text>()
   tab = open_tab("/")
-  for name in ["New order", "Lift done", "Battery low", "Charged"] { delete_event(tab, name) }
+  for name in ["New order", "Lift done", "Battery low", "Charged"] { delete(tab, "event {name}") }
   tab.reload()
   tab.click("Test drive")
   for turn in 0..60 {
@@ -123,8 +108,8 @@ test "through any edits, a drive is the events that were sent, up to the first t
         sent.push(name)
         tab.click("Send {name}")
       }
-      :add => add_event(tab, "Event {turn}")
-      :delete => if picked is some(name) { delete_event(tab, name) }
+      :add => add(tab, "an event", "Event {turn}")
+      :delete => if picked is some(name) { delete(tab, "event {name}") }
       :undo => if tab.is_enabled("Undo") { tab.click("Undo") }
       :redo => if tab.is_enabled("Redo") { tab.click("Redo") }
     }

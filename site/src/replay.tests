@@ -1,5 +1,5 @@
 import test_tabs { BrowserTab, css, open_tab, wait }
-import ./helpers { fill, type_in }
+import ./helpers { delete, fill, send, type_in, warnings }
 
 with test_tabs
 
@@ -95,12 +95,6 @@ test "choosing another problem in the middle of a replay starts that one afresh"
     == ["╶┐······", "·└┐·····", "··└┐····", "··┌┘····", "··└───┐·", "······│·", "╶─────┘·"]
 }
 
-fn send(tab: BrowserTab, events: [Str]) {
-  for event in events { tab.click("Send {event}") }
-}
-
-fn warnings(tab: BrowserTab) -> List<Text> { tab.texts(css(".telling strong")) }
-
 test "a test drive sends only events that can happen, and warns of what it runs into" {
   tab = open_tab("/")
   expect warnings(tab) == ["Forbidden: Charging while loaded."]
@@ -134,8 +128,7 @@ test "a drive goes on from a step of a problem, and stops short if one of its ev
   send(tab, ["Arrived", "Lift done"])
   expect sentence(tab) == "Lift done takes the robot from Unloading to To dock, and clears loaded."
   expect tab.texts(css("#cell-4-2 .marker")) == ["6"]
-  tab.click("Edit event Lift done")
-  tab.click("Delete")
+  delete(tab, "event Lift done")
   expect tab.texts(css(".frame strong")) == ["Idle", "To shelf", "Lifting"]
 }
 

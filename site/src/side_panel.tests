@@ -1,5 +1,5 @@
 import test_tabs { css, open_tab, role }
-import ./helpers { problems, sequences, shown_in }
+import ./helpers { add, delete, problems, sequences, shown_in }
 
 with test_tabs
 
@@ -23,8 +23,7 @@ test "a new rule is checked at once, and can be changed and deleted" {
   expect problems(tab)[1] == "Idle while loaded and not low"
   expect sequences(tab)[1].ends_with("Path clear → Arrived → Charged")
   tab.click("Rules")
-  tab.click("Edit rule Charging while loaded")
-  tab.click("Delete")
+  delete(tab, "rule Charging while loaded")
   expect tab.texts(css(".item .status")) == ["Not reached so far", "Broken in 8 events"]
 }
 
@@ -45,16 +44,11 @@ test "a flag can be renamed, but not deleted while it's tested" {
 test "there's room for eight flags" {
   tab = open_tab("/")
   tab.click("Flags")
-  for number in 3..=8 {
-    tab.click("Add a flag")
-    tab.type("Name", "flag {number}")
-    tab.click("Save")
-  }
+  for number in 3..=8 { add(tab, "a flag", "flag {number}") }
 
   expect tab.is_disabled("Add a flag")
     and tab.texts(css(".item small"))[7] == "It isn't set so far."
-  tab.click("Edit flag flag 3")
-  tab.click("Delete")
+  delete(tab, "flag flag 3")
   expect tab.is_enabled("Add a flag")
 }
 

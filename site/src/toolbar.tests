@@ -1,5 +1,5 @@
 import test_tabs { BrowserTab, css, open_tab }
-import ./helpers { fill, problems, shown_in }
+import ./helpers { finish_example, problems, shown_in }
 
 with test_tabs
 
@@ -39,11 +39,7 @@ test "at any width the legend is whole, and picking a cell doesn't move the grid
   set_time_limit(120s)
   tab = open_tab("/")
   for is_finished in [false, true] {
-    if is_finished {
-      fill(tab, "Battery low in Lifting", "To dock +low")
-      fill(tab, "New order in Charging", "ignore")
-    }
-
+    if is_finished { finish_example(tab) }
     for width in [320, 390, 640, 901, 1100, 1280] {
       tab.resize(width, 800)
       tab.reload()

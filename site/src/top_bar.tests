@@ -1,6 +1,8 @@
 import csv
 import test_tabs { BrowserTab, css, open_tab, role }
-import ./helpers { choose, editor, fill, open_file, problems, sequences, shown_in, type_in }
+import ./helpers {
+  choose, delete, editor, fill, open_file, problems, rename, sequences, shown_in, type_in,
+}
 
 with test_tabs
 
@@ -54,9 +56,7 @@ test "a renamed state's cells and problems survive a reload, and then a download
   name = each("Stay put", "E-stop \"2\"", "z\u{307} 🤖 \\ud83e", "__proto__")
   tab = open_tab("/")
   before = sequences(tab)
-  tab.click("Edit state To shelf")
-  tab.type("Name", "\u{200b}")
-  tab.click("Save")
+  rename(tab, "state To shelf", "\u{200b}")
   expect tab.texts(css("dialog [role=alert]")) == ["Type a name."]
   tab.type("Name", name)
   tab.click("Save")
@@ -93,9 +93,7 @@ test "the exports say what the page does" {
 
 test "the grid can be downloaded with semicolons, even if its texts have them" {
   tab = open_tab("/")
-  tab.click("Edit event Obstacle")
-  tab.type("Name", `Stop; "now"`)
-  tab.click("Save")
+  rename(tab, "event Obstacle", `Stop; "now"`)
   choose(tab, "Download the grid as CSV")
   choose(tab, "Download the grid as CSV, with semicolons")
   [commas, semicolons] = tab.downloads() else panic("there are two downloads")
@@ -114,12 +112,10 @@ test "two tabs share a table, and neither can undo or overwrite the other's work
   (first, second) = (open_tab("/"), open_tab("/"))
   fill(first, "New order in Charging", "ignore")
   first.click("Edit event Charged")
-  second.click("Edit state Charging")
-  second.click("Delete")
+  delete(second, "state Charging")
   expect first.count(role(:dialog)) == 0 and first.is_disabled("Undo")
   type_in(first, "Arrived in To dock", "Halted")
-  second.click("Edit state To shelf")
-  second.click("Delete")
+  delete(second, "state To shelf")
   expect first.count(editor()) == 0 and problems(first) == problems(second)
   expect first.count(css("tbody tr")) == 7
 }

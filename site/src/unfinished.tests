@@ -1,6 +1,6 @@
 // What the page says, and doesn't say, while a table still has an unhandled event.
 import test_tabs { BrowserTab, css, open_tab }
-import ./helpers { fill, finish_example, problems, store_table }
+import ./helpers { add, fill, finish_example, problems, store_table }
 import ./rules/chart_file
 import ./rules/model { Model, Robot }
 
@@ -78,12 +78,8 @@ test "a cell that covers only some flags leaves a table unfinished" {
 test "a new state and flag are ruled out once the table is finished, though their row is blank" {
   tab = open_tab("/")
   tab.click("Flags")
-  for (button, name) in [("Add a state", "Service"), ("Add a flag", "wet")] {
-    tab.click(button)
-    tab.type("Name", name)
-    tab.click("Save")
-  }
-
+  add(tab, "a state", "Service")
+  add(tab, "a flag", "wet")
   expect tab.texts(css("th.unreached small")) == ["not reached so far"]
   expect tab.texts(css(".item small"))[2] == "It isn't set so far."
   finish_example(tab)

@@ -1,5 +1,5 @@
 import test_tabs { BrowserTab, css, open_blank_tab, open_tab, role }
-import ../helpers { click_beside, problems, sequences, shown_in }
+import ../helpers { click_beside, delete, open_rule_form, problems, rename, sequences, shown_in }
 
 with test_tabs
 
@@ -7,9 +7,7 @@ test "a renamed state is renamed everywhere, and every problem stays as it was" 
   tab = open_tab("/")
   before = sequences(tab)
   for (from, to) in [("Charging", "Ładowanie"), ("To dock", "Do doku")] {
-    tab.click("Edit state {from}")
-    tab.type("Name", to)
-    tab.click("Save")
+    rename(tab, "state {from}", to)
     expect not tab.screen().contains(from) and tab.screen().contains(to)
   }
 
@@ -88,8 +86,7 @@ test "a new event is unhandled just where it can happen" {
   expect tab.is_visible("only in To shelf or To dock, if loaded and low")
   expect problems(tab)[4..] == ["Bin dropped in To dock"]
   tab.click("Replay Bin dropped in To dock")
-  tab.click("Edit event Bin dropped")
-  tab.click("Delete")
+  delete(tab, "event Bin dropped")
   expect problems(tab).size == 4 and tab.count(css(".marker")) == 0
 }
 
@@ -100,8 +97,7 @@ test "a state that's typed but not picked doesn't turn into any state" {
   tab.press_in("Name", "enter")
   expect tab.is_visible("Pick “Hlated” from the list of states, or erase it.")
   tab.click("Cancel")
-  tab.click("Rules")
-  tab.click("Add a rule")
+  open_rule_form(tab)
   tab.click("loaded: Set")
   tab.type("The robot must never be in", "Halted")
   tab.click("Save")
@@ -134,8 +130,7 @@ test "on a phone, a rule's form keeps its buttons and its refusal in view" {
   tab.add_touch_screen()
   tab.resize(width, height)
   tab.visit("/")
-  tab.click("Rules")
-  tab.click("Add a rule")
+  open_rule_form(tab)
   tab.click("Save")
   expect is_inside_dialog(tab, role(:alert)) and is_inside_dialog(tab, "Save")
   tab.type("The robot must never be in", "Idle")

@@ -1,7 +1,7 @@
 // Picking states and events in a form by typing their names.
 import test_tabs { BrowserTab, css, open_tab, role }
 import unicode
-import ../helpers { fill, load_table, problems, rename, sequences }
+import ../helpers { finish_example, load_table, open_rule_form, pick, problems, rename, sequences }
 import ../rules/chart_file { ChartFile, SavedEvent }
 
 with test_tabs
@@ -9,25 +9,15 @@ with test_tabs
 const rule_states = "The robot must never be in"
 const event_states = "It can only happen in"
 
-fn enter(tab: BrowserTab, field: Str, typed: Str) {
-  tab.type(field, typed)
-  tab.press("enter")
-}
-
-fn add_rule(tab: BrowserTab) {
-  tab.click("Rules")
-  tab.click("Add a rule")
-}
-
 fn offered(tab: BrowserTab) -> List<Text> { tab.texts(role(:option)) }
 
 test "Loading doesn't pick Unloading, though a part of it finds both" {
   tab = open_tab("/")
-  for cell in ["Battery low in Lifting", "New order in Charging"] { fill(tab, cell, "ignore") }
+  finish_example(tab)
   rename(tab, "state Charging", "Loading")
-  add_rule(tab)
+  open_rule_form(tab)
   tab.click("loaded: Not set")
-  enter(tab, rule_states, "Loading")
+  pick(tab, rule_states, "Loading")
   tab.press_in("Why (optional)", "enter")
   expect tab.texts(css(".item strong"))[2] == "Loading while not loaded"
   expect tab.texts(css(".item .status"))[2] == "Broken in 2 events"
@@ -45,7 +35,7 @@ test "ładowanie limits an event to Ładowanie, and not to Rozładowanie" {
   rename(tab, "state Charging", "Ładowanie")
   tab.click("Add an event")
   tab.type("Name", "Unplugged")
-  enter(tab, event_states, "ładowanie")
+  pick(tab, event_states, "ładowanie")
   tab.press_in("Name", "enter")
   expect tab.texts(css("th[scope=col]:last-child small")) == ["only in Ładowanie"]
   expect problems(tab)[4..] == ["Unplugged in Ładowanie"]
@@ -56,9 +46,9 @@ test "Obstacle doesn't pick Obstacle gone, under After or Until" {
   field = each("After", "Until")
   tab = open_tab("/")
   rename(tab, "event Arrived", "Obstacle gone")
-  add_rule(tab)
+  open_rule_form(tab)
   tab.click("loaded: Set")
-  enter(tab, field, "Obstacle")
+  pick(tab, field, "Obstacle")
   expect tab.is_visible("Forbidden: Any state while loaded, {field.lower_ascii()} Obstacle")
 }
 
@@ -82,7 +72,7 @@ fn open_field(field: Str, names: [Text]) -> BrowserTab {
 
   tab = open_tab("/")
   load_table(tab, file)
-  if field == event_states { tab.click("Add an event") } else { add_rule(tab) }
+  if field == event_states { tab.click("Add an event") } else { open_rule_form(tab) }
   tab
 }
 
@@ -104,7 +94,7 @@ test "in every field, a whole name is offered first, and Enter picks it and neve
       expect offered(tab).first() == name
       tab.press("enter")
       expect is_only_pick(tab, name)
-      enter(tab, field, typed)
+      pick(tab, field, typed)
       expect is_only_pick(tab, name) and tab.value(field) == ""
       tab.press("backspace")
     }
@@ -113,7 +103,7 @@ test "in every field, a whole name is offered first, and Enter picks it and neve
 
 test "a name that's picked can still be typed to find those that contain it" {
   tab = open_field(rule_states, alike)
-  enter(tab, rule_states, "Na łuk")
+  pick(tab, rule_states, "Na łuk")
   tab.type(rule_states, "Na łuk")
   expect offered(tab) == ["Na łuk (already picked)", "Nie na łuk", "Na łuk 2", "Na luk"]
   tab.click(role(:option, "Na łuk 2"))
