@@ -142,4 +142,18 @@ pub fn steps(tab: BrowserTab) -> List<Text> { tab.texts(css(".frame .event"))[1.
 
 pub fn states(tab: BrowserTab) -> List<Text> { tab.texts(css(".frame strong"))[1..] }
 
+pub fn flags_at(tab: BrowserTab, step: Int) -> List<Text> {
+  tab.texts(css("#frame-{step} .flags span"))
+}
+
+pub fn shown_step(tab: BrowserTab) -> Text {
+  tab.texts(css(".frame[aria-current=true] .event")).join("")
+}
+
+pub fn robot_row(tab: BrowserTab) -> List<Text> { tab.texts(css("th:has(.robot) strong")) }
+
+pub fn sentence(tab: BrowserTab) -> Text { tab.texts(css(".sentence")).join("") }
+
 pub fn warnings(tab: BrowserTab) -> List<Text> { tab.texts(css(".telling strong")) }
+
+pub fn log_notes(tab: BrowserTab) -> List<Text> { tab.texts(css(".log-notes")) }

@@ -1,8 +1,9 @@
-// Test drives from a pasted log. In these logs, "/" stands for a line break.
+// What a pasted log keeps, drops and says. drives.tests has what holds for every drive.
+// In these logs, "/" stands for a line break.
 import test_tabs { BrowserTab, css, open_tab, role }
 import ./helpers {
-  add_rule, choose, delete, example, fill, load_table, loaded_charge, problems, rename, replace_log,
-  run_log, sequences, shown_in, states, steps, warnings,
+  add_rule, choose, delete, example, fill, flags_at, load_table, loaded_charge, log_notes, problems,
+  rename, replace_log, run_log, sequences, shown_in, shown_step, states, steps, warnings,
 }
 import ./rules/chart_file { ChartFile, SavedRule }
 
@@ -24,14 +25,6 @@ fn open_drive(rules: [SavedRule] = []) -> BrowserTab {
   tab
 }
 
-fn shown(tab: BrowserTab) -> Text { tab.texts(css(".frame[aria-current=true] .event")).join("") }
-
-fn flags_at(tab: BrowserTab, step: Int) -> List<Text> {
-  tab.texts(css("#frame-{step} .flags span"))
-}
-
-fn notes(tab: BrowserTab) -> List<Text> { tab.texts(css(".log-notes")) }
-
 fn refusal(tab: BrowserTab) -> List<Text> { tab.texts(css("dialog [role=alert]")) }
 
 test "a log becomes a drive that shows its last step, and leaves the table alone" {
@@ -40,8 +33,10 @@ test "a log becomes a drive that shows its last step, and leaves the table alone
   run_log(tab, one_pick)
   expect steps(tab) == ["1 New order", "2 Arrived", "3 Lift done", "4 Arrived", "5 Lift done"]
   expect states(tab) == ["To shelf", "Lifting", "To station", "Unloading", "Idle"]
-  expect shown(tab) == "5 Lift done" and flags_at(tab, 5) == [] and flags_at(tab, 4) == ["loaded"]
-  expect notes(tab) == []
+  expect shown_step(tab) == "5 Lift done"
+    and flags_at(tab, 5) == []
+    and flags_at(tab, 4) == ["loaded"]
+  expect log_notes(tab) == []
   expect problems(tab).size == 4 and sequences(tab) == before
   expect tab.is_disabled("Undo") and tab.stored(:unsent, "table") is none
 }
@@ -61,9 +56,9 @@ test "a log's noise is dropped, but not an event that's sent by hand" {
   tab = open_drive()
   run_log(tab, noisy)
   expect steps(tab) == ["1 New order", "2 Arrived"] and states(tab) == ["To shelf", "Lifting"]
-  expect notes(tab) == ["3 events were dropped from the log."]
+  expect log_notes(tab) == ["3 events were dropped from the log."]
   tab.click("Send Arrived")
-  expect shown(tab) == "3 Arrived" and tab.is_visible("Arrived is ignored in Lifting.")
+  expect shown_step(tab) == "3 Arrived" and tab.is_visible("Arrived is ignored in Lifting.")
 }
 
 test "the form keeps its log until a reload, to run again after an edit" {
@@ -74,7 +69,7 @@ test "the form keeps its log until a reload, to run again after an edit" {
   expect tab.value("Log") == noisy.replace("/", "\n")
   tab.click("Run")
   expect steps(tab) == ["1 New order", "2 Path clear"] and states(tab) == ["To shelf", "Waiting"]
-  expect notes(tab) == ["3 events were dropped from the log."]
+  expect log_notes(tab) == ["3 events were dropped from the log."]
   tab.reload()
   tab.click("Test drive")
   tab.click("Paste a log")
@@ -88,17 +83,19 @@ test "a log shows its first step that has a warning" {
     "New order → Arrived → Lift done → Battery low → Obstacle → Path clear → Arrived / Charged",
   )
   expect steps(tab).size == 8 and steps(tab)[3] == "4 Battery low"
-  expect shown(tab) == "7 Arrived" and warnings(tab) == ["Forbidden: Charging while loaded."]
+  expect shown_step(tab) == "7 Arrived" and warnings(tab) == ["Forbidden: Charging while loaded."]
   expect states(tab)[7] == "Idle" and flags_at(tab, 8) == ["loaded"]
   run_log(tab, "New order / Arrived / Lift done / Arrived / Obstacle / Battery low")
   expect steps(tab).size == 6
-  expect shown(tab) == "5 Obstacle" and warnings(tab) == ["There's no way back to Idle."]
+  expect shown_step(tab) == "5 Obstacle" and warnings(tab) == ["There's no way back to Idle."]
 }
 
 test "a log shows the start if that has a warning" {
   tab = open_drive(rules: [SavedRule { never_in: ["Idle"] }])
   run_log(tab, one_pick)
-  expect steps(tab).size == 5 and shown(tab) == "Start" and warnings(tab) == ["Forbidden: Idle."]
+  expect steps(tab).size == 5
+    and shown_step(tab) == "Start"
+    and warnings(tab) == ["Forbidden: Idle."]
 }
 
 test "an unknown name or an empty log is refused, and the drive stays as it was" {
@@ -121,42 +118,34 @@ test "an ignored event is kept just where it puts a rule in force or lifts it" {
   expect warnings(tab) == ["Forbidden: To shelf, after Obstacle, until Path clear."]
   run_log(tab, "Path clear / Obstacle / Obstacle / Arrived / Path clear / Path clear / New order")
   expect steps(tab) == ["1 Obstacle", "2 Path clear", "3 New order"]
-  expect shown(tab) == "3 New order" and warnings(tab) == []
-  expect notes(tab) == ["4 events were dropped from the log."]
+  expect shown_step(tab) == "3 New order" and warnings(tab) == []
+  expect log_notes(tab) == ["4 events were dropped from the log."]
 }
 
 test "an event that its limits rule out ends the drive just before it" {
   tab = open_drive()
   run_log(tab, "New order / Path clear / Charged / Arrived")
   expect steps(tab) == ["1 New order"] and states(tab) == ["To shelf"]
-  expect notes(tab) == [
+  expect log_notes(tab) == [
     "1 event was dropped from the log. Charged, on line 3, can't happen in To shelf, so the log stops there.",
   ]
   run_log(tab, "Battery low → Battery low / Obstacle")
-  expect notes(tab)
+  expect log_notes(tab)
     == ["Battery low, on line 1, can't happen in To dock with low set, so the log stops there."]
   run_log(tab, "/ Charged")
-  expect steps(tab) == [] and shown(tab) == "Start"
-  expect notes(tab) == ["Charged, on line 2, can't happen in Idle, so the log stops there."]
-}
-
-test "an unhandled event isn't noise, and is the log's last step" {
-  tab = open_drive()
-  run_log(tab, "New order / Arrived / Battery low / Path clear / Arrived")
-  expect states(tab) == ["To shelf", "Lifting", "unhandled"] and shown(tab) == "3 Battery low"
-  expect notes(tab) == ["Battery low, on line 3, is unhandled in Lifting, so the log stops there."]
-  fill(tab, "Battery low in Lifting", "To dock +low")
-  expect states(tab) == ["To shelf", "Lifting", "To dock"]
-  expect notes(tab) == ["The log stopped at line 3, but the table has changed since. Run it again."]
+  expect steps(tab) == [] and shown_step(tab) == "Start"
+  expect log_notes(tab) == ["Charged, on line 2, can't happen in Idle, so the log stops there."]
 }
 
 test "where a log stopped follows a state's new name, and survives its event being deleted" {
   tab = open_drive()
   run_log(tab, "New order / Charged")
   rename(tab, "state To shelf", "Do regału")
-  expect notes(tab) == ["Charged, on line 2, can't happen in Do regału, so the log stops there."]
+  expect log_notes(tab)
+    == ["Charged, on line 2, can't happen in Do regału, so the log stops there."]
   delete(tab, "event Charged")
-  expect notes(tab) == ["The log stopped at line 2, but the table has changed since. Run it again."]
+  expect log_notes(tab)
+    == ["The log stopped at line 2, but the table has changed since. Run it again."]
 }
 
 test "what's said of a log goes with its drive" {
@@ -164,9 +153,9 @@ test "what's said of a log goes with its drive" {
   for button in ["Start over", "Replay Charging while loaded", "Load the example"] {
     tab.click("Test drive")
     run_log(tab, noisy)
-    expect notes(tab).size == 1
+    expect log_notes(tab).size == 1
     if button == "Load the example" { choose(tab, button) } else { tab.click(button) }
-    expect notes(tab) == []
+    expect log_notes(tab) == []
   }
 }
 
@@ -177,25 +166,25 @@ test "a log's drive says that a rule was added, until that's undone or the log i
   rename(tab, "state Halted", "Stopped")
   tab.type("Title of the table", "Aisle 13")
   tab.press("enter")
-  expect steps(tab) == ["1 New order"] and notes(tab) == [dropped]
+  expect steps(tab) == ["1 New order"] and log_notes(tab) == [dropped]
   add_rule(tab, "To shelf", after: ["Obstacle"], until: ["Path clear"])
-  expect steps(tab) == ["1 New order"] and notes(tab) == ["{dropped} {changed}"]
+  expect steps(tab) == ["1 New order"] and log_notes(tab) == ["{dropped} {changed}"]
   tab.click("Undo")
-  expect notes(tab) == [dropped]
+  expect log_notes(tab) == [dropped]
   tab.click("Redo")
-  expect notes(tab) == ["{dropped} {changed}"]
+  expect log_notes(tab) == ["{dropped} {changed}"]
   for button in ["Paste a log", "Run"] { tab.click(button) }
-  expect steps(tab) == ["1 Obstacle", "2 New order"] and notes(tab) == []
-  expect shown(tab) == "2 New order"
+  expect steps(tab) == ["1 Obstacle", "2 New order"] and log_notes(tab) == []
+  expect shown_step(tab) == "2 New order"
     and warnings(tab) == ["Forbidden: To shelf, after Obstacle, until Path clear."]
 }
 
 test "a log's drive says so when a limit cuts it short" {
   tab = open_drive()
   run_log(tab, loaded_charge)
-  expect steps(tab).size == 8 and notes(tab) == []
+  expect steps(tab).size == 8 and log_notes(tab) == []
   for button in ["Edit event Obstacle", "low: Not set", "Save"] { tab.click(button) }
-  expect steps(tab).size == 4 and notes(tab) == [changed]
+  expect steps(tab).size == 4 and log_notes(tab) == [changed]
 }
 
 test "a log's drive says so when the cell of an event that it dropped is blanked" {
@@ -203,20 +192,20 @@ test "a log's drive says so when the cell of an event that it dropped is blanked
   run_log(tab, "New order / Path clear / Arrived")
   tab.press_in("Path clear in To shelf", "delete")
   expect steps(tab) == ["1 New order", "2 Arrived"]
-  expect notes(tab) == ["1 event was dropped from the log. {changed}"]
+  expect log_notes(tab) == ["1 event was dropped from the log. {changed}"]
 }
 
 test "a log's notes stay for an event after its steps, and go for one in place of them" {
   tab = open_drive()
   run_log(tab, "New order / Path clear / Charged / Arrived")
-  before = notes(tab)
+  before = log_notes(tab)
   tab.click("Send Arrived")
-  expect steps(tab).size == 2 and before.size == 1 and notes(tab) == before
+  expect steps(tab).size == 2 and before.size == 1 and log_notes(tab) == before
   for button in ["Step back", "Send Obstacle"] { tab.click(button) }
-  expect steps(tab) == ["1 New order", "2 Obstacle"] and notes(tab) == before
+  expect steps(tab) == ["1 New order", "2 Obstacle"] and log_notes(tab) == before
   tab.click(css("#frame-0 button"))
   tab.click("Send Battery low")
-  expect steps(tab) == ["1 Battery low"] and notes(tab) == []
+  expect steps(tab) == ["1 Battery low"] and log_notes(tab) == []
 }
 
 test "an event that's sent where an edit cut a log short takes the place of the rest" {
@@ -226,7 +215,7 @@ test "an event that's sent where an edit cut a log short takes the place of the 
     tab.click(button)
   }
 
-  expect steps(tab) == ["1 New order", "2 Arrived"] and notes(tab) == []
+  expect steps(tab) == ["1 New order", "2 Arrived"] and log_notes(tab) == []
 }
 
 // Whether each of the cell's numbers lies inside it.
@@ -240,9 +229,9 @@ test "a log of 1,000 steps has at most three numbers in a cell, each whole" {
   set_time_limit(120s)
   tab = open_drive()
   run_log(tab, "New order / Path clear / Arrived / Lift done / Arrived / Lift done /".repeat(200))
-  expect tab.count(css(".frame")) == 1001 and shown(tab) == "1000 Lift done"
+  expect tab.count(css(".frame")) == 1001 and shown_step(tab) == "1000 Lift done"
   expect tab.texts(css("#frame-1000 strong")) == ["Idle"]
-  expect notes(tab) == ["200 events were dropped from the log."]
+  expect log_notes(tab) == ["200 events were dropped from the log."]
   expect tab.texts(css("#cell-1-1 .marker")) == ["987", "992", "997"]
   expect tab.texts(css("#cell-4-2 .marker")) == ["995", "1000"]
   expect tab.count(css(".marker:nth-child(4)")) == 0

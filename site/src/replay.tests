@@ -1,5 +1,6 @@
+// Playing a replay, and the path that it draws on the grid.
 import test_tabs { BrowserTab, css, open_tab, wait }
-import ./helpers { delete, fill, send, type_in, warnings }
+import ./helpers { flags_at, robot_row, send, sentence, type_in }
 
 with test_tabs
 
@@ -31,10 +32,6 @@ fn drawn_track(tab: BrowserTab, rows: Int) -> List<Text> {
   )
 }
 
-fn sentence(tab: BrowserTab) -> Text { tab.texts(css(".sentence")).join("") }
-
-fn robot_row(tab: BrowserTab) -> List<Text> { tab.texts(css("th:has(.robot) strong")) }
-
 test "the page opens on the first problem, with its whole path drawn" {
   tab = open_tab("/")
   expect drawn_track(tab, 9) == [
@@ -45,8 +42,8 @@ test "the page opens on the first problem, with its whole path drawn" {
     and tab.texts(css("#cell-7-1 .marker")) == ["7"]
   expect tab.texts(css(".frame strong"))
     == ["Idle", "To shelf", "Lifting", "To station", "To station", "Waiting", "To dock", "Charging"]
-  expect tab.texts(css("#frame-3 .flags span")) == ["loaded"]
-  expect tab.texts(css("#frame-4 .flags span")) == ["loaded", "low"]
+  expect flags_at(tab, 3) == ["loaded"]
+  expect flags_at(tab, 4) == ["loaded", "low"]
   expect robot_row(tab) == ["Charging"]
 }
 
@@ -93,43 +90,6 @@ test "choosing another problem in the middle of a replay starts that one afresh"
   expect robot_row(tab) == ["Halted"]
   expect drawn_track(tab, 7)
     == ["╶┐······", "·└┐·····", "··└┐····", "··┌┘····", "··└───┐·", "······│·", "╶─────┘·"]
-}
-
-test "a test drive sends only events that can happen, and warns of what it runs into" {
-  tab = open_tab("/")
-  expect warnings(tab) == ["Forbidden: Charging while loaded."]
-  tab.click("Test drive")
-  expect tab.is_disabled("Send Lift done") and warnings(tab) == []
-  send(tab, ["Arrived"])
-  expect sentence(tab) == "Arrived is ignored in Idle."
-  send(tab, ["New order", "Arrived", "Obstacle"])
-  expect robot_row(tab) == ["Halted"] and warnings(tab) == []
-  tab.click("Step back")
-  send(tab, ["Lift done", "Arrived", "Obstacle"])
-  expect robot_row(tab) == ["Halted"] and warnings(tab) == ["There's no way back to Idle."]
-  expect tab.texts(css(".frame strong"))
-    == ["Idle", "Idle", "To shelf", "Lifting", "To station", "Unloading", "Halted"]
-}
-
-test "a test drive can't go past a blank cell until that's filled in" {
-  tab = open_tab("/")
-  tab.click("Test drive")
-  send(tab, ["Battery low", "Arrived", "New order"])
-  expect tab.is_disabled("Send New order")
-  expect tab.texts(css(".frame strong")) == ["Idle", "To dock", "Charging", "unhandled"]
-  fill(tab, "New order in Charging", "To shelf -low")
-  expect sentence(tab) == "New order takes the robot from Charging to To shelf, and clears low."
-}
-
-test "a drive goes on from a step of a problem, and stops short if one of its events is deleted" {
-  tab = open_tab("/")
-  tab.click(css("#frame-4 button"))
-  tab.click("Drive from here")
-  send(tab, ["Arrived", "Lift done"])
-  expect sentence(tab) == "Lift done takes the robot from Unloading to To dock, and clears loaded."
-  expect tab.texts(css("#cell-4-2 .marker")) == ["6"]
-  delete(tab, "event Lift done")
-  expect tab.texts(css(".frame strong")) == ["Idle", "To shelf", "Lifting"]
 }
 
 test "the branch that a step takes is marked once it has been played" {

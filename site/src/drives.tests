@@ -1,13 +1,43 @@
-// What a test drive lets you send, and which steps it keeps.
+// What a test drive lets you send, and which steps it keeps, however it began.
 import random
 import test_tabs { BrowserTab, css, open_tab }
-import ./helpers { add, delete, fill, run_log, send, states, steps }
+import ./helpers {
+  add, delete, fill, flags_at, log_notes, robot_row, run_log, send, sentence, shown_step, states,
+  steps, warnings,
+}
 
 with test_tabs
 
+test "a test drive sends only events that can happen, and warns of what it runs into" {
+  tab = open_tab("/")
+  expect warnings(tab) == ["Forbidden: Charging while loaded."]
+  tab.click("Test drive")
+  expect tab.is_disabled("Send Lift done") and warnings(tab) == []
+  send(tab, ["Arrived"])
+  expect sentence(tab) == "Arrived is ignored in Idle."
+  send(tab, ["New order", "Arrived", "Obstacle"])
+  expect robot_row(tab) == ["Halted"] and warnings(tab) == []
+  tab.click("Step back")
+  send(tab, ["Lift done", "Arrived", "Obstacle"])
+  expect robot_row(tab) == ["Halted"] and warnings(tab) == ["There's no way back to Idle."]
+  expect tab.texts(css(".frame strong"))
+    == ["Idle", "Idle", "To shelf", "Lifting", "To station", "Unloading", "Halted"]
+}
+
+test "a drive goes on from a step of a problem, and stops short if one of its events is deleted" {
+  tab = open_tab("/")
+  tab.click(css("#frame-4 button"))
+  tab.click("Drive from here")
+  send(tab, ["Arrived", "Lift done"])
+  expect sentence(tab) == "Lift done takes the robot from Unloading to To dock, and clears loaded."
+  expect tab.texts(css("#cell-4-2 .marker")) == ["6"]
+  delete(tab, "event Lift done")
+  expect tab.texts(css(".frame strong")) == ["Idle", "To shelf", "Lifting"]
+}
+
 const stuck = "Fill in the cell, or step back, to go on."
 
-type Way = by_hand | from_log | from_problem
+type Way = by_hand | from_log | from_longer_log | from_problem
 
 fn stuck_in_lifting(way: Way) -> BrowserTab {
   tab = open_tab("/")
@@ -19,6 +49,10 @@ fn stuck_in_lifting(way: Way) -> BrowserTab {
     :from_log => {
       tab.click("Test drive")
       run_log(tab, "New order / Arrived / Battery low")
+    }
+    :from_longer_log => {
+      tab.click("Test drive")
+      run_log(tab, "New order / Arrived / Battery low / Path clear / Arrived")
     }
     :from_problem => {
       tab.click("Replay Battery low in Lifting")
@@ -34,6 +68,7 @@ fn stuck_in_lifting(way: Way) -> BrowserTab {
 test "nothing can be sent at an unhandled step, but it can after a step back" {
   tab = stuck_in_lifting(each(Way.all))
   expect steps(tab) == ["1 New order", "2 Arrived", "3 Battery low"]
+  expect states(tab) == ["To shelf", "Lifting", "unhandled"] and shown_step(tab) == "3 Battery low"
   expect tab.count(css(".sending button:disabled")) == 7 and tab.is_visible(stuck)
   tab.click("Step back")
   expect not tab.is_visible(stuck)
@@ -41,13 +76,24 @@ test "nothing can be sent at an unhandled step, but it can after a step back" {
   expect steps(tab) == ["1 New order", "2 Arrived", "3 Lift done"]
 }
 
-test "a drive goes on from an unhandled step once its cell is filled in" {
-  tab = stuck_in_lifting(each(Way.all))
-  fill(tab, "Battery low in Lifting", "stay +low")
-  expect not tab.is_visible(stuck)
-  tab.click("Send Lift done")
-  expect steps(tab)[2..] == ["3 Battery low", "4 Lift done"] and states(tab)[3] == "To station"
-  expect tab.texts(css("#frame-4 .flags span")) == ["loaded", "low"]
+test "a drive stops at each blank cell, and goes on once that's filled in" {
+  way = each(Way.all)
+  is_logged = way is :from_log | :from_longer_log
+  tab = stuck_in_lifting(way)
+  stopped = "Battery low, on line 3, is unhandled in Lifting, so the log stops there."
+  expect log_notes(tab).join(" ") == if is_logged { stopped } else { "" }
+
+  // The rest of a log isn't run, even now.
+  fill(tab, "Battery low in Lifting", "To dock +low")
+  expect states(tab) == ["To shelf", "Lifting", "To dock"] and not tab.is_visible(stuck)
+  changed = "The log stopped at line 3, but the table has changed since. Run it again."
+  expect log_notes(tab).join(" ") == if is_logged { changed } else { "" }
+  send(tab, ["Arrived", "New order"])
+  expect steps(tab)[2..] == ["3 Battery low", "4 Arrived", "5 New order"]
+  expect states(tab)[3..] == ["Charging", "unhandled"] and flags_at(tab, 4) == ["low"]
+  expect tab.is_disabled("Send New order")
+  fill(tab, "New order in Charging", "To shelf -low")
+  expect sentence(tab) == "New order takes the robot from Charging to To shelf, and clears low."
 }
 
 test "a new event doesn't take a deleted one's step, which Undo brings back" {
@@ -64,7 +110,7 @@ test "a new event doesn't take a deleted one's step, which Undo brings back" {
   expect steps(tab) == ["1 New order"]
   for _ in 0..3 { tab.click("Undo") }
   expect steps(tab) == ["1 New order", "2 Obstacle", "3 Path clear", "4 Arrived"]
-  expect states(tab)[3] == "Lifting" and tab.count(css(".log-notes")) == 0
+  expect states(tab)[3] == "Lifting" and log_notes(tab) == []
 }
 
 test "a new event doesn't take the step of one whose adding was undone" {
