@@ -1,6 +1,7 @@
+// How the table is saved, shared between tabs and replaced by another.
 import json
-import test_tabs { BrowserTab, css, open_tab }
-import ./helpers { fill, load_table, shown_in }
+import test_tabs { BrowserTab, css, open_tab, role }
+import ./helpers { delete, editor, fill, load_table, open_file, problems, shown_in, type_in }
 import ./rules/chart_file { SavedEvent, SavedRule }
 
 with test_tabs
@@ -32,6 +33,33 @@ test "a large table with every flag in use is explored in full" {
   expect tab.texts(css(".count")) == ["41"] and tab.texts(css(".problem .length"))[0] == "47 events"
   fill(tab, "Blank in S0", "S39 +f0")
   expect tab.texts(css(".count")) == ["40"] and tab.texts(css(".problem .length"))[0] == "8 events"
+}
+
+test "edits, an Undo and a Redo are still there after a reload" {
+  tab = open_tab("/")
+  tab.type("Title of the table", "Alejka 7")
+  fill(tab, "New order in Charging", "ignore")
+  tab.press_in("Arrived in Idle", "delete")
+  tab.click("Undo")
+  tab.reload()
+  expect tab.value("Title of the table") == "Alejka 7" and problems(tab).size == 3
+  tab.press_in("Arrived in Idle", "delete")
+  tab.click("Undo")
+  tab.click("Redo")
+  tab.reload()
+  expect problems(tab).size == 4
+}
+
+test "two tabs share a table, and neither can undo or overwrite the other's work" {
+  (first, second) = (open_tab("/"), open_tab("/"))
+  fill(first, "New order in Charging", "ignore")
+  first.click("Edit event Charged")
+  delete(second, "state Charging")
+  expect first.count(role(:dialog)) == 0 and first.is_disabled("Undo")
+  type_in(first, "Arrived in To dock", "Halted")
+  delete(second, "state To shelf")
+  expect first.count(editor()) == 0 and problems(first) == problems(second)
+  expect first.count(css("tbody tr")) == 7
 }
 
 fn titled(title: Str) -> Text { json.encode(chart_file.of(Chart(title))) }
@@ -109,4 +137,50 @@ test "whatever happens to the browser's copy, no table is dropped or written ove
   for first in Happening.all {
     for second in Happening.all { expect_nothing_lost(tab, [first, second, :edited]) }
   }
+}
+
+const other_table = """
+  \{"title": "Other", "states": ["Idle"], "start": "Idle", "idle": "Idle", "flags": [],
+  "rules": [], "events": [\{"name": "Go"}], "cells": \{}}
+  """
+
+test "undoing a change of table doesn't say that the other table's problem was mended" {
+  tab = open_tab("/")
+  open_file(tab, other_table)
+  expect tab.texts(css(".player h2")) == ["Unhandled Go in Idle"]
+  tab.click("Undo")
+  expect tab.texts(css(".player h2")) == ["Broken rule Charging while loaded"]
+}
+
+// Picks a cell and sends an event, which the page remembers by their numbers.
+fn point_into_table(tab: BrowserTab) {
+  tab.click(css("#tile-0-0"))
+  tab.click("Test drive")
+  tab.click(css(".sending button:first-of-type"))
+}
+
+fn pointed_at(tab: BrowserTab) -> (Int, List<Text>) {
+  (tab.count(css(".selection")), tab.texts(css(".player h2")))
+}
+
+test "however another table comes, nothing that pointed into the last one is left" {
+  tab = open_tab("/")
+  first = pointed_at(tab)
+  other: (Int, List<Text>) = (0, ["Unhandled Go in Idle"])
+  for (way, expected) in [("Open", other), ("Undo", first), ("Redo", other), ("Tab", other)] {
+    point_into_table(tab)
+    match way {
+      "Open" => open_file(tab, other_table)
+      "Tab" => tab.store(:unsent, "table", other_table.replace("Other", "Third"))
+      else => tab.click(way)
+    }
+
+    expect pointed_at(tab) == expected
+  }
+
+  // An ordinary edit and its Undo stay within one table.
+  point_into_table(tab)
+  tab.click("Ignore the event")
+  tab.click("Undo")
+  expect pointed_at(tab) == (1, ["Test drive"])
 }

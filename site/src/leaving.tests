@@ -55,3 +55,11 @@ test "the page asks before it's left just while there's work that the browser do
     expect (place, asks_before_reload(tab)) == (place, false)
   }
 }
+
+test "a reload doesn't silently drop edits that the browser had no room for" {
+  tab = open_tab("/")
+  tab.set_storage_full(true)
+  tab.press_in("Arrived in Idle", "delete")
+  tab.reload()
+  expect tab.browser_messages() == ["Leave site?"]
+}

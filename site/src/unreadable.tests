@@ -1,6 +1,6 @@
 import json
-import test_tabs { BrowserTab, css, open_tab }
-import ./helpers { example, shown_in }
+import test_tabs { BrowserTab, css, open_tab, role }
+import ./helpers { example, fill, open_file, shown_in }
 
 with test_tabs
 
@@ -43,4 +43,33 @@ test "each text that can't be read is kept until it's discarded, which leaves th
   }
 
   expect shown_in(tab, "Obstacle in Idle") == "unhandled"
+}
+
+test "a saved table that can't be opened isn't mistaken for the example" {
+  tab = open_tab("/")
+  fill(tab, "New order in Charging", "Halted")
+  tab.store(
+    :unsent,
+    "table",
+    (tab.stored(:unsent, "table") else "").replace(`"start":"Idle"`, `"start":"Gone"`),
+  )
+  tab.reload()
+  expect tab.is_visible(
+    "A table that this browser had saved can't be read, so it isn't the one shown here."
+  )
+}
+
+test "a table that was saved with a name that's now refused can be mended, even after an edit" {
+  tab = open_tab("/")
+  fill(tab, "New order in Charging", "ignore")
+  saved = (tab.stored(:unsent, "table") else "").replace("Halted", "\u{200b}")
+  tab.store(:unsent, "table", saved)
+  tab.reload()
+  tab.press_in("Arrived in Idle", "delete")
+  expect tab.has_text(role(:alert), "won't do. Type a name.")
+  tab.click("Download it")
+  open_file(tab, tab.downloads()[0].text().replace("\u{200b}", "Stopped"))
+  tab.click("Replace")
+  expect shown_in(tab, "New order in Charging") == "ignore"
+  expect shown_in(tab, "Obstacle in Lifting") == "Stopped"
 }
