@@ -2,8 +2,8 @@
 import random
 import test_tabs { BrowserTab, css, open_tab }
 import ./helpers {
-  add, delete, fill, flags_at, log_notes, robot_row, run_log, send, sentence, shown_step, states,
-  steps, warnings,
+  add, delete, fill, flags_at, log_notes, problems, robot_row, run_log, send, sentence, shown_step,
+  states, steps, warnings,
 }
 
 with test_tabs
@@ -94,6 +94,28 @@ test "a drive stops at each blank cell, and goes on once that's filled in" {
   expect tab.is_disabled("Send New order")
   fill(tab, "New order in Charging", "To shelf -low")
   expect sentence(tab) == "New order takes the robot from Charging to To shelf, and clears low."
+}
+
+test "deleting a state ends a drive at the cell that named it, and Undo brings back the rest" {
+  tab = open_tab("/")
+  before = problems(tab)
+  tab.click("Test drive")
+  send(tab, ["New order", "Obstacle", "Path clear"])
+  tab.click("Edit state Waiting")
+  expect tab.is_visible("Deleting it would also blank 3 cells that name it.")
+  tab.click("Delete")
+  expect states(tab) == ["To shelf", "unhandled"] and shown_step(tab) == "2 Obstacle"
+  expect problems(tab) == [
+    "No way back from Halted",
+    "Obstacle in To shelf",
+    "Obstacle in To dock",
+    "Battery low in Lifting",
+    "New order in Charging",
+    "Obstacle in To station",
+  ]
+  tab.click("Undo")
+  expect states(tab) == ["To shelf", "Waiting", "To shelf"]
+  expect problems(tab) == before and before.size == 4
 }
 
 test "a new event doesn't take a deleted one's step, which Undo brings back" {

@@ -2,8 +2,8 @@
 // In these logs, "/" stands for a line break.
 import test_tabs { BrowserTab, css, open_tab, role }
 import ./helpers {
-  add_rule, choose, delete, example, fill, flags_at, load_table, loaded_charge, log_notes, problems,
-  rename, replace_log, run_log, sequences, shown_in, shown_step, states, steps, warnings,
+  add, add_rule, choose, delete, example, fill, flags_at, load_table, loaded_charge, log_notes,
+  problems, rename, replace_log, run_log, sequences, shown_in, shown_step, states, steps, warnings,
 }
 import ./rules/chart_file { ChartFile, SavedRule }
 
@@ -88,6 +88,31 @@ test "a log shows its first step that has a warning" {
   run_log(tab, "New order / Arrived / Lift done / Arrived / Obstacle / Battery low")
   expect steps(tab).size == 6
   expect shown_step(tab) == "5 Obstacle" and warnings(tab) == ["There's no way back to Idle."]
+}
+
+fn warnings_at(tab: BrowserTab, step: Int) -> List<Text> {
+  tab.click(css("#frame-{step} button"))
+  warnings(tab)
+}
+
+test "a log shows the rule that it breaks first, though that's listed last" {
+  tab = open_drive()
+  add_rule(tab, "Waiting", after: ["Battery low"], until: ["Charged"])
+  expect tab.texts(css(".item .status"))[2] == "Broken in 2 events"
+  run_log(tab, loaded_charge)
+  expect steps(tab).size == 8 and shown_step(tab) == "5 Obstacle"
+  expect warnings(tab) == ["Forbidden: Waiting, after Battery low, until Charged."]
+  expect warnings_at(tab, 7) == ["Forbidden: Charging while loaded."]
+  expect warnings_at(tab, 6) == [] and warnings_at(tab, 8) == []
+}
+
+test "a log's step warns of a broken rule, and then of a dead end" {
+  tab = open_drive()
+  add_rule(tab, "Halted", flag: "loaded")
+  run_log(tab, "New order / Arrived / Lift done / Arrived / Obstacle / Path clear")
+  expect steps(tab).size == 5 and shown_step(tab) == "5 Obstacle"
+  expect log_notes(tab) == ["1 event was dropped from the log."]
+  expect warnings(tab) == ["Forbidden: Halted while loaded.", "There's no way back to Idle."]
 }
 
 test "a log shows the start if that has a warning" {
@@ -177,6 +202,36 @@ test "a log's drive says that a rule was added, until that's undone or the log i
   expect steps(tab) == ["1 Obstacle", "2 New order"] and log_notes(tab) == []
   expect shown_step(tab) == "2 New order"
     and warnings(tab) == ["Forbidden: To shelf, after Obstacle, until Path clear."]
+}
+
+test "a rule's new reason changes a log's table, but a flag's new name or a moved row doesn't" {
+  tab = open_drive()
+  tab.resize(1366, 1100)
+  run_log(tab, "New order / Arrived / Lift done")
+  tab.click("Flags")
+  rename(tab, "flag loaded", "carrying")
+  tab.click("Order")
+  tab.drag(css("aside li", text: "Idle"), css("aside li", text: "Lifting"))
+  expect tab.texts(css("th[scope=row] strong"))[..3] == ["To shelf", "Lifting", "Idle"]
+  expect flags_at(tab, 3) == ["carrying"] and log_notes(tab) == []
+  for button in ["Rules", "Edit rule Charging while carrying"] { tab.click(button) }
+  tab.type("Why (optional)", "Heat")
+  tab.click("Save")
+  expect log_notes(tab) == [changed]
+  tab.click("Undo")
+  expect log_notes(tab) == []
+}
+
+test "a new event with a deleted one's name is only a step once the log is run again" {
+  tab = open_drive()
+  run_log(tab, "New order / Obstacle / Path clear / Arrived")
+  delete(tab, "event Obstacle")
+  add(tab, "an event", "Obstacle")
+  expect steps(tab) == ["1 New order"] and log_notes(tab) == [changed]
+  for button in ["Paste a log", "Run"] { tab.click(button) }
+  expect steps(tab) == ["1 New order", "2 Obstacle"]
+  expect log_notes(tab)
+    == ["Obstacle, on line 2, is unhandled in To shelf, so the log stops there."]
 }
 
 test "a log's drive says so when a limit cuts it short" {

@@ -4,7 +4,7 @@ import json
 import test_tabs { BrowserTab, css, open_tab, role }
 import ./helpers {
   add, add_rule, choose, delete, example, fill, finish_example, open_file, open_rule_form, pick,
-  problems, rename, send, sequences, warnings,
+  problems, rename, send, sentence, sequences, shown_step, states, warnings,
 }
 import ./rules/chart_file { SavedRule }
 
@@ -224,6 +224,17 @@ test "a test drive warns at just the steps where the events so far break the rul
   expect drive(tab, ["Obstacle", "Path clear", "New order"]) == []
   expect drive(tab, ["Obstacle", "Path clear", "Obstacle", "New order"]) == [4]
   expect drive(tab, ["Obstacle", "Obstacle", "New order", "Path clear"]) == [3]
+}
+
+test "an unhandled Until event doesn't lift a rule, but an ignored one does" {
+  tab = open_tab("/")
+  add_rule(tab, "Lifting", after: ["Arrived"], until: ["Battery low"])
+  tab.click("Test drive")
+  send(tab, ["New order", "Arrived", "Battery low"])
+  expect states(tab)[2] == "unhandled" and shown_step(tab) == "3 Battery low"
+  expect warnings(tab) == ["Forbidden: Lifting, after Arrived, until Battery low."]
+  fill(tab, "Battery low in Lifting", "ignore")
+  expect sentence(tab) == "Battery low is ignored in Lifting." and warnings(tab) == []
 }
 
 test "the help explains these rules, with one as the page words it" {

@@ -1,5 +1,5 @@
 import test_tabs { css, open_tab, role }
-import ./helpers { add, delete, problems, sequences, shown_in }
+import ./helpers { add, delete, fill, log_notes, problems, run_log, sequences, shown_in, steps }
 
 with test_tabs
 
@@ -39,6 +39,23 @@ test "a flag can be renamed, but not deleted while it's tested" {
   expect shown_in(tab, "Lift done in Lifting") == "To station +carrying bin"
   tab.click("Problems 4")
   expect problems(tab)[0] == "Charging while carrying bin"
+}
+
+test "a deleted flag leaves a cell that only set it as stay, which a log then drops" {
+  tab = open_tab("/")
+  tab.click("Flags")
+  add(tab, "a flag", "busy")
+  fill(tab, "Obstacle in Idle", "stay +busy")
+  tab.click(css("[role=tab]:has(.count)"))
+  expect tab.is_visible("Explored 44 reachable combinations of state and flags.")
+  tab.click("Flags")
+  delete(tab, "flag busy")
+  tab.reload()
+  expect shown_in(tab, "Obstacle in Idle") == "stay"
+  expect tab.is_visible("Explored 22 reachable combinations of state and flags.")
+  tab.click("Test drive")
+  run_log(tab, "Obstacle / New order")
+  expect steps(tab) == ["1 New order"] and log_notes(tab) == ["1 event was dropped from the log."]
 }
 
 test "there's room for eight flags" {
