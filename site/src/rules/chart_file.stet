@@ -5,16 +5,16 @@ import json/grammar as json_text
 import ./chart {
   Chart, TooManyFlags, has_event, has_state, is_period_of, lies_within, mentions_only,
 }
-import ./file_meaning { are_cells, are_events, are_names, are_rules, has_good_names }
 import ./flags
-import ./grammar { is_cell, means, state_called }
-import ./likeness { same_names, same_table }
 import ./machine { Event, EventId, Machine, Pattern, Rule, Spot, StateId }
 import ./names { NameError }
 import ./notation { CellError }
 import ./periods { Period }
+import ./proofs/file_meaning { are_cells, are_events, are_names, are_rules, has_good_names }
 import ./proofs/files
-import ./spelling
+import ./proofs/grammar { is_cell, means, state_called }
+import ./proofs/likeness { same_names, same_table }
+import ./proofs/spelling
 
 part chart_file_opening
 

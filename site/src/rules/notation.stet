@@ -1,9 +1,9 @@
 // The text that's typed in a cell, such as "if loaded and not low: To station +busy; else stay".
 import ./chart { Chart, goes_within, is_writable, mentions_only, uses_only }
 import ./flags { Settings }
-import ./grammar { tokens }
 import ./machine { Action, Branch, Move }
-import ./spelling
+import ./proofs/grammar { tokens }
+import ./proofs/spelling
 import ./words { is_gap, split_at_spaces }
 
 pub type CellError =

@@ -1,230 +1,85 @@
-// From one test, to one event, to a whole run.
-part of behavior
-
-proof fn goes_both_ways(a: Chart, b: Chart) {
-  require same_table(a, b)
-  claim same_table(b, a)
-
-  prove every this: Pattern {
-    every that: Pattern {
-      if same_pattern(a, this, b, that) { same_pattern(b, that, a, this) }
-    }
-  }
-
-  prove every this: Branch {
-    every that: Branch {
-      if same_branch(a, this, b, that) { same_branch(b, that, a, this) }
-    }
-  }
+// Two charts that are the same table make a robot do the same things, and have the same problems.
+import ../breaches { breaks }
+import ../chart { Chart, has_event, is_period_of, is_writable, mentions_only, uses_only }
+import ../flags { Flags, Settings, is_set }
+import ../machine { Branch, EventId, Pattern, RuleId, Situation, Spot, StateId, is_first_to_apply }
+import ../periods { Period, is_in_force }
+import ../problems { Fault, reproduces, shows_at }
+import ../runs { Sequence, run }
+import ../ways_back { can_return, ends_idle }
+import ./likeness {
+  same_branch, same_cell, same_pattern, same_period, same_settings, same_state, same_table, spot_at,
 }
 
-proof fn tests_agree(
-  a: Chart,
-  this: Settings,
-  these: Flags,
-  b: Chart,
-  that: Settings,
-  those: Flags,
-) {
-  require same_settings(a.flags, this, b.flags, that) and same_flags(a, these, b, those)
-  require mentions_only(this, a.flags) and mentions_only(that, b.flags)
-  claim this.are_met_by(these) == that.are_met_by(those)
+part behavior_lemmas
 
-  is_met_by_place(a, this, these)
-
-  // Both tests then come down to the same places in the two lists of flags.
-  is_met_by_place(b, that, those)
+// The event that's in the same column of `b`, and so on.
+pub spec fn event_in(a: Chart, id: EventId, b: Chart) -> EventId {
+  column = a.machine.events.find_where(event => event.id == id) else return id
+  b.machine.events.get(column)?.id else id
 }
 
-proof fn is_met_by_place(chart: Chart, test: Settings, set: Flags) {
-  require mentions_only(test, chart.flags)
-  claim test.are_met_by(set)
-    == every flag in chart.flags { test.get(flag.id) != some(not is_set(set, flag.id)) }
+pub spec fn events_in(a: Chart, events: [EventId], b: Chart) -> [EventId] {
+  events.map(id => event_in(a, id, b))
 }
 
-proof fn patterns_agree(
-  a: Chart,
-  this: Pattern,
-  x: Situation,
-  b: Chart,
-  that: Pattern,
-  y: Situation,
-) {
-  require same_pattern(a, this, b, that) and same_situation(a, x, b, y)
-  require mentions_only(this.flags, a.flags) and mentions_only(that.flags, b.flags)
-  claim this.matches(x) == that.matches(y)
+spec fn state_in(a: Chart, id: StateId, b: Chart) -> StateId {
+  row = a.states.find_where(state => state.id == id) else return id
+  b.states.get(row)?.id else id
 }
 
-proof fn happens_by_column(chart: Chart, at: Situation, column: Int) {
-  require 0 <= column < chart.machine.events.size
-
-  spec event = chart.machine.events[column]
-  claim chart.machine.can_happen(at, event.id) == event.happens.matches(at)
+spec fn rule_in(a: Chart, id: RuleId, b: Chart) -> RuleId {
+  place = a.machine.rules.find_where(rule => rule.id == id) else return id
+  b.machine.rules.get(place)?.id else id
 }
 
-proof fn cells_agree(a: Chart, x: Situation, b: Chart, y: Situation, column: Int) {
-  require same_table(a, b) and same_situation(a, x, b, y) and 0 <= column < a.machine.events.size
-
-  spec this = a.machine.cell(Spot { state: x.state, event: a.machine.events[column].id })
-  spec that = b.machine.cell(Spot { state: y.state, event: b.machine.events[column].id })
-  claim same_cell(a, this, b, that)
-  claim every i in 0..this.size {
-    this[i].test.are_met_by(x.flags) == that[i].test.are_met_by(y.flags)
-  }
-
-  prove every row in 0..a.states.size {
-    if a.states[row].id == x.state and b.states[row].id == y.state { same_cell(a, this, b, that) }
-  }
-
-  prove is_writable(this, a.flags) and is_writable(that, b.flags)
-  prove every i in 0..this.size {
-    this[i].test.are_met_by(x.flags) == that[i].test.are_met_by(y.flags)
-  } by {
-    prove uses_only(this[i], a.flags) and uses_only(that[i], b.flags)
-    tests_agree(a, this[i].test, x.flags, b, that[i].test, y.flags)
-  }
-}
-
-proof fn columns_agree(a: Chart, x: Situation, b: Chart, y: Situation, column: Int) {
-  require same_table(a, b) and same_situation(a, x, b, y) and 0 <= column < a.machine.events.size
-
-  spec mine = a.machine.events[column]
-  spec theirs = b.machine.events[column]
-  claim match a.machine.outcome(x, mine.id) {
-    :impossible => b.machine.outcome(y, theirs.id) is :impossible
-    :unhandled => b.machine.outcome(y, theirs.id) is :unhandled
-    :ignored => b.machine.outcome(y, theirs.id) is :ignored
-    :moved(to) =>
-      b.machine.outcome(y, theirs.id) is :moved(other) and same_situation(a, to, b, other)
-  }
-
-  happens_by_column(a, x, column)
-  happens_by_column(b, y, column)
-  patterns_agree(a, mine.happens, x, b, theirs.happens, y)
-  cells_agree(a, x, b, y, column)
-  this = a.machine.cell(Spot { state: x.state, event: mine.id })
-  that = b.machine.cell(Spot { state: y.state, event: theirs.id })
-  if this.find_where(branch => branch.test.are_met_by(x.flags)) is some(first) {
-    prove is_first_to_apply(this, first, x.flags) and is_first_to_apply(that, first, y.flags)
-    prove same_branch(a, this[first], b, that[first])
-  }
-}
-
-proof fn events_agree(a: Chart, x: Situation, b: Chart, y: Situation, event: EventId) {
-  require same_table(a, b) and same_situation(a, x, b, y)
-  claim if a.machine.after(x, event) is some(to) {
-    b.machine.after(y, event_in(a, event, b)) is some(other) and same_situation(a, to, b, other)
-  }
-
-  claim if a.machine.outcome(x, event) is :unhandled {
-    b.machine.outcome(y, event_in(a, event, b)) is :unhandled
-  }
-
-  if a.machine.events.find_where(known => known.id == event) is some(column) {
-    columns_agree(a, x, b, y, column)
-  }
-}
-
-proof fn runs_agree(a: Chart, x: Situation, b: Chart, y: Situation, events: [EventId]) {
-  require same_table(a, b) and same_situation(a, x, b, y)
-  claim if run(a.machine, x, events) is some(to) {
-    run(b.machine, y, events_in(a, events, b)) is some(other) and same_situation(a, to, b, other)
-  }
-
-  if events.last() is some(last) {
-    earlier = events[..events.size - 1]
-    runs_agree(a, x, b, y, earlier)
-    if run(a.machine, x, earlier) is some(to)
-        and run(b.machine, y, events_in(a, earlier, b)) is some(other) {
-      events_agree(a, to, b, other, last)
-    }
-  }
-}
-
-proof fn returns_too(a: Chart, x: Situation, b: Chart, y: Situation) {
-  require same_table(a, b) and same_situation(a, x, b, y)
-  claim if can_return(a.machine, x) { can_return(b.machine, y) }
-
-  prove every way: Sequence {
-    if ends_idle(a.machine, x, way.events) { can_return(b.machine, y) }
-  } by {
-    runs_agree(a, x, b, y, way.events)
-
-    // The same events, by their columns, are a way back in `b`.
-    ways_back.returns_by(b.machine, y, events_in(a, way.events, b))
-  }
-}
-
-proof fn faults_agree(a: Chart, x: Situation, b: Chart, y: Situation, fault: Fault) {
-  require same_table(a, b) and same_situation(a, x, b, y) and shows_at(a.machine, fault, x)
-  claim shows_at(b.machine, fault_in(a, fault, b), y)
-
+pub spec fn fault_in(a: Chart, fault: Fault, b: Chart) -> Fault {
   match fault {
-    :forbidden(id) => if a.machine.rules.find_where(rule => rule.id == id) is some(place) {
-      patterns_agree(a, a.machine.rules[place].forbids, x, b, b.machine.rules[place].forbids, y)
-    }
-    :stranded(_) => {
-      goes_both_ways(a, b)
-      returns_too(b, y, a, x)
-    }
-    :unhandled(spot) => events_agree(a, x, b, y, spot.event)
+    :forbidden(rule) => :forbidden(rule_in(a, rule, b))
+    :stranded(state) => :stranded(state_in(a, state, b))
+    :unhandled(spot) =>
+      :unhandled(Spot { state: state_in(a, spot.state, b), event: event_in(a, spot.event, b) })
   }
 }
 
-proof fn periods_agree(a: Chart, this: Period, b: Chart, that: Period, events: [EventId]) {
-  require same_period(a.machine.events, this, b.machine.events, that)
-  require is_period_of(this, a.machine.events) and is_period_of(that, b.machine.events)
-  require run(a.machine, a.machine.first_situation(), events) is not none
-  claim is_in_force(this, events) == is_in_force(that, events_in(a, events, b))
-
-  if events.last() is some(last) {
-    earlier = events[..events.size - 1]
-    periods_agree(a, this, b, that, earlier)
-  } else {
-    // Both begin in force or neither does, since an After event of one is also the other's.
-    if this.after.first() is some(first) { prove that.after.has(event_in(a, first, b)) }
-    if that.after.first() is some(first) { prove this.after.has(event_in(b, first, a)) }
-  }
+spec fn same_flags(a: Chart, these: Flags, b: Chart, those: Flags) -> Bool {
+  a.flags.size == b.flags.size
+    and every i in 0..a.flags.size { is_set(these, a.flags[i].id) == is_set(those, b.flags[i].id) }
 }
 
-proof fn problems_agree(a: Chart, fault: Fault, events: [EventId], b: Chart) {
-  require same_table(a, b) and reproduces(a.machine, fault, events)
-  claim reproduces(b.machine, fault_in(a, fault, b), events_in(a, events, b))
-
-  (x, y) = (a.machine.first_situation(), b.machine.first_situation())
-  handled = if fault is :unhandled(_) { events[..events.size - 1] } else { events }
-  runs_agree(a, x, b, y, handled)
-  prove events_in(a, events, b)[..handled.size] == events_in(a, handled, b)
-  if run(a.machine, x, handled) is some(to)
-      and run(b.machine, y, events_in(a, handled, b)) is some(other) {
-    faults_agree(a, to, b, other, fault)
-  }
-
-  if fault is :forbidden(id) and a.machine.rules.find_where(rule => rule.id == id) is some(place) {
-    periods_agree(a, a.machine.rules[place].period, b, b.machine.rules[place].period, events)
-  }
+pub spec fn same_situation(a: Chart, this: Situation, b: Chart, that: Situation) -> Bool {
+  same_state(a.states, this.state, b.states, that.state)
+    and same_flags(a, this.flags, b, that.flags)
 }
 
-proof fn is_matched(a: Chart, b: Chart) {
-  require same_table(a, b)
-  claim is_matched_by(a, b)
-
-  (x, y) = (a.machine.first_situation(), b.machine.first_situation())
-  prove every events: List<EventId> {
-    if run(a.machine, x, events) is some(this) {
-      run(b.machine, y, events_in(a, events, b)) is some(that) and same_situation(a, this, b, that)
-    }
-  } by {
-    runs_agree(a, x, b, y, events)
-  }
-
-  prove every events: List<EventId> {
-    every fault: Fault {
-      if reproduces(a.machine, fault, events) {
-        reproduces(b.machine, fault_in(a, fault, b), events_in(a, events, b))
+// Whatever some events do under `a`, they do under `b`: they lead to the same state and flags, and
+// show the same faults.
+pub spec fn is_matched_by(a: Chart, b: Chart) -> Bool {
+  opaque
+  every events: List<EventId> {
+    (if run(a.machine, a.machine.first_situation(), events) is some(this) {
+      run(b.machine, b.machine.first_situation(), events_in(a, events, b)) is some(that)
+        and same_situation(a, this, b, that)
+    })
+      and every fault: Fault {
+        if reproduces(a.machine, fault, events) {
+          reproduces(b.machine, fault_in(a, fault, b), events_in(a, events, b))
+        }
       }
-    }
-  } by {
-    problems_agree(a, fault, events, b)
   }
+}
+
+pub spec fn behave_alike(a: Chart, b: Chart) -> Bool { is_matched_by(a, b) and is_matched_by(b, a) }
+
+pub proof fn same_tables_behave_alike(a: Chart, b: Chart) {
+  require same_table(a, b)
+  claim behave_alike(a, b)
+
+  is_matched(a, b)
+
+  // The other direction is the same proof, with the charts swapped.
+  goes_both_ways(a, b)
+
+  // So `b` has no run or fault that `a` lacks.
+  is_matched(b, a)
 }

@@ -1,15 +1,15 @@
 // A cell is read back as it was written, in any chart that has the same names.
 import ../chart { Chart, goes_within, has_state, is_writable, uses_only }
-import ../grammar { action_in, branch_in, is_just, starts, state_called }
-import ../likeness { same_action, same_branch, same_cell, same_state, same_words }
+import ../flags
 import ../machine { Action, Branch, Move, StateId }
 import ../names { is_name, is_visible }
 import ../notation { Change }
-import ../spelling { action_text, branch_text, cell_text, changes_text, listed, name_of, test_text }
 import ../words { between_spaces }
+import ./grammar { action_in, branch_in, is_just, starts, state_called }
+import ./likeness { same_action, same_branch, same_cell, same_state, same_words }
 import ./settings
+import ./spelling { action_text, branch_text, cell_text, changes_text, listed, name_of, test_text }
 import ./tokens { changes_tokens, splits_into, test_tokens }
-import ../flags
 
 pub proof fn state_reads_back(a: Chart, id: StateId, b: Chart) {
   require same_words(a, b) and has_state(a.states, id)

@@ -2,17 +2,17 @@
 import json
 import ../chart { Chart, lies_within, mentions_only }
 import ../chart_file { ChartFile }
-import ../file_meaning { has_words_of, is_pattern, means_chart, means_pattern, spells_chart }
-import ../file_meaning { spells_pattern, text_at }
 import ../flags { max_flags }
-import ../grammar { state_called }
-import ../likeness {
+import ../machine { Branch, Pattern, StateId }
+import ./cells
+import ./file_meaning { has_words_of, is_pattern, means_chart, means_pattern, spells_chart }
+import ./file_meaning { spells_pattern, text_at }
+import ./grammar { state_called }
+import ./likeness {
   same_cell, same_names, same_pattern, same_state, same_table, same_words, spot_at,
 }
-import ../machine { Branch, Pattern, StateId }
-import ../spelling { cell_text }
-import ./cells
 import ./settings
+import ./spelling { cell_text }
 
 proof fn pattern_reads_back(a: Chart, pattern: Pattern, only_in: [Text], limit: Str, b: Chart) {
   require same_words(a, b) and spells_pattern(a, pattern, only_in, limit)

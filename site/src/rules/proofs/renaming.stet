@@ -2,11 +2,11 @@
 // takes, so that a claim can be about all of those together.
 import json
 import json/grammar as json_text
-import ../behavior { behave_alike }
 import ../chart { Chart }
 import ../chart_file { Unreadable }
-import ../likeness { same_branch, same_names, same_pattern, same_table }
 import ../machine { Branch, Pattern, StateId }
+import ./behavior { behave_alike }
+import ./likeness { same_branch, same_names, same_pattern, same_table }
 
 // A name that's refused leaves the chart as it was, so this covers every name.
 pub fn rename_and_reload(chart: Chart, id: StateId, typed: Str) -> Chart fails Unreadable {

@@ -2,12 +2,12 @@
 // names.
 import ../chart { Chart, Flag, mentions_only }
 import ../flags { FlagId, Settings }
-import ../grammar { and_flag, changes_in, starts, test_in, until_and, until_sign }
-import ../likeness { same_settings, same_words }
 import ../names { is_keyword, is_name }
 import ../notation { Change }
-import ../spelling { listed, test_text }
 import ../words { between_spaces }
+import ./grammar { and_flag, changes_in, starts, test_in, until_and, until_sign }
+import ./likeness { same_settings, same_words }
+import ./spelling { listed, test_text }
 import ./tokens { change_tokens, changes_tokens, term_tokens, test_tokens }
 
 // Whether each change names a different flag, which `so_far` doesn't mention yet.

@@ -1,9 +1,9 @@
 // The text that's written for a branch splits into just the tokens that it was built from.
-import ../grammar { minus_apart, signs_apart, spaced, spacing, tokens }
 import ../names { Kind, is_name, is_punctuation, is_unpunctuated, is_visible }
 import ../notation { Change }
-import ../spelling { change_text, changes_text, term_text, test_text }
 import ../words { between_spaces, is_plain }
+import ./grammar { minus_apart, signs_apart, spaced, spacing, tokens }
+import ./spelling { change_text, changes_text, term_text, test_text }
 
 // Whether the text stays within one part of a cell, and has these tokens.
 pub spec fn splits_into(text: [u8], list: [[u8]]) -> Bool {

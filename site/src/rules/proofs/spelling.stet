@@ -1,8 +1,8 @@
-// The text that the page writes for a cell. This is only for proofs.
-import ./chart { Chart, Flag, State }
-import ./flags { Settings }
-import ./machine { Action, Branch, StateId }
-import ./notation { Change }
+// The text that the page writes for a cell.
+import ../chart { Chart, Flag, State }
+import ../flags { Settings }
+import ../machine { Action, Branch, StateId }
+import ../notation { Change }
 
 // The flags that the settings mention, by name.
 pub spec fn listed(flags: [Flag], settings: Settings) -> [Change] {

@@ -1,11 +1,11 @@
-// What a file means, if it's written just as the page writes it. This is only for proofs.
-import ./chart { Chart, Flag, State }
-import ./chart_file { ChartFile, SavedEvent, SavedRule }
-import ./flags { max_flags }
+// What a file means, if it's written just as the page writes it.
+import ../chart { Chart, Flag, State }
+import ../chart_file { ChartFile, SavedEvent, SavedRule }
+import ../flags { max_flags }
+import ../machine { Event, EventId, Pattern, Rule, Spot, StateId }
+import ../names { Kind, differ, is_name }
+import ../periods { Period }
 import ./grammar { is_cell, limit_in, means, state_called }
-import ./machine { Event, EventId, Pattern, Rule, Spot, StateId }
-import ./names { Kind, differ, is_name }
-import ./periods { Period }
 import ./spelling { cell_text, listed, name_of, test_text }
 
 pub spec fn are_names(kind: Kind, list: [Text]) -> Bool {

@@ -1,10 +1,10 @@
-// What the text of a cell means, if it's written just as the page writes it. This is only for
-// proofs. The real reader is kinder about case and spacing, and is proved to agree on such text.
-import ./chart { Flag, State }
-import ./flags { Settings }
-import ./machine { Action, Branch, Move, StateId }
-import ./names { is_keyword, is_visible }
-import ./words { between_spaces }
+// What the text of a cell means, if it's written just as the page writes it. The real reader is
+// kinder about case and spacing, and is proved to agree on such text.
+import ../chart { Flag, State }
+import ../flags { Settings }
+import ../machine { Action, Branch, Move, StateId }
+import ../names { is_keyword, is_visible }
+import ../words { between_spaces }
 
 // A colon or a sign is set apart, and a comma or any gap becomes a space.
 pub spec fn spacing(code: Int) -> [u8] {

@@ -1,9 +1,9 @@
 // When two charts are the same table. Opening a file gives its parts new ids, so this compares them
-// by their places in the charts' lists. It's only for proofs.
-import ./chart { Chart, Flag, State }
-import ./flags { Settings }
-import ./machine { Action, Branch, Event, Pattern, Spot, StateId }
-import ./periods { Period }
+// by their places in the charts' lists.
+import ../chart { Chart, Flag, State }
+import ../flags { Settings }
+import ../machine { Action, Branch, Event, Pattern, Spot, StateId }
+import ../periods { Period }
 
 pub spec fn same_state(these: [State], this: StateId, those: [State], that: StateId) -> Bool {
   these.size == those.size
