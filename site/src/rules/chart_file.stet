@@ -78,8 +78,7 @@ fn saved_rule(chart: Chart, rule: Rule) -> SavedRule {
   proved require lies_within(rule.forbids, chart.states)
   proved require is_period_of(rule.period, chart.machine.events)
   claim never panics
-  claim file_meaning.spells_pattern(chart, rule.forbids, result.never_in, result.when)
-  claim file_meaning.means_period(chart.machine.events, result.after, result.until, rule.period)
+  claim file_meaning.spells_rule(chart, rule, result)
 
   SavedRule {
     never_in: chart.state_names(rule.forbids.states),

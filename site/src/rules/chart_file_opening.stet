@@ -91,21 +91,18 @@ fn ChartFile.add_events(self, edit chart: Chart) fails Unreadable {
 fn ChartFile.add_rules(self, edit chart: Chart) fails Unreadable {
   proved require chart.machine.rules.size == 0
   spec was = old chart
-  spec is_good = are_rules(was.states, was.flags, @rules)
-    and file_meaning.mean_events(was.states, was.flags, @events, was.machine.events)
-    and every rule in @rules { file_meaning.has_period(@events, rule) }
+  spec events = was.machine.events
+  spec is_good = are_rules(was.states, was.flags, @events, @rules)
+    and file_meaning.mean_events(was.states, was.flags, @events, events)
   claim keeps_names(chart, was)
   claim identical(chart.machine, Machine { ..was.machine, rules: chart.machine.rules })
   claim if is_good {
-    succeeds
-      and file_meaning.mean_rules(was.states, was.flags, @rules, chart.machine.rules)
-      and file_meaning.mean_periods(was.machine.events, @rules, chart.machine.rules)
+    succeeds and file_meaning.mean_rules(was.states, was.flags, events, @rules, chart.machine.rules)
   }
 
   for done, rule in @rules {
     invariant if is_good {
-      file_meaning.mean_rules(was.states, was.flags, @rules[..done], chart.machine.rules)
-        and file_meaning.mean_periods(was.machine.events, @rules[..done], chart.machine.rules)
+      file_meaning.mean_rules(was.states, was.flags, events, @rules[..done], chart.machine.rules)
     }
 
     forbids = pattern(chart, rule.never_in, rule.when)

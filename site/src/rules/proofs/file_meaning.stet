@@ -70,16 +70,6 @@ pub spec fn mean_events(
   }
 }
 
-pub spec fn are_rules(states: [State], flags: [Flag], saved: [SavedRule]) -> Bool {
-  every rule in saved { is_pattern(states, flags, rule.never_in, rule.when) }
-}
-
-pub spec fn mean_rules(states: [State], flags: [Flag], saved: [SavedRule], rules: [Rule]) -> Bool {
-  rules.size == saved.size and every i, rule in rules {
-    means_pattern(states, flags, saved[i].never_in, saved[i].when, rule.forbids)
-  }
-}
-
 pub spec fn are_known(events: [Event], list: [Text]) -> Bool {
   every name in list {
     any event in events { event.name == name }
@@ -107,10 +97,37 @@ pub spec fn means_period(events: [Event], after: [Text], until: [Text], period: 
   lists_events(events, after, period.after) and lists_events(events, until, period.until)
 }
 
-pub spec fn mean_periods(events: [Event], saved: [SavedRule], rules: [Rule]) -> Bool {
-  rules.size == saved.size and every i, rule in rules {
-    means_period(events, saved[i].after, saved[i].until, rule.period)
+pub spec fn are_rules(
+  states: [State],
+  flags: [Flag],
+  events: [SavedEvent],
+  saved: [SavedRule],
+) -> Bool {
+  every rule in saved {
+    is_pattern(states, flags, rule.never_in, rule.when) and has_period(events, rule)
   }
+}
+
+pub spec fn means_rule(
+  states: [State],
+  flags: [Flag],
+  events: [Event],
+  saved: SavedRule,
+  rule: Rule,
+) -> Bool {
+  means_pattern(states, flags, saved.never_in, saved.when, rule.forbids)
+    and means_period(events, saved.after, saved.until, rule.period)
+}
+
+pub spec fn mean_rules(
+  states: [State],
+  flags: [Flag],
+  events: [Event],
+  saved: [SavedRule],
+  rules: [Rule],
+) -> Bool {
+  rules.size == saved.size
+    and every i, rule in rules { means_rule(states, flags, events, saved[i], rule) }
 }
 
 // Whether each cell is under the name of a state and an event, and can be read.
@@ -131,8 +148,7 @@ pub spec fn is_readable(states: [State], flags: [Flag], file: ChartFile) -> Bool
   state_called(states, file.start) is not none
     and state_called(states, file.idle) is not none
     and are_events(states, flags, file.events)
-    and are_rules(states, flags, file.rules)
-    and (every rule in file.rules { has_period(file.events, rule) })
+    and are_rules(states, flags, file.events, file.rules)
     and are_cells(states, flags, file)
 }
 
@@ -151,8 +167,7 @@ pub spec fn means_chart(file: ChartFile, chart: Chart) -> Bool {
     and state_called(states, file.start) == machine.start
     and state_called(states, file.idle) == machine.idle
     and mean_events(states, flags, file.events, machine.events)
-    and mean_rules(states, flags, file.rules, machine.rules)
-    and mean_periods(machine.events, file.rules, machine.rules)
+    and mean_rules(states, flags, machine.events, file.rules, machine.rules)
     and every state in states {
       every event in machine.events {
         cell = machine.cell(Spot { state: state.id, event: event.id })
@@ -166,6 +181,11 @@ pub spec fn spells_pattern(chart: Chart, pattern: Pattern, only_in: [Text], limi
   only_in.size == pattern.states.size
     and (every i, id in pattern.states { only_in[i] == name_of(chart.states, id) })
     and limit == test_text(listed(chart.flags, pattern.flags))
+}
+
+pub spec fn spells_rule(chart: Chart, rule: Rule, saved: SavedRule) -> Bool {
+  spells_pattern(chart, rule.forbids, saved.never_in, saved.when)
+    and means_period(chart.machine.events, saved.after, saved.until, rule.period)
 }
 
 // Whether the row has the text of each of the state's cells that isn't blank, and nothing else.
@@ -196,10 +216,7 @@ pub spec fn spells_chart(file: ChartFile, chart: Chart) -> Bool {
         and spells_pattern(chart, machine.events[i].happens, saved.only_in, saved.only_if)
     })
     and file.rules.size == machine.rules.size
-    and (every i, saved in file.rules {
-      spells_pattern(chart, machine.rules[i].forbids, saved.never_in, saved.when)
-    })
-    and mean_periods(machine.events, file.rules, machine.rules)
+    and (every i, saved in file.rules { spells_rule(chart, machine.rules[i], saved) })
     and (every name, _ in file.cells {
       any state in chart.states { state.name == name }
     })

@@ -1,9 +1,9 @@
 // The file that's written for a chart can be opened, and means the same table.
 import json
 import ../chart { Chart, lies_within, mentions_only }
-import ../chart_file { ChartFile }
+import ../chart_file { ChartFile, SavedRule }
 import ../flags { max_flags }
-import ../machine { Branch, Pattern, StateId }
+import ../machine { Branch, Pattern, Rule, StateId }
 import ./cells
 import ./file_meaning { has_words_of, is_pattern, means_chart, means_pattern, spells_chart }
 import ./file_meaning { spells_pattern, text_at }
@@ -28,18 +28,33 @@ proof fn pattern_reads_back(a: Chart, pattern: Pattern, only_in: [Text], limit: 
   }
 }
 
-proof fn periods_read_back(file: ChartFile, a: Chart, b: Chart) {
-  require file_meaning.mean_periods(a.machine.events, file.rules, a.machine.rules)
-  require file_meaning.mean_periods(b.machine.events, file.rules, b.machine.rules)
-  require same_names(a, b)
-  claim every i, rule in a.machine.rules {
-    likeness.same_period(a.machine.events, rule.period, b.machine.events, b.machine.rules[i].period)
+proof fn rules_are_readable(file: ChartFile, a: Chart, b: Chart) {
+  require spells_chart(file, a) and same_words(a, b)
+  claim file_meaning.are_rules(b.states, b.flags, file.events, file.rules)
+
+  prove every i, saved in file.rules {
+    is_pattern(b.states, b.flags, saved.never_in, saved.when)
+      and file_meaning.has_period(file.events, saved)
+  } by {
+    pattern_reads_back(a, a.machine.rules[i].forbids, saved.never_in, saved.when, b)
+    period_is_readable(file, a, i)
   }
 }
 
 proof fn period_is_readable(file: ChartFile, chart: Chart, place: Int) {
   require spells_chart(file, chart) and 0 <= place < file.rules.size
   claim file_meaning.has_period(file.events, file.rules[place])
+}
+
+proof fn rule_reads_back(a: Chart, rule: Rule, saved: SavedRule, b: Chart, read: Rule) {
+  require same_names(a, b)
+    and a.machine.rules.has(rule)
+    and file_meaning.spells_rule(a, rule, saved)
+  require file_meaning.means_rule(b.states, b.flags, b.machine.events, saved, read)
+  claim same_pattern(a, rule.forbids, b, read.forbids)
+  claim likeness.same_period(a.machine.events, rule.period, b.machine.events, read.period)
+
+  pattern_reads_back(a, rule.forbids, saved.never_in, saved.when, b)
 }
 
 proof fn cell_is_read(file: ChartFile, a: Chart, row: Int, column: Int, b: Chart) {
@@ -91,16 +106,7 @@ proof fn is_readable(file: ChartFile, a: Chart, b: Chart) {
     pattern_reads_back(a, a.machine.events[i].happens, saved.only_in, saved.only_if, b)
   }
 
-  prove every i, saved in file.rules {
-    is_pattern(b.states, b.flags, saved.never_in, saved.when)
-  } by {
-    pattern_reads_back(a, a.machine.rules[i].forbids, saved.never_in, saved.when, b)
-  }
-
-  prove every i, saved in file.rules { file_meaning.has_period(file.events, saved) } by {
-    period_is_readable(file, a, i)
-  }
-
+  rules_are_readable(file, a, b)
   cells_are_readable(file, a, b)
 }
 
@@ -136,11 +142,16 @@ pub proof fn means_the_same(file: ChartFile, a: Chart, b: Chart) {
 
   prove every i, rule in a.machine.rules {
     same_pattern(a, rule.forbids, b, b.machine.rules[i].forbids)
+      and likeness.same_period(
+        a.machine.events,
+        rule.period,
+        b.machine.events,
+        b.machine.rules[i].period,
+      )
   } by {
-    pattern_reads_back(a, rule.forbids, file.rules[i].never_in, file.rules[i].when, b)
+    rule_reads_back(a, rule, file.rules[i], b, b.machine.rules[i])
   }
 
-  periods_read_back(file, a, b)
   prove every row in 0..a.states.size {
     every column in 0..a.machine.events.size {
       same_cell(
