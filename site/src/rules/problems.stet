@@ -10,11 +10,11 @@ pub type Fault = forbidden(RuleId) | stranded(StateId) | unhandled(Spot)
 
 pub data Problem { key fault: Fault, events: List<EventId> }
 
-// Whether the fault shows in this situation, or is one event away if it's an unhandled one. A rule
-// also has to be in force, which depends on how the robot got there.
+// Whether this situation alone shows the fault, or is one event away if it's an unhandled one. None
+// shows a broken rule, since that depends on how the robot got there.
 pub spec fn shows_at(machine: Machine, fault: Fault, at: Situation) -> Bool {
   match fault {
-    :forbidden(id) => any rule in machine.rules { rule.id == id and rule.forbids.matches(at) }
+    :forbidden(_) => false
     :stranded(state) => at.state == state and not can_return(machine, at)
     :unhandled(spot) => at.state == spot.state and machine.outcome(at, spot.event) is :unhandled
   }
@@ -98,23 +98,32 @@ pub fn examine(machine: Machine) -> Findings {
   Findings { reached, safe, breaking: broken.states, problems }
 }
 
-// Whether these are all the broken rules, or else all the other faults, each given once with the
-// fewest events that show it.
-spec fn are_all(machine: Machine, problems: [Problem], of_rules: Bool) -> Bool {
+// Each group has a search of its own. A local fault is a dead end or an unhandled event.
+type Group = broken_rules | local_faults
+
+spec fn Group.has(self, fault: Fault) -> Bool {
+  match fault {
+    :forbidden(_) => self is :broken_rules
+    :stranded(_) | :unhandled(_) => self is :local_faults
+  }
+}
+
+// Whether these are all of the group's faults, each given once with the fewest events that show it.
+spec fn are_all(machine: Machine, group: Group, problems: [Problem]) -> Bool {
   problems.all_distinct(problem => problem.fault)
     and (every problem in problems {
-      (problem.fault is :forbidden(_)) == of_rules
+      group.has(problem.fault)
         and reproduces(machine, problem.fault, problem.events)
         and can_show(machine, problem.fault)
     })
     and (every fault: Fault {
-      if (fault is :forbidden(_)) == of_rules and can_show(machine, fault) {
+      if group.has(fault) and can_show(machine, fault) {
         any problem in problems { problem.fault == fault }
       }
     })
     and every fault: Fault {
       every events: List<EventId> {
-        if (fault is :forbidden(_)) == of_rules and reproduces(machine, fault, events) {
+        if group.has(fault) and reproduces(machine, fault, events) {
           any problem in problems {
             problem.fault == fault and problem.events.size <= events.size
           }
@@ -125,11 +134,11 @@ spec fn are_all(machine: Machine, problems: [Problem], of_rules: Bool) -> Bool {
 
 fn broken_rules(machine: Machine, broken: Breaches) -> List<Problem> {
   proved require breaches.are_shortest(machine, machine.rules, broken.shortest)
-  claim are_all(machine, result, true)
+  claim are_all(machine, :broken_rules, result)
 
   found =
     broken.shortest.keys().map(id => Problem { fault: :forbidden(id), events: broken.shortest[id] })
-  prove are_all(machine, found, true)
+  prove are_all(machine, :broken_rules, found)
   sorted = by_columns(machine, found)
   proof permutation_distinct(sorted, found, problem => problem.fault)
   sorted
@@ -146,7 +155,6 @@ fn columns_of(machine: Machine, events: [EventId]) -> List<Size> {
   events.filter_map(id => machine.events.find_where(event => event.id == id))
 }
 
-// The dead ends and unhandled events.
 fn local_problems(machine: Machine, search: Reached, safe: Set<Situation>) -> List<Problem> {
   proved require is_explored(machine, Period {}, search)
   proved require every point, _ in search { safe.has(point.at) == can_return(machine, point.at) }
@@ -154,13 +162,13 @@ fn local_problems(machine: Machine, search: Reached, safe: Set<Situation>) -> Li
     can_reach(machine, at) == any point, _ in search { point.at == at }
   }
 
-  claim are_all(machine, result, false)
+  claim are_all(machine, :local_faults, result)
 
   nearest = nearest_faults(machine, search, safe)
   problems = nearest.keys().map(fault => problem_at(machine, search, fault, nearest[fault]))
   prove every fault: Fault {
     every events: List<EventId> {
-      if fault is not :forbidden(_) and reproduces(machine, fault, events) {
+      if Group.local_faults.has(fault) and reproduces(machine, fault, events) {
         any problem in problems {
           problem.fault == fault and problem.events.size <= events.size
         }
@@ -172,7 +180,7 @@ fn local_problems(machine: Machine, search: Reached, safe: Set<Situation>) -> Li
   }
 
   prove every fault: Fault {
-    nearest.has(fault) == (fault is not :forbidden(_) and can_show(machine, fault))
+    nearest.has(fault) == (Group.local_faults.has(fault) and can_show(machine, fault))
   }
 
   prove every fault: Fault {
@@ -189,7 +197,7 @@ spec fn last_steps(fault: Fault) -> Int {
 
 fn problem_at(machine: Machine, reached: Reached, fault: Fault, point: Point) -> Problem {
   proved require is_explored(machine, Period {}, reached) and reached.has(point)
-  proved require is_local_at(machine, fault, point.at)
+  proved require shows_at(machine, fault, point.at)
   claim result.fault == fault and reproduces(machine, fault, result.events)
   claim result.events.size == reached[point].steps + last_steps(fault)
 
@@ -198,21 +206,14 @@ fn problem_at(machine: Machine, reached: Reached, fault: Fault, point: Point) ->
   Problem { fault, events }
 }
 
-// The faults that don't depend on how the robot got there.
-spec fn is_local_at(machine: Machine, fault: Fault, at: Situation) -> Bool {
-  fault is not :forbidden(_) and shows_at(machine, fault, at)
-}
-
 // For each dead end and unhandled event, the point nearest to the start at which it shows.
 fn nearest_faults(machine: Machine, reached: Reached, safe: Set<Situation>) -> Map<Fault, Point> {
   proved require every point, _ in reached { safe.has(point.at) == can_return(machine, point.at) }
-  claim every fault, point in result {
-    reached.has(point) and is_local_at(machine, fault, point.at)
-  }
+  claim every fault, point in result { reached.has(point) and shows_at(machine, fault, point.at) }
 
   claim every point, arrival in reached {
     every fault: Fault {
-      if is_local_at(machine, fault, point.at) {
+      if shows_at(machine, fault, point.at) {
         result.get(fault) is some(best) and reach.is_within(reached, best, arrival.steps)
       }
     }
@@ -221,9 +222,7 @@ fn nearest_faults(machine: Machine, reached: Reached, safe: Set<Situation>) -> M
   sightings = reached.keys().flat_map(point => sightings_at(machine, point, safe.has(point.at)))
   var nearest = Map<Fault, Point>()
   for done, (fault, point) in sightings {
-    invariant every each, best in nearest {
-      reached.has(best) and is_local_at(machine, each, best.at)
-    }
+    invariant every each, best in nearest { reached.has(best) and shows_at(machine, each, best.at) }
 
     invariant every i in 0..done {
       nearest.get(sightings[i].0) is some(best)
@@ -240,13 +239,13 @@ fn nearest_faults(machine: Machine, reached: Reached, safe: Set<Situation>) -> M
 fn sightings_at(machine: Machine, point: Point, is_safe: Bool) -> List<(Fault, Point)> {
   claim if is_safe == can_return(machine, point.at) {
     every (fault, where_seen) in result {
-      where_seen == point and is_local_at(machine, fault, point.at)
+      where_seen == point and shows_at(machine, fault, point.at)
     }
   }
 
   claim if is_safe == can_return(machine, point.at) {
     every fault: Fault {
-      if is_local_at(machine, fault, point.at) { result.has((fault, point)) }
+      if shows_at(machine, fault, point.at) { result.has((fault, point)) }
     }
   }
 

@@ -1,6 +1,7 @@
 // The list of problems, as a person reads it.
 import ./chart { Chart }
 import ./machine { EventId, Machine, Rule, RuleId, Situation }
+import ./periods { is_in_force }
 import ./problems { Fault, Problem, reproduces, shows_at }
 import ./runs
 import ./walk { Walk }
@@ -126,12 +127,21 @@ pub proof fn the_list_is_true(chart: Chart) {
   }
 }
 
+spec fn ends_at(machine: Machine, fault: Fault, replay: Walk) -> Bool {
+  :forbidden(id) = fault else return shows_at(machine, fault, replay.end())
+  any rule in machine.rules {
+    rule.id == id
+      and rule.forbids.matches(replay.end())
+      and is_in_force(rule.period, replay.hops.map(hop => hop.event))
+  }
+}
+
 // A replay takes all of a problem's events, and ends where its fault shows. That's also the
 // situation that its entry describes.
 pub proof fn replay_ends_at_fault(machine: Machine, problem: Problem) {
   require reproduces(machine, problem.fault, problem.events)
   claim if walk.along(machine, problem.events) returns replay {
-    shows_at(machine, problem.fault, replay.end())
+    ends_at(machine, problem.fault, replay)
       and replay.steps() == problem.events.size
       and replay.stuck_on == if problem.fault is :unhandled(spot) { some(spot.event) } else { none }
   }

@@ -160,9 +160,7 @@ proof fn faults_agree(a: Chart, x: Situation, b: Chart, y: Situation, fault: Fau
   claim shows_at(b.machine, fault_in(a, fault, b), y)
 
   match fault {
-    :forbidden(id) => if a.machine.rules.find_where(rule => rule.id == id) is some(place) {
-      patterns_agree(a, a.machine.rules[place].forbids, x, b, b.machine.rules[place].forbids, y)
-    }
+    :forbidden(_) => {}
     :stranded(_) => {
       goes_both_ways(a, b)
       returns_too(b, y, a, x)
@@ -197,11 +195,14 @@ proof fn problems_agree(a: Chart, fault: Fault, events: [EventId], b: Chart) {
   prove events_in(a, events, b)[..handled.size] == events_in(a, handled, b)
   if run(a.machine, x, handled) is some(to)
       and run(b.machine, y, events_in(a, handled, b)) is some(other) {
-    faults_agree(a, to, b, other, fault)
-  }
-
-  if fault is :forbidden(id) and a.machine.rules.find_where(rule => rule.id == id) is some(place) {
-    periods_agree(a, a.machine.rules[place].period, b, b.machine.rules[place].period, events)
+    match fault {
+      :forbidden(id) => if a.machine.rules.find_where(rule => rule.id == id) is some(place) {
+        (this, that) = (a.machine.rules[place], b.machine.rules[place])
+        patterns_agree(a, this.forbids, to, b, that.forbids, other)
+        periods_agree(a, this.period, b, that.period, events)
+      }
+      else => faults_agree(a, to, b, other, fault)
+    }
   }
 }
 
