@@ -2,18 +2,16 @@
 // shortest way to each.
 import ./machine { Branch, EventId, Machine, Situation, Spot, StateId }
 import ./periods { Period, ends_in_force, is_in_force }
-import ./runs { Hop, Sequence, can_reach, is_real, leads_to, run }
+import ./runs { Hop, Sequence, can_reach, hops_from, is_real, leads_to, run }
 
 part proofs/reach
 
 // A situation, and whether the events that led to it left the period in force.
 pub data Point { at: Situation, is_in_force: Bool }
 
-// One event, and the points on each side of it.
-pub data Link { from: Point, event: EventId, to: Point }
-
-// How many events it takes to reach a point, and the last of them. The start has none.
-pub data Arrival { steps: Size, by: Link? }
+// How many events it takes to reach a point. `by` has the point before it, and the event that came
+// there. The start has none.
+pub data Arrival { steps: Size, by: (Point, EventId)? }
 
 pub type Reached = Map<Point, Arrival>
 
@@ -21,19 +19,22 @@ fn first_point(machine: Machine, period: Period) -> Point {
   Point { at: machine.first_situation(), is_in_force: period.after.is_empty() }
 }
 
-fn next_point(machine: Machine, period: Period, from: Point, event: EventId) -> Point? {
+fn Point.after(self, period: Period, hop: Hop) -> Point {
+  Point { at: hop.to, is_in_force: period.next(@is_in_force, hop.event) }
+}
+
+spec fn next_point(machine: Machine, period: Period, from: Point, event: EventId) -> Point? {
   Point { at: try machine.after(from.at, event), is_in_force: period.next(from.is_in_force, event) }
 }
 
-// Each arrival's link comes from a point that's one step nearer to the start.
+// Each arrival comes from a point that's one step nearer to the start.
 pub spec fn is_traced(machine: Machine, period: Period, reached: Reached) -> Bool {
   reached.get(first_point(machine, period)) == Arrival { steps: 0, by: none }
     and every point, arrival in reached {
       match arrival.by {
         none => point == first_point(machine, period)
-        some(link) => link.to == point
-          and next_point(machine, period, link.from, link.event) == point
-          and reached.get(link.from) is some(before)
+        some((from, event)) => next_point(machine, period, from, event) == point
+          and reached.get(from) is some(before)
           and before.steps + 1 == arrival.steps
       }
     }
@@ -119,43 +120,33 @@ fn spread(
   claim every point, _ in reached { (old reached).has(point) or result.has(point) }
   claim reached.size == old reached.size + result.size
 
-  links = edge.flat_map(point => links_from(machine, period, point))
   var beyond = List<Point>()
-  for done, link in links {
+  for done, from in edge {
     invariant is_traced(machine, period, reached)
     invariant every point, arrival in old reached { reached.get(point) == arrival }
-    invariant every i in 0..done { is_within(reached, links[i].to, steps + 1) }
+    invariant every i in 0..done { is_followed(machine, period, reached, edge[i], steps) }
     invariant every _, arrival in reached { arrival.steps <= steps + 1 }
 
-    if reached.has(link.to) { continue }
-    spec before = reached
-    reached[link.to] = Arrival { steps: steps + 1, by: link }
+    hops = hops_from(machine, from.at)
+    for tried, hop in hops {
+      invariant is_traced(machine, period, reached)
+      invariant every point, arrival in old reached { reached.get(point) == arrival }
+      invariant every i in 0..done { is_followed(machine, period, reached, edge[i], steps) }
+      invariant every i in 0..tried { is_within(reached, from.after(period, hops[i]), steps + 1) }
+      invariant every _, arrival in reached { arrival.steps <= steps + 1 }
 
-    // Without this step, showing that the new arrival is traced takes a long search.
-    proof stays_traced(machine, period, before, link, reached)
-    beyond.push(link.to)
-  }
+      to = from.after(period, hop)
+      if reached.has(to) { continue }
+      spec before = reached
+      reached[to] = Arrival { steps: steps + 1, by: (from, hop.event) }
 
-  beyond
-}
-
-fn links_from(machine: Machine, period: Period, from: Point) -> List<Link> {
-  claim every link in result {
-    link.from == from and next_point(machine, period, from, link.event) == link.to
-  }
-
-  claim every event: EventId {
-    if next_point(machine, period, from, event) is some(to) { result.has(Link { from, event, to }) }
-  }
-
-  var links = List<Link>()
-  for event in machine.events {
-    if next_point(machine, period, from, event.id) is some(to) {
-      links.push(Link { from, event: event.id, to })
+      // Without this step, showing that the new arrival is traced takes a long search.
+      proof stays_traced(machine, period, before, to, reached)
+      beyond.push(to)
     }
   }
 
-  links
+  beyond
 }
 
 // The events that lead from the start to a point that was reached.
@@ -166,17 +157,17 @@ pub fn way_to(machine: Machine, period: Period, reached: Reached, goal: Point) -
   claim terminates
 
   var point = goal, events = List<EventId>()
-  while reached[point].by is some(link) {
+  while reached[point].by is some((from, event)) {
     decreases reached[point].steps
     invariant reached.get(point) is some(arrival)
       and arrival.steps + events.size == reached[goal].steps
     invariant run(machine, point.at, events) == goal.at
     invariant ends_in_force(period, point.is_in_force, events) == goal.is_in_force
 
-    proof runs.hop_then_run(machine, hop_of(link), events)
-    proof periods.event_then_rest(period, link.from.is_in_force, link.event, events)
-    events.insert(0, link.event)
-    point = link.from
+    proof runs.hop_then_run(machine, Hop { from: from.at, event, to: point.at }, events)
+    proof periods.event_then_rest(period, from.is_in_force, event, events)
+    events.insert(0, event)
+    point = from
   }
 
   events
@@ -234,15 +225,15 @@ pub proof fn was_reached(machine: Machine, period: Period, reached: Reached, poi
   decreases reached[point].steps
   claim can_reach_point(machine, period, point)
 
-  if reached[point].by is some(link) {
-    was_reached(machine, period, reached, link.from)
+  if reached[point].by is some((from, event)) {
+    was_reached(machine, period, reached, from)
     prove every way: Sequence {
-      if leads_to(machine, way.events, link.from.at)
-          and is_in_force(period, way.events) == link.from.is_in_force {
+      if leads_to(machine, way.events, from.at)
+          and is_in_force(period, way.events) == from.is_in_force {
         can_reach_point(machine, period, point)
       }
     } by {
-      reaches_by(machine, period, way.events + [link.event], point)
+      reaches_by(machine, period, way.events + [event], point)
     }
   } else {
     reaches_by(machine, period, [], point)

@@ -2,24 +2,20 @@
 // sets of flags, within the period and outside it.
 part of reach
 
-spec fn hop_of(link: Link) -> Hop {
-  Hop { from: link.from.at, event: link.event, to: link.to.at }
-}
-
 proof fn stays_traced(
   machine: Machine,
   period: Period,
   before: Reached,
-  link: Link,
+  to: Point,
   reached: Reached,
 ) {
-  require is_traced(machine, period, before) and not before.has(link.to)
-  require next_point(machine, period, link.from, link.event) == link.to
-  require before.get(link.from) is some(from)
-    and reached.get(link.to) is some(to)
-    and to.steps == from.steps + 1
-    and to.by == link
-  require every point: Point { point == link.to or reached.get(point) == before.get(point) }
+  require is_traced(machine, period, before) and not before.has(to)
+  require reached.get(to) is some(arrival)
+    and arrival.by is some((from, event))
+    and next_point(machine, period, from, event) == to
+    and before.get(from) is some(earlier)
+    and arrival.steps == earlier.steps + 1
+  require every point: Point { point == to or reached.get(point) == before.get(point) }
   claim is_traced(machine, period, reached)
 }
 
@@ -50,9 +46,11 @@ proof fn is_in_named_state(machine: Machine, period: Period, reached: Reached, p
   decreases reached[point].steps
   claim named_states(machine).has(point.at.state)
 
-  if reached[point].by is some(link) {
-    is_in_named_state(machine, period, reached, link.from)
-    if point.at.state != link.from.at.state { is_named(machine, hop_of(link)) }
+  if reached[point].by is some((from, event)) {
+    is_in_named_state(machine, period, reached, from)
+    if point.at.state != from.at.state {
+      is_named(machine, Hop { from: from.at, event, to: point.at })
+    }
   }
 }
 
