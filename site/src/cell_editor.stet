@@ -4,6 +4,7 @@ import widgets/combobox
 import widgets/floating
 import ./cursor
 import ./document
+import ./grid_ids
 import ./leaving { AskBeforeLeaving }
 import ./rules/completion
 import ./rules/flags
@@ -58,7 +59,7 @@ pub view CellEditor(spot: Spot, text: Str) {
   if text != cursor.text_of(spot) { <AskBeforeLeaving/> }
   <floating.Panel
     id="cell-editor"
-    anchor={:element("#{cursor.id_of(spot)}")}
+    anchor={:element("#{grid_ids.tile(spot)}")}
     popup_class="editor-panel"
     blocks_page={true}
     on.dismiss={if not cursor.keep() { resume_typing() }}

@@ -2,6 +2,7 @@
 import extra/data_table/cells { Cell }
 import ./clipboard
 import ./document
+import ./grid_ids
 import ./replay
 import ./rules/machine { Branch, Spot }
 import ./rules/notation
@@ -32,8 +33,6 @@ fn place_of(spot: Spot?) -> Cell? {
   }
 }
 
-pub fn id_of(spot: Spot) -> HtmlName { "tile-{spot.state}-{spot.event}" }
-
 pub fn text_of(spot: Spot) -> Text {
   notation.write(document.chart, document.chart.machine.cell(spot))
 }
@@ -41,14 +40,16 @@ pub fn text_of(spot: Spot) -> Text {
 pub fn select(spot: Spot) {
   @chosen = spot
   @draft = none
-  Window.focus(id_of(spot))
+  Window.focus(grid_ids.tile(spot))
 }
 
 // The focus can come to a cell without selecting it, as by Tab or a right click.
 pub fn select_focused() {
   (id, _) = Window.find(".tile", "id").first_where(((_, has_focus)) => has_focus) else return
   for line in document.lines {
-    if line.tiles.first_where(tile => id_of(tile.spot) == id) is some(tile) { select(tile.spot) }
+    if line.tiles.first_where(tile => grid_ids.tile(tile.spot) == id) is some(tile) {
+      select(tile.spot)
+    }
   }
 }
 
@@ -94,7 +95,7 @@ pub fn move(how: cells.Move) {
   )
   spot = Spot { state: states[to.line].id, event: events[to.column].id }
   select(spot)
-  Window.scroll_into_view("cell-{spot.state}-{spot.event}")
+  Window.scroll_into_view(grid_ids.cell(spot))
 }
 
 // Does what a key does in a spreadsheet, and returns false if the key means nothing here.

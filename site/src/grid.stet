@@ -7,6 +7,7 @@ import ./cell_editor { CellEditor }
 import ./cursor
 import ./document
 import ./forms/forms
+import ./grid_ids
 import ./replay
 import ./rules/machine { Event }
 import ./rules/notation { Phrase }
@@ -128,9 +129,9 @@ view StateHeading(line: Line, piece: Piece?) {
 view Cell(tile: Tile, piece: Piece?, is_first: Bool) {
   live is_selected = cursor.selected == tile.spot
 
-  <td id="cell-{tile.spot.state}-{tile.spot.event}" data-mark={tile.mark}>
+  <td id={grid_ids.cell(tile.spot)} data-mark={tile.mark}>
     <button
-      id={cursor.id_of(tile.spot)}
+      id={grid_ids.tile(tile.spot)}
       class="plain tile"
       aria-label={tile.title}
       aria-description={tile.description()}

@@ -14,29 +14,17 @@ pub view Player() {
   if replay.shown_walk is some(walk) {
     <section id="player" class="player" aria-label="Replay" data-kind={replay.entry?.kind}>
       <header>
-        if replay.entry is some(entry) {
-          <h2>
-            <span class="kind"><KindIcon kind={entry.kind}/>{entry.kind.label}</span> " "
-            {entry.title}
-          </h2>
-          <button class="ghost small" on.click={replay.drive_from_here()}>
-            <Icon name={icons.gamepad_2}/>"Drive from here"
-          </button>
-        } else {
-          <h2 class="short">"Test drive"</h2>
-          <button class="ghost small" on.click={forms.open(:log)}>
-            <Icon name={icons.clipboard_paste}/>"Paste a log"
-          </button>
-          <button class="ghost small" on.click={replay.start_drive()}>
-            <Icon name={icons.rotate_ccw}/>"Start over"
-          </button>
+        if replay.is_drive {
+          <DriveHeading/>
+        } else if replay.entry is some(entry) {
+          <ProblemHeading entry={entry}/>
         }
         <Controls/>
         <CloseButton/>
       </header>
-      if replay.subject is :drive(_) { <EventButtons/> }
+      if replay.is_drive { <EventButtons/> }
       <Timeline walk={walk}/>
-      if replay.subject is :drive(_) and replay.is_at_unhandled {
+      if replay.is_drive and replay.is_at_unhandled {
         <p class="stuck warning" role="status">"Fill in the cell, or step back, to go on."</p>
       }
       if not replay.log_notes.is_empty() {
@@ -46,6 +34,26 @@ pub view Player() {
   } else if replay.subject is :problem(_) {
     <ProblemGone/>
   }
+}
+
+view ProblemHeading(entry: Entry) {
+  <h2>
+    <span class="kind"><KindIcon kind={entry.kind}/>{entry.kind.label}</span> " "
+    {entry.title}
+  </h2>
+  <button class="ghost small" on.click={replay.drive_from_here()}>
+    <Icon name={icons.gamepad_2}/>"Drive from here"
+  </button>
+}
+
+view DriveHeading() {
+  <h2 class="short">"Test drive"</h2>
+  <button class="ghost small" on.click={forms.open(:log)}>
+    <Icon name={icons.clipboard_paste}/>"Paste a log"
+  </button>
+  <button class="ghost small" on.click={replay.start_drive()}>
+    <Icon name={icons.rotate_ccw}/>"Start over"
+  </button>
 }
 
 view EventButtons() {

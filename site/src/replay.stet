@@ -1,9 +1,10 @@
 // The problem or test drive that's being replayed, and how far it has got. A replay follows the
 // table as it is now, so an edit changes its path, or shows that the problem has gone.
 import ./document
+import ./grid_ids
 import ./rules/drives { Drive }
 import ./rules/logs
-import ./rules/machine { EventId, Rule }
+import ./rules/machine { EventId, Rule, Spot }
 import ./rules/problems { Fault }
 import ./rules/story
 import ./rules/track { Track }
@@ -18,6 +19,8 @@ pub var is_playing = false
 
 // With none, it's at the end, however long the path becomes.
 var position: Size? = none
+
+pub live is_drive = @subject is :drive(_)
 
 pub live log_notes: List<Text> = if @subject is :drive(drive) and drive.log is some(log) {
   story.log_notes(document.chart, log.ran_on, log.sifted)
@@ -36,7 +39,7 @@ pub live shown_walk: Walk? =
 pub live steps: Size = @shown_walk?.steps() else 0
 pub live step: Size = min(@position else @steps, @steps)
 pub live situation = @shown_walk?.after(@step)
-pub live is_at_unhandled = @shown_walk is some(it) and @step > it.hops.size
+pub live is_at_unhandled = @shown_walk is some(it) and it.is_stuck_by(@step)
 pub live path: Track = @shown_walk.map(it => track.lay(document.chart, it, @step)) else Track()
 
 fn events_of(shown: Subject) -> List<EventId>? {
@@ -112,7 +115,7 @@ fn move_to(target: Size) {
   // At the start, it's the first step's cell that's brought into view.
   taken = max(@step - 1, 0)
   if @shown_walk is some(it) and it.events().get(taken) is some(event) {
-    Window.scroll_into_view("cell-{it.after(taken).state}-{event}")
+    Window.scroll_into_view(grid_ids.cell(Spot { state: it.after(taken).state, event }))
   }
 }
 

@@ -48,7 +48,7 @@ pub fn Drive.send(edit self, machine: Machine, step: Size, event: EventId) {
   // It stays a log's drive unless the event takes the place of one of the log's steps.
   claim if old @log is some(log) and step >= log.sifted.kept.size { @log == old @log }
 
-  if walk.along(machine, @events[..step]).hops.size < step { return }
+  if walk.along(machine, @events[..step]).is_stuck_by(step) { return }
   if @log is some(log) and step < log.sifted.kept.size { @log = none }
   @events = @events[..step] + [event]
 }

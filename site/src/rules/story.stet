@@ -21,7 +21,7 @@ pub data Frame {
 pub fn frames(chart: Chart, walk: Walk, replayed: Rule?) -> List<Frame> {
   titles: List<Text> = ["Start"] + walk.events().map(event => Text(chart.event_name(event)))
   List.filled_by(titles.size, step => {
-    if step > walk.hops.size {
+    if walk.is_stuck_by(step) {
       return Frame { step, event: titles[step], state: none, flags: [] }
     }
 
@@ -44,8 +44,11 @@ pub fn sentence(chart: Chart, walk: Walk, step: Size) -> Text {
   state = chart.state_name(walk.after(step).state)
   if step == 0 { return "The robot starts in {state}, with no flags set." }
   event = chart.event_name(walk.events()[step - 1])
-  hop = walk.hops.get(step - 1)
-    else return "{event} comes in {state}, and the table doesn't say what to do."
+  if walk.is_stuck_by(step) {
+    return "{event} comes in {state}, and the table doesn't say what to do."
+  }
+
+  hop = walk.hops[step - 1]
   if chart.machine.outcome(hop.from, hop.event) is :ignored {
     return "{event} is ignored in {state}."
   }

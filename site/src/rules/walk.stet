@@ -47,6 +47,9 @@ pub fn Walk.after(self, steps: Size) -> Situation {
   if taken == 0 { @start } else { @hops[taken - 1].to }
 }
 
+// Whether the robot can't take this many steps. Of the walk's own, that's just an unhandled one.
+pub fn Walk.is_stuck_by(self, step: Size) -> Bool { step > @hops.size }
+
 // The events that brought the robot there. An unhandled one led nowhere, so it's left out.
 pub fn Walk.history(self, steps: Size) -> List<EventId> {
   @hops[..min(steps, @hops.size)].map(hop => hop.event)
