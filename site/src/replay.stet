@@ -3,6 +3,7 @@
 import ./document
 import ./grid_ids
 import ./rules/drives { Drive }
+import ./rules/first_warning
 import ./rules/logs
 import ./rules/machine { EventId, Rule, Spot }
 import ./rules/problems { Fault }
@@ -78,9 +79,8 @@ pub fn drive_log(text: Str) fails logs.LogError {
 
   machine = document.chart.machine
   drive = Drive.of_log(machine, logs.read(machine.events, text))
-  kept = walk.along(machine, drive.events)
   @subject = :drive(drive)
-  go_to(story.first_warned(machine, document.findings, kept) else kept.steps())
+  go_to(first_warning.find(machine, document.findings, drive.events) else drive.events.size)
 }
 
 fn show_drive(drive: Drive) {

@@ -1,7 +1,6 @@
 // Tells a walk step by step, for the strip under the grid.
 import ./chart { Chart }
 import ./machine { Machine, Rule }
-import ./periods
 import ./problems { Findings }
 import ./report
 import ./sifting { Sifted, Stop }
@@ -20,6 +19,12 @@ pub data Frame {
 // `replayed` is the rule that the walk is about, if any. One that's always in force isn't marked.
 pub fn frames(chart: Chart, walk: Walk, replayed: Rule?) -> List<Frame> {
   titles: List<Text> = ["Start"] + walk.events().map(event => Text(chart.event_name(event)))
+  in_force: List<Bool> = if replayed is some(rule) and not rule.period.is_always() {
+    rule.period.in_force_by_step(walk.events())
+  } else {
+    List.filled(titles.size, false)
+  }
+
   List.filled_by(titles.size, step => {
     if walk.is_stuck_by(step) {
       return Frame { step, event: titles[step], state: none, flags: [] }
@@ -31,9 +36,7 @@ pub fn frames(chart: Chart, walk: Walk, replayed: Rule?) -> List<Frame> {
       event: titles[step],
       state: Text(chart.state_name(at.state)),
       flags: wording.flag_names(chart, at.flags),
-      is_in_force: replayed is some(rule)
-        and not rule.period.is_always()
-        and rule.period.is_in_force_after(walk.history(step)),
+      is_in_force: in_force[step],
     }
   })
 }
@@ -76,52 +79,6 @@ pub fn warnings(chart: Chart, findings: Findings, walk: Walk, step: Size) -> Lis
   }
 
   found
-}
-
-spec fn is_broken_at(rule: Rule, walk: Walk, step: Int) -> Bool {
-  require 0 <= step <= walk.hops.size
-
-  history = walk.hops.map(hop => hop.event)[..step]
-  rule.forbids.matches(walk.after(step)) and periods.is_in_force(rule.period, history)
-}
-
-fn first_broken(rule: Rule, walk: Walk) -> Size? {
-  claim if result is some(first) { first <= walk.hops.size and is_broken_at(rule, walk, first) }
-  claim every step in 0..=walk.hops.size {
-    if is_broken_at(rule, walk, step) { result is some(first) and first <= step }
-  }
-
-  in_force = rule.period.in_force_by_step(walk.hops.map(hop => hop.event))
-  for step in 0..=walk.hops.size {
-    if in_force[step] and rule.forbids.matches(walk.after(step)) { return step }
-  }
-
-  none
-}
-
-spec fn is_warned_at(machine: Machine, findings: Findings, walk: Walk, step: Int) -> Bool {
-  require 0 <= step <= walk.hops.size
-
-  not findings.safe.has(walk.after(step))
-    or any rule in machine.rules { is_broken_at(rule, walk, step) }
-}
-
-// The first step that has a warning, found without going back over the history at each one.
-pub fn first_warned(machine: Machine, findings: Findings, walk: Walk) -> Size? {
-  claim if result is some(first) {
-    first <= walk.hops.size and is_warned_at(machine, findings, walk, first)
-  }
-
-  claim every step in 0..=walk.hops.size {
-    if is_warned_at(machine, findings, walk, step) { result is some(first) and first <= step }
-  }
-
-  broken = machine.rules.filter_map(rule => first_broken(rule, walk)).min()
-  for step in 0..=walk.hops.size {
-    if broken == step or not findings.safe.has(walk.after(step)) { return step }
-  }
-
-  none
 }
 
 // What was left out of a log when it was run on the machine `ran_on`, and whether that's changed.

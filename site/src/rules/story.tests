@@ -1,4 +1,5 @@
 import random
+import ./first_warning
 import ./machine { EventId }
 import ./model
 
@@ -17,7 +18,8 @@ test "each step of any drive has the model's warnings and marks" (seed: u64) {
 
   chart = plain.chart()
   findings = problems.examine(chart.machine)
-  drive = walk.along(chart.machine, sent.map(event => EventId(event)))
+  events = sent.map(event => EventId(event))
+  drive = walk.along(chart.machine, events)
   for step in 0..=sent.size {
     handled = min(step, robots.size - 1)
     var expected = List<Text>()
@@ -36,5 +38,6 @@ test "each step of any drive has the model's warnings and marks" (seed: u64) {
   }
 
   counts = List.filled_by(sent.size + 1, step => warnings(chart, findings, drive, step).size)
-  expect first_warned(chart.machine, findings, drive) == counts.find_where(count => count > 0)
+  expect first_warning.find(chart.machine, findings, events)
+    == counts.find_where(count => count > 0)
 }
