@@ -7,7 +7,6 @@ import ./rules/first_warning
 import ./rules/logs
 import ./rules/machine { EventId, Rule, Spot }
 import ./rules/problems { Fault }
-import ./rules/story
 import ./rules/track { Track }
 import ./rules/walk { Walk }
 
@@ -24,7 +23,7 @@ var position: Size? = none
 pub live is_drive = @subject is :drive(_)
 
 pub live log_notes: List<Text> = if @subject is :drive(drive) and drive.log is some(log) {
-  story.log_notes(document.chart, log.ran_on, log.sifted)
+  log.notes(document.chart)
 } else {
   []
 }

@@ -1,12 +1,11 @@
 // A test drive, which is the events that were sent by hand, after those of any log or problem that
 // it began with.
+import ./log_runs { LogRun }
 import ./logs { Logged }
 import ./machine { EventId, Machine }
 import ./runs { run }
-import ./sifting { Sifted }
+import ./sifting
 import ./walk { Walk }
-
-pub data LogRun { ran_on: Machine, sifted: Sifted }
 
 pub type Drive { pub readonly events: List<EventId>, pub readonly log: LogRun? = none }
   // A drive only speaks of a log while it begins with all of that log's steps.

@@ -6,8 +6,11 @@ import ./periods { is_in_force }
 import ./runs { leads_to, run }
 import ./walk
 
-// The event that the log didn't get past, since it's unhandled or can't happen.
-pub data Stop { logged: Logged, at: Situation }
+// An event that its limit rules out by both the state and the flags has `wrong_flags`.
+pub type Cause = unhandled | wrong_state | wrong_flags
+
+// The event that the log didn't get past.
+pub data Stop { logged: Logged, at: Situation, cause: Cause }
 
 pub data Sifted { kept: List<EventId>, dropped: Size, stop: Stop? }
 
@@ -38,10 +41,12 @@ spec fn is_sifted(machine: Machine, log: [Logged], handled: Int, sifted: Sifted)
   end = run(machine, machine.first_situation(), events) else return false
   sifted.dropped == handled - steps.size and match log.get(handled) {
     none => sifted.kept == steps and sifted.stop is none
-    some(logged) => sifted.stop == Stop { logged, at: end }
+    some(logged) => sifted.stop is some(stop)
+      and stop.logged == logged
+      and stop.at == end
       and match machine.outcome(end, logged.event) {
-        :impossible => sifted.kept == steps
-        :unhandled => sifted.kept == steps + [logged.event]
+        :impossible => sifted.kept == steps and stop.cause is not :unhandled
+        :unhandled => sifted.kept == steps + [logged.event] and stop.cause is :unhandled
         else => false
       }
   }
@@ -64,8 +69,22 @@ pub fn sift(machine: Machine, log: [Logged]) -> Sifted {
 
   // An unhandled event changes nothing either, but nobody decided that.
   if whole.stuck_on is some(unhandled) { kept.push(unhandled) }
-  stop = log.get(whole.hops.size).map(logged => Stop { logged, at: whole.end() })
+  stop = log.get(whole.hops.size).map(logged => stop_at(machine, logged, whole.end()))
   Sifted { kept, dropped, stop }
+}
+
+fn stop_at(machine: Machine, logged: Logged, at: Situation) -> Stop {
+  cause: Cause = if machine.can_happen(at, logged.event) {
+    :unhandled
+  } else if machine.events.any(
+    it => it.id == logged.event and it.happens.flags.are_met_by(at.flags)
+  ) {
+    :wrong_state
+  } else {
+    :wrong_flags
+  }
+
+  Stop { logged, at, cause }
 }
 
 // The positions of the events that put a rule in force or lift it. Such an event counts even where

@@ -1,9 +1,8 @@
 // Tells a walk step by step, for the strip under the grid.
 import ./chart { Chart }
-import ./machine { Machine, Rule }
+import ./machine { Rule }
 import ./problems { Findings }
 import ./report
-import ./sifting { Sifted, Stop }
 import ./walk { Walk }
 import ./wording
 
@@ -79,38 +78,4 @@ pub fn warnings(chart: Chart, findings: Findings, walk: Walk, step: Size) -> Lis
   }
 
   found
-}
-
-// What was left out of a log when it was run on the machine `ran_on`, and whether that's changed.
-pub fn log_notes(chart: Chart, ran_on: Machine, sifted: Sifted) -> List<Text> {
-  // A drive never passes for its log's result on another table.
-  claim chart.machine == ran_on or (result.last() is some(note) and note.ends_with("Run it again."))
-
-  var notes = List<Text>()
-  if sifted.dropped > 0 {
-    notes.push("{sifted.dropped.with_noun("event was", "events were")} dropped from the log.")
-  }
-
-  if sifted.stop is some(stop) {
-    // After an edit, the reason may not hold, and its event or state may be gone.
-    notes.push(
-      if chart.machine == ran_on {
-        "{stop_reason(chart, stop)}, so the log stops there."
-      } else {
-        "The log stopped at line {stop.logged.line}, but the table has changed since. Run it again."
-      }
-    )
-  } else if chart.machine != ran_on {
-    notes.push("The table has changed since the log was run. Run it again.")
-  }
-
-  notes
-}
-
-fn stop_reason(chart: Chart, stop: Stop) -> Text {
-  event = chart.event(stop.logged.event) else panic("a log has only real events")
-  (which, state) = ("{event.name}, on line {stop.logged.line},", chart.state_name(stop.at.state))
-  if event.happens.matches(stop.at) { return "{which} is unhandled in {state}" }
-  if event.happens.flags.are_met_by(stop.at.flags) { return "{which} can't happen in {state}" }
-  "{which} can't happen in {state} with {wording.flags_set(chart, stop.at.flags)}"
 }
