@@ -1,12 +1,13 @@
 // The chart that's open, its history, and all that's worked out from it.
 import storage
-import extra/undo
+import extra/undo as undo_history
 import widgets/toasts
 import ./examples
 import ./rules/chart { Chart }
 import ./rules/chart_file { ChartFile }
 import ./rules/fillings
-import ./rules/machine { EventId }
+import ./rules/machine { EventId, Pattern }
+import ./rules/names { NameError }
 import ./rules/problems
 import ./rules/report
 import ./rules/sheet
@@ -27,11 +28,12 @@ live saved = storage.slot(
 data Version { chart: Chart, edition: Int = 0 }
 
 var current = Version { chart: opened(@saved.value) }
-var history = undo.History<Version>.new(max_steps: undo_steps)
+var history = undo_history.History<Version>.new(max_steps: undo_steps)
 
-// The events that the chart had before any change or Undo. A drive may still name one that's gone,
-// and Undo or Redo may bring it back, so no new event can have its id.
-pub var past_events = List<EventId>()
+// The id of every event that this tab has shown. A drive may still name one that's gone, and Undo
+// or Redo may bring it back, so no new event can have its id. That's why this is outside the
+// history.
+var used_event_ids = event_ids(@current.chart)
 
 // Whether only this tab has the chart as it is now.
 pub var is_unsaved = false
@@ -51,31 +53,39 @@ pub live is_saved_one_unreadable = @saved.is_unreadable
 
 // Makes a change as one step of Undo. If it fails, the chart stays as it was.
 pub fn change<E>(make_change: pure fn(edit Chart) fails E) fails E {
-  remember_events()
   @history.change(edit @current, (edit version) => make_change(edit version.chart))
-  save()
+  after_change()
+}
+
+// Adds an event if `id` is none. The page adds them only here, so that no id is used twice.
+pub fn put_event(id: EventId?, name: Str, happens: Pattern) fails NameError {
+  used = @used_event_ids.keys()
+  change((edit chart) => { chart.put_event(id, name, happens, used) })
 }
 
 pub fn replace_with(other: Chart) {
   @history.record(@current)
   @current = Version { chart: other, edition: @edition + 1 }
+  after_change()
+}
+
+pub fn undo() {
+  if @history.undo(edit @current) { after_change() }
+}
+
+pub fn redo() {
+  if @history.redo(edit @current) { after_change() }
+}
+
+fn after_change() {
+  note_event_ids()
   save()
 }
 
-pub fn step_back() {
-  remember_events()
-  if @history.undo(edit @current) { save() }
-}
+// This follows every change of `current`, whether it's made here or in another tab.
+fn note_event_ids() { @used_event_ids.add_all(event_ids(@current.chart)) }
 
-pub fn step_forward() {
-  if @history.redo(edit @current) { save() }
-}
-
-fn remember_events() {
-  for event in @machine.events {
-    if not @past_events.has(event.id) { @past_events.push(event.id) }
-  }
-}
+fn event_ids(of: Chart) -> Set<EventId> { Set.of(of.machine.events.map(event => event.id)) }
 
 fn save() {
   @is_unsaved = true
@@ -115,6 +125,7 @@ fn follow_saved() {
   }
 
   @current = Version { chart: opened(@saved.value), edition: @edition + 1 }
+  note_event_ids()
   @is_unsaved = false
 }
 

@@ -1,10 +1,12 @@
 // What a test drive lets you send, and which steps it keeps, however it began.
+import json
 import random
 import test_tabs { BrowserTab, css, open_tab }
 import ./helpers {
-  add, delete, fill, flags_at, log_notes, problems, robot_row, run_log, send, sentence, shown_step,
-  states, steps, warnings,
+  add, delete, example, fill, flags_at, log_notes, open_file, problems, robot_row, run_log, send,
+  sentence, shown_step, states, steps, store_table, warnings,
 }
+import ./rules/chart_file { SavedEvent }
 
 with test_tabs
 
@@ -153,6 +155,18 @@ test "a deleted event that Undo brings back doesn't take a newer one's step" {
   expect steps(tab) == []
   for _ in 0..2 { tab.click("Redo") }
   expect steps(tab) == ["1 Fire alarm"]
+}
+
+test "a new event doesn't take the step of one that came with another table" {
+  var file = example()
+  file.events.push(SavedEvent { name: "Bump" })
+  tab = open_tab("/")
+  if each(true, false) { open_file(tab, json.encode(file)) } else { store_table(tab, file) }
+  for button in ["Test drive", "Send Bump"] { tab.click(button) }
+  expect steps(tab) == ["1 Bump"]
+  delete(tab, "event Bump")
+  add(tab, "an event", "Fire alarm")
+  expect steps(tab) == []
 }
 
 type Move = send | add | delete | undo | redo

@@ -14,8 +14,8 @@ pub const commands: List<Command<Shortcut>> = [
 
 pub fn run(shortcut: Shortcut) {
   match shortcut {
-    :undo => document.step_back()
-    :redo => document.step_forward()
+    :undo => document.undo()
+    :redo => document.redo()
     :help => forms.open(:help)
   }
 }

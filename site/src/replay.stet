@@ -73,8 +73,8 @@ pub fn drive_log(text: Str) fails logs.LogError {
   // These are the page's only ways to change the table or Undo.
   claim never uses document.change
   claim never uses document.replace_with
-  claim never uses document.step_back
-  claim never uses document.step_forward
+  claim never uses document.undo
+  claim never uses document.redo
 
   machine = document.chart.machine
   drive = Drive.of_log(machine, logs.read(machine.events, text))

@@ -26,7 +26,7 @@ pub view TopBar() {
       aria-label="Undo"
       data-tip="Undo"
       disabled={not document.can_undo}
-      on.click={document.step_back()}
+      on.click={document.undo()}
     >
       <Icon name={icons.undo_2}/>
     </button>
@@ -35,7 +35,7 @@ pub view TopBar() {
       aria-label="Redo"
       data-tip="Redo"
       disabled={not document.can_redo}
-      on.click={document.step_forward()}
+      on.click={document.redo()}
     >
       <Icon name={icons.redo_2}/>
     </button>

@@ -72,8 +72,7 @@ pub view EventForm(id: EventId?) {
 }
 
 fn save_event(id: EventId?, name: Str, happens: Pattern) fails NameError {
-  past = copy document.past_events
-  document.change((edit chart) => { chart.put_event(id, name, happens, past: past) })
+  document.put_event(id, name, happens)
   forms.close()
 }
 

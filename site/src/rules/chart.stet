@@ -271,13 +271,14 @@ fn unused_event_id(events: [Event], past: [EventId]) -> EventId {
   EventId(first_free(events.map(event => Int(event.id)) + past.map(id => Int(id))))
 }
 
-// Adds an event if `id` is none. A new event's cells are blank, and its id isn't one of `past`.
+// Adds an event if `id` is none. A new event's cells are blank, and its id isn't one of `past`,
+// which has to hold every id that a drive or Undo may still know an event by.
 pub fn Chart.put_event(
   edit self,
   id: EventId?,
   typed: Str,
   happens: Pattern,
-  past: [EventId] = [],
+  past: [EventId],
 ) -> ignorable EventId fails NameError {
   require lies_within(happens, @states) and mentions_only(happens.flags, @flags)
   claim identical(@machine, Machine { ..old @machine, events: @machine.events })

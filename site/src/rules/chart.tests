@@ -20,12 +20,12 @@ test "a ninth flag is refused" {
 
 test "editing an event keeps its place and its cells" {
   var chart = Chart("Robot")
-  bell = chart.put_event(none, "Bell", Pattern {})
-  chart.put_event(none, "Horn", Pattern {})
+  bell = chart.put_event(none, "Bell", Pattern {}, [])
+  chart.put_event(none, "Horn", Pattern {}, [])
   spot = Spot { state: chart.machine.idle, event: bell }
   chart.set_cell(spot, [Branch { action: :ignore }])
-  chart.put_event(bell, "Chime", Pattern {})
-  expect chart.put_event(bell, "horn", Pattern {}) fails NameError.taken("Horn")
+  chart.put_event(bell, "Chime", Pattern {}, [])
+  expect chart.put_event(bell, "horn", Pattern {}, []) fails NameError.taken("Horn")
   expect chart.machine.events.map(event => event.name) == ["Chime", "Horn"]
   expect chart.machine.cell(spot) == [Branch { action: :ignore }]
 }
@@ -72,7 +72,8 @@ test "a new flag or event inherits nothing from a removed one" {
   expect chart.add_flag("lit") == busy
   expect notation.write(chart, chart.machine.cell(spot)) == "To shelf -low"
   chart.remove_event(spot.event)
-  expect chart.put_event(none, "Bell", Pattern {}) == spot.event and chart.machine.cell(spot) == []
+  expect chart.put_event(none, "Bell", Pattern {}, []) == spot.event
+    and chart.machine.cell(spot) == []
 }
 
 type Row = Int where 0 <= it < 9
@@ -97,7 +98,7 @@ test "a flag counts as tested by just one cell, event or rule" {
   var chart = Chart("Robot")
   flag = chart.add_flag("lit")
   tested = Pattern { flags: Settings {}.put(flag, false) }
-  bell = chart.put_event(none, "Bell", if user == 0 { tested } else { Pattern {} })
+  bell = chart.put_event(none, "Bell", if user == 0 { tested } else { Pattern {} }, [])
   if user == 1 { chart.put_rule(none, tested, "") }
   if user == 2 {
     chart.set_cell(

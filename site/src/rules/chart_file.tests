@@ -133,7 +133,7 @@ fn rename_all(edit chart: Chart, edit rng: random.Rng) {
   }
 
   for event in was.machine.events {
-    _ = chart.put_event(event.id, odd_name(edit rng), event.happens) catch _ { continue }
+    _ = chart.put_event(event.id, odd_name(edit rng), event.happens, []) catch _ { continue }
   }
 }
 

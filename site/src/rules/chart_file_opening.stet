@@ -82,7 +82,9 @@ fn ChartFile.add_events(self, edit chart: Chart) fails Unreadable {
     }
 
     happens = pattern(chart, event.only_in, event.only_if)
-    _ = chart.put_event(none, event.name, happens) catch NameError(e) {
+
+    // The chart is new, so it has no past events.
+    _ = chart.put_event(none, event.name, happens, []) catch NameError(e) {
       fail bad_name(event.name, e)
     }
   }

@@ -10,7 +10,7 @@ test "both downloads have the same fields, and just the blank cells are empty" (
   plain = model.draw(seed)
   var chart = plain.chart()
   name = picks.map(pick => pieces[Int(pick) % pieces.size]).join("")
-  if not name.is_blank() { chart.put_event(none, name, machine.Pattern {}) }
+  if not name.is_blank() { chart.put_event(none, name, machine.Pattern {}, []) }
 
   rows = csv.rows(as_csv(chart, ';'), ';')
   expect rows == csv.rows(as_csv(chart, ','), ',')

@@ -28,7 +28,7 @@ fn make(edit chart: Chart, change: Edit, seed: u64) {
   match change {
     :blank => chart.set_cell(spot, [])
     :ignore => chart.set_cell(spot, [Branch { action: :ignore }])
-    :limit => { chart.put_event(event, "E{event}", there) }
+    :limit => { chart.put_event(event, "E{event}", there, []) }
     :add_rule => chart.put_rule(none, there, "", period: Period { after: [event] })
     :remove_rule => chart.remove_rule(machine.RuleId(0))
     :start => chart.set_start(state)
@@ -36,7 +36,7 @@ fn make(edit chart: Chart, change: Edit, seed: u64) {
     :remove_state => if chart.can_remove_state(state) { chart.remove_state(state) }
     :remove_event => if chart.rules_naming(event).is_empty() { chart.remove_event(event) }
     :rename_event => {
-      chart.put_event(event, "Other", chart.machine.events[Int(event)].happens)
+      chart.put_event(event, "Other", chart.machine.events[Int(event)].happens, [])
     }
     :rename_state => chart.rename_state(state, "Other")
     :retitle => chart.set_title("Other")

@@ -203,7 +203,7 @@ pub fn Model.chart(self) -> Chart {
   var chart = Chart("Robot")
   for state in 1..@cells.size { chart.add_state("S{state}") }
   for flag in 0..@flags { chart.add_flag("f{flag}") }
-  for event, region in @events { chart.put_event(none, "E{event}", region.pattern()) }
+  for event, region in @events { chart.put_event(none, "E{event}", region.pattern(), []) }
   for place, rule in @rules {
     chart.put_rule(none, rule.region.pattern(), "R{place}", period: rule.period())
   }
