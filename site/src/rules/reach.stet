@@ -9,9 +9,8 @@ part proofs/reach
 // A situation, and whether the events that led to it left the period in force.
 pub data Point { at: Situation, is_in_force: Bool }
 
-// How many events it takes to reach a point. `by` has the point before it, and the event that came
-// there. The start has none.
-pub data Arrival { steps: Size, by: (Point, EventId)? }
+// How many events it takes to reach a point, and the last of them. The start has none.
+pub data Arrival { steps: Size, by: Hop<Point>? }
 
 pub type Reached = Map<Point, Arrival>
 
@@ -19,22 +18,19 @@ fn first_point(machine: Machine, period: Period) -> Point {
   Point { at: machine.first_situation(), is_in_force: period.after.is_empty() }
 }
 
-fn Point.after(self, period: Period, hop: Hop) -> Point {
-  Point { at: hop.to, is_in_force: period.next(@is_in_force, hop.event) }
-}
-
-spec fn next_point(machine: Machine, period: Period, from: Point, event: EventId) -> Point? {
+fn next_point(machine: Machine, period: Period, from: Point, event: EventId) -> Point? {
   Point { at: try machine.after(from.at, event), is_in_force: period.next(from.is_in_force, event) }
 }
 
-// Each arrival comes from a point that's one step nearer to the start.
+// Each arrival's hop comes from a point that's one step nearer to the start.
 pub spec fn is_traced(machine: Machine, period: Period, reached: Reached) -> Bool {
   reached.get(first_point(machine, period)) == Arrival { steps: 0, by: none }
     and every point, arrival in reached {
       match arrival.by {
         none => point == first_point(machine, period)
-        some((from, event)) => next_point(machine, period, from, event) == point
-          and reached.get(from) is some(before)
+        some(hop) => hop.to == point
+          and next_point(machine, period, hop.from, hop.event) == point
+          and reached.get(hop.from) is some(before)
           and before.steps + 1 == arrival.steps
       }
     }
@@ -120,30 +116,24 @@ fn spread(
   claim every point, _ in reached { (old reached).has(point) or result.has(point) }
   claim reached.size == old reached.size + result.size
 
+  // Listing a round's hops first measured about a fifth faster than following each as it's found.
+  hops = edge.flat_map(
+    from => hops_from(machine.events, from, event => next_point(machine, period, from, event))
+  )
   var beyond = List<Point>()
-  for done, from in edge {
+  for done, hop in hops {
     invariant is_traced(machine, period, reached)
     invariant every point, arrival in old reached { reached.get(point) == arrival }
-    invariant every i in 0..done { is_followed(machine, period, reached, edge[i], steps) }
+    invariant every i in 0..done { is_within(reached, hops[i].to, steps + 1) }
     invariant every _, arrival in reached { arrival.steps <= steps + 1 }
 
-    hops = hops_from(machine, from.at)
-    for tried, hop in hops {
-      invariant is_traced(machine, period, reached)
-      invariant every point, arrival in old reached { reached.get(point) == arrival }
-      invariant every i in 0..done { is_followed(machine, period, reached, edge[i], steps) }
-      invariant every i in 0..tried { is_within(reached, from.after(period, hops[i]), steps + 1) }
-      invariant every _, arrival in reached { arrival.steps <= steps + 1 }
+    if reached.has(hop.to) { continue }
+    spec before = reached
+    reached[hop.to] = Arrival { steps: steps + 1, by: hop }
 
-      to = from.after(period, hop)
-      if reached.has(to) { continue }
-      spec before = reached
-      reached[to] = Arrival { steps: steps + 1, by: (from, hop.event) }
-
-      // Without this step, showing that the new arrival is traced takes a long search.
-      proof stays_traced(machine, period, before, to, reached)
-      beyond.push(to)
-    }
+    // Without this step, showing that the new arrival is traced takes a long search.
+    proof stays_traced(machine, period, before, hop, reached)
+    beyond.push(hop.to)
   }
 
   beyond
@@ -157,17 +147,17 @@ pub fn way_to(machine: Machine, period: Period, reached: Reached, goal: Point) -
   claim terminates
 
   var point = goal, events = List<EventId>()
-  while reached[point].by is some((from, event)) {
+  while reached[point].by is some(hop) {
     decreases reached[point].steps
     invariant reached.get(point) is some(arrival)
       and arrival.steps + events.size == reached[goal].steps
     invariant run(machine, point.at, events) == goal.at
     invariant ends_in_force(period, point.is_in_force, events) == goal.is_in_force
 
-    proof runs.hop_then_run(machine, Hop { from: from.at, event, to: point.at }, events)
-    proof periods.event_then_rest(period, from.is_in_force, event, events)
-    events.insert(0, event)
-    point = from
+    proof runs.hop_then_run(machine, without_period(hop), events)
+    proof periods.event_then_rest(period, hop.from.is_in_force, hop.event, events)
+    events.insert(0, hop.event)
+    point = hop.from
   }
 
   events
@@ -225,15 +215,15 @@ pub proof fn was_reached(machine: Machine, period: Period, reached: Reached, poi
   decreases reached[point].steps
   claim can_reach_point(machine, period, point)
 
-  if reached[point].by is some((from, event)) {
-    was_reached(machine, period, reached, from)
+  if reached[point].by is some(hop) {
+    was_reached(machine, period, reached, hop.from)
     prove every way: Sequence {
-      if leads_to(machine, way.events, from.at)
-          and is_in_force(period, way.events) == from.is_in_force {
+      if leads_to(machine, way.events, hop.from.at)
+          and is_in_force(period, way.events) == hop.from.is_in_force {
         can_reach_point(machine, period, point)
       }
     } by {
-      reaches_by(machine, period, way.events + [event], point)
+      reaches_by(machine, period, way.events + [hop.event], point)
     }
   } else {
     reaches_by(machine, period, [], point)

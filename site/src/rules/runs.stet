@@ -1,5 +1,5 @@
 // What a sequence of events does. The claims about searching are all stated in these terms.
-import ./machine { EventId, Machine, Situation }
+import ./machine { Event, EventId, Machine, Situation }
 
 // Where the events leave a robot, or none if one of them can't happen or isn't handled.
 pub spec fn run(machine: Machine, from: Situation, events: [EventId]) -> Situation? {
@@ -27,28 +27,33 @@ pub spec fn is_closed(machine: Machine, situations: Set<Situation>) -> Bool {
   }
 }
 
-// One event, and the situations on each side of it.
-pub data Hop { from: Situation, event: EventId, to: Situation }
+// One event, and where the robot is on each side of it.
+pub data Hop<Place> { from: Place, event: EventId, to: Place }
 
-pub spec fn is_real(machine: Machine, hop: Hop) -> Bool {
+pub spec fn is_real(machine: Machine, hop: Hop<Situation>) -> Bool {
   machine.after(hop.from, hop.event) == hop.to
 }
 
-pub fn hops_from(machine: Machine, from: Situation) -> List<Hop> {
-  claim every hop in result { hop.from == from and is_real(machine, hop) }
-  claim every event: EventId {
-    if machine.after(from, event) is some(to) { result.has(Hop { from, event, to }) }
+// `next` says where an event leads, if anywhere.
+pub fn hops_from<Place: Equal + Copy>(
+  events: [Event],
+  from: Place,
+  next: pure fn(EventId) -> Place?,
+) -> List<Hop<Place>> {
+  claim every hop in result { hop.from == from and next(hop.event) == hop.to }
+  claim every event in events {
+    if next(event.id) is some(to) { result.has(Hop { from, event: event.id, to }) }
   }
 
-  var hops = List<Hop>()
-  for event in machine.events {
-    if machine.after(from, event.id) is some(to) { hops.push(Hop { from, event: event.id, to }) }
+  var hops = List<Hop<Place>>()
+  for event in events {
+    if next(event.id) is some(to) { hops.push(Hop { from, event: event.id, to }) }
   }
 
   hops
 }
 
-pub proof fn hop_then_run(machine: Machine, hop: Hop, events: [EventId]) {
+pub proof fn hop_then_run(machine: Machine, hop: Hop<Situation>, events: [EventId]) {
   require is_real(machine, hop)
   claim run(machine, hop.from, [hop.event] + events) == run(machine, hop.to, events)
 

@@ -4,7 +4,7 @@ import ./machine { EventId, Machine, Rule, Situation }
 import ./runs { Hop, is_real, leads_to, run }
 
 // `stuck_on` is the unhandled event that ended the walk, if one did.
-pub data Walk { start: Situation, hops: List<Hop> = [], stuck_on: EventId? = none }
+pub data Walk { start: Situation, hops: List<Hop<Situation>> = [], stuck_on: EventId? = none }
 
 // Stops at the first event that's unhandled or can't happen.
 pub fn along(machine: Machine, events: [EventId]) -> Walk {

@@ -67,9 +67,9 @@ pub fn find_safe(machine: Machine, reached: Set<Situation>) -> Set<Situation> {
   safe
 }
 
-type Incoming = Map<Situation, List<Hop>>
+type Incoming = Map<Situation, List<Hop<Situation>>>
 
-fn hops_to(incoming: Incoming, to: Situation) -> [Hop] { incoming.get(to) else [] }
+fn hops_to(incoming: Incoming, to: Situation) -> [Hop<Situation>] { incoming.get(to) else [] }
 
 fn hops_into(machine: Machine, reached: Set<Situation>) -> Incoming {
   claim every to, hops in result {
@@ -84,7 +84,8 @@ fn hops_into(machine: Machine, reached: Set<Situation>) -> Incoming {
     }
   }
 
-  hops = reached.keys().flat_map(at => hops_from(machine, at))
+  hops =
+    reached.keys().flat_map(at => hops_from(machine.events, at, event => machine.after(at, event)))
   var incoming = Incoming()
   for done, hop in hops {
     invariant every to, known in incoming {
@@ -106,7 +107,7 @@ pub proof fn returns_by(machine: Machine, from: Situation, events: [EventId]) {
   claim can_return(machine, from)
 }
 
-proof fn returns_after(machine: Machine, hop: Hop) {
+proof fn returns_after(machine: Machine, hop: Hop<Situation>) {
   require is_real(machine, hop) and can_return(machine, hop.to)
   claim can_return(machine, hop.from)
 

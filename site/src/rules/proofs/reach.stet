@@ -2,20 +2,24 @@
 // sets of flags, within the period and outside it.
 part of reach
 
+spec fn without_period(hop: Hop<Point>) -> Hop<Situation> {
+  Hop { from: hop.from.at, event: hop.event, to: hop.to.at }
+}
+
 proof fn stays_traced(
   machine: Machine,
   period: Period,
   before: Reached,
-  to: Point,
+  hop: Hop<Point>,
   reached: Reached,
 ) {
-  require is_traced(machine, period, before) and not before.has(to)
-  require reached.get(to) is some(arrival)
-    and arrival.by is some((from, event))
-    and next_point(machine, period, from, event) == to
-    and before.get(from) is some(earlier)
-    and arrival.steps == earlier.steps + 1
-  require every point: Point { point == to or reached.get(point) == before.get(point) }
+  require is_traced(machine, period, before) and not before.has(hop.to)
+  require next_point(machine, period, hop.from, hop.event) == hop.to
+  require before.get(hop.from) is some(from)
+    and reached.get(hop.to) is some(to)
+    and to.steps == from.steps + 1
+    and to.by == hop
+  require every point: Point { point == hop.to or reached.get(point) == before.get(point) }
   claim is_traced(machine, period, reached)
 }
 
@@ -46,15 +50,13 @@ proof fn is_in_named_state(machine: Machine, period: Period, reached: Reached, p
   decreases reached[point].steps
   claim named_states(machine).has(point.at.state)
 
-  if reached[point].by is some((from, event)) {
-    is_in_named_state(machine, period, reached, from)
-    if point.at.state != from.at.state {
-      is_named(machine, Hop { from: from.at, event, to: point.at })
-    }
+  if reached[point].by is some(hop) {
+    is_in_named_state(machine, period, reached, hop.from)
+    if point.at.state != hop.from.at.state { is_named(machine, without_period(hop)) }
   }
 }
 
-proof fn is_named(machine: Machine, hop: Hop) {
+proof fn is_named(machine: Machine, hop: Hop<Situation>) {
   require is_real(machine, hop) and hop.to.state != hop.from.state
   claim named_states(machine).has(hop.to.state)
 
