@@ -1,7 +1,24 @@
-import test_tabs { BrowserTab, css, open_tab }
-import ./helpers { fill, problems, sequences, shown_in }
+import test_tabs { BrowserTab, css, open_tab, wait }
+import ./helpers { fill, problems, sequences, shown_in, shown_step, steps }
 
 with test_tabs
+
+test "README.md's first example runs as it's shown" {
+  tab = open_tab("/")
+  expect tab.is_visible("Problems 4")
+  tab.click("Replay Battery low in Lifting")
+  wait(3s)
+  expect steps(tab) == ["1 New order", "2 Arrived", "3 Battery low"]
+  expect shown_step(tab) == "3 Battery low"
+    and shown_in(tab, "Battery low in Lifting") == "unhandled"
+  tab.click("Battery low in Lifting")
+  for key in "T o space d o c k space + l o w enter".split(' ') { tab.press(key) }
+  expect shown_in(tab, "Battery low in Lifting") == "To dock +low"
+  expect problems(tab)
+    == ["Charging while loaded", "No way back from Halted", "New order in Charging"]
+  expect tab.texts(css(".player h2"))
+    == ["No sequence of events shows that problem so far. 1 unhandled event remains."]
+}
 
 test "the example's cells are drawn, and its blanks are told apart" {
   tab = open_tab("/")
