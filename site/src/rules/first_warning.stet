@@ -27,10 +27,6 @@ pub fn find(machine: Machine, findings: Findings, events: [EventId]) -> Size? {
   // No later step has a warning of its own, since the robot doesn't get there.
   prove every step in drive.hops.size + 1..=events.size {
     run(machine, machine.first_situation(), events[..step]) is none
-  } by {
-    if run(machine, machine.first_situation(), events[..step]) is not none {
-      runs.passes_through(machine, machine.first_situation(), events[..step], drive.hops.size + 1)
-    }
   }
 
   broken = first_broken(machine, events, drive)
